@@ -1,0 +1,18 @@
+# Notes
+
+## Open questions about the spec
+- **How does a quarantine end?** The spec gives no way, so it never does. A quarantined pouch stays with its holder, can't be closed out, and its items can't be packed again.
+- **Who may report a broken seal?** Anyone who has signed in, holder or not. The report carries their name, but a false one can't be undone.
+- **What of a sound pouch around a quarantined one?** It isn't quarantined, but it can't be handed over, since the quarantined one would go with it. A clerk who holds it can close it out, which frees the rest. A courier who holds it has no way to pass it on.
+- **Can a seal be reported broken after its pouch is closed out?** No. The journey is over, and its items may be in other pouches by then.
+- **May a pouch be nested in one that has already traveled?** Yes, by whoever holds both. The spec doesn't say when packing ends. Both chains of custody show it.
+- **Who closes a pouch out?** Any clerk who holds it. An embassy's registry signs in as a clerk, and a pouch has no recorded destination.
+
+## What must always hold
+1. A seal number is never accepted twice, even after its pouch is closed out.
+2. A pouch changes hands only when its holder has offered it and the receiver has acknowledged that same handover. Nobody is both.
+3. When a seal is reported broken, its pouch and every pouch and item inside it, at any depth, are quarantined at once, and nothing else is.
+4. Nothing that's quarantined changes hands: not by itself, not inside another pouch, not on an earlier offer, and not repacked under a new seal.
+5. A step that was answered with OK is never lost, even in a crash or a power failure.
+6. A pouch's chain of custody shows every change of hands, including those it made inside another pouch, and is never rewritten.
+7. Nobody acts under another party's name.
