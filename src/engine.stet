@@ -1,0 +1,24 @@
+// The one task that owns the ledger. It runs a step at a time, and answers once that's on disk.
+import error
+import server/state_machine
+import ./ledger { Ledger }
+import ./steps { Refusal, Step }
+
+pub shared port Engine = state_machine.Machine<Ledger, Step, Bool, Size, Refusal, Bool>
+
+// Loads the ledger from `folder`, and keeps it for as long as `serve` runs.
+pub fn run(folder: Path, serve: concurrent fn() fails error.Error) {
+  state_machine.run(
+    Engine,
+    folder,
+    Ledger.new,
+    execute: (edit ledger, step) => ledger.record(step),
+    look_up: (_, _) => false,
+    serve: serve,
+  )
+}
+
+// Returns the step's number.
+pub fn record(step: Step) -> Size fails Refusal | error.Error {
+  state_machine.execute(Engine, step)
+}

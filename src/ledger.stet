@@ -1,0 +1,56 @@
+// The pouches, and the rules for changing them. Nothing here waits or reads a clock, so the same
+// steps always give the same ledger.
+part saving
+
+import idmap { Id, NamedIdMap }
+import ./names { Item, Party, Seal }
+import ./steps { Refusal, Step }
+
+pub data Pouch { seal: Seal, holder: Party, items: List<Item> }
+
+pub type Ledger {
+  // Every pouch that was ever registered. None is removed, so its seal number stays taken.
+  pouches: NamedIdMap<Seal, Pouch> = NamedIdMap.new(),
+  // Which pouch each item is in.
+  packed: Map<Item, Id<Pouch>> = Map(),
+  // Every step that was accepted. Step number n is at index n - 1.
+  history: List<Step> = [],
+}
+
+pub fn Ledger.new() -> Ledger { Ledger {} }
+
+// Records a step and returns its number, or refuses it. The state machine doesn't roll a refusal
+// back, so each action makes all of its checks before its first edit.
+pub fn Ledger.record(edit self, step: Step) -> Size fails Refusal {
+  claim if fails { identical(self, old self) }
+
+  // A seal number is accepted only if it's new, and it's taken from then on.
+  claim if succeeds and step.action is :register(_) {
+    (old @pouches).find(step.seal) is none and @pouches.find(step.seal) is not none
+  }
+
+  claim every seal: Seal {
+    if (old @pouches).find(seal) is some(id) { @pouches.find(seal) == id }
+  }
+
+  match step.action {
+    :register(items) => @register(step.party, step.seal, items)
+  }
+
+  @history.push(step)
+  @history.size
+}
+
+fn Ledger.register(edit self, party: Party, seal: Seal, items: List<Item>) {
+  if @pouches.find(seal) is not none { fail Refusal.seal_used }
+  if items.any(item => @packed.has(item)) { fail Refusal.item_in_use }
+
+  @add(Pouch { seal, holder: party, items })
+}
+
+fn Ledger.add(edit self, pouch: Pouch) {
+  id = @pouches.add(pouch.seal, pouch) else panic("the seal number is new")
+  for item in pouch.items { @packed[item] = id }
+}
+
+pub fn Ledger.pouch(self, seal: Seal) -> read Pouch? { @pouches.at(try @pouches.find(seal)) }

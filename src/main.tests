@@ -1,0 +1,70 @@
+// These tests run the real main on a simulated network, disk and clock.
+import server/scenarios { power_loss, send_sigterm, start, write_bytes }
+
+with scenarios
+
+// Ann is the ministry's clerk and Eve an embassy's. Bo and Cy are couriers, and Ida is an auditor.
+const roster_file = """
+  ann 1 0123456789abcdef-ann
+  eve 1 0123456789abcdef-eve
+  bo 2 0123456789abcdef-bo
+  cy 2 0123456789abcdef-cy
+  ida 3 0123456789abcdef-ida
+  """
+
+fn with_server(scene: fn()) {
+  scenarios.run(
+    main,
+    settings: ["--listen", "127.0.0.1:8090", "--roster", "roster", "--data", "data"],
+    files: [("roster", roster_file)],
+    scene,
+  )
+}
+
+// Sends a request as a party, on a new connection. Returns the reply, which is empty if there
+// wasn't one.
+fn ask(party: Str, request: Str) -> Text {
+  connection = "{party} {request}"
+  text = "AUTH 0123456789abcdef-{party}\n{request}\n"
+  replies = scenarios.write_bytes_until(
+    connection,
+    text,
+    30s,
+    reply => reply.bytes().count(c => c == '\n') > 1,
+  )
+  scenarios.close(connection)
+  (_, after_sign_in) = replies.bytes().utf8_lossy().cut('\n')
+  (after_sign_in else "").trim_end()
+}
+
+// Stops the server and starts it again. A power loss leaves a log to replay, and SIGTERM a
+// snapshot.
+fn restart(is_clean: Bool) {
+  if is_clean { send_sigterm() } else { power_loss() }
+  start([])
+}
+
+test "a seal number and an item are each accepted once, even across a restart" {
+  with_server(() => {
+    expect ask("ann", "REGISTER 42 memo-1") == "OK 1"
+    restart(each(false, true))
+    expect ask("bo", "REGISTER 0042") == "ERR seal_used"
+    expect ask("bo", "REGISTER 43 memo-2 MEMO-1") == "ERR item_in_use"
+    expect ask("ida", "REGISTER 43") == "ERR forbidden"
+    expect ask("bo", "REGISTER 43 memo-2") == "OK 2"
+  })
+}
+
+test "nothing runs without a valid token, or after a line that isn't a command" {
+  with_server(() => {
+    (opening, expected) = each(
+      ("REGISTER 2", "ERR sign_in_first\n"),
+      ("AUTH ann", "ERR bad_token\n"),
+      ("AUTH {"x".repeat(2_000)}", "ERR too_long\n"),
+      ("AUTH 0123456789abcdef-ann\nHELLO", "OK ann clerk\nERR unknown_command\n"),
+    )
+    reply = write_bytes("stranger", "{opening}\nREGISTER 1\n", 1s)
+    expect reply.bytes() == expected and reply.is_closed()
+    expect ask("ann", "REGISTER 1") == "OK 1"
+  })
+}

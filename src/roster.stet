@@ -1,0 +1,50 @@
+// Who may sign in, and in which role.
+import net
+import server/auth_throttle
+import server/config
+import ./names { Party }
+
+// `code` is the role's number in the roster's file.
+pub table Role | code: Int {
+  clerk        | 1
+  courier      | 2
+  auditor      | 3
+}
+
+// A party who has shown their token. Only `sign_in` makes one.
+pub type Caller { pub readonly name: Party, pub readonly role: Role }
+
+pub type Roster { tokens: config.Tokens, roles: Map<Party, Role> }
+
+pub fn load(file: Path) -> Roster {
+  tokens = config.tokens_from_file(file)
+  var roles = Map<Party, Role>()
+  for role in Role.all {
+    for name in tokens.names_with(role.code) {
+      party = Party.of(name)
+        else fail config.exit_error(2, "{name} isn't 1 to 64 of a-z, 0-9, '-', '_' and '.'")
+      if roles.get(party) is some(other) and other != role {
+        fail config.exit_error(2, "{name} has two roles")
+      }
+
+      roles[party] = role
+    }
+  }
+
+  if tokens.names().first_where(name => not roles.has(name)) is some(name) {
+    fail config.exit_error(2, "the role of {name} isn't 1, 2 or 3")
+  }
+
+  Roster { tokens, roles }
+}
+
+pub fn Roster.sign_in(self, socket: net.Conn, token: Str) -> auth_throttle.Outcome<Caller> {
+  match auth_throttle.verify_token_text(socket, token, @tokens) {
+    :valid(name) => {
+      party = Party.of(name) else panic("load checked every name")
+      :valid(Caller { name: party, role: @roles[party] })
+    }
+    :invalid => :invalid
+    :try_later => :try_later
+  }
+}

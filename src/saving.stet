@@ -1,0 +1,25 @@
+// A snapshot of the ledger. Its rows name pouches by their seals, since a restart makes new ids.
+part of ledger
+
+import bytes { Bytes }
+import server/state_machine
+
+pub type SavedRow = step(Step) | pouch(Pouch)
+
+pub SavedRow is Bytes
+
+pub Ledger is state_machine.InRows {
+  Row = SavedRow
+
+  fn each_row(self, save: fn(take SavedRow)) {
+    for step in @history { save(:step(step)) }
+    for pouch in @pouches.by_id.values { save(:pouch(pouch)) }
+  }
+
+  fn restore(edit self, row: SavedRow) {
+    match row {
+      :step(step) => @history.push(step)
+      :pouch(pouch) => @add(pouch)
+    }
+  }
+}

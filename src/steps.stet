@@ -1,0 +1,13 @@
+// What a party can ask the ledger to record, and why it may be refused.
+import bytes { Bytes }
+import ./names { Item, Party, Seal }
+
+// The log on disk holds these, and so does the ledger's history.
+pub data Step { at: Moment, party: Party, seal: Seal, action: Action }
+
+pub Step is Bytes
+
+pub type Action = register(items: List<Item>)
+
+// The client gets "ERR" and the case's name. README.md explains each.
+pub type Refusal = seal_used | item_in_use

@@ -1,0 +1,87 @@
+// Handles one connection: it signs the client in, and then answers each line.
+import error
+import net
+import tasks
+import server/listener
+import ./engine
+import ./protocol { BadLine, Request }
+import ./roster { Caller, Role, Roster }
+import ./steps { Action, Refusal, Step }
+
+const max_sign_in_size = 1 << 10
+const max_line_size = 64 << 10
+
+pub const options: listener.Options = listener.Options {
+  idle_timeout: 10m,
+  request_read_timeout: 30s,
+  shutdown_timeout: 10s,
+  memory_per_connection: 4 * max_line_size,
+  limits: tasks.Limits { cpu: :per_slice(10s), memory: 16 << 20 },
+}
+
+pub fn handle_connection(edit connection: listener.Connection, roster: Roster) {
+  caller = sign_in(edit connection, roster) else return
+  loop {
+    connection.mark_idle()  // A shutdown doesn't wait for a connection that is between requests.
+    line = connection.read_line(max_line_size)
+    request = protocol.parse(line) catch problem {
+      connection.send("ERR {problem.name}\n")
+
+      // The client may be speaking another protocol, so its later lines mustn't run as commands.
+      if problem is :unknown_command { return }
+      continue
+    }
+
+    connection.send(respond(caller, request))
+  }
+}
+
+fn sign_in(edit connection: listener.Connection, roster: Roster) -> Caller? {
+  connection.mark_idle()
+  line = connection.read_line(max_sign_in_size)
+  token = protocol.parse_sign_in(line) else {
+    connection.send("ERR sign_in_first\n")
+    return none
+  }
+
+  match roster.sign_in(connection.socket, token) {
+    :valid(caller) => {
+      connection.send("OK {caller.name} {caller.role.name}\n")
+      return caller
+    }
+    :invalid => connection.send("ERR bad_token\n")
+    :try_later => connection.send("ERR try_later\n")
+  }
+
+  none
+}
+
+table may_record(role: Role, action: Action) -> Bool {
+  :clerk or :courier | :register(_) => true
+  :auditor           | _            => false
+}
+
+fn respond(caller: Caller, request: Request) -> Text {
+  :record(seal, action) = request
+  if not may_record(caller.role, action) { return "ERR forbidden\n" }
+
+  number = engine.record(Step { at: Clock.now(), party: caller.name, seal, action }) catch e {
+    return match e {
+      Refusal(reason) => "ERR {reason.name}\n"
+      error.Error(failure) => {
+        Log.line("can't record a step: {failure}")
+        if failure.had_no_effect() { "ERR try_later\n" } else { "ERR outcome_unknown\n" }
+      }
+    }
+  }
+
+  "OK {number}\n"
+}
+
+// The listener calls this whenever a connection ends, unless handle_connection returned normally.
+pub fn send_goodbye(socket: net.Conn, reason: listener.EndReason) {
+  match reason {
+    :too_long => _ = Net.write(socket, "ERR too_long\n")
+    :full | :draining | :idle | :stopped(_) | :closed | :aborted => {}
+  }
+}
