@@ -2,9 +2,10 @@
 import error
 import server/state_machine
 import ./ledger { Ledger }
+import ./queries { Answer, Query }
 import ./steps { Refusal, Step }
 
-pub shared port Engine = state_machine.Machine<Ledger, Step, Bool, Size, Refusal, Bool>
+pub shared port Engine = state_machine.Machine<Ledger, Step, Query, Size, Refusal, Answer>
 
 // Loads the ledger from `folder`, and keeps it for as long as `serve` runs.
 pub fn run(folder: Path, serve: concurrent fn() fails error.Error) {
@@ -13,7 +14,7 @@ pub fn run(folder: Path, serve: concurrent fn() fails error.Error) {
     folder,
     Ledger.new,
     execute: (edit ledger, step) => ledger.record(step),
-    look_up: (_, _) => false,
+    look_up: queries.answer,
     serve: serve,
   )
 }
@@ -22,3 +23,5 @@ pub fn run(folder: Path, serve: concurrent fn() fails error.Error) {
 pub fn record(step: Step) -> Size fails Refusal | error.Error {
   state_machine.execute(Engine, step)
 }
+
+pub fn look_up(query: Query) -> Answer { state_machine.look_up(Engine, query) }

@@ -6,7 +6,14 @@ import idmap { Id, NamedIdMap }
 import ./names { Item, Party, Seal }
 import ./steps { Refusal, Step }
 
-pub data Pouch { seal: Seal, holder: Party, items: List<Item> }
+pub data Offer { handover: Size, receiver: Party }
+
+pub data Pouch {
+  seal: Seal,
+  holder: Party,
+  items: List<Item>,
+  offer: Offer? = none,  // A handover that awaits its acknowledgement.
+}
 
 pub type Ledger {
   // Every pouch that was ever registered. None is removed, so its seal number stays taken.
@@ -33,13 +40,23 @@ pub fn Ledger.record(edit self, step: Step) -> Size fails Refusal {
     if (old @pouches).find(seal) is some(id) { @pouches.find(seal) == id }
   }
 
+  number = @history.size + 1
   match step.action {
     :register(items) => @register(step.party, step.seal, items)
+    :offer(receiver) => @offer(step.party, @find(step.seal), Offer { handover: number, receiver })
+    :acknowledge(handover) => @acknowledge(step.party, @find(step.seal), handover)
+    :cancel(handover) => @cancel(step.party, @find(step.seal), handover)
   }
 
   @history.push(step)
-  @history.size
+  number
 }
+
+fn Ledger.find(self, seal: Seal) -> Id<Pouch> {
+  @pouches.find(seal) else fail Refusal.unknown_pouch
+}
+
+// ## Registering
 
 fn Ledger.register(edit self, party: Party, seal: Seal, items: List<Item>) {
   if @pouches.find(seal) is not none { fail Refusal.seal_used }
@@ -52,5 +69,41 @@ fn Ledger.add(edit self, pouch: Pouch) {
   id = @pouches.add(pouch.seal, pouch) else panic("the seal number is new")
   for item in pouch.items { @packed[item] = id }
 }
+
+// ## Handovers
+
+fn Ledger.offer(edit self, party: Party, id: Id<Pouch>, offer: Offer) {
+  edit pouch = @pouches.at(id)
+  if pouch.holder != party { fail Refusal.not_holder }
+  if pouch.offer is not none { fail Refusal.on_offer }
+  if offer.receiver == party { fail Refusal.same_party }
+
+  pouch.offer = offer
+}
+
+fn Ledger.acknowledge(edit self, party: Party, id: Id<Pouch>, handover: Size) {
+  edit pouch = @pouches.at(id)
+  if pouch.pending(handover).receiver != party { fail Refusal.not_receiver }
+
+  pouch.offer = none
+  pouch.holder = party
+}
+
+// The holder may withdraw an offer, and the receiver may decline it.
+fn Ledger.cancel(edit self, party: Party, id: Id<Pouch>, handover: Size) {
+  edit pouch = @pouches.at(id)
+  if party != pouch.pending(handover).receiver and party != pouch.holder {
+    fail Refusal.not_involved
+  }
+
+  pouch.offer = none
+}
+
+fn Pouch.pending(self, handover: Size) -> read Offer {
+  if @offer is some(offer) and offer.handover == handover { return offer }
+  fail Refusal.no_such_offer
+}
+
+// ## Reading
 
 pub fn Ledger.pouch(self, seal: Seal) -> read Pouch? { @pouches.at(try @pouches.find(seal)) }

@@ -68,3 +68,39 @@ test "nothing runs without a valid token, or after a line that isn't a command" 
     expect ask("ann", "REGISTER 1") == "OK 1"
   })
 }
+
+test "a pouch changes hands only when its receiver acknowledges its holder's offer" {
+  with_server(() => {
+    expect ask("ann", "REGISTER 7 memo") == "OK 1"
+    expect ask("bo", "ACK 7 1") == "ERR no_such_offer"
+    expect ask("bo", "OFFER 7 cy") == "ERR not_holder"
+    expect ask("ann", "OFFER 8 bo") == "ERR unknown_pouch"
+    expect ask("ann", "OFFER 7 ann") == "ERR same_party"
+    expect ask("ann", "OFFER 7 ida") == "ERR unknown_receiver"
+    expect ask("ann", "OFFER 7 nobody") == "ERR unknown_receiver"
+    expect ask("ann", "OFFER 7 bo") == "OK 2"
+    expect ask("ann", "OFFER 7 cy") == "ERR on_offer"
+
+    restart(each(false, true))
+    expect ask("ann", "ACK 7 2") == "ERR not_receiver"
+    expect ask("cy", "ACK 7 2") == "ERR not_receiver"
+    expect ask("bo", "STATUS 7") == "OK sealed holder=ann handover=2 to=bo"
+    expect ask("bo", "ACK 7 2") == "OK 3"
+    expect ask("bo", "ACK 7 2") == "ERR no_such_offer"
+    expect ask("ida", "STATUS 7") == "OK sealed holder=bo"
+    expect ask("ida", "STATUS 8") == "ERR unknown_pouch"
+  })
+}
+
+test "an acknowledgement of a canceled handover doesn't complete a later one" {
+  with_server(() => {
+    expect ask("ann", "REGISTER 7") == "OK 1"
+    expect ask("ann", "OFFER 7 bo") == "OK 2"
+    expect ask("cy", "CANCEL 7 2") == "ERR not_involved"
+    expect ask(each("ann", "bo"), "CANCEL 7 2") == "OK 3"
+    expect ask("ann", "OFFER 7 bo") == "OK 4"
+    expect ask("bo", "ACK 7 2") == "ERR no_such_offer"
+    expect ask("bo", "CANCEL 7 2") == "ERR no_such_offer"
+    expect ask("bo", "STATUS 7") == "OK sealed holder=ann handover=4 to=bo"
+  })
+}

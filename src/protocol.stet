@@ -1,8 +1,8 @@
 // Parses a line into a request. README.md lists the commands.
-import ./names { Item, Seal }
+import ./names { Item, Party, Seal }
 import ./steps { Action }
 
-pub type Request = record(Seal, Action)
+pub type Request = record(Seal, Action) | status(Seal)
 
 pub type BadLine = unknown_command | bad_arguments
 
@@ -17,12 +17,23 @@ pub fn parse(line: [u8]) -> Request fails BadLine {
   words = text.words().list()
   match words[..] {
     ["REGISTER", seal, ..] => :record(parse_seal(seal), :register(parse_items(words[2..])))
-    ["REGISTER", ..] => fail BadLine.bad_arguments
+    ["OFFER", seal, receiver] => :record(parse_seal(seal), :offer(parse_party(receiver)))
+    ["ACK", seal, handover] => :record(parse_seal(seal), :acknowledge(parse_handover(handover)))
+    ["CANCEL", seal, handover] => :record(parse_seal(seal), :cancel(parse_handover(handover)))
+    ["STATUS", seal] => :status(parse_seal(seal))
+    ["REGISTER" | "OFFER" | "ACK" | "CANCEL" | "STATUS", ..] => fail BadLine.bad_arguments
     else => fail BadLine.unknown_command
   }
 }
 
 fn parse_seal(word: Str) -> Seal { names.parse_seal(word) else fail BadLine.bad_arguments }
+
+fn parse_party(word: Str) -> Party { Party.of(word) else fail BadLine.bad_arguments }
+
+fn parse_handover(word: Str) -> Size {
+  number = word.parse_digits(10) else fail BadLine.bad_arguments
+  Size.of(number) else fail BadLine.bad_arguments
+}
 
 fn parse_items(words: [Str]) -> List<Item> {
   items = words.map(word => names.parse_item(word) else fail BadLine.bad_arguments)
@@ -38,3 +49,4 @@ expect parse(
 ) fails :bad_arguments
 
 expect parse(each("", "register 7", "AUTH again")) fails :unknown_command
+expect parse(each("OFFER 7", "OFFER 7 Bo", "ACK 7", "ACK 7 -1", "STATUS 7 8")) fails :bad_arguments

@@ -48,3 +48,8 @@ pub fn Roster.sign_in(self, socket: net.Conn, token: Str) -> auth_throttle.Outco
     :try_later => :try_later
   }
 }
+
+// Only clerks and couriers can hold a pouch.
+pub fn Roster.can_receive(self, party: Party) -> Bool {
+  @roles.get(party) is some(:clerk | :courier)
+}

@@ -7,7 +7,21 @@ pub data Step { at: Moment, party: Party, seal: Seal, action: Action }
 
 pub Step is Bytes
 
-pub type Action = register(items: List<Item>)
+// A handover is known by the number of the step that offered it.
+pub type Action =
+  | register(items: List<Item>)
+  | offer(receiver: Party)
+  | acknowledge(handover: Size)
+  | cancel(handover: Size)
 
 // The client gets "ERR" and the case's name. README.md explains each.
-pub type Refusal = seal_used | item_in_use
+pub type Refusal =
+  | seal_used
+  | item_in_use
+  | unknown_pouch
+  | not_holder
+  | same_party
+  | on_offer
+  | no_such_offer
+  | not_receiver
+  | not_involved

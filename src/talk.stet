@@ -6,7 +6,7 @@ import server/listener
 import ./engine
 import ./protocol { BadLine, Request }
 import ./roster { Caller, Role, Roster }
-import ./steps { Action, Refusal, Step }
+import ./steps { Refusal, Step }
 
 const max_sign_in_size = 1 << 10
 const max_line_size = 64 << 10
@@ -32,7 +32,17 @@ pub fn handle_connection(edit connection: listener.Connection, roster: Roster) {
       continue
     }
 
-    connection.send(respond(caller, request))
+    reply = respond(roster, caller, request) catch e {
+      match e {
+        Refusal(reason) => "ERR {reason.name}"
+        error.Error(failure) => {
+          Log.line("can't serve a request: {failure}")
+          if failure.had_no_effect() { "ERR try_later" } else { "ERR outcome_unknown" }
+        }
+      }
+    }
+
+    connection.send("{reply}\n")
   }
 }
 
@@ -56,26 +66,24 @@ fn sign_in(edit connection: listener.Connection, roster: Roster) -> Caller? {
   none
 }
 
-table may_record(role: Role, action: Action) -> Bool {
-  :clerk or :courier | :register(_) => true
-  :auditor           | _            => false
+table is_allowed(role: Role, request: Request) -> Bool {
+  _                  | :status(_)    => true
+  :clerk or :courier | :record(_, _) => true
+  :auditor           | :record(_, _) => false
 }
 
-fn respond(caller: Caller, request: Request) -> Text {
-  :record(seal, action) = request
-  if not may_record(caller.role, action) { return "ERR forbidden\n" }
+fn respond(roster: Roster, caller: Caller, request: Request) -> Text {
+  if not is_allowed(caller.role, request) { return "ERR forbidden" }
 
-  number = engine.record(Step { at: Clock.now(), party: caller.name, seal, action }) catch e {
-    return match e {
-      Refusal(reason) => "ERR {reason.name}\n"
-      error.Error(failure) => {
-        Log.line("can't record a step: {failure}")
-        if failure.had_no_effect() { "ERR try_later\n" } else { "ERR outcome_unknown\n" }
-      }
+  match request {
+    :record(_, :offer(receiver)) if not roster.can_receive(receiver) => "ERR unknown_receiver"
+    :record(seal, action) =>
+      "OK {engine.record(Step { at: Clock.now(), party: caller.name, seal, action })}"
+    :status(seal) => match engine.look_up(:status(seal)) {
+      :line(line) => "OK {line}"
+      :unknown_pouch => fail Refusal.unknown_pouch
     }
   }
-
-  "OK {number}\n"
 }
 
 // The listener calls this whenever a connection ends, unless handle_connection returned normally.
