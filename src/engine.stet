@@ -2,7 +2,8 @@
 import error
 import server/state_machine
 import ./ledger { Ledger }
-import ./queries { Answer, Query }
+import ./names { Seal }
+import ./queries { Answer, Listing, Page, Query }
 import ./steps { Refusal, Step }
 
 pub shared port Engine = state_machine.Machine<Ledger, Step, Query, Size, Refusal, Answer>
@@ -24,4 +25,18 @@ pub fn record(step: Step) -> Size fails Refusal | error.Error {
   state_machine.execute(Engine, step)
 }
 
-pub fn look_up(query: Query) -> Answer { state_machine.look_up(Engine, query) }
+pub fn status(seal: Seal) -> Text fails Refusal | error.Error {
+  :line(line) = look_up(:status(seal)) else panic("a status is a line")
+  line
+}
+
+pub fn page(listing: Listing, start: Size) -> Page fails Refusal | error.Error {
+  :page(found) = look_up(:page(listing, start)) else panic("a listing comes in pages")
+  found
+}
+
+fn look_up(query: Query) -> Answer {
+  answer = state_machine.look_up(Engine, query)
+  if answer is :unknown_pouch { fail Refusal.unknown_pouch }
+  answer
+}

@@ -12,7 +12,8 @@ pub data Pouch {
   seal: Seal,
   holder: Party,
   items: List<Item>,
-  offer: Offer? = none,  // A handover that awaits its acknowledgement.
+  offer: Offer? = none,    // A handover that awaits its acknowledgement.
+  chain: List<Size> = [],  // The numbers of the steps that concern it, oldest first.
 }
 
 pub type Ledger {
@@ -49,6 +50,8 @@ pub fn Ledger.record(edit self, step: Step) -> Size fails Refusal {
   }
 
   @history.push(step)
+  @pouches.at(@pouches.find(step.seal) else panic("an accepted step has a pouch")).chain
+    .push(number)
   number
 }
 
@@ -107,3 +110,5 @@ fn Pouch.pending(self, handover: Size) -> read Offer {
 // ## Reading
 
 pub fn Ledger.pouch(self, seal: Seal) -> read Pouch? { @pouches.at(try @pouches.find(seal)) }
+
+pub fn Ledger.step(self, number: Size) -> read Step { @history[number - 1] }

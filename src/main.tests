@@ -104,3 +104,49 @@ test "an acknowledgement of a canceled handover doesn't complete a later one" {
     expect ask("bo", "STATUS 7") == "OK sealed holder=ann handover=4 to=bo"
   })
 }
+
+// Returns the lines of a pouch's chain of custody, without their times.
+fn chain(seal: Int) -> List<Text> {
+  lines = ask("ida", "CHAIN {seal}").lines()
+  expect lines[0] == "OK {lines.size - 1}"
+  lines[1..].map(line => {
+    words = line.words().list()
+    "{words[0]} {words[2..].join(" ")}"
+  })
+}
+
+test "a chain of custody has each accepted step, with its time and its party" {
+  with_server(() => {
+    expect ask("ann", "REGISTER 7 memo key") == "OK 1"
+    expect ask("ann", "REGISTER 8") == "OK 2"
+    expect ask("ann", "OFFER 7 cy") == "OK 3"
+    expect ask("cy", "CANCEL 7 3") == "OK 4"
+    expect ask("ann", "OFFER 7 bo") == "OK 5"
+    expect ask("cy", "ACK 7 5") == "ERR not_receiver"
+    expect ask("bo", "ACK 7 5") == "OK 6"
+    listing = ask("ann", "CHAIN 7")
+    expect listing.starts_with("OK 5\n1 2027-03-01T09:0")
+
+    restart(each(false, true))
+    expect ask("ida", "CHAIN 7") == listing
+    expect chain(7) == [
+      "1 ann REGISTER 7 MEMO KEY",
+      "3 ann OFFER 7 cy",
+      "4 cy CANCEL 7 3",
+      "5 ann OFFER 7 bo",
+      "6 bo ACK 7 5",
+    ]
+    expect ask("bo", "CHAIN 7") == "ERR forbidden"
+    expect ask("ida", "CHAIN 9") == "ERR unknown_pouch"
+  })
+}
+
+test "a chain that spans pages arrives whole" {
+  with_server(() => {
+    items = List.filled_by(6_000, i => "ITEM-{i}").join(" ")
+    expect ask("ann", "REGISTER 7 {items}") == "OK 1"
+    expect ask("ann", "OFFER 7 bo") == "OK 2"
+    expect ask("bo", "ACK 7 2") == "OK 3"
+    expect chain(7) == ["1 ann REGISTER 7 {items}", "2 ann OFFER 7 bo", "3 bo ACK 7 2"]
+  })
+}

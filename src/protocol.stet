@@ -1,8 +1,9 @@
 // Parses a line into a request. README.md lists the commands.
 import ./names { Item, Party, Seal }
+import ./queries { Listing }
 import ./steps { Action }
 
-pub type Request = record(Seal, Action) | status(Seal)
+pub type Request = record(Seal, Action) | status(Seal) | list(Listing)
 
 pub type BadLine = unknown_command | bad_arguments
 
@@ -21,7 +22,8 @@ pub fn parse(line: [u8]) -> Request fails BadLine {
     ["ACK", seal, handover] => :record(parse_seal(seal), :acknowledge(parse_handover(handover)))
     ["CANCEL", seal, handover] => :record(parse_seal(seal), :cancel(parse_handover(handover)))
     ["STATUS", seal] => :status(parse_seal(seal))
-    ["REGISTER" | "OFFER" | "ACK" | "CANCEL" | "STATUS", ..] => fail BadLine.bad_arguments
+    ["CHAIN", seal] => :list(:chain(parse_seal(seal)))
+    ["REGISTER" | "OFFER" | "ACK" | "CANCEL" | "STATUS" | "CHAIN", ..] => fail BadLine.bad_arguments
     else => fail BadLine.unknown_command
   }
 }

@@ -1,16 +1,58 @@
 // Answers questions about the ledger, in the protocol's words.
 import ./ledger { Ledger }
-import ./names { Seal }
+import ./names { Item, Seal }
 
-pub type Query = status(Seal)
+// A listing is read a page at a time, so a long one neither holds up the engine nor fills a
+// connection's memory. A page ends with the line that reaches this size.
+const page_size = 32 << 10
 
-pub type Answer = line(Text) | unknown_pouch
+// A listing only grows at its end, and its lines never change. So its pages fit together, whatever
+// is recorded between them.
+pub type Listing = chain(Seal)
+
+pub type Query = status(Seal) | page(Listing, start: Size)
+
+// `total` is the number of lines in the whole listing.
+pub data Page { total: Size, lines: List<Text> }
+
+pub type Answer = line(Text) | page(Page) | unknown_pouch
 
 pub fn answer(ledger: Ledger, query: Query) -> Answer {
   match query {
     :status(seal) => status(ledger, seal)
+    :page(:chain(seal), start) => {
+      pouch = ledger.pouch(seal) else return :unknown_pouch
+      :page(page(pouch.chain.size, start, index => step_line(ledger, pouch.chain[index])))
+    }
   }
 }
+
+fn page(total: Size, start: Size, line_at: fn(Size) -> Text) -> Page {
+  var lines = List<Text>(), size = 0
+  for index in start..total {
+    line = line_at(index)
+    size += line.size
+    lines.push(line)
+    if size >= page_size { break }
+  }
+
+  Page { total, lines }
+}
+
+// A step's number, time and party, and then the request that made it.
+fn step_line(ledger: Ledger, number: Size) -> Text {
+  step = ledger.step(number)
+  request = match step.action {
+    :register(items) => "REGISTER {step.seal}{spaced(items)}"
+    :offer(receiver) => "OFFER {step.seal} {receiver}"
+    :acknowledge(handover) => "ACK {step.seal} {handover}"
+    :cancel(handover) => "CANCEL {step.seal} {handover}"
+  }
+
+  "{number} {step.at} {step.party} {request}"
+}
+
+fn spaced(items: [Item]) -> Text { items.map(item => " {item}").join("") }
 
 fn status(ledger: Ledger, seal: Seal) -> Answer {
   pouch = ledger.pouch(seal) else return :unknown_pouch

@@ -5,6 +5,7 @@ import tasks
 import server/listener
 import ./engine
 import ./protocol { BadLine, Request }
+import ./queries { Listing, Page }
 import ./roster { Caller, Role, Roster }
 import ./steps { Refusal, Step }
 
@@ -34,15 +35,18 @@ pub fn handle_connection(edit connection: listener.Connection, roster: Roster) {
 
     reply = respond(roster, caller, request) catch e {
       match e {
-        Refusal(reason) => "ERR {reason.name}"
+        Refusal(reason) => Reply.line("ERR {reason.name}")
         error.Error(failure) => {
           Log.line("can't serve a request: {failure}")
-          if failure.had_no_effect() { "ERR try_later" } else { "ERR outcome_unknown" }
+          Reply.line(if failure.had_no_effect() { "ERR try_later" } else { "ERR outcome_unknown" })
         }
       }
     }
 
-    connection.send("{reply}\n")
+    match reply {
+      :line(text) => connection.send("{text}\n")
+      :listing(listing, first) => send_listing(edit connection, listing, first)
+    }
   }
 }
 
@@ -66,25 +70,50 @@ fn sign_in(edit connection: listener.Connection, roster: Roster) -> Caller? {
   none
 }
 
+// Listings name the items, which couriers have no need to know.
 table is_allowed(role: Role, request: Request) -> Bool {
   _                  | :status(_)    => true
   :clerk or :courier | :record(_, _) => true
   :auditor           | :record(_, _) => false
+  :clerk or :auditor | :list(_)      => true
+  :courier           | :list(_)      => false
 }
 
-fn respond(roster: Roster, caller: Caller, request: Request) -> Text {
-  if not is_allowed(caller.role, request) { return "ERR forbidden" }
+type Reply = line(Text) | listing(Listing, first: Page)
+
+fn respond(roster: Roster, caller: Caller, request: Request) -> Reply {
+  if not is_allowed(caller.role, request) { return :line("ERR forbidden") }
 
   match request {
-    :record(_, :offer(receiver)) if not roster.can_receive(receiver) => "ERR unknown_receiver"
-    :record(seal, action) =>
-      "OK {engine.record(Step { at: Clock.now(), party: caller.name, seal, action })}"
-    :status(seal) => match engine.look_up(:status(seal)) {
-      :line(line) => "OK {line}"
-      :unknown_pouch => fail Refusal.unknown_pouch
+    :record(_, :offer(receiver)) if not roster.can_receive(receiver) =>
+      :line("ERR unknown_receiver")
+    :record(seal, action) => {
+      number = engine.record(Step { at: Clock.now(), party: caller.name, seal, action })
+      :line("OK {number}")
     }
+    :status(seal) => :line("OK {engine.status(seal)}")
+    :list(listing) => :listing(listing, engine.page(listing, 0))
   }
 }
+
+// Sends the listing as it stood when its first page was read.
+fn send_listing(edit connection: listener.Connection, listing: Listing, first: Page) {
+  connection.send("OK {first.total}\n{as_lines(first.lines)}")
+  var sent = first.lines.size
+  while sent < first.total {
+    page = engine.page(listing, sent) catch e {
+      // It's too late for an ERR, so reset the connection, lest a part be taken for the whole.
+      Log.line("can't finish a listing: {e}")
+      fail listener.EndReason.aborted
+    }
+
+    lines = page.lines.first_items(first.total - sent)
+    connection.send(as_lines(lines))
+    sent += lines.size
+  }
+}
+
+fn as_lines(lines: [Text]) -> Text { lines.map(line => "{line}\n").join("") }
 
 // The listener calls this whenever a connection ends, unless handle_connection returned normally.
 pub fn send_goodbye(socket: net.Conn, reason: listener.EndReason) {
