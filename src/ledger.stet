@@ -2,9 +2,12 @@
 // steps always give the same ledger.
 part saving
 
-import idmap { Id, NamedIdMap }
+import idmap { Groups, Id, NamedIdMap }
 import ./names { Item, Party, Seal }
 import ./steps { Refusal, Step }
+
+// The most pouches that can travel as one, which bounds the work and the memory of a step.
+const max_consignment_size = 10_000
 
 pub data Offer { handover: Size, receiver: Party }
 
@@ -19,6 +22,8 @@ pub data Pouch {
 pub type Ledger {
   // Every pouch that was ever registered. None is removed, so its seal number stays taken.
   pouches: NamedIdMap<Seal, Pouch> = NamedIdMap.new(),
+  // The pouches that are directly inside each pouch.
+  nesting: Groups<Pouch, Pouch> = Groups.new(),
   // Which pouch each item is in.
   packed: Map<Item, Id<Pouch>> = Map(),
   // Every step that was accepted. Step number n is at index n - 1.
@@ -42,17 +47,44 @@ pub fn Ledger.record(edit self, step: Step) -> Size fails Refusal {
   }
 
   number = @history.size + 1
+  if step.action is :register(items) { @register(step.party, step.seal, items) }
+
+  id = @find(step.seal)
+  var concerned = @consignment(id)
   match step.action {
-    :register(items) => @register(step.party, step.seal, items)
-    :offer(receiver) => @offer(step.party, @find(step.seal), Offer { handover: number, receiver })
-    :acknowledge(handover) => @acknowledge(step.party, @find(step.seal), handover)
-    :cancel(handover) => @cancel(step.party, @find(step.seal), handover)
+    :register(_) => {}
+    :nest(outer_seal) => {
+      outer = @find(outer_seal)
+      @nest(step.party, id, outer)
+      concerned.push(outer)
+    }
+    :offer(receiver) => @offer(step.party, id, Offer { handover: number, receiver })
+    :acknowledge(handover) => @acknowledge(step.party, id, handover)
+    :cancel(handover) => @cancel(step.party, id, handover)
   }
 
   @history.push(step)
-  @pouches.at(@pouches.find(step.seal) else panic("an accepted step has a pouch")).chain
-    .push(number)
+  for each in concerned { @pouches.at(each).chain.push(number) }
   number
+}
+
+// A pouch, and every pouch that's inside it at any depth.
+fn Ledger.consignment(self, top: Id<Pouch>) -> List<Id<Pouch>> {
+  var found: List<Id<Pouch>> = [top], opened = 0
+  while opened < found.size {
+    found.extend(@nesting.members_of(found[opened]))
+    opened += 1
+  }
+
+  found
+}
+
+// A party can only do something with a pouch that's in their own hands, and not promised to anyone.
+fn Ledger.check_in_hand(self, party: Party, id: Id<Pouch>) {
+  pouch = @pouches.at(id)
+  if pouch.holder != party { fail Refusal.not_holder }
+  if @nesting.owner_of(id) is not none { fail Refusal.nested }
+  if pouch.offer is not none { fail Refusal.on_offer }
 }
 
 fn Ledger.find(self, seal: Seal) -> Id<Pouch> {
@@ -73,23 +105,34 @@ fn Ledger.add(edit self, pouch: Pouch) {
   for item in pouch.items { @packed[item] = id }
 }
 
+// ## Nesting
+
+// Neither pouch is inside another, so no pouch can end up inside itself.
+fn Ledger.nest(edit self, party: Party, inner: Id<Pouch>, outer: Id<Pouch>) {
+  if inner == outer { fail Refusal.same_pouch }
+  @check_in_hand(party, inner)
+  @check_in_hand(party, outer)
+  if @consignment(inner).size + @consignment(outer).size > max_consignment_size {
+    fail Refusal.too_many_pouches
+  }
+
+  @nesting.put(outer, inner)
+}
+
 // ## Handovers
 
 fn Ledger.offer(edit self, party: Party, id: Id<Pouch>, offer: Offer) {
-  edit pouch = @pouches.at(id)
-  if pouch.holder != party { fail Refusal.not_holder }
-  if pouch.offer is not none { fail Refusal.on_offer }
+  @check_in_hand(party, id)
   if offer.receiver == party { fail Refusal.same_party }
 
-  pouch.offer = offer
+  @pouches.at(id).offer = offer
 }
 
 fn Ledger.acknowledge(edit self, party: Party, id: Id<Pouch>, handover: Size) {
-  edit pouch = @pouches.at(id)
-  if pouch.pending(handover).receiver != party { fail Refusal.not_receiver }
+  if @pouches.at(id).pending(handover).receiver != party { fail Refusal.not_receiver }
 
-  pouch.offer = none
-  pouch.holder = party
+  @pouches.at(id).offer = none
+  for each in @consignment(id) { @pouches.at(each).holder = party }
 }
 
 // The holder may withdraw an offer, and the receiver may decline it.
@@ -110,5 +153,10 @@ fn Pouch.pending(self, handover: Size) -> read Offer {
 // ## Reading
 
 pub fn Ledger.pouch(self, seal: Seal) -> read Pouch? { @pouches.at(try @pouches.find(seal)) }
+
+// The pouch that this one is directly inside.
+pub fn Ledger.outer_seal(self, seal: Seal) -> Seal? {
+  @pouches.at(try @nesting.owner_of(try @pouches.find(seal))).seal
+}
 
 pub fn Ledger.step(self, number: Size) -> read Step { @history[number - 1] }

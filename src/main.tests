@@ -150,3 +150,53 @@ test "a chain that spans pages arrives whole" {
     expect chain(7) == ["1 ann REGISTER 7 {items}", "2 ann OFFER 7 bo", "3 bo ACK 7 2"]
   })
 }
+
+// Takes steps that all have to be accepted. Each is a party and then a request.
+fn given(steps: [Str]) {
+  for step in steps {
+    (party, request) = step.cut(' ')
+    expect ask(party, request else "").starts_with("OK ")
+  }
+}
+
+// Steps 1 to 5, after which Ann holds pouch 1, which holds 2, which holds 3.
+fn given_three_nested() {
+  given([
+    "ann REGISTER 3 key",
+    "ann REGISTER 2 memo",
+    "ann REGISTER 1 map",
+    "ann NEST 3 2",
+    "ann NEST 2 1",
+  ])
+}
+
+test "nested pouches travel with the outermost, and their chains show it" {
+  with_server(() => {
+    given_three_nested()
+    restart(each(false, true))
+    expect ask("ann", "OFFER 3 bo") == "ERR nested"
+    given(["ann OFFER 1 bo", "bo ACK 1 6"])
+    expect ask("ida", "STATUS 3") == "OK sealed holder=bo inside=2"
+    expect chain(3) == [
+      "1 ann REGISTER 3 KEY",
+      "4 ann NEST 3 2",
+      "5 ann NEST 2 1",
+      "6 ann OFFER 1 bo",
+      "7 bo ACK 1 6",
+    ]
+    expect chain(1)
+      == ["3 ann REGISTER 1 MAP", "5 ann NEST 2 1", "6 ann OFFER 1 bo", "7 bo ACK 1 6"]
+  })
+}
+
+test "nesting can't make a loop, move a pouch out of another, or change what's on offer" {
+  with_server(() => {
+    given_three_nested()
+    given(["ann REGISTER 4", "bo REGISTER 5", "ann REGISTER 6", "ann OFFER 6 bo"])
+    expect ask("ann", "NEST 1 1") == "ERR same_pouch"
+    expect ask("ann", "NEST 1 9") == "ERR unknown_pouch"
+    for pair in ["1 3", "3 4"] { expect ask("ann", "NEST {pair}") == "ERR nested" }
+    for pair in ["4 5", "5 4"] { expect ask("ann", "NEST {pair}") == "ERR not_holder" }
+    for pair in ["4 6", "6 4"] { expect ask("ann", "NEST {pair}") == "ERR on_offer" }
+  })
+}

@@ -18,12 +18,14 @@ pub fn parse(line: [u8]) -> Request fails BadLine {
   words = text.words().list()
   match words[..] {
     ["REGISTER", seal, ..] => :record(parse_seal(seal), :register(parse_items(words[2..])))
+    ["NEST", inner, outer] => :record(parse_seal(inner), :nest(parse_seal(outer)))
     ["OFFER", seal, receiver] => :record(parse_seal(seal), :offer(parse_party(receiver)))
     ["ACK", seal, handover] => :record(parse_seal(seal), :acknowledge(parse_handover(handover)))
     ["CANCEL", seal, handover] => :record(parse_seal(seal), :cancel(parse_handover(handover)))
     ["STATUS", seal] => :status(parse_seal(seal))
     ["CHAIN", seal] => :list(:chain(parse_seal(seal)))
-    ["REGISTER" | "OFFER" | "ACK" | "CANCEL" | "STATUS" | "CHAIN", ..] => fail BadLine.bad_arguments
+    ["REGISTER" | "NEST" | "OFFER" | "ACK" | "CANCEL" | "STATUS" | "CHAIN", ..] =>
+      fail BadLine.bad_arguments
     else => fail BadLine.unknown_command
   }
 }

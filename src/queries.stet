@@ -44,6 +44,7 @@ fn step_line(ledger: Ledger, number: Size) -> Text {
   step = ledger.step(number)
   request = match step.action {
     :register(items) => "REGISTER {step.seal}{spaced(items)}"
+    :nest(outer) => "NEST {step.seal} {outer}"
     :offer(receiver) => "OFFER {step.seal} {receiver}"
     :acknowledge(handover) => "ACK {step.seal} {handover}"
     :cancel(handover) => "CANCEL {step.seal} {handover}"
@@ -57,6 +58,7 @@ fn spaced(items: [Item]) -> Text { items.map(item => " {item}").join("") }
 fn status(ledger: Ledger, seal: Seal) -> Answer {
   pouch = ledger.pouch(seal) else return :unknown_pouch
   var line = "sealed holder={pouch.holder}"
+  if ledger.outer_seal(seal) is some(outer) { line.add(" inside={outer}") }
   if pouch.offer is some(offer) { line.add(" handover={offer.handover} to={offer.receiver}") }
   :line(line)
 }

@@ -4,7 +4,7 @@ part of ledger
 import bytes { Bytes }
 import server/state_machine
 
-pub type SavedRow = step(Step) | pouch(Pouch)
+pub type SavedRow = step(Step) | pouch(Pouch) | nested(inner: Seal, outer: Seal)
 
 pub SavedRow is Bytes
 
@@ -14,12 +14,20 @@ pub Ledger is state_machine.InRows {
   fn each_row(self, save: fn(take SavedRow)) {
     for step in @history { save(:step(step)) }
     for pouch in @pouches.by_id.values { save(:pouch(pouch)) }
+    for pouch in @pouches.by_id.values {
+      if @outer_seal(pouch.seal) is some(outer) { save(:nested(pouch.seal, outer)) }
+    }
   }
 
   fn restore(edit self, row: SavedRow) {
     match row {
       :step(step) => @history.push(step)
       :pouch(pouch) => @add(pouch)
+      :nested(inner, outer) => @nesting.put(@saved_id(outer), @saved_id(inner))
     }
   }
+}
+
+fn Ledger.saved_id(self, seal: Seal) -> Id<Pouch> {
+  @pouches.find(seal) else panic("a pouch is saved before the rows that name it")
 }

@@ -10,6 +10,7 @@ pub Step is Bytes
 // A handover is known by the number of the step that offered it.
 pub type Action =
   | register(items: List<Item>)
+  | nest(outer: Seal)
   | offer(receiver: Party)
   | acknowledge(handover: Size)
   | cancel(handover: Size)
@@ -20,6 +21,9 @@ pub type Refusal =
   | item_in_use
   | unknown_pouch
   | not_holder
+  | nested
+  | same_pouch
+  | too_many_pouches
   | same_party
   | on_offer
   | no_such_offer
