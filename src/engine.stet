@@ -14,11 +14,15 @@ pub fn run(folder: Path, serve: concurrent fn() fails error.Error) {
     Engine,
     folder,
     Ledger.new,
+    state_machine.Config<Step> { may_grow: can_wait_for_memory },
     execute: (edit ledger, step) => ledger.record(step),
     look_up: queries.answer,
     serve: serve,
   )
 }
+
+// When memory is short, a broken seal can still be reported, since each can be only once.
+fn can_wait_for_memory(step: Step) -> Bool { step.action is not :report_broken }
 
 // Returns the step's number.
 pub fn record(step: Step) -> Size fails Refusal | error.Error {

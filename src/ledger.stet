@@ -11,12 +11,18 @@ const max_consignment_size = 10_000
 
 pub data Offer { handover: Size, receiver: Party }
 
+// `broken_seal` is the seal whose report quarantined the pouch. An item is quarantined when the
+// pouch that it's in is.
+pub type Condition = sealed | quarantined(broken_seal: Seal)
+
 pub data Pouch {
   seal: Seal,
   holder: Party,
   items: List<Item>,
-  offer: Offer? = none,    // A handover that awaits its acknowledgement.
-  chain: List<Size> = [],  // The numbers of the steps that concern it, oldest first.
+  condition: Condition = :sealed,
+  is_reported: Bool = false,  // Whether its own seal has been reported broken.
+  offer: Offer? = none,       // A handover that awaits its acknowledgement.
+  chain: List<Size> = [],     // The numbers of the steps that concern it, oldest first.
 }
 
 pub type Ledger {
@@ -28,6 +34,8 @@ pub type Ledger {
   packed: Map<Item, Id<Pouch>> = Map(),
   // Every step that was accepted. Step number n is at index n - 1.
   history: List<Step> = [],
+  // The seals of the quarantined pouches, in the order that they were quarantined.
+  pub readonly quarantine: List<Seal> = [],
 }
 
 pub fn Ledger.new() -> Ledger { Ledger {} }
@@ -61,6 +69,7 @@ pub fn Ledger.record(edit self, step: Step) -> Size fails Refusal {
     :offer(receiver) => @offer(step.party, id, Offer { handover: number, receiver })
     :acknowledge(handover) => @acknowledge(step.party, id, handover)
     :cancel(handover) => @cancel(step.party, id, handover)
+    :report_broken => @report_broken(id)
   }
 
   @history.push(step)
@@ -91,6 +100,16 @@ fn Ledger.find(self, seal: Seal) -> Id<Pouch> {
   @pouches.find(seal) else fail Refusal.unknown_pouch
 }
 
+// Whatever is inside a pouch would move with it, so all of that has to be out of quarantine too.
+fn Ledger.check_free_to_move(self, id: Id<Pouch>) {
+  if @pouches.at(id).is_quarantined() { fail Refusal.quarantined }
+  if @consignment(id).any(each => @pouches.at(each).is_quarantined()) {
+    fail Refusal.encloses_quarantined
+  }
+}
+
+fn Pouch.is_quarantined(self) -> Bool { @condition is :quarantined(_) }
+
 // ## Registering
 
 fn Ledger.register(edit self, party: Party, seal: Seal, items: List<Item>) {
@@ -112,6 +131,8 @@ fn Ledger.nest(edit self, party: Party, inner: Id<Pouch>, outer: Id<Pouch>) {
   if inner == outer { fail Refusal.same_pouch }
   @check_in_hand(party, inner)
   @check_in_hand(party, outer)
+  @check_free_to_move(inner)
+  @check_free_to_move(outer)
   if @consignment(inner).size + @consignment(outer).size > max_consignment_size {
     fail Refusal.too_many_pouches
   }
@@ -124,12 +145,14 @@ fn Ledger.nest(edit self, party: Party, inner: Id<Pouch>, outer: Id<Pouch>) {
 fn Ledger.offer(edit self, party: Party, id: Id<Pouch>, offer: Offer) {
   @check_in_hand(party, id)
   if offer.receiver == party { fail Refusal.same_party }
+  @check_free_to_move(id)
 
   @pouches.at(id).offer = offer
 }
 
 fn Ledger.acknowledge(edit self, party: Party, id: Id<Pouch>, handover: Size) {
   if @pouches.at(id).pending(handover).receiver != party { fail Refusal.not_receiver }
+  @check_free_to_move(id)  // A seal may have been reported broken since the offer.
 
   @pouches.at(id).offer = none
   for each in @consignment(id) { @pouches.at(each).holder = party }
@@ -148,6 +171,22 @@ fn Ledger.cancel(edit self, party: Party, id: Id<Pouch>, handover: Size) {
 fn Pouch.pending(self, handover: Size) -> read Offer {
   if @offer is some(offer) and offer.handover == handover { return offer }
   fail Refusal.no_such_offer
+}
+
+// ## Broken seals
+
+fn Ledger.report_broken(edit self, id: Id<Pouch>) {
+  if @pouches.at(id).is_reported { fail Refusal.already_reported }
+
+  @pouches.at(id).is_reported = true
+  broken_seal = @pouches.at(id).seal
+  for each in @consignment(id) {
+    edit pouch = @pouches.at(each)
+    if not pouch.is_quarantined() {
+      pouch.condition = :quarantined(broken_seal)
+      @quarantine.push(pouch.seal)
+    }
+  }
 }
 
 // ## Reading

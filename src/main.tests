@@ -200,3 +200,47 @@ test "nesting can't make a loop, move a pouch out of another, or change what's o
     for pair in ["4 6", "6 4"] { expect ask("ann", "NEST {pair}") == "ERR on_offer" }
   })
 }
+
+test "a broken seal quarantines all that it encloses, at any depth, and nothing else" {
+  with_server(() => {
+    given_three_nested()
+    given(["ann REGISTER 4 book"])
+    expect ask("ida", "QUARANTINE") == "OK 0"
+    expect ask(each("ann", "cy", "ida"), "BROKEN 1") == "OK 7"
+
+    restart(each(false, true))
+    expect ask("ida", "QUARANTINE") == "OK 3\n1 ann 1 MAP\n2 ann 1 MEMO\n3 ann 1 KEY"
+    expect ask("bo", "QUARANTINE") == "ERR forbidden"
+    expect ask("bo", "STATUS 3") == "OK quarantined holder=ann broken=1 inside=2"
+    expect ask("bo", "STATUS 4") == "OK sealed holder=ann"
+    expect ask("bo", "BROKEN 1") == "ERR already_reported"
+
+    // A second broken seal is news, even though its pouch is in quarantine already.
+    expect ask("bo", "BROKEN 3") == "OK 8"
+    expect chain(3).last() == "8 bo BROKEN 3"
+    expect ask("ida", "QUARANTINE").starts_with("OK 3\n")
+  })
+}
+
+test "nothing in quarantine can be offered, put in another pouch or repacked" {
+  with_server(() => {
+    given(["ann REGISTER 1 memo", "ann REGISTER 2", "ann BROKEN 1"])
+    for request in ["OFFER 1 bo", "NEST 1 2", "NEST 2 1"] {
+      expect ask("ann", request) == "ERR quarantined"
+    }
+
+    expect ask("ann", "REGISTER 3 memo") == "ERR item_in_use"
+  })
+}
+
+test "a seal that's broken after an offer stops the handover, however deep it is" {
+  with_server(() => {
+    (seal, refusal) = each((1, "ERR quarantined"), (3, "ERR encloses_quarantined"))
+    given_three_nested()
+    given(["ann OFFER 1 bo", "bo BROKEN {seal}"])
+    expect ask("bo", "ACK 1 6") == refusal
+    given(["bo CANCEL 1 6"])
+    expect ask("ann", "OFFER 1 cy") == refusal
+    expect ask("bo", "STATUS 3") == "OK quarantined holder=ann broken={seal} inside=2"
+  })
+}

@@ -22,12 +22,18 @@ pub fn parse(line: [u8]) -> Request fails BadLine {
     ["OFFER", seal, receiver] => :record(parse_seal(seal), :offer(parse_party(receiver)))
     ["ACK", seal, handover] => :record(parse_seal(seal), :acknowledge(parse_handover(handover)))
     ["CANCEL", seal, handover] => :record(parse_seal(seal), :cancel(parse_handover(handover)))
+    ["BROKEN", seal] => :record(parse_seal(seal), :report_broken)
     ["STATUS", seal] => :status(parse_seal(seal))
     ["CHAIN", seal] => :list(:chain(parse_seal(seal)))
-    ["REGISTER" | "NEST" | "OFFER" | "ACK" | "CANCEL" | "STATUS" | "CHAIN", ..] =>
-      fail BadLine.bad_arguments
+    ["QUARANTINE"] => :list(:quarantine)
+    [word, ..] if is_command(word) => fail BadLine.bad_arguments
     else => fail BadLine.unknown_command
   }
+}
+
+fn is_command(word: Str) -> Bool {
+  word is "REGISTER" | "NEST" | "OFFER" | "ACK" | "CANCEL" | "BROKEN" | "STATUS" | "CHAIN"
+    | "QUARANTINE"
 }
 
 fn parse_seal(word: Str) -> Seal { names.parse_seal(word) else fail BadLine.bad_arguments }

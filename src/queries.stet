@@ -8,7 +8,7 @@ const page_size = 32 << 10
 
 // A listing only grows at its end, and its lines never change. So its pages fit together, whatever
 // is recorded between them.
-pub type Listing = chain(Seal)
+pub type Listing = chain(Seal) | quarantine
 
 pub type Query = status(Seal) | page(Listing, start: Size)
 
@@ -24,6 +24,13 @@ pub fn answer(ledger: Ledger, query: Query) -> Answer {
       pouch = ledger.pouch(seal) else return :unknown_pouch
       :page(page(pouch.chain.size, start, index => step_line(ledger, pouch.chain[index])))
     }
+    :page(:quarantine, start) => :page(
+      page(
+        ledger.quarantine.size,
+        start,
+        index => quarantine_line(ledger, ledger.quarantine[index]),
+      )
+    )
   }
 }
 
@@ -48,16 +55,28 @@ fn step_line(ledger: Ledger, number: Size) -> Text {
     :offer(receiver) => "OFFER {step.seal} {receiver}"
     :acknowledge(handover) => "ACK {step.seal} {handover}"
     :cancel(handover) => "CANCEL {step.seal} {handover}"
+    :report_broken => "BROKEN {step.seal}"
   }
 
   "{number} {step.at} {step.party} {request}"
+}
+
+// A quarantined pouch's seal, its holder, the seal that was broken, and then its items.
+fn quarantine_line(ledger: Ledger, seal: Seal) -> Text {
+  pouch = ledger.pouch(seal) else panic("the quarantine lists registered pouches")
+  :quarantined(broken_seal) = pouch.condition else panic("a quarantine never ends")
+  "{seal} {pouch.holder} {broken_seal}{spaced(pouch.items)}"
 }
 
 fn spaced(items: [Item]) -> Text { items.map(item => " {item}").join("") }
 
 fn status(ledger: Ledger, seal: Seal) -> Answer {
   pouch = ledger.pouch(seal) else return :unknown_pouch
-  var line = "sealed holder={pouch.holder}"
+  var line = match pouch.condition {
+    :sealed => "sealed holder={pouch.holder}"
+    :quarantined(broken_seal) => "quarantined holder={pouch.holder} broken={broken_seal}"
+  }
+
   if ledger.outer_seal(seal) is some(outer) { line.add(" inside={outer}") }
   if pouch.offer is some(offer) { line.add(" handover={offer.handover} to={offer.receiver}") }
   :line(line)

@@ -4,7 +4,7 @@ part of ledger
 import bytes { Bytes }
 import server/state_machine
 
-pub type SavedRow = step(Step) | pouch(Pouch) | nested(inner: Seal, outer: Seal)
+pub type SavedRow = step(Step) | pouch(Pouch) | nested(inner: Seal, outer: Seal) | quarantined(Seal)
 
 pub SavedRow is Bytes
 
@@ -17,6 +17,8 @@ pub Ledger is state_machine.InRows {
     for pouch in @pouches.by_id.values {
       if @outer_seal(pouch.seal) is some(outer) { save(:nested(pouch.seal, outer)) }
     }
+
+    for seal in @quarantine { save(:quarantined(seal)) }
   }
 
   fn restore(edit self, row: SavedRow) {
@@ -24,6 +26,7 @@ pub Ledger is state_machine.InRows {
       :step(step) => @history.push(step)
       :pouch(pouch) => @add(pouch)
       :nested(inner, outer) => @nesting.put(@saved_id(outer), @saved_id(inner))
+      :quarantined(seal) => @quarantine.push(seal)
     }
   }
 }

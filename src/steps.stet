@@ -14,6 +14,7 @@ pub type Action =
   | offer(receiver: Party)
   | acknowledge(handover: Size)
   | cancel(handover: Size)
+  | report_broken
 
 // The client gets "ERR" and the case's name. README.md explains each.
 pub type Refusal =
@@ -29,3 +30,6 @@ pub type Refusal =
   | no_such_offer
   | not_receiver
   | not_involved
+  | quarantined
+  | encloses_quarantined
+  | already_reported

@@ -72,11 +72,12 @@ fn sign_in(edit connection: listener.Connection, roster: Roster) -> Caller? {
 
 // Listings name the items, which couriers have no need to know.
 table is_allowed(role: Role, request: Request) -> Bool {
-  _                  | :status(_)    => true
-  :clerk or :courier | :record(_, _) => true
-  :auditor           | :record(_, _) => false
-  :clerk or :auditor | :list(_)      => true
-  :courier           | :list(_)      => false
+  _                  | :status(_)                 => true
+  _                  | :record(_, :report_broken) => true
+  :clerk or :courier | :record(_, _)              => true
+  :auditor           | :record(_, _)              => false
+  :clerk or :auditor | :list(_)                   => true
+  :courier           | :list(_)                   => false
 }
 
 type Reply = line(Text) | listing(Listing, first: Page)
