@@ -13,7 +13,7 @@ pub data Offer { handover: Size, receiver: Party }
 
 // `broken_seal` is the seal whose report quarantined the pouch. An item is quarantined when the
 // pouch that it's in is.
-pub type Condition = sealed | quarantined(broken_seal: Seal)
+pub type Condition = sealed | quarantined(broken_seal: Seal) | closed
 
 pub data Pouch {
   seal: Seal,
@@ -30,7 +30,7 @@ pub type Ledger {
   pouches: NamedIdMap<Seal, Pouch> = NamedIdMap.new(),
   // The pouches that are directly inside each pouch.
   nesting: Groups<Pouch, Pouch> = Groups.new(),
-  // Which pouch each item is in.
+  // Which pouch each item is in, until that's closed out.
   packed: Map<Item, Id<Pouch>> = Map(),
   // Every step that was accepted. Step number n is at index n - 1.
   history: List<Step> = [],
@@ -70,6 +70,7 @@ pub fn Ledger.record(edit self, step: Step) -> Size fails Refusal {
     :acknowledge(handover) => @acknowledge(step.party, id, handover)
     :cancel(handover) => @cancel(step.party, id, handover)
     :report_broken => @report_broken(id)
+    :close => @close(step.party, id)
   }
 
   @history.push(step)
@@ -96,8 +97,11 @@ fn Ledger.check_in_hand(self, party: Party, id: Id<Pouch>) {
   if pouch.offer is not none { fail Refusal.on_offer }
 }
 
+// Finds a pouch whose journey isn't over.
 fn Ledger.find(self, seal: Seal) -> Id<Pouch> {
-  @pouches.find(seal) else fail Refusal.unknown_pouch
+  id = @pouches.find(seal) else fail Refusal.unknown_pouch
+  if @pouches.at(id).condition is :closed { fail Refusal.closed }
+  id
 }
 
 // Whatever is inside a pouch would move with it, so all of that has to be out of quarantine too.
@@ -121,6 +125,7 @@ fn Ledger.register(edit self, party: Party, seal: Seal, items: List<Item>) {
 
 fn Ledger.add(edit self, pouch: Pouch) {
   id = @pouches.add(pouch.seal, pouch) else panic("the seal number is new")
+  if pouch.condition is :closed { return }
   for item in pouch.items { @packed[item] = id }
 }
 
@@ -187,6 +192,19 @@ fn Ledger.report_broken(edit self, id: Id<Pouch>) {
       @quarantine.push(pouch.seal)
     }
   }
+}
+
+// ## Closing out
+
+// The pouch's items are delivered. The pouches that were directly inside it stay as they are, with
+// the same holder, and can travel on.
+fn Ledger.close(edit self, party: Party, id: Id<Pouch>) {
+  @check_in_hand(party, id)
+  if @pouches.at(id).is_quarantined() { fail Refusal.quarantined }
+
+  _ = @nesting.remove_owner(id)
+  for item in @pouches.at(id).items { _ = @packed.swap_remove(item) }
+  @pouches.at(id).condition = :closed
 }
 
 // ## Reading

@@ -244,3 +244,39 @@ test "a seal that's broken after an offer stops the handover, however deep it is
     expect ask("bo", "STATUS 3") == "OK quarantined holder=ann broken={seal} inside=2"
   })
 }
+
+test "closing out frees a pouch's contents, but never its seal number" {
+  with_server(() => {
+    given_three_nested()
+    given(["ann OFFER 1 bo", "bo ACK 1 6", "bo OFFER 1 eve"])
+    expect ask("bo", "CLOSE 1") == "ERR forbidden"
+    expect ask("eve", "CLOSE 1") == "ERR not_holder"
+    given(["eve ACK 1 8"])
+    expect ask("eve", "CLOSE 2") == "ERR nested"
+    expect ask("eve", "CLOSE 1") == "OK 10"
+
+    restart(each(false, true))
+    expect ask("eve", "REGISTER 1") == "ERR seal_used"
+    for request in ["OFFER 1 bo", "NEST 2 1", "NEST 1 2", "BROKEN 1", "CLOSE 1"] {
+      expect ask("eve", request) == "ERR closed"
+    }
+
+    expect ask("ida", "STATUS 1") == "OK closed holder=eve"
+    expect ask("ida", "STATUS 2") == "OK sealed holder=eve"
+    expect ask("ida", "STATUS 3") == "OK sealed holder=eve inside=2"
+    expect chain(1).last() == "10 eve CLOSE 1" and chain(2).last() == "10 eve CLOSE 1"
+    expect ask("eve", "REGISTER 4 memo") == "ERR item_in_use"
+    given(["eve REGISTER 4 map", "eve OFFER 2 cy"])
+  })
+}
+
+test "closing out is no way out of quarantine" {
+  with_server(() => {
+    given_three_nested()
+    given(["ann BROKEN 2", "ann CLOSE 1"])
+    expect ask("ann", "CLOSE 2") == "ERR quarantined"
+    expect ask("ann", "OFFER 2 bo") == "ERR quarantined"
+    expect ask("ann", "REGISTER 4 key") == "ERR item_in_use"
+    expect ask("ida", "QUARANTINE") == "OK 2\n2 ann 2 MEMO\n3 ann 2 KEY"
+  })
+}

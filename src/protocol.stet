@@ -23,6 +23,7 @@ pub fn parse(line: [u8]) -> Request fails BadLine {
     ["ACK", seal, handover] => :record(parse_seal(seal), :acknowledge(parse_handover(handover)))
     ["CANCEL", seal, handover] => :record(parse_seal(seal), :cancel(parse_handover(handover)))
     ["BROKEN", seal] => :record(parse_seal(seal), :report_broken)
+    ["CLOSE", seal] => :record(parse_seal(seal), :close)
     ["STATUS", seal] => :status(parse_seal(seal))
     ["CHAIN", seal] => :list(:chain(parse_seal(seal)))
     ["QUARANTINE"] => :list(:quarantine)
@@ -32,7 +33,7 @@ pub fn parse(line: [u8]) -> Request fails BadLine {
 }
 
 fn is_command(word: Str) -> Bool {
-  word is "REGISTER" | "NEST" | "OFFER" | "ACK" | "CANCEL" | "BROKEN" | "STATUS" | "CHAIN"
+  word is "REGISTER" | "NEST" | "OFFER" | "ACK" | "CANCEL" | "BROKEN" | "CLOSE" | "STATUS" | "CHAIN"
     | "QUARANTINE"
 }
 

@@ -56,6 +56,7 @@ fn step_line(ledger: Ledger, number: Size) -> Text {
     :acknowledge(handover) => "ACK {step.seal} {handover}"
     :cancel(handover) => "CANCEL {step.seal} {handover}"
     :report_broken => "BROKEN {step.seal}"
+    :close => "CLOSE {step.seal}"
   }
 
   "{number} {step.at} {step.party} {request}"
@@ -75,6 +76,7 @@ fn status(ledger: Ledger, seal: Seal) -> Answer {
   var line = match pouch.condition {
     :sealed => "sealed holder={pouch.holder}"
     :quarantined(broken_seal) => "quarantined holder={pouch.holder} broken={broken_seal}"
+    :closed => "closed holder={pouch.holder}"
   }
 
   if ledger.outer_seal(seal) is some(outer) { line.add(" inside={outer}") }

@@ -15,12 +15,14 @@ pub type Action =
   | acknowledge(handover: Size)
   | cancel(handover: Size)
   | report_broken
+  | close
 
 // The client gets "ERR" and the case's name. README.md explains each.
 pub type Refusal =
   | seal_used
   | item_in_use
   | unknown_pouch
+  | closed
   | not_holder
   | nested
   | same_pouch

@@ -74,6 +74,7 @@ fn sign_in(edit connection: listener.Connection, roster: Roster) -> Caller? {
 table is_allowed(role: Role, request: Request) -> Bool {
   _                  | :status(_)                 => true
   _                  | :record(_, :report_broken) => true
+  :courier           | :record(_, :close)         => false
   :clerk or :courier | :record(_, _)              => true
   :auditor           | :record(_, _)              => false
   :clerk or :auditor | :list(_)                   => true
