@@ -1,5 +1,7 @@
 // These tests run the real main on a simulated network, disk and clock.
+import random
 import server/scenarios { power_loss, send_sigterm, start, write_bytes }
+import ./model { Model }
 
 with scenarios
 
@@ -278,5 +280,36 @@ test "closing out is no way out of quarantine" {
     expect ask("ann", "OFFER 2 bo") == "ERR quarantined"
     expect ask("ann", "REGISTER 4 key") == "ERR item_in_use"
     expect ask("ida", "QUARANTINE") == "OK 2\n2 ann 2 MEMO\n3 ann 2 KEY"
+  })
+}
+
+// The model doesn't say why it refuses a step. The examples above test that.
+fn without_reason(reply: Str) -> Text {
+  if reply.starts_with("ERR ") { "ERR" } else { reply }
+}
+
+fn expect_same_ledger(model: Model) {
+  for seal in model.seals() {
+    expect ask("ida", "STATUS {seal}") == model.status(seal)
+    expect chain(seal) == model.chain(seal)
+  }
+
+  expect ask("ida", "QUARANTINE").lines()[1..].map(line => copy line).sorted() == model.quarantine()
+}
+
+test "the server agrees with a plain model, through restarts" (seed: u64) {
+  set_time_limit(120s)
+  with_server(() => {
+    var model = Model {}, rng = random.new(seed)
+    for _ in 0..3 {
+      for _ in 0..40 {
+        (party, request) = model.invent(edit rng)
+        expect without_reason(ask(party, request)) == model.apply(party, request)
+      }
+
+      restart(rng.below(2) == 0)
+    }
+
+    expect_same_ledger(model)
   })
 }

@@ -1,0 +1,167 @@
+// A slow, plain ledger to compare the server with, written from README.md. It shares no code with
+// the server, and works out holders and quarantine by looking outward, where the server stores
+// them.
+import random
+
+data Bag {
+  seal: Int,
+  items: List<Text>,
+  holder: Text,  // Only up to date while it's inside no other.
+  outer: Int? = none,
+  offer: (Int, Text)? = none,
+  is_broken: Bool = false,
+  is_closed: Bool = false,
+  chain: List<Text> = [],
+}
+
+pub data Model { bags: List<Bag> = [], steps: Int = 0 }
+
+const clerks: List<Text> = ["ann", "eve"]
+const handlers: List<Text> = ["ann", "eve", "bo", "cy"]
+
+fn Model.bag(self, seal: Int) -> edit Bag? { @bags.first_where(bag => bag.seal == seal) }
+
+// The pouch, and then each that's around it.
+fn Model.outward(self, bag: Bag) -> List<Bag> {
+  if @bag(bag.outer else -1) is some(outer) { [copy bag] + @outward(outer) } else { [bag] }
+}
+
+fn Model.is_within(self, bag: Bag, seal: Int) -> Bool { @outward(bag).any(it => it.seal == seal) }
+
+fn Model.holder(self, bag: Bag) -> Text { @outward(bag).reversed()[0].holder }
+
+fn Model.is_quarantined(self, bag: Bag) -> Bool { @outward(bag).any(it => it.is_broken) }
+
+fn Model.can_move(self, seal: Int) -> Bool {
+  not @bags.any(bag => @is_within(bag, seal) and @is_quarantined(bag))
+}
+
+fn Model.has_in_hand(self, party: Str, seal: Int) -> Bool {
+  @bag(seal) is some(bag)
+    and not bag.is_closed
+    and bag.outer is none
+    and bag.offer is none
+    and bag.holder == party
+}
+
+fn number(word: Str) -> Int { word.to_int() else panic("a test's request is well formed") }
+
+fn Model.allows(self, party: Str, words: [Str]) -> Bool {
+  seal = number(words[1])
+  if words[0] == "REGISTER" {
+    is_taken = @bags.any(bag => not bag.is_closed and words[2..].any(it => bag.items.has(it)))
+    return handlers.has(party) and @bag(seal) is none and not is_taken
+  }
+
+  bag = @bag(seal) else return false
+  match words {
+    ["NEST", _, word] => {
+      outer = number(word)
+      seal != outer and [seal, outer].all(it => @has_in_hand(party, it) and @can_move(it))
+    }
+    ["OFFER", _, to] =>
+      @has_in_hand(party, seal) and @can_move(seal) and to != party and handlers.has(to)
+    ["ACK", _, handover] =>
+      bag.offer is some((n, to)) and n == number(handover) and to == party and @can_move(seal)
+    ["CANCEL", _, handover] =>
+      bag.offer is some((n, to)) and n == number(handover) and (party == to or party == bag.holder)
+    ["BROKEN", _] => not bag.is_closed and not bag.is_broken
+    ["CLOSE", _] => clerks.has(party) and @has_in_hand(party, seal) and not @is_quarantined(bag)
+    else => panic("not a step")
+  }
+}
+
+// Returns the reply to a step, with just "ERR" for any refusal.
+pub fn Model.apply(edit self, party: Str, request: Str) -> Text {
+  words = request.words().list()
+  if not @allows(party, words) { return "ERR" }
+
+  @steps += 1
+  step = @steps
+  seal = number(words[1])
+  if words[0] == "REGISTER" {
+    @bags.push(Bag { seal, items: words[2..].map(it => Text(it)), holder: party })
+  }
+
+  for index in 0..@bags.size {
+    is_new_outer = words[0] == "NEST" and @bags[index].seal == number(words[2])
+    if is_new_outer or @is_within(@bags[index], seal) {
+      @bags[index].chain.push("{step} {party} {request}")
+    }
+  }
+
+  for edit bag in @bags {
+    if words[0] == "CLOSE" and bag.outer == seal { bag = Bag { ..bag, outer: none, holder: party } }
+    if bag.seal != seal { continue }
+    match words[0] {
+      "NEST" => bag.outer = number(words[2])
+      "OFFER" => bag.offer = (step, words[2])
+      "ACK" => bag = Bag { ..bag, offer: none, holder: party }
+      "CANCEL" => bag.offer = none
+      "BROKEN" => bag.is_broken = true
+      "CLOSE" => bag.is_closed = true
+      else => {}
+    }
+  }
+
+  "OK {step}"
+}
+
+pub fn Model.seals(self) -> List<Int> { @bags.map(bag => bag.seal) }
+
+pub fn Model.chain(self, seal: Int) -> List<Text> { @bag(seal)?.chain else [] }
+
+// The seal whose report first reached the pouch.
+fn Model.first_broken(self, bag: Bag) -> Str {
+  report = bag.chain.first_where(line => line.contains("BROKEN")) else panic("it's quarantined")
+  report.words().list()[3]
+}
+
+pub fn Model.status(self, seal: Int) -> Text {
+  bag = @bag(seal) else return "ERR"
+  var line = if @is_quarantined(bag) {
+    "OK quarantined holder={@holder(bag)} broken={@first_broken(bag)}"
+  } else {
+    "OK {if bag.is_closed { "closed" } else { "sealed" }} holder={@holder(bag)}"
+  }
+
+  if bag.outer is some(outer) { line.add(" inside={outer}") }
+  if bag.offer is some((handover, to)) { line.add(" handover={handover} to={to}") }
+  line
+}
+
+// The quarantine's lines, sorted.
+pub fn Model.quarantine(self) -> List<Text> {
+  lines = @bags.filter(bag => @is_quarantined(bag)).map(bag => {
+    (["{bag.seal} {@holder(bag)} {@first_broken(bag)}"] + bag.items).join(" ")
+  })
+
+  lines.sorted()
+}
+
+// Makes up a party and a request. Most come from a party who might make them, or few would be
+// accepted.
+pub fn Model.invent(self, edit rng: random.Rng) -> (Text, Text) {
+  everyone = handlers + ["ida"]
+  anyone = everyone[rng.below(everyone.size)]
+  seal = rng.below(@bags.size + 1)
+  bag = @bag(seal)
+    else return (
+      if rng.below(2) == 0 { "ann" } else { anyone },
+      "REGISTER {seal} ITEM-{rng.below(12)}",
+    )
+  (handover, receiver) = bag.offer else (rng.below(@steps + 1), anyone)
+  holder = @holder(bag)
+  (party, request) = match rng.below(20) {
+    0 => (anyone, "REGISTER {seal}")
+    1..=8 => (holder, "NEST {seal} {rng.below(@bags.size + 1)}")
+    9..=11 => (holder, "OFFER {seal} {anyone}")
+    12..=15 => (receiver, "ACK {seal} {handover}")
+    16 => (receiver, "ACK {seal} {rng.below(@steps + 1)}")
+    17 => (if rng.below(2) == 0 { holder } else { receiver }, "CANCEL {seal} {handover}")
+    18 => (anyone, "BROKEN {seal}")
+    else => (holder, "CLOSE {seal}")
+  }
+
+  (if rng.below(8) == 0 { everyone[rng.below(everyone.size)] } else { party }, request)
+}
