@@ -1,6 +1,8 @@
 // These tests run the real main on a simulated network, disk and clock.
+import concurrency_check
 import random
-import server/scenarios { power_loss, send_sigterm, start, write_bytes }
+import tasks
+import server/scenarios { power_loss, send_sigterm, set_disk_fault, start, wait, write_bytes }
 import ./model { Model }
 
 with scenarios
@@ -26,7 +28,7 @@ fn with_server(scene: fn()) {
 // Sends a request as a party, on a new connection. Returns the reply, which is empty if there
 // wasn't one.
 fn ask(party: Str, request: Str) -> Text {
-  connection = "{party} {request}"
+  connection = "{party}-{Random.below(1 << 60)}"
   text = "AUTH 0123456789abcdef-{party}\n{request}\n"
   replies = scenarios.write_bytes_until(
     connection,
@@ -312,4 +314,85 @@ test "the server agrees with a plain model, through restarts" (seed: u64) {
 
     expect_same_ledger(model)
   })
+}
+
+// ## Races
+
+test "of two parties who register one seal number at once, just one succeeds" {
+  with_server(() => {
+    replies = simulate(only: [], () => tasks.map(["ann", "bo"], party => ask(party, "REGISTER 7")))
+    expect replies.sorted() == ["ERR seal_used", "OK 1"]
+  })
+}
+
+type Racer = ann | bo | cy
+type Move = offer(to: Racer) | acknowledge | cancel | report_inner | look
+type Moves = List<Move> where it.size <= 5
+data Asked { party: Text, request: Text }
+
+// Makes a party's moves on pouch 1. Before an answer to an offer, they look up its number.
+fn race(party: Str, moves: Moves) -> List<concurrency_check.Call<Asked, Text>> {
+  var calls = List<concurrency_check.Call<Asked, Text>>()
+  for move in moves {
+    status = ask(party, "STATUS 1")
+    handover = status.words().filter_map(word => word.strip_prefix("handover=")).first() else "0"
+    request = match move {
+      :offer(to) => "OFFER 1 {to.name}"
+      :acknowledge => "ACK 1 {handover}"
+      :cancel => "CANCEL 1 {handover}"
+      :report_inner => "BROKEN 2"
+      :look => "STATUS 2"
+    }
+
+    timing = concurrency_check.Timing { gaps: [0s, 0s, 1ms, 150ms] }
+    calls.push(
+      concurrency_check.call(
+        Asked { party, request },
+        timing,
+        it => without_reason(ask(it.party, it.request)),
+      )
+    )
+  }
+
+  calls
+}
+
+fn fits(edit model: Model, asked: Asked, reply: Text?) -> Bool {
+  reply
+    == if asked.request == "STATUS 2" {
+      model.status(2)
+    } else {
+      model.apply(asked.party, asked.request)
+    }
+}
+
+// Ann has offered pouch 1 to Bo, with pouch 2 inside it, as the race begins.
+fn expect_sequential(moves: [Moves]) {
+  var model = Model {}
+  for request in ["REGISTER 1", "REGISTER 2 KEY", "NEST 2 1", "OFFER 1 bo"] {
+    expect ask("ann", request) == model.apply("ann", request)
+  }
+
+  calls = concurrency_check.merge(tasks.map_index(3, i => race(Racer.all[i].name, moves[i])))
+  expect calls.all(call => call.result is not none)
+  expect concurrency_check.find_violation(
+    model,
+    calls,
+    (edit it, call) => fits(edit it, call.request, call.result),
+  ) is none
+}
+
+test "an acknowledgement, a withdrawal and a report at once fit some order" {
+  with_server(() => {
+    simulate(only: [], () => expect_sequential([
+      [:cancel, :offer(:cy)],
+      [:acknowledge, :offer(:cy)],
+      [:report_inner, :acknowledge, :look],
+    ]))
+  })
+}
+
+test "any offers and acknowledgements at once fit some order" (ann: Moves, bo: Moves, cy: Moves) {
+  set_time_limit(120s)
+  with_server(() => expect_sequential([ann, bo, cy]))
 }
