@@ -9,6 +9,7 @@ with scenarios
 
 // Ann is the ministry's clerk and Eve an embassy's. Bo and Cy are couriers, and Ida is an auditor.
 const roster_file = """
+  # name role token
   ann 1 0123456789abcdef-ann
   eve 1 0123456789abcdef-eve
   bo 2 0123456789abcdef-bo
@@ -395,4 +396,88 @@ test "an acknowledgement, a withdrawal and a report at once fit some order" {
 test "any offers and acknowledgements at once fit some order" (ann: Moves, bo: Moves, cy: Moves) {
   set_time_limit(120s)
   with_server(() => expect_sequential([ann, bo, cy]))
+}
+
+// ## Failures
+
+// `simulate` runs this many times, with a kill, a power loss, a full disk or a failed sync at each
+// write in turn.
+test "whatever fails, a handover or a report happens whole or not at all, and an OK is kept" {
+  set_time_limit(120s)
+  with_server(() => {
+    given_three_nested()
+    given(["ann OFFER 1 bo"])
+    (acknowledged, reported) = simulate(() => (ask("bo", "ACK 1 6"), ask("ida", "BROKEN 1")))
+    restart(false)
+
+    holder = if chain(1).any(line => line.ends_with("ACK 1 6")) { "bo" } else { "ann" }
+    is_reported = chain(1).any(line => line.ends_with("BROKEN 1"))
+    for (reply, was_kept) in [(acknowledged, holder == "bo"), (reported, is_reported)] {
+      if reply.starts_with("OK") { expect was_kept }
+      if reply == "ERR try_later" { expect not was_kept }
+    }
+
+    condition = if is_reported { "quarantined" } else { "sealed" }
+    for seal in 1..=3 {
+      expect ask("ida", "STATUS {seal}").starts_with("OK {condition} holder={holder}")
+    }
+  })
+}
+
+test "whatever fails as a snapshot is written, the ledger stays the same" {
+  set_time_limit(120s)
+  with_server(() => {
+    given_three_nested()
+    given(["ann OFFER 1 bo", "bo BROKEN 2"])
+    questions = ["CHAIN 3", "STATUS 1", "STATUS 3", "QUARANTINE"]
+    answers = questions.map(question => ask("ida", question))
+    simulate(() => restart(true))
+    expect questions.map(question => ask("ida", question)) == answers
+  })
+}
+
+test "a step that a full disk refuses takes no seal number, and reads go on" {
+  with_server(() => {
+    given(["ann REGISTER 1"])
+    set_disk_fault(:full)
+    expect ask("ann", "REGISTER 2") == "ERR try_later"
+    expect ask("ann", "STATUS 2") == "ERR unknown_pouch"
+
+    set_disk_fault(:ok)
+    wait(10s)
+    expect ask("ann", "REGISTER 2") == "OK 2"
+  })
+}
+
+test "a shutdown waits for a step that has begun" {
+  with_server(() => {
+    set_disk_fault(:slow(1s))
+    (reply, _) = tasks.all(
+      () => ask("ann", "REGISTER 1"),
+      () => {
+        wait(100ms)
+        send_sigterm()
+      },
+    )
+    expect reply == "OK 1"
+  })
+}
+
+test "a mistyped argument keeps the connection, and bytes that aren't text end it" {
+  with_server(() => {
+    lines = concat(["AUTH 0123456789abcdef-ann\r\nACK 1 x\r\nREGISTER 1\r\n", [0xff, '\n']])
+    reply = write_bytes("clerk", lines, 1s)
+    expect reply.bytes() == "OK ann clerk\nERR bad_arguments\nOK 1\nERR unknown_command\n"
+    expect reply.is_closed()
+  })
+}
+
+test "the server won't start on a roster that leaves a party or a role in doubt" {
+  (name_and_role, token) =
+    each(("Ann 1", "new"), ("ann 2", "new"), ("ann 9", "new"), ("zed 0", "new"), ("zed 1", "ann"))
+  text = "{roster_file}\n{name_and_role} 0123456789abcdef-{token}\n"
+  scenarios.run(main, autostart: false, files: [("roster", text.bytes)], () => {
+    result = scenarios.run_command("--listen 127.0.0.1:8090 --roster roster --data data")
+    expect result.exit_code == 2
+  })
 }

@@ -1,4 +1,5 @@
 // Who may sign in, and in which role.
+import io
 import net
 import server/auth_throttle
 import server/config
@@ -18,6 +19,8 @@ pub type Roster { tokens: config.Tokens, roles: Map<Party, Role> }
 
 pub fn load(file: Path) -> Roster {
   tokens = config.tokens_from_file(file)
+  check_role_codes(io.read(file).utf8_lossy())
+
   var roles = Map<Party, Role>()
   for role in Role.all {
     for name in tokens.names_with(role.code) {
@@ -31,11 +34,18 @@ pub fn load(file: Path) -> Roster {
     }
   }
 
-  if tokens.names().first_where(name => not roles.has(name)) is some(name) {
-    fail config.exit_error(2, "the role of {name} isn't 1, 2 or 3")
-  }
-
   Roster { tokens, roles }
+}
+
+// The library takes any number for a role. If a party had a second token with a mistyped role, that
+// token would sign in with the role of the first.
+fn check_role_codes(text: Str) {
+  for line in text.lines() {
+    [name, code, ..] = line.words().list()[..] else continue
+    if not name.starts_with("#") and not Role.all.any(role => code.to_int() == role.code) {
+      fail config.exit_error(2, "the role of {name} isn't 1, 2 or 3")
+    }
+  }
 }
 
 pub fn Roster.sign_in(self, socket: net.Conn, token: Str) -> auth_throttle.Outcome<Caller> {
