@@ -7,7 +7,7 @@ import ./names { Item, Party, Seal }
 import ./steps { Refusal, Step }
 
 // The most pouches that can travel as one, which bounds the work and the memory of a step.
-const max_consignment_size = 10_000
+const max_consignment_size = 1_000
 
 pub data Offer { handover: Size, receiver: Party }
 

@@ -1,0 +1,138 @@
+// Tries the built server at its largest sizes, with real sockets, many clients and a real kill.
+// It runs in an empty folder, with the program's path in PROGRAM and a free port in PORT.
+import exec
+import io
+import net
+import settings
+import tasks
+import server/listener
+
+const max_consignment_size = 1_000
+const max_line_size = 64 << 10
+
+fn start_server(port: net.Port) -> exec.Child {
+  program = Env.get("PROGRAM") else panic("PROGRAM isn't set")
+  arguments: List<Text> = ["--listen", "127.0.0.1:{port}", "--roster", "roster", "--data", "data"]
+  :started(server) = exec.start(exec.any_program(program, arguments), exec.Start {
+    output: :pipe,
+    error: :inherit,
+  }) else panic("the server didn't start")
+
+  if Exec.stream(server, :output)?.next() is none { panic("the server didn't start") }
+  server
+}
+
+fn as_party(
+  port: net.Port,
+  party: Str,
+  work: fn(edit listener.Connection) fails listener.EndReason,
+) {
+  socket = net.connect("127.0.0.1", port)
+  var connection = listener.wrap_outgoing(socket.id(), 60s)
+  _ = accepted(edit connection, "AUTH 0123456789abcdef-{party}")
+  work(edit connection)
+}
+
+fn next_line(edit connection: listener.Connection) -> Text {
+  connection.read_line(2 * max_line_size).utf8_lossy()
+}
+
+fn ask(edit connection: listener.Connection, request: Str) -> Text {
+  connection.send("{request}\n")
+  next_line(edit connection)
+}
+
+// Returns what follows the OK.
+fn accepted(edit connection: listener.Connection, request: Str) -> Text {
+  reply = ask(edit connection, request)
+  reply.strip_prefix("OK ") else panic("{request.first_bytes(40)} got {reply}")
+}
+
+fn expect_reply(edit connection: listener.Connection, request: Str, expected: Str) {
+  reply = ask(edit connection, request)
+  if reply != expected {
+    panic("{request.first_bytes(40)} got {reply}, and not {expected}")
+  }
+}
+
+fn listing(edit connection: listener.Connection, request: Str) -> List<Text> {
+  size = accepted(edit connection, request).to_int() else panic("a listing starts with its size")
+  var lines = List<Text>()
+  for _ in 0..size { lines.push(next_line(edit connection)) }
+  lines
+}
+
+// A request of exactly the longest size.
+fn longest_registration(seal: Int) -> Text {
+  var request = "REGISTER {seal}"
+  while request.size < max_line_size - 64 { request.add(" {seal}/{request.size.zero_pad(20)}") }
+  "{request} {seal}/".pad_end(max_line_size, 'X')
+}
+
+// Pouch 1 is the innermost, and each is inside the next.
+fn pack_deepest_consignment(port: net.Port) {
+  _ = tasks.map_index(100, client => as_party(port, "ann", (edit ann) => {
+    for seal in client + 1..=max_consignment_size by 100 {
+      _ = accepted(
+        edit ann,
+        if seal <= 300 { longest_registration(seal) } else { "REGISTER {seal}" },
+      )
+    }
+  }))
+
+  as_party(port, "ann", (edit ann) => {
+    for seal in 1..max_consignment_size { _ = accepted(edit ann, "NEST {seal} {seal + 1}") }
+    _ = accepted(edit ann, "REGISTER 0")
+    expect_reply(edit ann, "NEST 0 {max_consignment_size}", "ERR too_many_pouches")
+    expect_reply(edit ann, "{longest_registration(2_000)}X", "ERR too_long")
+  })
+}
+
+fn hand_over_and_break(port: net.Port) {
+  var handover = ""
+  as_party(
+    port,
+    "ann",
+    (edit ann) => handover = accepted(edit ann, "OFFER {max_consignment_size} bo"),
+  )
+  as_party(port, "bo", (edit bo) => {
+    _ = accepted(edit bo, "ACK {max_consignment_size} {handover}")
+    _ = accepted(edit bo, "BROKEN {max_consignment_size}")
+  })
+}
+
+// The quarantine's listing is larger than all the memory that a connection may use.
+fn audit(port: net.Port) {
+  as_party(port, "ida", (edit ida) => {
+    expect_reply(
+      edit ida,
+      "STATUS 1",
+      "OK quarantined holder=bo broken={max_consignment_size} inside=2",
+    )
+    if listing(edit ida, "CHAIN 1").size != max_consignment_size + 3 { panic("wrong chain") }
+
+    lines = listing(edit ida, "QUARANTINE")
+    if Set.of(lines).size != max_consignment_size { panic("wrong quarantine") }
+    items = longest_registration(1).trim_prefix("REGISTER 1 ")
+    if not lines.has("1 bo {max_consignment_size} {items}") { panic("items are missing") }
+  })
+}
+
+fn main() {
+  port = settings.port("PORT") else panic("PORT isn't set")
+  io.save(
+    "roster",
+    "ann 1 0123456789abcdef-ann\nbo 2 0123456789abcdef-bo\nida 3 0123456789abcdef-ida\n",
+  )
+  first = start_server(port)
+  pack_deepest_consignment(port)
+  hand_over_and_break(port)
+  _ = exec.stop(first, :kill, 10s)
+
+  // The first start replays the log, and the second loads the snapshot that SIGTERM leaves.
+  for _ in 0..2 {
+    server = start_server(port)
+    audit(port)
+    if exec.stop(server, :term, 30s) is not :exited(0) { panic("the server didn't stop cleanly") }
+  }
+}
