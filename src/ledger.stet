@@ -25,9 +25,11 @@ pub data Pouch {
   chain: List<Size> = [],     // The numbers of the steps that concern it, oldest first.
 }
 
+type Pouches = NamedIdMap<Seal, Pouch>
+
 pub type Ledger {
   // Every pouch that was ever registered. None is removed, so its seal number stays taken.
-  pouches: NamedIdMap<Seal, Pouch> = NamedIdMap.new(),
+  pouches: Pouches = NamedIdMap.new(),
   // The pouches that are directly inside each pouch.
   nesting: Groups<Pouch, Pouch> = Groups.new(),
   // Which pouch each item is in, until that's closed out.
@@ -36,6 +38,24 @@ pub type Ledger {
   history: List<Step> = [],
   // The seals of the quarantined pouches, in the order that they were quarantined.
   pub readonly quarantine: List<Seal> = [],
+}
+  claim @nesting.joins(@pouches.by_id, @pouches.by_id)
+  claim every id: Id<Pouch> {
+    if @nesting.owner_of(id) is some(outer) { can_enclose(@pouches.at(outer), @pouches.at(id)) }
+  }
+  // Nobody is both parties to a handover.
+  claim every id: Id<Pouch> {
+    if @pouches.get(id) is some(pouch) and pouch.offer is some(offer) {
+      offer.receiver != pouch.holder
+    }
+  }
+
+// What holds of every pouch and the one around it.
+fn can_enclose(outer: Pouch, inner: Pouch) -> Bool {
+  inner.holder == outer.holder
+    and inner.offer is none
+    and inner.condition is not :closed
+    and (inner.is_quarantined() or not outer.is_quarantined())
 }
 
 pub fn Ledger.new() -> Ledger { Ledger {} }
@@ -52,6 +72,47 @@ pub fn Ledger.record(edit self, step: Step) -> Size fails Refusal {
 
   claim every seal: Seal {
     if (old @pouches).find(seal) is some(id) { @pouches.find(seal) == id }
+  }
+
+  // A pouch changes hands only when the receiver of an open offer acknowledges that very offer.
+  // The offer is from the pouch's holder, who is someone else.
+  claim every id: Id<Pouch> {
+    if (old @pouches).get(id) is some(was) and @pouches.at(id).holder != was.holder {
+      step.action is :acknowledge(handover)
+        and (old self).pouch(step.seal) is some(offered)
+        and offered.offer == Offer { handover, receiver: step.party }
+        and offered.holder == was.holder
+        and @pouches.at(id).holder == step.party
+        and @pouches.at(id).offer is none
+    }
+  }
+
+  // An offer is open only because the pouch's holder made it, in the step that has its number.
+  claim every id: Id<Pouch> {
+    if @pouches.get(id) is some(now)
+        and now.offer is some(offer)
+        and (old @pouches).get(id)?.offer != offer {
+      succeeds
+        and result == offer.handover
+        and step.action == :offer(offer.receiver)
+        and step.party == now.holder
+        and @pouches.find(step.seal) == id
+    }
+  }
+
+  // An acknowledgement that's accepted does move the pouch.
+  claim if succeeds and step.action is :acknowledge(_) { @pouch(step.seal)?.holder == step.party }
+
+  // A report that's accepted quarantines its pouch, and so, by `can_enclose`, all that's inside.
+  claim if succeeds and step.action is :report_broken {
+    @pouch(step.seal) is some(pouch) and pouch.is_quarantined()
+  }
+
+  // Whatever is done, a quarantined pouch stays quarantined, and stays with its holder.
+  claim every id: Id<Pouch> {
+    if (old @pouches).get(id) is some(was) and was.is_quarantined() {
+      @pouches.at(id).condition == was.condition and @pouches.at(id).holder == was.holder
+    }
   }
 
   number = @history.size + 1
@@ -74,14 +135,66 @@ pub fn Ledger.record(edit self, step: Step) -> Size fails Refusal {
   }
 
   @history.push(step)
-  for each in concerned { @pouches.at(each).chain.push(number) }
+  add_to_chains(edit @pouches, concerned, number)
   number
+}
+
+spec fn has_same_seals(a: Pouches, b: Pouches) -> Bool {
+  (every id: Id<Pouch> { a.has(id) == b.has(id) })
+    and every seal: Seal { a.find(seal) == b.find(seal) }
+}
+
+fn add_to_chains(edit pouches: Pouches, ids: [Id<Pouch>], number: Size) {
+  claim has_same_seals(pouches, old pouches)
+  claim every id: Id<Pouch> {
+    if (old pouches).get(id) is some(was) {
+      pouches.get(id) == Pouch { ..was, chain: pouches.at(id).chain }
+    }
+  }
+
+  for each in ids {
+    invariant has_same_seals(pouches, old pouches)
+    invariant every id: Id<Pouch> {
+      if (old pouches).get(id) is some(was) {
+        pouches.get(id) == Pouch { ..was, chain: pouches.at(id).chain }
+      }
+    }
+
+    pouches.at(each).chain.push(number)
+  }
 }
 
 // A pouch, and every pouch that's inside it at any depth.
 fn Ledger.consignment(self, top: Id<Pouch>) -> List<Id<Pouch>> {
+  proved require @pouches.has(top)
+  claim result.has(top)
+  claim every id in result {
+    @pouches.has(id) and @pouches.at(id).holder == @pouches.at(top).holder
+  }
+
+  claim every id in result {
+    id == top or (@nesting.owner_of(id) is some(outer) and result.has(outer))
+  }
+
+  claim every id: Id<Pouch> {
+    if @nesting.owner_of(id) is some(outer) and result.has(outer) { result.has(id) }
+  }
+
   var found: List<Id<Pouch>> = [top], opened = 0
   while opened < found.size {
+    invariant 0 <= opened <= found.size and found.has(top)
+    invariant every id in found {
+      @pouches.has(id) and @pouches.at(id).holder == @pouches.at(top).holder
+    }
+
+    invariant every id in found {
+      id == top or (@nesting.owner_of(id) is some(outer) and found.has(outer))
+    }
+
+    invariant every id: Id<Pouch> {
+      if @nesting.owner_of(id) is some(outer) and found[..opened].has(outer) { found.has(id) }
+    }
+
     found.extend(@nesting.members_of(found[opened]))
     opened += 1
   }
@@ -95,6 +208,10 @@ fn Ledger.check_in_hand(self, party: Party, id: Id<Pouch>) {
   if pouch.holder != party { fail Refusal.not_holder }
   if @nesting.owner_of(id) is not none { fail Refusal.nested }
   if pouch.offer is not none { fail Refusal.on_offer }
+}
+
+spec fn Ledger.is_underway(self, id: Id<Pouch>) -> Bool {
+  @pouches.get(id) is some(pouch) and pouch.condition is not :closed
 }
 
 // Finds a pouch whose journey isn't over.
@@ -124,6 +241,8 @@ fn Ledger.register(edit self, party: Party, seal: Seal, items: List<Item>) {
 }
 
 fn Ledger.add(edit self, pouch: Pouch) {
+  proved require pouch.offer?.receiver != pouch.holder
+
   id = @pouches.add(pouch.seal, pouch) else panic("the seal number is new")
   if pouch.condition is :closed { return }
   for item in pouch.items { @packed[item] = id }
@@ -133,6 +252,8 @@ fn Ledger.add(edit self, pouch: Pouch) {
 
 // Neither pouch is inside another, so no pouch can end up inside itself.
 fn Ledger.nest(edit self, party: Party, inner: Id<Pouch>, outer: Id<Pouch>) {
+  proved require @is_underway(inner) and @is_underway(outer)
+
   if inner == outer { fail Refusal.same_pouch }
   @check_in_hand(party, inner)
   @check_in_hand(party, outer)
@@ -159,8 +280,29 @@ fn Ledger.acknowledge(edit self, party: Party, id: Id<Pouch>, handover: Size) {
   if @pouches.at(id).pending(handover).receiver != party { fail Refusal.not_receiver }
   @check_free_to_move(id)  // A seal may have been reported broken since the offer.
 
+  consignment = @consignment(id)
   @pouches.at(id).offer = none
-  for each in @consignment(id) { @pouches.at(each).holder = party }
+  give_each(edit @pouches, consignment, party)
+}
+
+fn give_each(edit pouches: Pouches, ids: [Id<Pouch>], holder: Party) {
+  claim has_same_seals(pouches, old pouches)
+  claim every id: Id<Pouch> {
+    if (old pouches).get(id) is some(was) {
+      pouches.get(id) == if ids.has(id) { Pouch { ..was, holder } } else { was }
+    }
+  }
+
+  for done, each in ids {
+    invariant has_same_seals(pouches, old pouches)
+    invariant every id: Id<Pouch> {
+      if (old pouches).get(id) is some(was) {
+        pouches.get(id) == if ids[..done].has(id) { Pouch { ..was, holder } } else { was }
+      }
+    }
+
+    pouches.at(each).holder = holder
+  }
 }
 
 // The holder may withdraw an offer, and the receiver may decline it.
@@ -181,15 +323,50 @@ fn Pouch.pending(self, handover: Size) -> read Offer {
 // ## Broken seals
 
 fn Ledger.report_broken(edit self, id: Id<Pouch>) {
+  proved require @is_underway(id)
+
   if @pouches.at(id).is_reported { fail Refusal.already_reported }
 
+  consignment = @consignment(id)
   @pouches.at(id).is_reported = true
-  broken_seal = @pouches.at(id).seal
-  for each in @consignment(id) {
-    edit pouch = @pouches.at(each)
+  quarantine_each(edit @pouches, edit @quarantine, consignment, @pouches.at(id).seal)
+}
+
+fn quarantine_each(
+  edit pouches: Pouches,
+  edit listed: List<Seal>,
+  ids: [Id<Pouch>],
+  broken_seal: Seal,
+) {
+  claim has_same_seals(pouches, old pouches)
+  claim every id: Id<Pouch> {
+    if (old pouches).get(id) is some(was) {
+      pouches.get(id)
+        == if ids.has(id) and not was.is_quarantined() {
+          Pouch { ..was, condition: :quarantined(broken_seal) }
+        } else {
+          was
+        }
+    }
+  }
+
+  for done, each in ids {
+    invariant has_same_seals(pouches, old pouches)
+    invariant every id: Id<Pouch> {
+      if (old pouches).get(id) is some(was) {
+        pouches.get(id)
+          == if ids[..done].has(id) and not was.is_quarantined() {
+            Pouch { ..was, condition: :quarantined(broken_seal) }
+          } else {
+            was
+          }
+      }
+    }
+
+    edit pouch = pouches.at(each)
     if not pouch.is_quarantined() {
       pouch.condition = :quarantined(broken_seal)
-      @quarantine.push(pouch.seal)
+      listed.push(pouch.seal)
     }
   }
 }

@@ -24,8 +24,19 @@ pub Ledger is state_machine.InRows {
   fn restore(edit self, row: SavedRow) {
     match row {
       :step(step) => @history.push(step)
-      :pouch(pouch) => @add(pouch)
-      :nested(inner, outer) => @nesting.put(@saved_id(outer), @saved_id(inner))
+      :pouch(pouch) => {
+        if pouch.offer?.receiver == pouch.holder { panic("a saved offer is to its own maker") }
+        @add(pouch)
+      }
+      :nested(inner, outer) => {
+        inner_id = @saved_id(inner)
+        outer_id = @saved_id(outer)
+        if not can_enclose(@pouches.at(outer_id), @pouches.at(inner_id)) {
+          panic("a saved pouch doesn't match the one around it")
+        }
+
+        @nesting.put(outer_id, inner_id)
+      }
       :quarantined(seal) => @quarantine.push(seal)
     }
   }
