@@ -1,31 +1,14 @@
-// The pouches, and the rules for changing them. Nothing here waits or reads a clock, so the same
+// The ledger, and the rules for changing it. Nothing here waits or reads a clock, so the same
 // steps always give the same ledger.
 part saving
 
 import idmap { Groups, Id, NamedIdMap }
 import ./names { Item, Party, Seal }
+import ./pouches { Offer, Pouch, Pouches, add_to_chains, can_enclose, give_each, quarantine_each }
 import ./steps { Refusal, Step }
 
 // The most pouches that can travel as one, which bounds the work and the memory of a step.
 const max_consignment_size = 1_000
-
-pub data Offer { handover: Size, receiver: Party }
-
-// `broken_seal` is the seal whose report quarantined the pouch. An item is quarantined when the
-// pouch that it's in is.
-pub type Condition = sealed | quarantined(broken_seal: Seal) | closed
-
-pub data Pouch {
-  seal: Seal,
-  holder: Party,
-  items: List<Item>,
-  condition: Condition = :sealed,
-  is_reported: Bool = false,  // Whether its own seal has been reported broken.
-  offer: Offer? = none,       // A handover that awaits its acknowledgement.
-  chain: List<Size> = [],     // The numbers of the steps that concern it, oldest first.
-}
-
-type Pouches = NamedIdMap<Seal, Pouch>
 
 pub type Ledger {
   // Every pouch that was ever registered. None is removed, so its seal number stays taken.
@@ -49,14 +32,6 @@ pub type Ledger {
       offer.receiver != pouch.holder
     }
   }
-
-// What holds of every pouch and the one around it.
-fn can_enclose(outer: Pouch, inner: Pouch) -> Bool {
-  inner.holder == outer.holder
-    and inner.offer is none
-    and inner.condition is not :closed
-    and (inner.is_quarantined() or not outer.is_quarantined())
-}
 
 pub fn Ledger.new() -> Ledger { Ledger {} }
 
@@ -139,31 +114,6 @@ pub fn Ledger.record(edit self, step: Step) -> Size fails Refusal {
   number
 }
 
-spec fn has_same_seals(a: Pouches, b: Pouches) -> Bool {
-  (every id: Id<Pouch> { a.has(id) == b.has(id) })
-    and every seal: Seal { a.find(seal) == b.find(seal) }
-}
-
-fn add_to_chains(edit pouches: Pouches, ids: [Id<Pouch>], number: Size) {
-  claim has_same_seals(pouches, old pouches)
-  claim every id: Id<Pouch> {
-    if (old pouches).get(id) is some(was) {
-      pouches.get(id) == Pouch { ..was, chain: pouches.at(id).chain }
-    }
-  }
-
-  for each in ids {
-    invariant has_same_seals(pouches, old pouches)
-    invariant every id: Id<Pouch> {
-      if (old pouches).get(id) is some(was) {
-        pouches.get(id) == Pouch { ..was, chain: pouches.at(id).chain }
-      }
-    }
-
-    pouches.at(each).chain.push(number)
-  }
-}
-
 // A pouch, and every pouch that's inside it at any depth.
 fn Ledger.consignment(self, top: Id<Pouch>) -> List<Id<Pouch>> {
   proved require @pouches.has(top)
@@ -229,8 +179,6 @@ fn Ledger.check_free_to_move(self, id: Id<Pouch>) {
   }
 }
 
-fn Pouch.is_quarantined(self) -> Bool { @condition is :quarantined(_) }
-
 // ## Registering
 
 fn Ledger.register(edit self, party: Party, seal: Seal, items: List<Item>) {
@@ -285,26 +233,6 @@ fn Ledger.acknowledge(edit self, party: Party, id: Id<Pouch>, handover: Size) {
   give_each(edit @pouches, consignment, party)
 }
 
-fn give_each(edit pouches: Pouches, ids: [Id<Pouch>], holder: Party) {
-  claim has_same_seals(pouches, old pouches)
-  claim every id: Id<Pouch> {
-    if (old pouches).get(id) is some(was) {
-      pouches.get(id) == if ids.has(id) { Pouch { ..was, holder } } else { was }
-    }
-  }
-
-  for done, each in ids {
-    invariant has_same_seals(pouches, old pouches)
-    invariant every id: Id<Pouch> {
-      if (old pouches).get(id) is some(was) {
-        pouches.get(id) == if ids[..done].has(id) { Pouch { ..was, holder } } else { was }
-      }
-    }
-
-    pouches.at(each).holder = holder
-  }
-}
-
 // The holder may withdraw an offer, and the receiver may decline it.
 fn Ledger.cancel(edit self, party: Party, id: Id<Pouch>, handover: Size) {
   edit pouch = @pouches.at(id)
@@ -313,11 +241,6 @@ fn Ledger.cancel(edit self, party: Party, id: Id<Pouch>, handover: Size) {
   }
 
   pouch.offer = none
-}
-
-fn Pouch.pending(self, handover: Size) -> read Offer {
-  if @offer is some(offer) and offer.handover == handover { return offer }
-  fail Refusal.no_such_offer
 }
 
 // ## Broken seals
@@ -330,45 +253,6 @@ fn Ledger.report_broken(edit self, id: Id<Pouch>) {
   consignment = @consignment(id)
   @pouches.at(id).is_reported = true
   quarantine_each(edit @pouches, edit @quarantine, consignment, @pouches.at(id).seal)
-}
-
-fn quarantine_each(
-  edit pouches: Pouches,
-  edit listed: List<Seal>,
-  ids: [Id<Pouch>],
-  broken_seal: Seal,
-) {
-  claim has_same_seals(pouches, old pouches)
-  claim every id: Id<Pouch> {
-    if (old pouches).get(id) is some(was) {
-      pouches.get(id)
-        == if ids.has(id) and not was.is_quarantined() {
-          Pouch { ..was, condition: :quarantined(broken_seal) }
-        } else {
-          was
-        }
-    }
-  }
-
-  for done, each in ids {
-    invariant has_same_seals(pouches, old pouches)
-    invariant every id: Id<Pouch> {
-      if (old pouches).get(id) is some(was) {
-        pouches.get(id)
-          == if ids[..done].has(id) and not was.is_quarantined() {
-            Pouch { ..was, condition: :quarantined(broken_seal) }
-          } else {
-            was
-          }
-      }
-    }
-
-    edit pouch = pouches.at(each)
-    if not pouch.is_quarantined() {
-      pouch.condition = :quarantined(broken_seal)
-      listed.push(pouch.seal)
-    }
-  }
 }
 
 // ## Closing out

@@ -1,0 +1,124 @@
+// What the ledger knows about a pouch.
+import idmap { Id, NamedIdMap }
+import ./names { Item, Party, Seal }
+import ./steps { Refusal }
+
+pub data Offer { handover: Size, receiver: Party }
+
+// `broken_seal` is the seal whose report quarantined the pouch. An item is quarantined when the
+// pouch that it's in is.
+pub type Condition = sealed | quarantined(broken_seal: Seal) | closed
+
+pub data Pouch {
+  seal: Seal,
+  holder: Party,
+  items: List<Item>,
+  condition: Condition = :sealed,
+  is_reported: Bool = false,  // Whether its own seal has been reported broken.
+  offer: Offer? = none,       // A handover that awaits its acknowledgement.
+  chain: List<Size> = [],     // The numbers of the steps that concern it, oldest first.
+}
+
+pub fn Pouch.is_quarantined(self) -> Bool { @condition is :quarantined(_) }
+
+pub fn Pouch.pending(self, handover: Size) -> read Offer {
+  if @offer is some(offer) and offer.handover == handover { return offer }
+  fail Refusal.no_such_offer
+}
+
+// What holds of every pouch and the one around it.
+pub fn can_enclose(outer: Pouch, inner: Pouch) -> Bool {
+  inner.holder == outer.holder
+    and inner.offer is none
+    and inner.condition is not :closed
+    and (inner.is_quarantined() or not outer.is_quarantined())
+}
+
+// ## Editing many at once
+// These make no checks. Each claims just what it changes, which the ledger's proofs build on.
+
+pub type Pouches = NamedIdMap<Seal, Pouch>
+
+pub spec fn has_same_seals(a: Pouches, b: Pouches) -> Bool {
+  (every id: Id<Pouch> { a.has(id) == b.has(id) })
+    and every seal: Seal { a.find(seal) == b.find(seal) }
+}
+
+pub fn add_to_chains(edit pouches: Pouches, ids: [Id<Pouch>], number: Size) {
+  claim has_same_seals(pouches, old pouches)
+  claim every id: Id<Pouch> {
+    if (old pouches).get(id) is some(was) {
+      pouches.get(id) == Pouch { ..was, chain: pouches.at(id).chain }
+    }
+  }
+
+  for each in ids {
+    invariant has_same_seals(pouches, old pouches)
+    invariant every id: Id<Pouch> {
+      if (old pouches).get(id) is some(was) {
+        pouches.get(id) == Pouch { ..was, chain: pouches.at(id).chain }
+      }
+    }
+
+    pouches.at(each).chain.push(number)
+  }
+}
+
+pub fn give_each(edit pouches: Pouches, ids: [Id<Pouch>], holder: Party) {
+  claim has_same_seals(pouches, old pouches)
+  claim every id: Id<Pouch> {
+    if (old pouches).get(id) is some(was) {
+      pouches.get(id) == if ids.has(id) { Pouch { ..was, holder } } else { was }
+    }
+  }
+
+  for done, each in ids {
+    invariant has_same_seals(pouches, old pouches)
+    invariant every id: Id<Pouch> {
+      if (old pouches).get(id) is some(was) {
+        pouches.get(id) == if ids[..done].has(id) { Pouch { ..was, holder } } else { was }
+      }
+    }
+
+    pouches.at(each).holder = holder
+  }
+}
+
+pub fn quarantine_each(
+  edit pouches: Pouches,
+  edit listed: List<Seal>,
+  ids: [Id<Pouch>],
+  broken_seal: Seal,
+) {
+  claim has_same_seals(pouches, old pouches)
+  claim every id: Id<Pouch> {
+    if (old pouches).get(id) is some(was) {
+      pouches.get(id)
+        == if ids.has(id) and not was.is_quarantined() {
+          Pouch { ..was, condition: :quarantined(broken_seal) }
+        } else {
+          was
+        }
+    }
+  }
+
+  for done, each in ids {
+    invariant has_same_seals(pouches, old pouches)
+    invariant every id: Id<Pouch> {
+      if (old pouches).get(id) is some(was) {
+        pouches.get(id)
+          == if ids[..done].has(id) and not was.is_quarantined() {
+            Pouch { ..was, condition: :quarantined(broken_seal) }
+          } else {
+            was
+          }
+      }
+    }
+
+    edit pouch = pouches.at(each)
+    if not pouch.is_quarantined() {
+      pouch.condition = :quarantined(broken_seal)
+      listed.push(pouch.seal)
+    }
+  }
+}
