@@ -32,6 +32,12 @@ pub type Ledger {
       offer.receiver != pouch.holder
     }
   }
+  // An item is in only one pouch at a time.
+  claim every id: Id<Pouch> {
+    if @pouches.get(id) is some(pouch) and pouch.condition is not :closed {
+      every item in pouch.items { @packed.get(item) == id }
+    }
+  }
 
 pub fn Ledger.new() -> Ledger { Ledger {} }
 
@@ -78,15 +84,42 @@ pub fn Ledger.record(edit self, step: Step) -> Size fails Refusal {
   // An acknowledgement that's accepted does move the pouch.
   claim if succeeds and step.action is :acknowledge(_) { @pouch(step.seal)?.holder == step.party }
 
-  // A report that's accepted quarantines its pouch, and so, by `can_enclose`, all that's inside.
-  claim if succeeds and step.action is :report_broken {
-    @pouch(step.seal) is some(pouch) and pouch.is_quarantined()
+  // The first report on a pouch that's underway is always accepted, and quarantines it. For what's
+  // inside it, see `quarantine_reaches_any_depth`.
+  claim if step.action is :report_broken
+      and (old self).pouch(step.seal) is some(was)
+      and was.condition is not :closed
+      and not was.is_reported {
+    succeeds and @pouch(step.seal)?.condition is some(:quarantined(_))
   }
 
   // Whatever is done, a quarantined pouch stays quarantined, and stays with its holder.
   claim every id: Id<Pouch> {
-    if (old @pouches).get(id) is some(was) and was.is_quarantined() {
-      @pouches.at(id).condition == was.condition and @pouches.at(id).holder == was.holder
+    if (old @pouches).get(id) is some(was) and was.condition is :quarantined(_) {
+      @pouches.at(id).condition == was.condition
+        and @pouches.at(id).holder == was.holder
+        and @pouches.at(id).items == was.items
+    }
+  }
+
+  // Nor can its items leave under a new seal.
+  claim if succeeds and step.action is :register(items) {
+    every id: Id<Pouch> {
+      if (old @pouches).get(id) is some(was) and was.condition is :quarantined(_) {
+        every item in items { not was.items.has(item) }
+      }
+    }
+  }
+
+  // History is only added to, and a pouch's chain has every step that changed its holder.
+  claim if succeeds {
+    @history == old @history + [step] and result == @history.size
+  }
+
+  claim every id: Id<Pouch> {
+    if succeeds and (old @pouches).get(id) is some(was) {
+      @pouches.at(id).chain.starts_with(was.chain)
+        and (@pouches.at(id).holder == was.holder or @pouches.at(id).chain.last() == result)
     }
   }
 
@@ -112,6 +145,16 @@ pub fn Ledger.record(edit self, step: Step) -> Size fails Refusal {
   @history.push(step)
   add_to_chains(edit @pouches, concerned, number)
   number
+}
+
+// Each pouch on the path is directly inside the one before it.
+pub proof fn quarantine_reaches_any_depth(ledger: Ledger, path: [Id<Pouch>]) {
+  require path.size > 0 and ledger.pouches.get(path[0])?.condition is some(:quarantined(_))
+  require every i in 1..path.size { ledger.nesting.owner_of(path[i]) == path[i - 1] }
+
+  claim every i in 0..path.size {
+    ledger.pouches.get(path[i])?.condition is some(:quarantined(_))
+  }
 }
 
 // A pouch, and every pouch that's inside it at any depth.
@@ -190,10 +233,16 @@ fn Ledger.register(edit self, party: Party, seal: Seal, items: List<Item>) {
 
 fn Ledger.add(edit self, pouch: Pouch) {
   proved require pouch.offer?.receiver != pouch.holder
+  proved require pouch.condition is :closed or every item in pouch.items { not @packed.has(item) }
 
   id = @pouches.add(pouch.seal, pouch) else panic("the seal number is new")
   if pouch.condition is :closed { return }
-  for item in pouch.items { @packed[item] = id }
+  for done, item in pouch.items {
+    invariant every each in pouch.items[..done] { @packed.get(each) == id }
+    invariant every each, owner in old @packed { @packed.get(each) == owner }
+
+    @packed[item] = id
+  }
 }
 
 // ## Nesting
@@ -260,11 +309,18 @@ fn Ledger.report_broken(edit self, id: Id<Pouch>) {
 // The pouch's items are delivered. The pouches that were directly inside it stay as they are, with
 // the same holder, and can travel on.
 fn Ledger.close(edit self, party: Party, id: Id<Pouch>) {
+  proved require @is_underway(id)
+
   @check_in_hand(party, id)
   if @pouches.at(id).is_quarantined() { fail Refusal.quarantined }
 
   _ = @nesting.remove_owner(id)
-  for item in @pouches.at(id).items { _ = @packed.swap_remove(item) }
+  for item in @pouches.at(id).items {
+    invariant every each, owner in old @packed { owner == id or @packed.get(each) == owner }
+
+    _ = @packed.swap_remove(item)
+  }
+
   @pouches.at(id).condition = :closed
 }
 

@@ -47,21 +47,26 @@ pub spec fn has_same_seals(a: Pouches, b: Pouches) -> Bool {
 pub fn add_to_chains(edit pouches: Pouches, ids: [Id<Pouch>], number: Size) {
   claim has_same_seals(pouches, old pouches)
   claim every id: Id<Pouch> {
-    if (old pouches).get(id) is some(was) {
-      pouches.get(id) == Pouch { ..was, chain: pouches.at(id).chain }
-    }
+    if (old pouches).get(id) is some(was) { has_longer_chain(pouches.at(id), was) }
   }
 
-  for each in ids {
+  claim every id in ids { pouches.at(id).chain.last() == number }
+
+  for done, each in ids {
     invariant has_same_seals(pouches, old pouches)
     invariant every id: Id<Pouch> {
-      if (old pouches).get(id) is some(was) {
-        pouches.get(id) == Pouch { ..was, chain: pouches.at(id).chain }
-      }
+      if (old pouches).get(id) is some(was) { has_longer_chain(pouches.at(id), was) }
     }
+
+    invariant every id in ids[..done] { pouches.has(id) and pouches.at(id).chain.last() == number }
 
     pouches.at(each).chain.push(number)
   }
+}
+
+// True if nothing has changed, except that steps may have been added to the chain.
+pub spec fn has_longer_chain(now: Pouch, was: Pouch) -> Bool {
+  now == Pouch { ..was, chain: now.chain } and now.chain.starts_with(was.chain)
 }
 
 pub fn give_each(edit pouches: Pouches, ids: [Id<Pouch>], holder: Party) {

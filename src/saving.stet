@@ -26,6 +26,10 @@ pub Ledger is state_machine.InRows {
       :step(step) => @history.push(step)
       :pouch(pouch) => {
         if pouch.offer?.receiver == pouch.holder { panic("a saved offer is to its own maker") }
+        if pouch.condition is not :closed and pouch.items.any(item => @packed.has(item)) {
+          panic("a saved item is in two pouches")
+        }
+
         @add(pouch)
       }
       :nested(inner, outer) => {
