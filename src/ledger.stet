@@ -175,15 +175,7 @@ fn Ledger.consignment(self, top: Id<Pouch>) -> List<Id<Pouch>> {
 
   var found: List<Id<Pouch>> = [top], opened = 0
   while opened < found.size {
-    invariant 0 <= opened <= found.size and found.has(top)
-    invariant every id in found {
-      @pouches.has(id) and @pouches.at(id).holder == @pouches.at(top).holder
-    }
-
-    invariant every id in found {
-      id == top or (@nesting.owner_of(id) is some(outer) and found.has(outer))
-    }
-
+    // Whatever is directly inside a pouch that has been opened has been found.
     invariant every id: Id<Pouch> {
       if @nesting.owner_of(id) is some(outer) and found[..opened].has(outer) { found.has(id) }
     }

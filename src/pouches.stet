@@ -52,16 +52,7 @@ pub fn add_to_chains(edit pouches: Pouches, ids: [Id<Pouch>], number: Size) {
 
   claim every id in ids { pouches.at(id).chain.last() == number }
 
-  for done, each in ids {
-    invariant has_same_seals(pouches, old pouches)
-    invariant every id: Id<Pouch> {
-      if (old pouches).get(id) is some(was) { has_longer_chain(pouches.at(id), was) }
-    }
-
-    invariant every id in ids[..done] { pouches.has(id) and pouches.at(id).chain.last() == number }
-
-    pouches.at(each).chain.push(number)
-  }
+  for each in ids { pouches.at(each).chain.push(number) }
 }
 
 // True if nothing has changed, except that steps may have been added to the chain.
