@@ -14,7 +14,7 @@ pub fn run(folder: Path, serve: concurrent fn() fails error.Error) {
     Engine,
     folder,
     Ledger.new,
-    state_machine.Config<Step> { may_grow: can_wait_for_memory },
+    state_machine.Config<Step> { may_grow: may_grow },
     execute: (edit ledger, step) => ledger.record(step),
     look_up: queries.answer,
     serve: serve,
@@ -22,7 +22,7 @@ pub fn run(folder: Path, serve: concurrent fn() fails error.Error) {
 }
 
 // When memory is short, a broken seal can still be reported, since each can be only once.
-fn can_wait_for_memory(step: Step) -> Bool { step.action is not :report_broken }
+fn may_grow(step: Step) -> Bool { step.action is not :report_broken }
 
 // Returns the step's number.
 pub fn record(step: Step) -> Size fails Refusal | error.Error {

@@ -326,6 +326,25 @@ test "of two parties who register one seal number at once, just one succeeds" {
   })
 }
 
+test "a listing is of one moment, even if the quarantine grows between its pages" {
+  with_server(() => {
+    items = List.filled_by(6_000, i => "ITEM-{i}").join(" ")
+    given(["ann REGISTER 1 {items}", "ann REGISTER 2", "ann REGISTER 3", "ann BROKEN 1"])
+
+    // The first page waits for the report on 2 to be saved, and the one on 3 arrives meanwhile.
+    set_disk_fault(:slow(1s))
+    requests = ["BROKEN 2", "QUARANTINE", "BROKEN 3"]
+    replies = tasks.map_index(3, i => {
+      wait(200ms * i)
+      request = "AUTH 0123456789abcdef-ida\n{requests[i]}\n"
+      scenarios.write_bytes_until("client-{i}", request, 10s, _ => false).bytes().utf8_lossy()
+    })
+
+    expect replies[1] == "OK ida auditor\nOK 2\n1 ann 1 {items}\n2 ann 2\n"
+    expect replies[2] == "OK ida auditor\nOK 6\n"
+  })
+}
+
 type Racer = ann | bo | cy
 type Move = offer(to: Racer) | acknowledge | cancel | report_inner | look
 type Moves = List<Move> where it.size <= 5
