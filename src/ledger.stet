@@ -56,12 +56,13 @@ pub fn Ledger.record(edit self, step: Step) -> Size fails Refusal {
   }
 
   // A pouch changes hands only when the receiver of an open offer acknowledges that very offer.
-  // The offer is from the pouch's holder, who is someone else.
+  // The offer is from the pouch's holder, and is for this pouch unless it's inside another.
   claim every id: Id<Pouch> {
     if (old @pouches).get(id) is some(was) and @pouches.at(id).holder != was.holder {
       step.action is :acknowledge(handover)
         and (old self).pouch(step.seal) is some(offered)
         and offered.offer == Offer { handover, receiver: step.party }
+        and (@pouches.find(step.seal) == id or @nesting.owner_of(id) is not none)
         and offered.holder == was.holder
         and @pouches.at(id).holder == step.party
         and @pouches.at(id).offer is none
@@ -92,6 +93,9 @@ pub fn Ledger.record(edit self, step: Step) -> Size fails Refusal {
       and not was.is_reported {
     succeeds and @pouch(step.seal)?.condition is some(:quarantined(_))
   }
+
+  // Only nesting and closing out change which pouch is inside which.
+  claim step.action is :nest(_) | :close or identical(@nesting, old @nesting)
 
   // Whatever is done, a quarantined pouch stays quarantined, and stays with its holder.
   claim every id: Id<Pouch> {
