@@ -16,3 +16,14 @@
 5. A step that was answered with OK is never lost, even in a crash or a power failure.
 6. A pouch's chain of custody shows every change of hands, including those it made inside another pouch, and is never rewritten.
 7. Nobody acts under another party's name.
+
+## Other rules
+- An offer never expires. One that a broken seal has blocked stays open until it's canceled.
+- A pouch that's in quarantine, or encloses one that is, can't be nested or take another pouch.
+- A nested pouch comes out only when the one around it is closed out.
+- A report on an inner pouch is in the chains of that pouch and its contents, and not of those around it.
+- A delivered item can be registered again, in a new pouch.
+- The roster is read once, at the start. The server won't start if a name has two roles, a role is unknown or two names share a token.
+- A party who leaves the roster still holds their pouches. To move those, give that name a new token.
+- A connection is closed after ten idle minutes, or if a request takes over 30 seconds to arrive.
+- When memory is short, every step is refused but `BROKEN`.
