@@ -274,6 +274,12 @@ fn Ledger.acknowledge(edit self, party: Party, id: Id<Pouch>, handover: Size) {
   @check_free_to_move(id)  // A seal may have been reported broken since the offer.
 
   consignment = @consignment(id)
+
+  // A nested pouch moves exactly when the one around it does, so the two keep the same holder.
+  prove every inner: Id<Pouch> {
+    if @nesting.owner_of(inner) is some(outer) { consignment.has(inner) == consignment.has(outer) }
+  }
+
   @pouches.at(id).offer = none
   give_each(edit @pouches, consignment, party)
 }
