@@ -1,5 +1,6 @@
 // These tests run the real main on a simulated network, disk and clock.
 import concurrency_check
+import net
 import random
 import tasks
 import server/scenarios { power_loss, send_sigterm, set_disk_fault, start, wait, write_bytes }
@@ -17,9 +18,11 @@ const roster_file = """
   ida 3 0123456789abcdef-ida
   """
 
-fn with_server(scene: fn()) {
+fn with_server(scene: fn()) { with_program(main, scene) }
+
+fn with_program(program: concurrent fn() -> u8, scene: fn()) {
   scenarios.run(
-    main,
+    program,
     settings: ["--listen", "127.0.0.1:8090", "--roster", "roster", "--data", "data"],
     files: [("roster", roster_file)],
     scene,
@@ -498,5 +501,134 @@ test "the server won't start on a roster that leaves a party or a role in doubt"
   scenarios.run(main, autostart: false, files: [("roster", text.bytes)], () => {
     result = scenarios.run_command("--listen 127.0.0.1:8090 --roster roster --data data")
     expect result.exit_code == 2
+  })
+}
+
+// ## Slow, dropped and hostile connections
+
+// Opens a connection that has the party's name, and leaves it signed in.
+fn connect(party: Str) {
+  reply = write_bytes(party, "AUTH 0123456789abcdef-{party}\n", 1s)
+  expect reply.bytes().starts_with("OK {party} ")
+}
+
+// True if the connection has been closed, with nothing more said on it.
+fn was_dropped(connection: Str) -> Bool {
+  reply = write_bytes(connection, "", 100ms)
+  expect reply.bytes().is_empty()
+  reply.is_closed()
+}
+
+test "a line that's cut short never runs, however its connection ends" {
+  with_server(() => {
+    given(["ann REGISTER 10", "ann REGISTER 100"])
+    connect("bo")
+    expect write_bytes("bo", "STATUS 10\nBROKEN 10", 1s).bytes() == "OK sealed holder=ann\n"
+    match each("dropped", "timed out", "shut down") {
+      "dropped" => scenarios.close("bo")
+      "timed out" => wait(1m)
+      else => restart(true)
+    }
+
+    wait(1s)
+    expect ask("ida", "QUARANTINE") == "OK 0"
+    expect ask("bo", "BROKEN 100") == "OK 3"
+  })
+}
+
+test "a line that arrives in pieces runs once, whole" {
+  with_server(() => {
+    given(["ann REGISTER 10", "ann REGISTER 100"])
+    connect("bo")
+    expect write_bytes("bo", "BROKEN 10", 25s).bytes().is_empty()
+    expect write_bytes("bo", "0\n", 1s).bytes() == "OK 3\n"
+    expect ask("ida", "QUARANTINE") == "OK 1\n100 ann 100"
+  })
+}
+
+test "a connection is closed after ten idle minutes, counted from its last request" {
+  with_server(() => {
+    connect("ann")
+    wait(9m + 55s)
+    expect write_bytes("ann", "REGISTER 1\n", 1s).bytes() == "OK 1\n"
+    wait(9m + 55s)
+    expect not was_dropped("ann")
+    wait(10s)
+    expect was_dropped("ann")
+  })
+}
+
+test "a request has 30 seconds to arrive, even if its bytes keep coming" {
+  with_server(() => {
+    is_signed_in = each(true, false)
+    if is_signed_in { connect("ann") }
+    for piece in if is_signed_in { ["REG", "ISTER", " 1", "0"] } else { ["AU", "TH", " 0", "1"] } {
+      reply = write_bytes("ann", piece, 7s)
+      expect reply.bytes().is_empty() and not reply.is_closed()
+    }
+
+    wait(4s)
+    expect was_dropped("ann")
+    expect ask("ann", "REGISTER 10") == "OK 1"
+  })
+}
+
+// A scene's clients are all local, and local addresses aren't limited. This gives them one public
+// address.
+data PublicClients {}
+
+PublicClients is Net {
+  forward listen,
+    listen_as,
+    accept,
+    connect,
+    connect_public,
+    read,
+    write,
+    write_pieces,
+    write_counted,
+    read_some,
+    peek,
+    write_some,
+    wait_for_any,
+    wait_for_close,
+    bytes_written,
+    unacked_bytes,
+    cancel_on_close,
+    shutdown,
+    cancel_holder,
+    close,
+    reset_on_close,
+    is_open,
+    keep_open,
+    attach_to_task
+
+  fn peer_key(self, _c: net.Conn) -> net.PeerKey? {
+    net.PeerKey { network: 0x0102_0304, subnet: 0, is_public: true }
+  }
+}
+
+fn main_with_public_clients() -> u8 {
+  with Net = PublicClients {} { main() }
+}
+
+fn sign_in_reply(token: Str) -> Text {
+  reply =
+    scenarios.write_bytes_until("guesser", "AUTH {token}\n", 1s, it => it.bytes().ends_with("\n"))
+  scenarios.close("guesser")
+  reply.bytes().utf8_lossy().trim_end()
+}
+
+test "a public address that sends too many wrong tokens has to wait, but can't lock a party out" {
+  with_program(main_with_public_clients, () => {
+    for guess in 0..30 { expect sign_in_reply("guess-{guess}") == "ERR bad_token" }
+    expect sign_in_reply("guess-30") == "ERR try_later"
+
+    // A token of 16 bytes or more is always checked.
+    expect sign_in_reply("0123456789abcdef-zed") == "ERR bad_token"
+    expect sign_in_reply("0123456789abcdef-ann") == "OK ann clerk"
+
+    wait(10s)
+    expect sign_in_reply("guess-31") == "ERR bad_token"
   })
 }
