@@ -1,5 +1,6 @@
-// Tries the built server at its largest sizes, with real sockets, many clients and a real kill.
-// It runs in an empty folder, with the program's path in PROGRAM and a free port in PORT.
+// Tries the built server at its largest sizes, with real sockets, many clients, a real kill and a
+// memory limit. It runs in an empty folder, with the program's path in PROGRAM and a free port in
+// PORT.
 import exec
 import io
 import net
@@ -10,12 +11,13 @@ import server/listener
 const max_consignment_size = 1_000
 const max_line_size = 64 << 10
 
-fn start_server(port: net.Port) -> exec.Child {
+fn start_server(port: net.Port, folder: Str = "data", memory: Setting = "1G") -> exec.Child {
   program = Env.get("PROGRAM") else panic("PROGRAM isn't set")
-  arguments: List<Text> = ["--listen", "127.0.0.1:{port}", "--roster", "roster", "--data", "data"]
+  arguments: List<Text> = ["--listen", "127.0.0.1:{port}", "--roster", "roster", "--data", folder]
   :started(server) = exec.start(exec.any_program(program, arguments), exec.Start {
     output: :pipe,
     error: :inherit,
+    settings: [exec.EnvVar { name: "STET_MEMORY", value: memory }],
   }) else panic("the server didn't start")
 
   if Exec.stream(server, :output)?.next() is none { panic("the server didn't start") }
@@ -118,6 +120,52 @@ fn audit(port: net.Port) {
   })
 }
 
+// Returns true if the step was put off, and false if it was accepted.
+fn is_put_off(edit connection: listener.Connection, request: Str) -> Bool {
+  reply = ask(edit connection, request)
+  if reply == "ERR try_later" { return true }
+  if not reply.starts_with("OK ") { panic("{request.first_bytes(40)} got {reply}") }
+  false
+}
+
+// Registers pouches until there's no room even for an empty one.
+fn fill_memory(edit connection: listener.Connection) {
+  for seal in 10..20_000 {
+    items = List.filled_by(100, i => "{seal}/{i.zero_pad(50)}").join(" ")
+    if is_put_off(edit connection, "REGISTER {seal} {items}")
+        and is_put_off(edit connection, "REGISTER {seal}") {
+      return
+    }
+  }
+
+  panic("memory never ran short")
+}
+
+// The second start replays the log, and finds memory as short as the first left it.
+fn report_when_memory_is_short(port: net.Port) {
+  first = start_server(port, "full", memory: "64M")
+  as_party(port, "ann", (edit ann) => {
+    for request in ["REGISTER 1", "REGISTER 2 key", "REGISTER 3", "NEST 2 1"] {
+      _ = accepted(edit ann, request)
+    }
+
+    fill_memory(edit ann)
+  })
+
+  as_party(port, "bo", (edit bo) => _ = accepted(edit bo, "BROKEN 1"))
+  _ = exec.stop(first, :kill, 10s)
+
+  second = start_server(port, "full", memory: "64M")
+  as_party(port, "ida", (edit ida) => {
+    _ = accepted(edit ida, "BROKEN 3")
+    if listing(edit ida, "QUARANTINE") != ["1 ann 1", "2 ann 1 KEY", "3 ann 3"] {
+      panic("wrong quarantine")
+    }
+  })
+
+  if exec.stop(second, :term, 30s) is not :exited(0) { panic("the server didn't stop cleanly") }
+}
+
 fn main() {
   port = settings.port("PORT") else panic("PORT isn't set")
   io.save(
@@ -135,4 +183,6 @@ fn main() {
     audit(port)
     if exec.stop(server, :term, 30s) is not :exited(0) { panic("the server didn't stop cleanly") }
   }
+
+  report_when_memory_is_short(port)
 }
