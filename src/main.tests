@@ -5,6 +5,7 @@ import random
 import tasks
 import server/scenarios { power_loss, send_sigterm, set_disk_fault, start, wait, write_bytes }
 import ./model { Model }
+import ./steps { Refusal }
 
 with scenarios
 
@@ -289,11 +290,6 @@ test "closing out is no way out of quarantine" {
   })
 }
 
-// The model doesn't say why it refuses a step. The examples above test that.
-fn without_reason(reply: Str) -> Text {
-  if reply.starts_with("ERR ") { "ERR" } else { reply }
-}
-
 fn expect_same_ledger(model: Model) {
   for seal in model.seals() {
     expect ask("ida", "STATUS {seal}") == model.status(seal)
@@ -303,21 +299,39 @@ fn expect_same_ledger(model: Model) {
   expect ask("ida", "QUARANTINE").lines()[1..].map(line => copy line).sorted() == model.quarantine()
 }
 
-test "the server agrees with a plain model, through restarts" (seed: u64) {
-  set_time_limit(120s)
-  with_server(() => {
-    var model = Model {}, rng = random.new(seed)
-    for _ in 0..3 {
-      for _ in 0..40 {
-        (party, request) = model.invent(edit rng)
-        expect without_reason(ask(party, request)) == model.apply(party, request)
-      }
-
-      restart(rng.below(2) == 0)
+// Takes the same steps on the server and the model, and returns the replies.
+fn compare_with_model(seed: u64) -> List<Text> {
+  var model = Model {}, rng = random.new(seed), replies = List<Text>()
+  for _ in 0..3 {
+    for _ in 0..40 {
+      (party, request) = model.invent(edit rng)
+      reply = ask(party, request)
+      expect reply == model.apply(party, request)
+      replies.push(reply)
     }
 
-    expect_same_ledger(model)
-  })
+    restart(rng.below(2) == 0)
+  }
+
+  expect_same_ledger(model)
+  replies
+}
+
+test "the server agrees with a plain model, through restarts" (seed: u64) {
+  set_time_limit(120s)
+  with_server(() => _ = compare_with_model(seed))
+}
+
+// test/run.stet tries the one that's left out, which takes a thousand pouches.
+test "the comparison with the model meets every reason for a refusal" {
+  set_time_limit(120s)
+  var replies = Set<Text>()
+  for seed in 0..8 {
+    with_server(() => replies.extend(compare_with_model(u64(seed))))
+  }
+
+  expect Refusal.all.filter(it => not replies.has("ERR {it.name}")) == [:too_many_pouches]
+  expect replies.has("ERR forbidden") and replies.has("ERR unknown_receiver")
 }
 
 // ## Races
@@ -369,11 +383,7 @@ fn race(party: Str, moves: Moves) -> List<concurrency_check.Call<Asked, Text>> {
 
     timing = concurrency_check.Timing { gaps: [0s, 0s, 1ms, 150ms] }
     calls.push(
-      concurrency_check.call(
-        Asked { party, request },
-        timing,
-        it => without_reason(ask(it.party, it.request)),
-      )
+      concurrency_check.call(Asked { party, request }, timing, it => ask(it.party, it.request))
     )
   }
 

@@ -32,49 +32,84 @@ fn Model.holder(self, bag: Bag) -> Text { @outward(bag).reversed()[0].holder }
 
 fn Model.is_quarantined(self, bag: Bag) -> Bool { @outward(bag).any(it => it.is_broken) }
 
-fn Model.can_move(self, seal: Int) -> Bool {
-  not @bags.any(bag => @is_within(bag, seal) and @is_quarantined(bag))
+// The pouch if it's still underway. These checks fail with the reason that the server should give.
+fn Model.underway(self, seal: Int) -> Bag {
+  bag = @bag(seal) else refuse("unknown_pouch")
+  if bag.is_closed { refuse("closed") }
+  bag
 }
 
-fn Model.has_in_hand(self, party: Str, seal: Int) -> Bool {
-  @bag(seal) is some(bag)
-    and not bag.is_closed
-    and bag.outer is none
-    and bag.offer is none
-    and bag.holder == party
+fn Model.check_can_move(self, bag: Bag) {
+  if @is_quarantined(bag) { refuse("quarantined") }
+  if @bags.any(it => @is_within(it, bag.seal) and @is_quarantined(it)) {
+    refuse("encloses_quarantined")
+  }
 }
+
+fn Model.check_in_hand(self, party: Str, bag: Bag) {
+  if @holder(bag) != party { refuse("not_holder") }
+  if bag.outer is not none { refuse("nested") }
+  if bag.offer is not none { refuse("on_offer") }
+}
+
+fn receiver_of(bag: Bag, handover: Str) -> Text {
+  if bag.offer is some((n, to)) and n == number(handover) { return to }
+  refuse("no_such_offer")
+}
+
+data Refused { reason: Text }
+
+fn refuse(reason: Str) -> never { fail Refused { reason } }
 
 fn number(word: Str) -> Int { word.to_int() else panic("a test's request is well formed") }
 
-fn Model.allows(self, party: Str, words: [Str]) -> Bool {
-  seal = number(words[1])
+fn Model.check(self, party: Str, words: [Str]) {
+  if words[0] != "BROKEN" and not handlers.has(party) { refuse("forbidden") }
+  if words[0] == "CLOSE" and not clerks.has(party) { refuse("forbidden") }
+  if words[0] == "OFFER" and not handlers.has(words[2]) { refuse("unknown_receiver") }
+
   if words[0] == "REGISTER" {
-    is_taken = @bags.any(bag => not bag.is_closed and words[2..].any(it => bag.items.has(it)))
-    return handlers.has(party) and @bag(seal) is none and not is_taken
+    if @bag(number(words[1])) is not none { refuse("seal_used") }
+    if @bags.any(bag => not bag.is_closed and words[2..].any(it => bag.items.has(it))) {
+      refuse("item_in_use")
+    }
+
+    return
   }
 
-  bag = @bag(seal) else return false
+  bag = @underway(number(words[1]))
   match words {
     ["NEST", _, word] => {
-      outer = number(word)
-      seal != outer and [seal, outer].all(it => @has_in_hand(party, it) and @can_move(it))
+      outer = @underway(number(word))
+      if bag.seal == outer.seal { refuse("same_pouch") }
+      for each in [bag, outer] { @check_in_hand(party, each) }
+      for each in [bag, outer] { @check_can_move(each) }
     }
-    ["OFFER", _, to] =>
-      @has_in_hand(party, seal) and @can_move(seal) and to != party and handlers.has(to)
-    ["ACK", _, handover] =>
-      bag.offer is some((n, to)) and n == number(handover) and to == party and @can_move(seal)
-    ["CANCEL", _, handover] =>
-      bag.offer is some((n, to)) and n == number(handover) and (party == to or party == bag.holder)
-    ["BROKEN", _] => not bag.is_closed and not bag.is_broken
-    ["CLOSE", _] => clerks.has(party) and @has_in_hand(party, seal) and not @is_quarantined(bag)
+    ["OFFER", _, to] => {
+      @check_in_hand(party, bag)
+      if to == party { refuse("same_party") }
+      @check_can_move(bag)
+    }
+    ["ACK", _, handover] => {
+      if receiver_of(bag, handover) != party { refuse("not_receiver") }
+      @check_can_move(bag)
+    }
+    ["CANCEL", _, handover] => if receiver_of(bag, handover) != party and bag.holder != party {
+      refuse("not_involved")
+    }
+    ["BROKEN", _] => if bag.is_broken { refuse("already_reported") }
+    ["CLOSE", _] => {
+      @check_in_hand(party, bag)
+      if @is_quarantined(bag) { refuse("quarantined") }
+    }
     else => panic("not a step")
   }
 }
 
-// Returns the reply to a step, with just "ERR" for any refusal.
+// Returns the reply to a step.
 pub fn Model.apply(edit self, party: Str, request: Str) -> Text {
   words = request.words().list()
-  if not @allows(party, words) { return "ERR" }
+  @check(party, words) catch refused { return "ERR {refused.reason}" }
 
   @steps += 1
   step = @steps
@@ -118,7 +153,7 @@ fn Model.first_broken(self, bag: Bag) -> Str {
 }
 
 pub fn Model.status(self, seal: Int) -> Text {
-  bag = @bag(seal) else return "ERR"
+  bag = @bag(seal) else return "ERR unknown_pouch"
   var line = if @is_quarantined(bag) {
     "OK quarantined holder={@holder(bag)} broken={@first_broken(bag)}"
   } else {
@@ -158,7 +193,7 @@ pub fn Model.invent(self, edit rng: random.Rng) -> (Text, Text) {
     9..=11 => (holder, "OFFER {seal} {anyone}")
     12..=15 => (receiver, "ACK {seal} {handover}")
     16 => (receiver, "ACK {seal} {rng.below(@steps + 1)}")
-    17 => (if rng.below(2) == 0 { holder } else { receiver }, "CANCEL {seal} {handover}")
+    17 => ([holder, receiver, anyone, anyone][rng.below(4)], "CANCEL {seal} {handover}")
     18 => (anyone, "BROKEN {seal}")
     else => (holder, "CLOSE {seal}")
   }
