@@ -22,6 +22,7 @@
 - A pouch that's in quarantine, or encloses one that is, can't be nested or take another pouch.
 - A nested pouch comes out only when the one around it is closed out.
 - A report on an inner pouch is in the chains of that pouch and its contents, and not of those around it.
+- The pouches that one report quarantines are listed a layer at a time from the outside, and those in the same pouch in the order that they were put there. A restart never changes that order.
 - A delivered item can be registered again, in a new pouch.
 - The roster is read once, at the start. The server won't start if a name has two roles, a role is unknown or two names share a token.
 - A party who leaves the roster still holds their pouches. To move those, give that name a new token.

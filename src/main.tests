@@ -231,6 +231,20 @@ test "a broken seal quarantines all that it encloses, at any depth, and nothing 
   })
 }
 
+test "the quarantine's order is the same after a snapshot" {
+  with_server(() => {
+    given(["ann REGISTER 1", "ann REGISTER 2", "ann REGISTER 3", "ann REGISTER 4"])
+    given(["ann NEST 2 3", "ann NEST 4 1", "ann NEST 3 1"])
+    restart(each(false, true))
+    given(["ann BROKEN 1"])
+    listing = "OK 4\n1 ann 1\n4 ann 1\n3 ann 1\n2 ann 1"
+    expect ask("ida", "QUARANTINE") == listing
+
+    restart(each(false, true))
+    expect ask("ida", "QUARANTINE") == listing
+  })
+}
+
 test "nothing in quarantine can be offered, put in another pouch or repacked" {
   with_server(() => {
     given(["ann REGISTER 1 memo", "ann REGISTER 2", "ann BROKEN 1"])
@@ -296,7 +310,8 @@ fn expect_same_ledger(model: Model) {
     expect chain(seal) == model.chain(seal)
   }
 
-  expect ask("ida", "QUARANTINE").lines()[1..].map(line => copy line).sorted() == model.quarantine()
+  lines = model.quarantine()
+  expect ask("ida", "QUARANTINE") == (["OK {lines.size}"] + lines).join("\n")
 }
 
 // Takes the same steps on the server and the model, and returns the replies.
@@ -311,6 +326,14 @@ fn compare_with_model(seed: u64) -> List<Text> {
     }
 
     restart(rng.below(2) == 0)
+  }
+
+  expect_same_ledger(model)
+
+  // The order of nesting shows only in the quarantine, so put everything there.
+  restart(true)
+  for seal in model.outermost_seals() {
+    expect ask("ida", "BROKEN {seal}") == model.apply("ida", "BROKEN {seal}")
   }
 
   expect_same_ledger(model)

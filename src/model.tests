@@ -8,6 +8,8 @@ data Bag {
   items: List<Text>,
   holder: Text,  // Only up to date while it's inside no other.
   outer: Int? = none,
+  nested_at: Int = 0,     // The step that put it in `outer`.
+  place: List<Int> = [],  // Once it's quarantined, what the listing is sorted by.
   offer: (Int, Text)? = none,
   is_broken: Bool = false,
   is_closed: Bool = false,
@@ -129,7 +131,7 @@ pub fn Model.apply(edit self, party: Str, request: Str) -> Text {
     if words[0] == "CLOSE" and bag.outer == seal { bag = Bag { ..bag, outer: none, holder: party } }
     if bag.seal != seal { continue }
     match words[0] {
-      "NEST" => bag.outer = number(words[2])
+      "NEST" => bag = Bag { ..bag, outer: number(words[2]), nested_at: step }
       "OFFER" => bag.offer = (step, words[2])
       "ACK" => bag = Bag { ..bag, offer: none, holder: party }
       "CANCEL" => bag.offer = none
@@ -139,10 +141,27 @@ pub fn Model.apply(edit self, party: Str, request: Str) -> Text {
     }
   }
 
+  for index in 0..@bags.size {
+    if @is_quarantined(@bags[index]) and @bags[index].place.is_empty() {
+      @bags[index].place = @place_in_quarantine(@bags[index], step)
+    }
+  }
+
   "OK {step}"
 }
 
+// Earlier reports come first. One report's pouches are listed a layer at a time from the outside,
+// and those in the same pouch in the order that they were put there.
+fn Model.place_in_quarantine(self, bag: Bag, report: Int) -> List<Int> {
+  inward = @outward(bag).reversed()
+  [report, inward.size] + inward.map(it => it.nested_at)
+}
+
 pub fn Model.seals(self) -> List<Int> { @bags.map(bag => bag.seal) }
+
+pub fn Model.outermost_seals(self) -> List<Int> {
+  @bags.filter(bag => bag.outer is none).map(bag => bag.seal)
+}
 
 pub fn Model.chain(self, seal: Int) -> List<Text> { @bag(seal)?.chain else [] }
 
@@ -165,13 +184,10 @@ pub fn Model.status(self, seal: Int) -> Text {
   line
 }
 
-// The quarantine's lines, sorted.
 pub fn Model.quarantine(self) -> List<Text> {
-  lines = @bags.filter(bag => @is_quarantined(bag)).map(bag => {
+  @bags.filter(bag => @is_quarantined(bag)).sorted_by(bag => bag.place[..]).map(bag => {
     (["{bag.seal} {@holder(bag)} {@first_broken(bag)}"] + bag.items).join(" ")
   })
-
-  lines.sorted()
 }
 
 // Makes up a party and a request. Most come from a party who might make them, or few would be
@@ -189,7 +205,8 @@ pub fn Model.invent(self, edit rng: random.Rng) -> (Text, Text) {
   holder = @holder(bag)
   (party, request) = match rng.below(20) {
     0 => (anyone, "REGISTER {seal}")
-    1..=8 => (holder, "NEST {seal} {rng.below(@bags.size + 1)}")
+    1..=4 => (holder, "NEST {seal} {rng.below(@bags.size + 1)}")
+    5..=8 => (holder, "NEST {seal} {@some_packer(edit rng)}")
     9..=11 => (holder, "OFFER {seal} {anyone}")
     12..=15 => (receiver, "ACK {seal} {handover}")
     16 => (receiver, "ACK {seal} {rng.below(@steps + 1)}")
@@ -199,4 +216,9 @@ pub fn Model.invent(self, edit rng: random.Rng) -> (Text, Text) {
   }
 
   (if rng.below(8) == 0 { everyone[rng.below(everyone.size)] } else { party }, request)
+}
+
+// The outermost pouch around some other, so that pouches often end up side by side.
+fn Model.some_packer(self, edit rng: random.Rng) -> Int {
+  @outward(@bags[rng.below(@bags.size)]).reversed()[0].seal
 }

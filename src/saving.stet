@@ -14,8 +14,17 @@ pub Ledger is state_machine.InRows {
   fn each_row(self, save: fn(take SavedRow)) {
     for step in @history { save(:step(step)) }
     for pouch in @pouches.by_id.values { save(:pouch(pouch)) }
-    for pouch in @pouches.by_id.values {
-      if @outer_seal(pouch.seal) is some(outer) { save(:nested(pouch.seal, outer)) }
+
+    // These go from the outside in, and in the order of nesting. A report lists pouches in that
+    // order, so it has to be the same after a restart.
+    for position in 0..@pouches.by_id.size() {
+      top = @pouches.by_id.id_at(position)
+      if @nesting.owner_of(top) is not none or @nesting.members_of(top).is_empty() { continue }
+      for id in @consignment(top) {
+        if @nesting.owner_of(id) is some(outer) {
+          save(:nested(@pouches.at(id).seal, @pouches.at(outer).seal))
+        }
+      }
     }
 
     for seal in @quarantine { save(:quarantined(seal)) }
