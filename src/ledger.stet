@@ -4,6 +4,7 @@ part saving
 
 import idmap { Groups, Id, NamedIdMap }
 import ./names { Item, Party, Seal }
+import ./nesting { Nesting, has_no_loop, is_within }
 import ./pouches { Offer, Pouch, Pouches, add_to_chains, can_enclose, give_each, quarantine_each }
 import ./steps { Refusal, Step }
 
@@ -14,7 +15,7 @@ pub type Ledger {
   // Every pouch that was ever registered. None is removed, so its seal number stays taken.
   pouches: Pouches = NamedIdMap.new(),
   // The pouches that are directly inside each pouch.
-  nesting: Groups<Pouch, Pouch> = Groups.new(),
+  nesting: Nesting = Groups.new(),
   // Which pouch each item is in, until that's closed out.
   packed: Map<Item, Id<Pouch>> = Map(),
   // Every step that was accepted. Step number n is at index n - 1.
@@ -26,6 +27,7 @@ pub type Ledger {
   claim every id: Id<Pouch> {
     if @nesting.owner_of(id) is some(outer) { can_enclose(@pouches.at(outer), @pouches.at(id)) }
   }
+  claim has_no_loop(@nesting)
   // Nobody is both parties to a handover.
   claim every id: Id<Pouch> {
     if @pouches.get(id) is some(pouch) and pouch.offer is some(offer) {
@@ -165,6 +167,7 @@ pub proof fn quarantine_reaches_any_depth(ledger: Ledger, path: [Id<Pouch>]) {
 fn Ledger.consignment(self, top: Id<Pouch>) -> List<Id<Pouch>> {
   proved require @pouches.has(top)
   claim result.has(top)
+  claim every id: Id<Pouch> { result.has(id) == is_within(@nesting, id, top) }
   claim every id in result {
     @pouches.has(id) and @pouches.at(id).holder == @pouches.at(top).holder
   }
@@ -178,16 +181,24 @@ fn Ledger.consignment(self, top: Id<Pouch>) -> List<Id<Pouch>> {
   }
 
   var found: List<Id<Pouch>> = [top], opened = 0
+  proof nesting.look_outward(@nesting, top, top)
   while opened < found.size {
+    invariant every id in found { is_within(@nesting, id, top) }
+
     // Whatever is directly inside a pouch that has been opened has been found.
     invariant every id: Id<Pouch> {
       if @nesting.owner_of(id) is some(outer) and found[..opened].has(outer) { found.has(id) }
+    }
+
+    prove every id in @nesting.members_of(found[opened]) { is_within(@nesting, id, top) } by {
+      nesting.look_outward(@nesting, id, top)
     }
 
     found.extend(@nesting.members_of(found[opened]))
     opened += 1
   }
 
+  proof nesting.has_all_within(@nesting, found, top)
   found
 }
 
@@ -243,7 +254,6 @@ fn Ledger.add(edit self, pouch: Pouch) {
 
 // ## Nesting
 
-// Neither pouch is inside another, so no pouch can end up inside itself.
 fn Ledger.nest(edit self, party: Party, inner: Id<Pouch>, outer: Id<Pouch>) {
   proved require @is_underway(inner) and @is_underway(outer)
 
@@ -256,7 +266,10 @@ fn Ledger.nest(edit self, party: Party, inner: Id<Pouch>, outer: Id<Pouch>) {
     fail Refusal.too_many_pouches
   }
 
+  // The outer pouch is inside no other, so it isn't inside the inner one.
+  proof nesting.look_outward(@nesting, outer, inner)
   @nesting.put(outer, inner)
+  proof nesting.nesting_makes_no_loop(@nesting, old @nesting, inner, outer)
 }
 
 // ## Handovers
@@ -317,6 +330,7 @@ fn Ledger.close(edit self, party: Party, id: Id<Pouch>) {
   if @pouches.at(id).is_quarantined() { fail Refusal.quarantined }
 
   _ = @nesting.remove_owner(id)
+  proof nesting.unpacking_makes_no_loop(@nesting, old @nesting)
   for item in @pouches.at(id).items {
     invariant every each, owner in old @packed { owner == id or @packed.get(each) == owner }
 

@@ -31,30 +31,50 @@ pub Ledger is state_machine.InRows {
   }
 
   fn restore(edit self, row: SavedRow) {
-    match row {
-      :step(step) => @history.push(step)
-      :pouch(pouch) => {
-        if pouch.offer?.receiver == pouch.holder { panic("a saved offer is to its own maker") }
-        if pouch.condition is not :closed and pouch.items.any(item => @packed.has(item)) {
-          panic("a saved item is in two pouches")
-        }
-
-        @add(pouch)
-      }
-      :nested(inner, outer) => {
-        inner_id = @saved_id(inner)
-        outer_id = @saved_id(outer)
-        if not can_enclose(@pouches.at(outer_id), @pouches.at(inner_id)) {
-          panic("a saved pouch doesn't match the one around it")
-        }
-
-        @nesting.put(outer_id, inner_id)
-      }
-      :quarantined(seal) => @quarantine.push(seal)
-    }
+    @load(row) catch flaw { panic("the snapshot is flawed: {flaw.name}") }
   }
 }
 
+// Why a row can't be part of a ledger that keeps its rules.
+type Flaw =
+  | seal_used_twice
+  | offer_to_its_maker
+  | item_in_two_pouches
+  | unknown_pouch
+  | pouch_in_two_pouches
+  | pouch_inside_itself
+  | pouch_unlike_its_outer
+
+fn Ledger.load(edit self, row: SavedRow) fails Flaw {
+  match row {
+    :step(step) => @history.push(step)
+    :pouch(pouch) => @load_pouch(pouch)
+    :nested(inner, outer) => @load_nested(@saved_id(inner), @saved_id(outer))
+    :quarantined(seal) => @quarantine.push(seal)
+  }
+}
+
+fn Ledger.load_pouch(edit self, pouch: Pouch) {
+  if @pouches.find(pouch.seal) is not none { fail Flaw.seal_used_twice }
+  if pouch.offer?.receiver == pouch.holder { fail Flaw.offer_to_its_maker }
+  if pouch.condition is not :closed and pouch.items.any(item => @packed.has(item)) {
+    fail Flaw.item_in_two_pouches
+  }
+
+  @add(pouch)
+}
+
+fn Ledger.load_nested(edit self, inner: Id<Pouch>, outer: Id<Pouch>) {
+  proved require @pouches.has(inner) and @pouches.has(outer)
+
+  if @nesting.owner_of(inner) is not none { fail Flaw.pouch_in_two_pouches }
+  if @consignment(inner).has(outer) { fail Flaw.pouch_inside_itself }
+  if not can_enclose(@pouches.at(outer), @pouches.at(inner)) { fail Flaw.pouch_unlike_its_outer }
+
+  @nesting.put(outer, inner)
+  proof nesting.nesting_makes_no_loop(@nesting, old @nesting, inner, outer)
+}
+
 fn Ledger.saved_id(self, seal: Seal) -> Id<Pouch> {
-  @pouches.find(seal) else panic("a pouch is saved before the rows that name it")
+  @pouches.find(seal) else fail Flaw.unknown_pouch
 }

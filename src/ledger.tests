@@ -1,0 +1,46 @@
+// These tests give the ledger snapshots that no server should have written.
+
+fn loaded(rows: [SavedRow]) -> Ledger {
+  var ledger = Ledger.new()
+  for row in rows { ledger.load(row) }
+  ledger
+}
+
+fn plain(seal: Seal) -> Pouch { Pouch { seal, holder: "ann", items: ["ITEM-{seal}"] } }
+
+// Pouch 1 holds 2, which holds 3, and 4 is by itself.
+fn four_pouches() -> List<SavedRow> {
+  [:pouch(plain(1)), :pouch(plain(2)), :pouch(plain(3)), :pouch(plain(4))]
+    + [:nested(3, 2), :nested(2, 1)]
+}
+
+// What's wrong with a snapshot that has those pouches, and then these rows.
+fn flaw_in(rows: List<SavedRow>) -> Flaw? {
+  _ = loaded(four_pouches() + rows) catch flaw { return flaw }
+  none
+}
+
+test "a snapshot can't bring in a flawed pouch" {
+  offer = Offer { handover: 1, receiver: "ann" }
+  expect flaw_in([:pouch(Pouch { ..plain(5), seal: 1 })]) == :seal_used_twice
+  expect flaw_in([:pouch(Pouch { ..plain(5), offer })]) == :offer_to_its_maker
+  expect flaw_in([:pouch(Pouch { ..plain(1), seal: 5 })]) == :item_in_two_pouches
+  expect flaw_in([:pouch(Pouch { ..plain(1), seal: 5, condition: :closed })]) is none
+}
+
+test "a snapshot can't put a pouch inside itself, in two others or in an unknown one" {
+  expect flaw_in([:nested(1, each(1, 2, 3))]) == :pouch_inside_itself
+  expect flaw_in([:nested(3, 4)]) == :pouch_in_two_pouches
+  expect flaw_in([each(:nested(4, 5), :nested(5, 4))]) == :unknown_pouch
+  expect flaw_in([each(:nested(4, 3), :nested(1, 4))]) is none
+}
+
+test "a snapshot can't have a pouch that disagrees with the one around it" {
+  (pouch, row) = each(
+    (Pouch { ..plain(5), holder: "bo" }, SavedRow.nested(5, 4)),
+    (Pouch { ..plain(5), offer: Offer { handover: 1, receiver: "bo" } }, SavedRow.nested(5, 4)),
+    (Pouch { ..plain(5), condition: :closed }, SavedRow.nested(5, 4)),
+    (Pouch { ..plain(5), condition: :quarantined(5) }, SavedRow.nested(4, 5)),
+  )
+  expect flaw_in([:pouch(pouch), row]) == :pouch_unlike_its_outer
+}
