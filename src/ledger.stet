@@ -5,7 +5,9 @@ part saving
 import idmap { Groups, Id, NamedIdMap }
 import ./names { Item, Party, Seal }
 import ./nesting { Nesting, has_no_loop, is_within }
-import ./pouches { Offer, Pouch, Pouches, add_to_chains, can_enclose, give_each, quarantine_each }
+import ./pouches {
+  Condition, Offer, Pouch, Pouches, add_to_chains, can_enclose, give_each, quarantine_each,
+}
 import ./steps { Refusal, Step }
 
 // The most pouches that can travel as one, which bounds the work and the memory of a step.
@@ -23,6 +25,13 @@ pub type Ledger {
   // The seals of the quarantined pouches, in the order that they were quarantined.
   pub readonly quarantine: List<Seal> = [],
 }
+  // A pouch is found by its own seal number, and by no other.
+  claim every id: Id<Pouch> {
+    if @pouches.get(id) is some(pouch) { @pouches.find(pouch.seal) == id }
+  }
+  claim every seal: Seal {
+    if @pouches.find(seal) is some(id) { @pouches.at(id).seal == seal }
+  }
   claim @nesting.joins(@pouches.by_id, @pouches.by_id)
   claim every id: Id<Pouch> {
     if @nesting.owner_of(id) is some(outer) { can_enclose(@pouches.at(outer), @pouches.at(id)) }
@@ -96,8 +105,52 @@ pub fn Ledger.record(edit self, step: Step) -> Size fails Refusal {
     succeeds and @pouch(step.seal)?.condition is some(:quarantined(_))
   }
 
-  // Only nesting and closing out change which pouch is inside which.
+  // A report quarantines just what's within its pouch, and closing out closes just its own pouch.
+  // Nothing else changes a pouch's condition.
+  claim every id: Id<Pouch> {
+    if succeeds and (old @pouches).get(id) is some(was) {
+      @pouches.at(id).condition == match step.action {
+        :report_broken if was.condition is :sealed and (old self).encloses(step.seal, id) =>
+          Condition.quarantined(step.seal)
+        :close if (old @pouches).find(step.seal) == id => Condition.closed
+        else => was.condition
+      }
+    }
+  }
+
+  // Only a registration makes a pouch. It's sealed, with the party and the items that were given.
+  claim every id: Id<Pouch> {
+    if @pouches.get(id) is some(now) and not (old @pouches).has(id) {
+      step.action == :register(now.items)
+        and @pouches.find(step.seal) == id
+        and now.seal == step.seal
+        and now.holder == step.party
+        and now.condition is :sealed
+        and not now.is_reported
+    }
+  }
+
+  // No step changes a pouch's seal or its items, or anything about a pouch that's closed out.
+  claim every id: Id<Pouch> {
+    if (old @pouches).get(id) is some(was) {
+      @pouches.at(id).seal == was.seal
+        and @pouches.at(id).items == was.items
+        and (was.condition is not :closed or @pouches.at(id) == was)
+    }
+  }
+
+  // Only nesting and closing out change which pouch is inside which. The first moves just the inner
+  // pouch, and the second lets out just those that were directly inside.
   claim step.action is :nest(_) | :close or identical(@nesting, old @nesting)
+  claim every id: Id<Pouch> {
+    if succeeds and @pouches.find(step.seal) is some(named) {
+      @nesting.owner_of(id) == match step.action {
+        :nest(outer) if id == named => @pouches.find(outer)
+        :close if (old @nesting).owner_of(id) == named => none
+        else => (old @nesting).owner_of(id)
+      }
+    }
+  }
 
   // Whatever is done, a quarantined pouch stays quarantined, and stays with its holder.
   claim every id: Id<Pouch> {
@@ -212,6 +265,11 @@ fn Ledger.check_in_hand(self, party: Party, id: Id<Pouch>) {
 
 spec fn Ledger.is_underway(self, id: Id<Pouch>) -> Bool {
   @pouches.get(id) is some(pouch) and pouch.condition is not :closed
+}
+
+// True of the pouch that has this seal, and of those inside it at any depth.
+spec fn Ledger.encloses(self, seal: Seal, id: Id<Pouch>) -> Bool {
+  @pouches.find(seal) is some(top) and is_within(@nesting, id, top)
 }
 
 // Finds a pouch whose journey isn't over.

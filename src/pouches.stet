@@ -51,6 +51,7 @@ pub fn add_to_chains(edit pouches: Pouches, ids: [Id<Pouch>], number: Size) {
   }
 
   claim every id in ids { pouches.at(id).chain.last() == number }
+  claim every id: Id<Pouch> { ids.has(id) or pouches.get(id) == (old pouches).get(id) }
 
   for each in ids { pouches.at(each).chain.push(number) }
 }
