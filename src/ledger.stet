@@ -6,7 +6,8 @@ import idmap { Groups, Id, NamedIdMap }
 import ./names { Item, Party, Seal }
 import ./nesting { Nesting, has_no_loop, is_within }
 import ./pouches {
-  Condition, Offer, Pouch, Pouches, add_to_chains, can_enclose, give_each, quarantine_each,
+  Condition, Offer, Pouch, Pouches, add_to_chains, can_enclose, give_each, has_same_seals,
+  is_filed_by_seal, lists_quarantine, quarantine_each,
 }
 import ./steps { Refusal, Step }
 
@@ -24,14 +25,10 @@ pub type Ledger {
   history: List<Step> = [],
   // The seals of the quarantined pouches, in the order that they were quarantined.
   pub readonly quarantine: List<Seal> = [],
+  // While a snapshot is loaded, the positions in `quarantine` that it hasn't yet put in order.
+  unordered: Map<Seal, Size> = Map(),
 }
-  // A pouch is found by its own seal number, and by no other.
-  claim every id: Id<Pouch> {
-    if @pouches.get(id) is some(pouch) { @pouches.find(pouch.seal) == id }
-  }
-  claim every seal: Seal {
-    if @pouches.find(seal) is some(id) { @pouches.at(id).seal == seal }
-  }
+  claim is_filed_by_seal(@pouches)
   claim @nesting.joins(@pouches.by_id, @pouches.by_id)
   claim every id: Id<Pouch> {
     if @nesting.owner_of(id) is some(outer) { can_enclose(@pouches.at(outer), @pouches.at(id)) }
@@ -49,6 +46,7 @@ pub type Ledger {
       every item in pouch.items { @packed.get(item) == id }
     }
   }
+  claim lists_quarantine(@quarantine, @pouches)
 
 pub fn Ledger.new() -> Ledger { Ledger {} }
 
@@ -169,6 +167,9 @@ pub fn Ledger.record(edit self, step: Step) -> Size fails Refusal {
       }
     }
   }
+
+  // The quarantine's list only grows, at its end.
+  claim @quarantine.starts_with(old @quarantine)
 
   // History is only added to, and a pouch's chain has every step that changed its holder.
   claim if succeeds {
@@ -301,6 +302,7 @@ fn Ledger.add(edit self, pouch: Pouch) {
   proved require pouch.condition is :closed or every item in pouch.items { not @packed.has(item) }
 
   id = @pouches.add(pouch.seal, pouch) else panic("the seal number is new")
+  if pouch.is_quarantined() { @quarantine.push(pouch.seal) }
   if pouch.condition is :closed { return }
   for done, item in pouch.items {
     invariant every each in pouch.items[..done] { @packed.get(each) == id }
@@ -369,6 +371,23 @@ fn Ledger.cancel(edit self, party: Party, id: Id<Pouch>, handover: Size) {
 
 fn Ledger.report_broken(edit self, id: Id<Pouch>) {
   proved require @is_underway(id)
+  claim if fails { identical(self, old self) }
+  claim fails == (old @pouches).at(id).is_reported
+  claim identical(self, Ledger { ..old self, pouches: @pouches, quarantine: @quarantine })
+  claim has_same_seals(@pouches, old @pouches) and @quarantine.starts_with(old @quarantine)
+  claim every each: Id<Pouch> {
+    if succeeds and (old @pouches).get(each) is some(was) {
+      @pouches.get(each) == Pouch {
+        ..was,
+        is_reported: was.is_reported or each == id,
+        condition: if was.condition is :sealed and is_within(@nesting, each, id) {
+          :quarantined((old @pouches).at(id).seal)
+        } else {
+          was.condition
+        },
+      }
+    }
+  }
 
   if @pouches.at(id).is_reported { fail Refusal.already_reported }
 

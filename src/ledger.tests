@@ -1,4 +1,5 @@
 // These tests give the ledger snapshots that no server should have written.
+import random
 
 fn loaded(rows: [SavedRow]) -> Ledger {
   var ledger = Ledger.new()
@@ -43,4 +44,24 @@ test "a snapshot can't have a pouch that disagrees with the one around it" {
     (Pouch { ..plain(5), condition: :quarantined(5) }, SavedRow.nested(4, 5)),
   )
   expect flaw_in([:pouch(pouch), row]) == :pouch_unlike_its_outer
+}
+
+fn broken(seal: Seal) -> SavedRow {
+  :pouch(Pouch { ..plain(seal), condition: :quarantined(seal) })
+}
+
+test "a snapshot's quarantine can't list a pouch twice, or one that isn't quarantined" {
+  expect flaw_in([broken(5), :quarantined(5)]) is none
+  expect flaw_in([broken(5), :quarantined(5), :quarantined(each(5, 4, 6))])
+    == :wrongly_in_quarantine
+}
+
+test "a snapshot gives the quarantine its order, and can't leave a pouch out" (seed: u64) {
+  var seals: List<Seal> = [1, 2, 3, 4, 5, 6], rng = random.new(seed)
+  pouches = seals.map(seal => broken(seal))
+  rng.shuffle(edit seals)
+  listed = seals[..each(6, 5, 0)]
+
+  quarantine = loaded(pouches + listed.map(seal => SavedRow.quarantined(seal))).quarantine
+  expect quarantine.starts_with(listed) and quarantine.sorted() == seals.sorted()
 }

@@ -19,7 +19,11 @@ pub data Pouch {
   chain: List<Size> = [],     // The numbers of the steps that concern it, oldest first.
 }
 
-pub fn Pouch.is_quarantined(self) -> Bool { @condition is :quarantined(_) }
+pub fn Pouch.is_quarantined(self) -> Bool {
+  claim result == (@condition is not :sealed and @condition is not :closed)
+
+  @condition is :quarantined(_)
+}
 
 pub fn Pouch.pending(self, handover: Size) -> read Offer {
   if @offer is some(offer) and offer.handover == handover { return offer }
@@ -34,10 +38,33 @@ pub fn can_enclose(outer: Pouch, inner: Pouch) -> Bool {
     and (inner.is_quarantined() or not outer.is_quarantined())
 }
 
+pub type Pouches = NamedIdMap<Seal, Pouch>
+
+// A pouch is found by its own seal number, and by no other.
+pub spec fn is_filed_by_seal(pouches: Pouches) -> Bool {
+  (every id: Id<Pouch> {
+    if pouches.get(id) is some(pouch) { pouches.find(pouch.seal) == id }
+  })
+    and every seal: Seal {
+      if pouches.find(seal) is some(id) { pouches.at(id).seal == seal }
+    }
+}
+
+// The list has the seal of each quarantined pouch exactly once, and nothing else.
+pub spec fn lists_quarantine(listed: [Seal], pouches: Pouches) -> Bool {
+  opaque
+  every seal: Seal {
+    listed.count_of(seal)
+      == if pouches.find(seal) is some(id) and pouches.at(id).condition is :quarantined(_) {
+        1
+      } else {
+        0
+      }
+  }
+}
+
 // ## Editing many at once
 // These make no checks. Each claims just what it changes, which the ledger's proofs build on.
-
-pub type Pouches = NamedIdMap<Seal, Pouch>
 
 pub spec fn has_same_seals(a: Pouches, b: Pouches) -> Bool {
   (every id: Id<Pouch> { a.has(id) == b.has(id) })
@@ -87,6 +114,8 @@ pub fn quarantine_each(
   ids: [Id<Pouch>],
   broken_seal: Seal,
 ) {
+  proved require is_filed_by_seal(pouches) and lists_quarantine(listed, pouches)
+  claim lists_quarantine(listed, pouches) and listed.starts_with(old listed)
   claim has_same_seals(pouches, old pouches)
   claim every id: Id<Pouch> {
     if (old pouches).get(id) is some(was) {
@@ -100,6 +129,7 @@ pub fn quarantine_each(
   }
 
   for done, each in ids {
+    invariant lists_quarantine(listed, pouches) and listed.starts_with(old listed)
     invariant has_same_seals(pouches, old pouches)
     invariant every id: Id<Pouch> {
       if (old pouches).get(id) is some(was) {

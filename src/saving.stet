@@ -44,13 +44,14 @@ type Flaw =
   | pouch_in_two_pouches
   | pouch_inside_itself
   | pouch_unlike_its_outer
+  | wrongly_in_quarantine
 
 fn Ledger.load(edit self, row: SavedRow) fails Flaw {
   match row {
     :step(step) => @history.push(step)
     :pouch(pouch) => @load_pouch(pouch)
     :nested(inner, outer) => @load_nested(@saved_id(inner), @saved_id(outer))
-    :quarantined(seal) => @quarantine.push(seal)
+    :quarantined(seal) => @put_next_in_quarantine(seal)
   }
 }
 
@@ -61,6 +62,7 @@ fn Ledger.load_pouch(edit self, pouch: Pouch) {
     fail Flaw.item_in_two_pouches
   }
 
+  if pouch.is_quarantined() { @unordered[pouch.seal] = @quarantine.size }
   @add(pouch)
 }
 
@@ -73,6 +75,15 @@ fn Ledger.load_nested(edit self, inner: Id<Pouch>, outer: Id<Pouch>) {
 
   @nesting.put(outer, inner)
   proof nesting.nesting_makes_no_loop(@nesting, old @nesting, inner, outer)
+}
+
+// Nothing tells the ledger that a snapshot has ended, so it couldn't notice that a row is missing.
+// Instead each quarantined pouch is listed as it's loaded, and these rows only give the order.
+fn Ledger.put_next_in_quarantine(edit self, seal: Seal) {
+  next = @quarantine.size - @unordered.size
+  position = @unordered.swap_remove(seal) else fail Flaw.wrongly_in_quarantine
+  @quarantine.swap(next, position)
+  if position != next { @unordered[@quarantine[position]] = position }
 }
 
 fn Ledger.saved_id(self, seal: Seal) -> Id<Pouch> {
