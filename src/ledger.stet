@@ -94,6 +94,48 @@ pub fn Ledger.record(edit self, step: Step) -> Size fails Refusal {
   // An acknowledgement that's accepted does move the pouch.
   claim if succeeds and step.action is :acknowledge(_) { @pouch(step.seal)?.holder == step.party }
 
+  // It moves all that's inside too, and nothing else.
+  claim every id: Id<Pouch> {
+    if succeeds and step.action is :acknowledge(_) and (old @pouches).get(id) is some(was) {
+      @pouches.at(id).holder
+        == if (old self).encloses(step.seal, id) { step.party } else { was.holder }
+    }
+  }
+
+  // An offer that's accepted is open until it's acknowledged or canceled.
+  claim every id: Id<Pouch> {
+    if succeeds and (old @pouches).get(id) is some(was) {
+      @pouches.at(id).offer == match step.action {
+        :offer(receiver) if was.seal == step.seal => some(Offer { handover: result, receiver })
+        :acknowledge(_) | :cancel(_) if was.seal == step.seal => none
+        else => was.offer
+      }
+    }
+  }
+
+  // An offer, an acknowledgement or a cancellation is accepted exactly when it's valid. The first
+  // two never are if the pouch is in quarantine, or encloses one that is.
+  claim if step.action is :offer(receiver) {
+    succeeds
+      == ((old self).is_in_hand(step.seal, step.party)
+        and receiver != step.party
+        and (old self).is_sound(step.seal))
+  }
+
+  claim if step.action is :acknowledge(handover) {
+    succeeds
+      == ((old self).underway(step.seal)?.offer == Offer { handover, receiver: step.party }
+        and (old self).is_sound(step.seal))
+  }
+
+  claim if step.action is :cancel(handover) {
+    succeeds
+      == ((old self).underway(step.seal) is some(pouch)
+        and pouch.offer is some(offer)
+        and offer.handover == handover
+        and (step.party == pouch.holder or step.party == offer.receiver))
+  }
+
   // The first report on a pouch that's underway is always accepted, and quarantines it. For what's
   // inside it, see `quarantine_reaches_any_depth`.
   claim if step.action is :report_broken
@@ -273,6 +315,32 @@ spec fn Ledger.encloses(self, seal: Seal, id: Id<Pouch>) -> Bool {
   @pouches.find(seal) is some(top) and is_within(@nesting, id, top)
 }
 
+// The pouch that has this seal, unless it has been closed out.
+spec fn Ledger.underway(self, seal: Seal) -> Pouch? {
+  pouch = @pouches.at(try @pouches.find(seal))
+  if pouch.condition is :closed { none } else { pouch }
+}
+
+// True if the party holds the pouch, and it's neither inside another nor on offer.
+spec fn Ledger.is_in_hand(self, seal: Seal, party: Party) -> Bool {
+  @underway(seal) is some(pouch)
+    and pouch.holder == party
+    and pouch.offer is none
+    and @pouches.find(seal) is some(id)
+    and @nesting.owner_of(id) is none
+}
+
+// True if neither the pouch nor any inside it is in quarantine.
+spec fn Ledger.is_sound(self, seal: Seal) -> Bool {
+  @pouches.find(seal) is some(top) and @is_all_sound(top)
+}
+
+spec fn Ledger.is_all_sound(self, top: Id<Pouch>) -> Bool {
+  every id: Id<Pouch> {
+    if is_within(@nesting, id, top) { @pouches.get(id)?.condition is not some(:quarantined(_)) }
+  }
+}
+
 // Finds a pouch whose journey isn't over.
 fn Ledger.find(self, seal: Seal) -> Id<Pouch> {
   id = @pouches.find(seal) else fail Refusal.unknown_pouch
@@ -282,6 +350,10 @@ fn Ledger.find(self, seal: Seal) -> Id<Pouch> {
 
 // Whatever is inside a pouch would move with it, so all of that has to be out of quarantine too.
 fn Ledger.check_free_to_move(self, id: Id<Pouch>) {
+  proved require @pouches.has(id)
+  claim succeeds == @is_all_sound(id)
+
+  proof nesting.look_outward(@nesting, id, id)
   if @pouches.at(id).is_quarantined() { fail Refusal.quarantined }
   if @consignment(id).any(each => @pouches.at(each).is_quarantined()) {
     fail Refusal.encloses_quarantined
@@ -335,6 +407,8 @@ fn Ledger.nest(edit self, party: Party, inner: Id<Pouch>, outer: Id<Pouch>) {
 // ## Handovers
 
 fn Ledger.offer(edit self, party: Party, id: Id<Pouch>, offer: Offer) {
+  proved require @is_underway(id)
+
   @check_in_hand(party, id)
   if offer.receiver == party { fail Refusal.same_party }
   @check_free_to_move(id)
@@ -343,6 +417,8 @@ fn Ledger.offer(edit self, party: Party, id: Id<Pouch>, offer: Offer) {
 }
 
 fn Ledger.acknowledge(edit self, party: Party, id: Id<Pouch>, handover: Size) {
+  proved require @is_underway(id)
+
   if @pouches.at(id).pending(handover).receiver != party { fail Refusal.not_receiver }
   @check_free_to_move(id)  // A seal may have been reported broken since the offer.
 
