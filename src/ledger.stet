@@ -1,6 +1,6 @@
 // The ledger, and the rules for changing it. Nothing here waits or reads a clock, so the same
 // steps always give the same ledger.
-part saving
+part actions, saving
 
 import idmap { Groups, Id, NamedIdMap }
 import ./names { Item, Party, Seal }
@@ -10,9 +10,6 @@ import ./pouches {
   is_filed_by_seal, lists_quarantine, quarantine_each,
 }
 import ./steps { Refusal, Step }
-
-// The most pouches that can travel as one, which bounds the work and the memory of a step.
-const max_consignment_size = 1_000
 
 pub type Ledger {
   // Every pouch that was ever registered. None is removed, so its seal number stays taken.
@@ -298,13 +295,26 @@ fn Ledger.consignment(self, top: Id<Pouch>) -> List<Id<Pouch>> {
   found
 }
 
-// A party can only do something with a pouch that's in their own hands, and not promised to anyone.
-fn Ledger.check_in_hand(self, party: Party, id: Id<Pouch>) {
-  pouch = @pouches.at(id)
-  if pouch.holder != party { fail Refusal.not_holder }
-  if @nesting.owner_of(id) is not none { fail Refusal.nested }
-  if pouch.offer is not none { fail Refusal.on_offer }
+// Finds a pouch whose journey isn't over.
+fn Ledger.find(self, seal: Seal) -> Id<Pouch> {
+  id = @pouches.find(seal) else fail Refusal.unknown_pouch
+  if @pouches.at(id).condition is :closed { fail Refusal.closed }
+  id
 }
+
+// ## Reading
+
+pub fn Ledger.pouch(self, seal: Seal) -> read Pouch? { @pouches.at(try @pouches.find(seal)) }
+
+// The pouch that this one is directly inside.
+pub fn Ledger.outer_seal(self, seal: Seal) -> Seal? {
+  @pouches.at(try @nesting.owner_of(try @pouches.find(seal))).seal
+}
+
+pub fn Ledger.step(self, number: Size) -> read Step { @history[number - 1] }
+
+// ## Terms for the claims
+// The code uses none of these, so a slip in it can't change what's claimed.
 
 spec fn Ledger.is_underway(self, id: Id<Pouch>) -> Bool {
   @pouches.get(id) is some(pouch) and pouch.condition is not :closed
@@ -340,166 +350,3 @@ spec fn Ledger.is_all_sound(self, top: Id<Pouch>) -> Bool {
     if is_within(@nesting, id, top) { @pouches.get(id)?.condition is not some(:quarantined(_)) }
   }
 }
-
-// Finds a pouch whose journey isn't over.
-fn Ledger.find(self, seal: Seal) -> Id<Pouch> {
-  id = @pouches.find(seal) else fail Refusal.unknown_pouch
-  if @pouches.at(id).condition is :closed { fail Refusal.closed }
-  id
-}
-
-// Whatever is inside a pouch would move with it, so all of that has to be out of quarantine too.
-fn Ledger.check_free_to_move(self, id: Id<Pouch>) {
-  proved require @pouches.has(id)
-  claim succeeds == @is_all_sound(id)
-
-  proof nesting.look_outward(@nesting, id, id)
-  if @pouches.at(id).is_quarantined() { fail Refusal.quarantined }
-  if @consignment(id).any(each => @pouches.at(each).is_quarantined()) {
-    fail Refusal.encloses_quarantined
-  }
-}
-
-// ## Registering
-
-fn Ledger.register(edit self, party: Party, seal: Seal, items: List<Item>) {
-  if @pouches.find(seal) is not none { fail Refusal.seal_used }
-  if items.any(item => @packed.has(item)) { fail Refusal.item_in_use }
-
-  @add(Pouch { seal, holder: party, items })
-}
-
-fn Ledger.add(edit self, pouch: Pouch) {
-  proved require pouch.offer?.receiver != pouch.holder
-  proved require pouch.condition is :closed or every item in pouch.items { not @packed.has(item) }
-
-  id = @pouches.add(pouch.seal, pouch) else panic("the seal number is new")
-  if pouch.is_quarantined() { @quarantine.push(pouch.seal) }
-  if pouch.condition is :closed { return }
-  for done, item in pouch.items {
-    invariant every each in pouch.items[..done] { @packed.get(each) == id }
-    invariant every each, owner in old @packed { @packed.get(each) == owner }
-
-    @packed[item] = id
-  }
-}
-
-// ## Nesting
-
-fn Ledger.nest(edit self, party: Party, inner: Id<Pouch>, outer: Id<Pouch>) {
-  proved require @is_underway(inner) and @is_underway(outer)
-
-  if inner == outer { fail Refusal.same_pouch }
-  @check_in_hand(party, inner)
-  @check_in_hand(party, outer)
-  @check_free_to_move(inner)
-  @check_free_to_move(outer)
-  if @consignment(inner).size + @consignment(outer).size > max_consignment_size {
-    fail Refusal.too_many_pouches
-  }
-
-  // The outer pouch is inside no other, so it isn't inside the inner one.
-  proof nesting.look_outward(@nesting, outer, inner)
-  @nesting.put(outer, inner)
-  proof nesting.nesting_makes_no_loop(@nesting, old @nesting, inner, outer)
-}
-
-// ## Handovers
-
-fn Ledger.offer(edit self, party: Party, id: Id<Pouch>, offer: Offer) {
-  proved require @is_underway(id)
-
-  @check_in_hand(party, id)
-  if offer.receiver == party { fail Refusal.same_party }
-  @check_free_to_move(id)
-
-  @pouches.at(id).offer = offer
-}
-
-fn Ledger.acknowledge(edit self, party: Party, id: Id<Pouch>, handover: Size) {
-  proved require @is_underway(id)
-
-  if @pouches.at(id).pending(handover).receiver != party { fail Refusal.not_receiver }
-  @check_free_to_move(id)  // A seal may have been reported broken since the offer.
-
-  consignment = @consignment(id)
-
-  // A nested pouch moves exactly when the one around it does, so the two keep the same holder.
-  prove every inner: Id<Pouch> {
-    if @nesting.owner_of(inner) is some(outer) { consignment.has(inner) == consignment.has(outer) }
-  }
-
-  @pouches.at(id).offer = none
-  give_each(edit @pouches, consignment, party)
-}
-
-// The holder may withdraw an offer, and the receiver may decline it.
-fn Ledger.cancel(edit self, party: Party, id: Id<Pouch>, handover: Size) {
-  edit pouch = @pouches.at(id)
-  if party != pouch.pending(handover).receiver and party != pouch.holder {
-    fail Refusal.not_involved
-  }
-
-  pouch.offer = none
-}
-
-// ## Broken seals
-
-fn Ledger.report_broken(edit self, id: Id<Pouch>) {
-  proved require @is_underway(id)
-  claim if fails { identical(self, old self) }
-  claim fails == (old @pouches).at(id).is_reported
-  claim identical(self, Ledger { ..old self, pouches: @pouches, quarantine: @quarantine })
-  claim has_same_seals(@pouches, old @pouches) and @quarantine.starts_with(old @quarantine)
-  claim every each: Id<Pouch> {
-    if succeeds and (old @pouches).get(each) is some(was) {
-      @pouches.get(each) == Pouch {
-        ..was,
-        is_reported: was.is_reported or each == id,
-        condition: if was.condition is :sealed and is_within(@nesting, each, id) {
-          :quarantined((old @pouches).at(id).seal)
-        } else {
-          was.condition
-        },
-      }
-    }
-  }
-
-  if @pouches.at(id).is_reported { fail Refusal.already_reported }
-
-  consignment = @consignment(id)
-  @pouches.at(id).is_reported = true
-  quarantine_each(edit @pouches, edit @quarantine, consignment, @pouches.at(id).seal)
-}
-
-// ## Closing out
-
-// The pouch's items are delivered. The pouches that were directly inside it stay as they are, with
-// the same holder, and can travel on.
-fn Ledger.close(edit self, party: Party, id: Id<Pouch>) {
-  proved require @is_underway(id)
-
-  @check_in_hand(party, id)
-  if @pouches.at(id).is_quarantined() { fail Refusal.quarantined }
-
-  _ = @nesting.remove_owner(id)
-  proof nesting.unpacking_makes_no_loop(@nesting, old @nesting)
-  for item in @pouches.at(id).items {
-    invariant every each, owner in old @packed { owner == id or @packed.get(each) == owner }
-
-    _ = @packed.swap_remove(item)
-  }
-
-  @pouches.at(id).condition = :closed
-}
-
-// ## Reading
-
-pub fn Ledger.pouch(self, seal: Seal) -> read Pouch? { @pouches.at(try @pouches.find(seal)) }
-
-// The pouch that this one is directly inside.
-pub fn Ledger.outer_seal(self, seal: Seal) -> Seal? {
-  @pouches.at(try @nesting.owner_of(try @pouches.find(seal))).seal
-}
-
-pub fn Ledger.step(self, number: Size) -> read Step { @history[number - 1] }
