@@ -1,4 +1,5 @@
-// What each kind of step checks, and then changes. Only `Ledger.record` takes a step.
+// What each kind of step checks, and then changes. Only `Ledger.record` takes a step. Its proof
+// builds on the claims here, which say when each action is accepted and all that it changes.
 part of ledger
 
 // The most pouches that can travel as one, which bounds the work and the memory of a step.
@@ -15,7 +16,7 @@ fn Ledger.check_in_hand(self, party: Party, id: Id<Pouch>) {
 // Whatever is inside a pouch would move with it, so all of that has to be out of quarantine too.
 fn Ledger.check_free_to_move(self, id: Id<Pouch>) {
   proved require @pouches.has(id)
-  claim succeeds == @is_all_sound(id)
+  claim succeeds == @is_sound(id)
 
   proof nesting.look_outward(@nesting, id, id)
   if @pouches.at(id).is_quarantined() { fail Refusal.quarantined }
@@ -27,6 +28,23 @@ fn Ledger.check_free_to_move(self, id: Id<Pouch>) {
 // ## Registering
 
 fn Ledger.register(edit self, party: Party, seal: Seal, items: List<Item>) {
+  claim if fails { identical(self, old self) }
+  claim succeeds
+    == ((old @pouches).find(seal) is none and every item in items { not (old @packed).has(item) })
+  claim identical(self, Ledger { ..old self, pouches: @pouches, packed: @packed })
+  claim every other: Seal {
+    other == seal or @pouches.find(other) == (old @pouches).find(other)
+  }
+
+  claim if succeeds {
+    @pouches.find(seal) is some(id)
+      and not (old @pouches).has(id)
+      and @pouches.get(id) == Pouch { seal, holder: party, items }
+      and every other: Id<Pouch> {
+        other == id or @pouches.get(other) == (old @pouches).get(other)
+      }
+  }
+
   if @pouches.find(seal) is not none { fail Refusal.seal_used }
   if items.any(item => @packed.has(item)) { fail Refusal.item_in_use }
 
@@ -52,6 +70,19 @@ fn Ledger.add(edit self, pouch: Pouch) {
 
 fn Ledger.nest(edit self, party: Party, inner: Id<Pouch>, outer: Id<Pouch>) {
   proved require @is_underway(inner) and @is_underway(outer)
+  claim if fails { identical(self, old self) }
+  claim (succeeds or fails Refusal.too_many_pouches)
+    == (inner != outer
+      and (old self).is_in_hand(inner, party)
+      and (old self).is_in_hand(outer, party)
+      and (old self).is_sound(inner)
+      and (old self).is_sound(outer))
+  claim identical(self, Ledger { ..old self, nesting: @nesting })
+  claim every id: Id<Pouch> {
+    if succeeds {
+      @nesting.owner_of(id) == if id == inner { some(outer) } else { (old @nesting).owner_of(id) }
+    }
+  }
 
   if inner == outer { fail Refusal.same_pouch }
   @check_in_hand(party, inner)
@@ -72,6 +103,13 @@ fn Ledger.nest(edit self, party: Party, inner: Id<Pouch>, outer: Id<Pouch>) {
 
 fn Ledger.offer(edit self, party: Party, id: Id<Pouch>, offer: Offer) {
   proved require @is_underway(id)
+  claim if fails { identical(self, old self) }
+  claim succeeds
+    == ((old self).is_in_hand(id, party) and offer.receiver != party and (old self).is_sound(id))
+  claim identical(self, Ledger { ..old self, pouches: @pouches })
+  claim if succeeds {
+    replaces(@pouches, old @pouches, id, Pouch { ..(old @pouches).at(id), offer })
+  }
 
   @check_in_hand(party, id)
   if offer.receiver == party { fail Refusal.same_party }
@@ -82,6 +120,22 @@ fn Ledger.offer(edit self, party: Party, id: Id<Pouch>, offer: Offer) {
 
 fn Ledger.acknowledge(edit self, party: Party, id: Id<Pouch>, handover: Size) {
   proved require @is_underway(id)
+  claim if fails { identical(self, old self) }
+  claim succeeds
+    == ((old @pouches).at(id).offer == Offer { handover, receiver: party }
+      and (old self).is_sound(id))
+  claim identical(self, Ledger { ..old self, pouches: @pouches })
+  claim has_same_seals(@pouches, old @pouches)
+  claim every each: Id<Pouch> {
+    if succeeds and (old @pouches).get(each) is some(was) {
+      @pouches.get(each)
+        == if is_within(@nesting, each, id) {
+          Pouch { ..was, holder: party, offer: none }
+        } else {
+          was
+        }
+    }
+  }
 
   if @pouches.at(id).pending(handover).receiver != party { fail Refusal.not_receiver }
   @check_free_to_move(id)  // A seal may have been reported broken since the offer.
@@ -99,6 +153,18 @@ fn Ledger.acknowledge(edit self, party: Party, id: Id<Pouch>, handover: Size) {
 
 // The holder may withdraw an offer, and the receiver may decline it.
 fn Ledger.cancel(edit self, party: Party, id: Id<Pouch>, handover: Size) {
+  proved require @is_underway(id)
+  spec was = (old @pouches).at(id)
+  claim if fails { identical(self, old self) }
+  claim succeeds
+    == (was.offer is some(offer)
+      and offer.handover == handover
+      and (party == was.holder or party == offer.receiver))
+  claim identical(self, Ledger { ..old self, pouches: @pouches })
+  claim if succeeds {
+    replaces(@pouches, old @pouches, id, Pouch { ..was, offer: none })
+  }
+
   edit pouch = @pouches.at(id)
   if party != pouch.pending(handover).receiver and party != pouch.holder {
     fail Refusal.not_involved
@@ -142,6 +208,20 @@ fn Ledger.report_broken(edit self, id: Id<Pouch>) {
 // the same holder, and can travel on.
 fn Ledger.close(edit self, party: Party, id: Id<Pouch>) {
   proved require @is_underway(id)
+  spec was = (old @pouches).at(id)
+  claim if fails { identical(self, old self) }
+  claim succeeds == ((old self).is_in_hand(id, party) and was.condition is :sealed)
+  claim @history == old @history and @quarantine == old @quarantine
+  claim if succeeds {
+    replaces(@pouches, old @pouches, id, Pouch { ..was, condition: :closed })
+  }
+
+  claim every each: Id<Pouch> {
+    if succeeds {
+      @nesting.owner_of(each)
+        == if (old @nesting).owner_of(each) == id { none } else { (old @nesting).owner_of(each) }
+    }
+  }
 
   @check_in_hand(party, id)
   if @pouches.at(id).is_quarantined() { fail Refusal.quarantined }

@@ -7,7 +7,7 @@ import ./names { Item, Party, Seal }
 import ./nesting { Nesting, has_no_loop, is_within }
 import ./pouches {
   Condition, Offer, Pouch, Pouches, add_to_chains, can_enclose, give_each, has_same_seals,
-  is_filed_by_seal, lists_quarantine, quarantine_each,
+  is_filed_by_seal, lists_quarantine, quarantine_each, replaces,
 }
 import ./steps { Refusal, Step }
 
@@ -114,23 +114,25 @@ pub fn Ledger.record(edit self, step: Step) -> Size fails Refusal {
   // two never are if the pouch is in quarantine, or encloses one that is.
   claim if step.action is :offer(receiver) {
     succeeds
-      == ((old self).is_in_hand(step.seal, step.party)
+      == ((old self).underway(step.seal) is some(id)
+        and (old self).is_in_hand(id, step.party)
         and receiver != step.party
-        and (old self).is_sound(step.seal))
+        and (old self).is_sound(id))
   }
 
   claim if step.action is :acknowledge(handover) {
     succeeds
-      == ((old self).underway(step.seal)?.offer == Offer { handover, receiver: step.party }
-        and (old self).is_sound(step.seal))
+      == ((old self).underway(step.seal) is some(id)
+        and (old @pouches).at(id).offer == Offer { handover, receiver: step.party }
+        and (old self).is_sound(id))
   }
 
   claim if step.action is :cancel(handover) {
     succeeds
-      == ((old self).underway(step.seal) is some(pouch)
-        and pouch.offer is some(offer)
+      == ((old self).underway(step.seal) is some(id)
+        and (old @pouches).at(id).offer is some(offer)
         and offer.handover == handover
-        and (step.party == pouch.holder or step.party == offer.receiver))
+        and (step.party == (old @pouches).at(id).holder or step.party == offer.receiver))
   }
 
   // The first report on a pouch that's underway is always accepted, and quarantines it. For what's
@@ -242,7 +244,9 @@ pub fn Ledger.record(edit self, step: Step) -> Size fails Refusal {
   }
 
   @history.push(step)
+  spec unchained = @pouches
   add_to_chains(edit @pouches, concerned, number)
+  proof pouches.same_quarantine(@quarantine, @pouches, unchained)
   number
 }
 
@@ -326,26 +330,20 @@ spec fn Ledger.encloses(self, seal: Seal, id: Id<Pouch>) -> Bool {
 }
 
 // The pouch that has this seal, unless it has been closed out.
-spec fn Ledger.underway(self, seal: Seal) -> Pouch? {
-  pouch = @pouches.at(try @pouches.find(seal))
-  if pouch.condition is :closed { none } else { pouch }
+spec fn Ledger.underway(self, seal: Seal) -> Id<Pouch>? {
+  if @pouches.find(seal) is some(id) and @is_underway(id) { id } else { none }
 }
 
 // True if the party holds the pouch, and it's neither inside another nor on offer.
-spec fn Ledger.is_in_hand(self, seal: Seal, party: Party) -> Bool {
-  @underway(seal) is some(pouch)
+spec fn Ledger.is_in_hand(self, id: Id<Pouch>, party: Party) -> Bool {
+  @pouches.get(id) is some(pouch)
     and pouch.holder == party
     and pouch.offer is none
-    and @pouches.find(seal) is some(id)
     and @nesting.owner_of(id) is none
 }
 
 // True if neither the pouch nor any inside it is in quarantine.
-spec fn Ledger.is_sound(self, seal: Seal) -> Bool {
-  @pouches.find(seal) is some(top) and @is_all_sound(top)
-}
-
-spec fn Ledger.is_all_sound(self, top: Id<Pouch>) -> Bool {
+spec fn Ledger.is_sound(self, top: Id<Pouch>) -> Bool {
   every id: Id<Pouch> {
     if is_within(@nesting, id, top) { @pouches.get(id)?.condition is not some(:quarantined(_)) }
   }

@@ -63,12 +63,25 @@ pub spec fn lists_quarantine(listed: [Seal], pouches: Pouches) -> Bool {
   }
 }
 
+pub proof fn same_quarantine(listed: [Seal], now: Pouches, was: Pouches) {
+  require lists_quarantine(listed, was) and has_same_seals(now, was)
+  require every id: Id<Pouch> { now.get(id)?.condition == was.get(id)?.condition }
+  claim lists_quarantine(listed, now)
+}
+
 // ## Editing many at once
 // These make no checks. Each claims just what it changes, which the ledger's proofs build on.
 
 pub spec fn has_same_seals(a: Pouches, b: Pouches) -> Bool {
   (every id: Id<Pouch> { a.has(id) == b.has(id) })
     and every seal: Seal { a.find(seal) == b.find(seal) }
+}
+
+// True if nothing has changed, except that the pouch with this id is now `pouch`.
+pub spec fn replaces(now: Pouches, was: Pouches, id: Id<Pouch>, pouch: Pouch) -> Bool {
+  has_same_seals(now, was) and every each: Id<Pouch> {
+    now.get(each) == if each == id { some(pouch) } else { was.get(each) }
+  }
 }
 
 pub fn add_to_chains(edit pouches: Pouches, ids: [Id<Pouch>], number: Size) {
