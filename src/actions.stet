@@ -29,8 +29,7 @@ fn Ledger.check_free_to_move(self, id: Id<Pouch>) {
 
 fn Ledger.register(edit self, party: Party, seal: Seal, items: List<Item>) {
   claim if fails { identical(self, old self) }
-  claim succeeds
-    == ((old @pouches).find(seal) is none and every item in items { not (old @packed).has(item) })
+  claim succeeds == ((old @pouches).find(seal) is none and (old self).are_free(items))
   claim identical(self, Ledger { ..old self, pouches: @pouches, packed: @packed })
   claim every other: Seal {
     other == seal or @pouches.find(other) == (old @pouches).find(other)
@@ -61,6 +60,9 @@ fn Ledger.add(edit self, pouch: Pouch) {
   for done, item in pouch.items {
     invariant every each in pouch.items[..done] { @packed.get(each) == id }
     invariant every each, owner in old @packed { @packed.get(each) == owner }
+    invariant every each, owner in @packed {
+      (old @packed).get(each) == owner or (owner == id and pouch.items.has(each))
+    }
 
     @packed[item] = id
   }
@@ -228,7 +230,11 @@ fn Ledger.close(edit self, party: Party, id: Id<Pouch>) {
 
   _ = @nesting.remove_owner(id)
   proof nesting.unpacking_makes_no_loop(@nesting, old @nesting)
-  for item in @pouches.at(id).items {
+  for done, item in @pouches.at(id).items {
+    invariant every each, owner in @packed {
+      (old @packed).get(each) == owner and not @pouches.at(id).items[..done].has(each)
+    }
+
     invariant every each, owner in old @packed { owner == id or @packed.get(each) == owner }
 
     _ = @packed.swap_remove(item)

@@ -43,6 +43,10 @@ pub type Ledger {
       every item in pouch.items { @packed.get(item) == id }
     }
   }
+  // An item is free again once its pouch is closed out.
+  claim every item, id in @packed {
+    @pouches.get(id) is some(pouch) and pouch.condition is not :closed and pouch.items.has(item)
+  }
   claim lists_quarantine(@quarantine, @pouches)
 
 pub fn Ledger.new() -> Ledger { Ledger {} }
@@ -59,6 +63,11 @@ pub fn Ledger.record(edit self, step: Step) -> Size fails Refusal {
 
   claim every seal: Seal {
     if (old @pouches).find(seal) is some(id) { @pouches.find(seal) == id }
+  }
+
+  // It's refused only if the seal is taken, or an item is in a pouch that's underway.
+  claim if step.action is :register(items) {
+    succeeds == ((old @pouches).find(step.seal) is none and (old self).are_free(items))
   }
 
   // A pouch changes hands only when the receiver of an open offer acknowledges that very offer.
@@ -144,6 +153,18 @@ pub fn Ledger.record(edit self, step: Step) -> Size fails Refusal {
     succeeds and @pouch(step.seal)?.condition is some(:quarantined(_))
   }
 
+  // Any other report is refused, and a seal counts as reported only once it has been.
+  claim if succeeds and step.action is :report_broken {
+    (old self).underway(step.seal) is some(id) and not (old @pouches).at(id).is_reported
+  }
+
+  claim every id: Id<Pouch> {
+    if succeeds and (old @pouches).get(id) is some(was) {
+      @pouches.at(id).is_reported
+        == (was.is_reported or (step.action is :report_broken and was.seal == step.seal))
+    }
+  }
+
   // A report quarantines just what's within its pouch, and closing out closes just its own pouch.
   // Nothing else changes a pouch's condition.
   claim every id: Id<Pouch> {
@@ -189,6 +210,26 @@ pub fn Ledger.record(edit self, step: Step) -> Size fails Refusal {
         else => (old @nesting).owner_of(id)
       }
     }
+  }
+
+  // Nesting takes two sound pouches that the party has in hand. Only their size can then stop it.
+  claim if step.action is :nest(outer_seal) {
+    (succeeds or fails Refusal.too_many_pouches)
+      == ((old self).underway(step.seal) is some(inner)
+        and (old self).underway(outer_seal) is some(outer)
+        and inner != outer
+        and (old self).is_in_hand(inner, step.party)
+        and (old self).is_in_hand(outer, step.party)
+        and (old self).is_sound(inner)
+        and (old self).is_sound(outer))
+  }
+
+  // Closing out takes a pouch that's in hand, and isn't itself in quarantine.
+  claim if step.action is :close {
+    succeeds
+      == ((old self).underway(step.seal) is some(id)
+        and (old self).is_in_hand(id, step.party)
+        and (old @pouches).at(id).condition is :sealed)
   }
 
   // Whatever is done, a quarantined pouch stays quarantined, and stays with its holder.
@@ -346,5 +387,14 @@ spec fn Ledger.is_in_hand(self, id: Id<Pouch>, party: Party) -> Bool {
 spec fn Ledger.is_sound(self, top: Id<Pouch>) -> Bool {
   every id: Id<Pouch> {
     if is_within(@nesting, id, top) { @pouches.get(id)?.condition is not some(:quarantined(_)) }
+  }
+}
+
+// True if every pouch that has one of the items has been closed out.
+spec fn Ledger.are_free(self, items: [Item]) -> Bool {
+  every id: Id<Pouch> {
+    if @is_underway(id) {
+      every item in items { not @pouches.at(id).items.has(item) }
+    }
   }
 }
