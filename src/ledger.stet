@@ -187,6 +187,8 @@ pub fn Ledger.record(edit self, step: Step) -> Size fails Refusal {
         and now.holder == step.party
         and now.condition is :sealed
         and not now.is_reported
+        and succeeds
+        and now.chain == [result]
     }
   }
 
@@ -265,16 +267,42 @@ pub fn Ledger.record(edit self, step: Step) -> Size fails Refusal {
     }
   }
 
+  // It also has the report that quarantined it, even if that named a pouch far outside it.
+  claim every id: Id<Pouch> {
+    if (old @pouches).get(id)?.condition is some(:sealed)
+        and @pouches.at(id).condition is :quarantined(broken_seal) {
+      succeeds
+        and step.action is :report_broken
+        and step.seal == broken_seal
+        and @pouches.at(id).chain.last() == result
+    }
+  }
+
+  // A step goes once into the chain of its pouch, of each that's inside that, and of the outer
+  // pouch of a nesting. It goes into no other.
+  claim every id: Id<Pouch> {
+    if succeeds and (old @pouches).get(id) is some(was) {
+      if (old self).encloses(step.seal, id) or step.action == :nest(was.seal) {
+        @pouches.at(id).chain == was.chain + [result]
+      } else {
+        @pouches.at(id).chain == was.chain
+      }
+    }
+  }
+
   number = @history.size + 1
   if step.action is :register(items) { @register(step.party, step.seal, items) }
 
   id = @find(step.seal)
   var concerned = @consignment(id)
   match step.action {
-    :register(_) => {}
+    :register(_) => {
+      proof nesting.has_all_within(@nesting, [id], id)  // Nothing is inside a new pouch.
+    }
     :nest(outer_seal) => {
       outer = @find(outer_seal)
       @nest(step.party, id, outer)
+      proof nesting.look_outward(old @nesting, outer, id)
       concerned.push(outer)
     }
     :offer(receiver) => @offer(step.party, id, Offer { handover: number, receiver })
@@ -304,7 +332,7 @@ pub proof fn quarantine_reaches_any_depth(ledger: Ledger, path: [Id<Pouch>]) {
 // A pouch, and every pouch that's inside it at any depth.
 fn Ledger.consignment(self, top: Id<Pouch>) -> List<Id<Pouch>> {
   proved require @pouches.has(top)
-  claim result.has(top)
+  claim result.has(top) and result.all_distinct(id => id)
   claim every id: Id<Pouch> { result.has(id) == is_within(@nesting, id, top) }
   claim every id in result {
     @pouches.has(id) and @pouches.at(id).holder == @pouches.at(top).holder
@@ -322,6 +350,10 @@ fn Ledger.consignment(self, top: Id<Pouch>) -> List<Id<Pouch>> {
   proof nesting.look_outward(@nesting, top, top)
   while opened < found.size {
     invariant every id in found { is_within(@nesting, id, top) }
+    invariant found.all_distinct(id => id)
+    invariant every id in found {
+      id == top or (@nesting.owner_of(id) is some(outer) and found[..opened].has(outer))
+    }
 
     // Whatever is directly inside a pouch that has been opened has been found.
     invariant every id: Id<Pouch> {
@@ -332,6 +364,9 @@ fn Ledger.consignment(self, top: Id<Pouch>) -> List<Id<Pouch>> {
       nesting.look_outward(@nesting, id, top)
     }
 
+    prove @nesting.owner_of(top) != found[opened] by { unfold has_no_loop(@nesting) }
+    prove not found[..opened].has(found[opened])
+    prove every id in @nesting.members_of(found[opened]) { not found.has(id) }
     found.extend(@nesting.members_of(found[opened]))
     opened += 1
   }

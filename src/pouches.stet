@@ -85,20 +85,34 @@ pub spec fn replaces(now: Pouches, was: Pouches, id: Id<Pouch>, pouch: Pouch) ->
 }
 
 pub fn add_to_chains(edit pouches: Pouches, ids: [Id<Pouch>], number: Size) {
+  proved require ids.all_distinct(id => id)
   claim has_same_seals(pouches, old pouches)
   claim every id: Id<Pouch> {
-    if (old pouches).get(id) is some(was) { has_longer_chain(pouches.at(id), was) }
+    if (old pouches).get(id) is some(was) {
+      if ids.has(id) { has_added_step(pouches.at(id), was, number) } else { pouches.at(id) == was }
+    }
   }
 
-  claim every id in ids { pouches.at(id).chain.last() == number }
-  claim every id: Id<Pouch> { ids.has(id) or pouches.get(id) == (old pouches).get(id) }
+  for done, each in ids {
+    invariant has_same_seals(pouches, old pouches)
+    invariant every id: Id<Pouch> {
+      if (old pouches).get(id) is some(was) {
+        if ids[..done].has(id) {
+          has_added_step(pouches.at(id), was, number)
+        } else {
+          pouches.at(id) == was
+        }
+      }
+    }
 
-  for each in ids { pouches.at(each).chain.push(number) }
+    prove not ids[..done].has(each)
+    pouches.at(each).chain.push(number)
+  }
 }
 
-// True if nothing has changed, except that steps may have been added to the chain.
-pub spec fn has_longer_chain(now: Pouch, was: Pouch) -> Bool {
-  now == Pouch { ..was, chain: now.chain } and now.chain.starts_with(was.chain)
+// True if nothing has changed, except that the step has been added to the chain.
+pub spec fn has_added_step(now: Pouch, was: Pouch, number: Size) -> Bool {
+  now == Pouch { ..was, chain: now.chain } and now.chain == was.chain + [number]
 }
 
 pub fn give_each(edit pouches: Pouches, ids: [Id<Pouch>], holder: Party) {
