@@ -47,6 +47,12 @@ pub type Ledger {
   claim every item, id in @packed {
     @pouches.get(id) is some(pouch) and pouch.condition is not :closed and pouch.items.has(item)
   }
+  // A chain names only steps that were taken.
+  claim every id: Id<Pouch> {
+    if @pouches.get(id) is some(pouch) {
+      every number in pouch.chain { 1 <= number <= @history.size }
+    }
+  }
   claim lists_quarantine(@quarantine, @pouches)
 
 pub fn Ledger.new() -> Ledger { Ledger {} }

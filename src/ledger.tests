@@ -41,6 +41,7 @@ test "a snapshot can't have a pouch that disagrees with the one around it" {
     (Pouch { ..plain(5), holder: "bo" }, SavedRow.nested(5, 4)),
     (Pouch { ..plain(5), offer: Offer { handover: 1, receiver: "bo" } }, SavedRow.nested(5, 4)),
     (Pouch { ..plain(5), condition: :closed }, SavedRow.nested(5, 4)),
+    (Pouch { ..plain(5), condition: :closed }, SavedRow.nested(4, 5)),
     (Pouch { ..plain(5), condition: :quarantined(5) }, SavedRow.nested(4, 5)),
   )
   expect flaw_in([:pouch(pouch), row]) == :pouch_unlike_its_outer
@@ -64,4 +65,14 @@ test "a snapshot gives the quarantine its order, and can't leave a pouch out" (s
 
   quarantine = loaded(pouches + listed.map(seal => SavedRow.quarantined(seal))).quarantine
   expect quarantine.starts_with(listed) and quarantine.sorted() == seals.sorted()
+}
+
+fn by_ann(seal: Seal, action: steps.Action) -> Step {
+  Step { at: Moment.epoch(), party: "ann", seal, action }
+}
+
+test "a snapshot can't have a chain that names a step it lacks" {
+  step = SavedRow.step(by_ann(5, :register([])))
+  expect flaw_in([step, :pouch(Pouch { ..plain(5), chain: [1] })]) is none
+  expect flaw_in([step, :pouch(Pouch { ..plain(5), chain: [1, each(0, 2)] })]) == :unknown_step
 }

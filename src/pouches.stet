@@ -35,6 +35,7 @@ pub fn can_enclose(outer: Pouch, inner: Pouch) -> Bool {
   inner.holder == outer.holder
     and inner.offer is none
     and inner.condition is not :closed
+    and outer.condition is not :closed
     and (inner.is_quarantined() or not outer.is_quarantined())
 }
 

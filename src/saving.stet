@@ -41,6 +41,7 @@ type Flaw =
   | offer_to_its_maker
   | item_in_two_pouches
   | unknown_pouch
+  | unknown_step
   | pouch_in_two_pouches
   | pouch_inside_itself
   | pouch_unlike_its_outer
@@ -57,6 +58,7 @@ fn Ledger.load(edit self, row: SavedRow) fails Flaw {
 
 fn Ledger.load_pouch(edit self, pouch: Pouch) {
   if @pouches.find(pouch.seal) is not none { fail Flaw.seal_used_twice }
+  @check_steps_exist(pouch.chain)
   if pouch.offer?.receiver == pouch.holder { fail Flaw.offer_to_its_maker }
   if pouch.condition is not :closed and pouch.items.any(item => @packed.has(item)) {
     fail Flaw.item_in_two_pouches
@@ -84,6 +86,10 @@ fn Ledger.put_next_in_quarantine(edit self, seal: Seal) {
   position = @unordered.swap_remove(seal) else fail Flaw.wrongly_in_quarantine
   @quarantine.swap(next, position)
   if position != next { @unordered[@quarantine[position]] = position }
+}
+
+fn Ledger.check_steps_exist(self, numbers: [Size]) {
+  if not numbers.all(number => 1 <= number <= @history.size) { fail Flaw.unknown_step }
 }
 
 fn Ledger.saved_id(self, seal: Seal) -> Id<Pouch> {
