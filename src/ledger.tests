@@ -1,4 +1,5 @@
-// These tests give the ledger snapshots that no server should have written.
+// Tests of snapshots, most of them ones that no server should have written.
+import bytes
 import random
 
 fn loaded(rows: [SavedRow]) -> Ledger {
@@ -75,4 +76,18 @@ test "a snapshot can't have a chain that names a step it lacks" {
   step = SavedRow.step(by_ann(5, :register([])))
   expect flaw_in([step, :pouch(Pouch { ..plain(5), chain: [1] })]) is none
   expect flaw_in([step, :pouch(Pouch { ..plain(5), chain: [1, each(0, 2)] })]) == :unknown_step
+  expect flaw_in([step, :more_chain(4, [1, each(0, 2)])]) == :unknown_step
+}
+
+test "a long chain is saved in small rows, and comes back whole" {
+  var ledger = Ledger.new()
+  _ = ledger.record(by_ann(1, :register(["KEY"])))
+  for number in 2..=each(1_000, 1_001, 6_500) {
+    _ = ledger.record(by_ann(1, if number % 2 == 0 { :offer("bo") } else { :cancel(number - 1) }))
+  }
+
+  var rows = List<SavedRow>()
+  ledger.each_row(row => rows.push(row))
+  expect rows.all(row => bytes.encode(row).size < 10_000)
+  expect loaded(rows).pouch(1) == ledger.pouch(1)
 }

@@ -4,7 +4,15 @@ part of ledger
 import bytes { Bytes }
 import server/state_machine
 
-pub type SavedRow = step(Step) | pouch(Pouch) | nested(inner: Seal, outer: Seal) | quarantined(Seal)
+// Nothing limits a chain's length, and reading a large row when memory is short ends the server.
+const max_steps_in_row = 1_000
+
+pub type SavedRow =
+  | step(Step)
+  | pouch(Pouch)
+  | nested(inner: Seal, outer: Seal)
+  | quarantined(Seal)
+  | more_chain(seal: Seal, numbers: List<Size>)
 
 pub SavedRow is Bytes
 
@@ -13,7 +21,13 @@ pub Ledger is state_machine.InRows {
 
   fn each_row(self, save: fn(take SavedRow)) {
     for step in @history { save(:step(step)) }
-    for pouch in @pouches.by_id.values { save(:pouch(pouch)) }
+    for pouch in @pouches.by_id.values {
+      first = pouch.chain.first_items(max_steps_in_row)
+      save(:pouch(Pouch { ..pouch, items: copy pouch.items, chain: copy first }))
+      for numbers in pouch.chain[first.size..].chunks(max_steps_in_row) {
+        save(:more_chain(pouch.seal, copy numbers))
+      }
+    }
 
     // These go from the outside in, and in the order of nesting. A report lists pouches in that
     // order, so it has to be the same after a restart.
@@ -51,6 +65,7 @@ fn Ledger.load(edit self, row: SavedRow) fails Flaw {
   match row {
     :step(step) => @history.push(step)
     :pouch(pouch) => @load_pouch(pouch)
+    :more_chain(seal, numbers) => @load_more_chain(@saved_id(seal), numbers)
     :nested(inner, outer) => @load_nested(@saved_id(inner), @saved_id(outer))
     :quarantined(seal) => @put_next_in_quarantine(seal)
   }
@@ -66,6 +81,14 @@ fn Ledger.load_pouch(edit self, pouch: Pouch) {
 
   if pouch.is_quarantined() { @unordered[pouch.seal] = @quarantine.size }
   @add(pouch)
+}
+
+fn Ledger.load_more_chain(edit self, id: Id<Pouch>, numbers: [Size]) {
+  proved require @pouches.has(id)
+
+  @check_steps_exist(numbers)
+  @pouches.at(id).chain.extend(numbers)
+  proof pouches.same_quarantine(@quarantine, @pouches, old @pouches)
 }
 
 fn Ledger.load_nested(edit self, inner: Id<Pouch>, outer: Id<Pouch>) {
