@@ -18,6 +18,10 @@ data Options is cli.Cli {
   data: cli.File,       // the folder that holds the ledger
 }
 
+// No step reaches the ledger without the checks in talk.stet.
+claim never uses engine.record except [talk.respond]
+claim never uses talk.respond except [talk.handle_connection]
+
 // The exit code is 2 for a bad option or roster, 3 if the data is in use, 4 if it's damaged, and 1
 // for any other failure.
 fn main() {

@@ -18,6 +18,23 @@ pub data Page { total: Size, lines: List<Text> }
 pub type Answer = line(Text) | page(Page) | unknown_pouch
 
 pub fn answer(ledger: Ledger, query: Query) -> Answer {
+  // A page has its listing's lines from `start` on, in order and with none left out.
+  claim if query is :page(:quarantine, start) {
+    result is :page(found)
+      and found.total == ledger.quarantine.size
+      and is_page(found, start)
+      and every i, line in found.lines {
+        line == quarantine_line(ledger, ledger.quarantine[start + i])
+      }
+  }
+
+  claim if query is :page(:chain(seal), start) and ledger.pouch(seal) is some(pouch) {
+    result is :page(found)
+      and found.total == pouch.chain.size
+      and is_page(found, start)
+      and every i, line in found.lines { line == step_line(ledger, pouch.chain[start + i]) }
+  }
+
   match query {
     :status(seal) => status(ledger, seal)
     :page(:chain(seal), start) => {
@@ -34,9 +51,24 @@ pub fn answer(ledger: Ledger, query: Query) -> Answer {
   }
 }
 
-fn page(total: Size, start: Size, line_at: fn(Size) -> Text) -> Page {
+// A page is empty only if it starts past the listing's end.
+spec fn is_page(found: Page, start: Size) -> Bool {
+  if start < found.total {
+    0 < found.lines.size <= found.total - start
+  } else {
+    found.lines.is_empty()
+  }
+}
+
+fn page(total: Size, start: Size, line_at: pure fn(Size) -> Text) -> Page {
+  claim result.total == total and is_page(result, start)
+  claim every i, line in result.lines { line == line_at(start + i) }
+
   var lines = List<Text>(), size = 0
   for index in start..total {
+    invariant lines.size == index - start
+    invariant every i, line in lines { line == line_at(start + i) }
+
     line = line_at(index)
     size += line.size
     lines.push(line)

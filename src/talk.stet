@@ -21,6 +21,11 @@ pub const options: listener.Options = listener.Options {
 }
 
 pub fn handle_connection(edit connection: listener.Connection, roster: Roster) {
+  // Each request is answered as the party who signed in on this connection.
+  claim before respond(_, acting, _) {
+    last sign_in returned some(signed_in) and acting == signed_in
+  }
+
   caller = sign_in(edit connection, roster) else return
   loop {
     connection.mark_idle()  // A shutdown doesn't wait for a connection that is between requests.
@@ -84,6 +89,22 @@ table is_allowed(role: Role, request: Request) -> Bool {
 type Reply = line(Text) | listing(Listing, first: Page)
 
 fn respond(roster: Roster, caller: Caller, request: Request) -> Reply {
+  // A step is what was asked for, under the caller's own name.
+  claim before engine.record(step) {
+    step.party == caller.name and request == :record(step.seal, step.action)
+  }
+
+  // An auditor can only report, only a clerk can close out, and only a handler is offered a pouch.
+  claim before engine.record(step) {
+    (caller.role != :auditor or step.action is :report_broken)
+      and (step.action is not :close or caller.role == :clerk)
+      and if step.action is :offer(receiver) { roster.can_receive(receiver) } else { true }
+  }
+
+  // Anyone's report goes to the ledger, and a courier gets no listing.
+  claim if request is :record(_, :report_broken) { engine.record called }
+  claim if succeeds and caller.role == :courier { result is :line(_) }
+
   if not is_allowed(caller.role, request) { return :line("ERR forbidden") }
 
   match request {
