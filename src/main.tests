@@ -665,3 +665,47 @@ test "a public address that sends too many wrong tokens has to wait, but can't l
     expect sign_in_reply("guess-31") == "ERR bad_token"
   })
 }
+
+// ## What's kept from whom
+
+// All that Bo, a courier, is told as he carries two pouches that each have this many items.
+fn told_to_courier(item_count: Int) -> List<Text> {
+  var replies = List<Text>()
+  with_server(() => {
+    for seal in [1, 2] {
+      given([
+        "ann REGISTER {seal} {List.filled_by(item_count, i => "SECRET-{seal}-{i}").join(" ")}",
+      ])
+    }
+
+    given(["ann NEST 2 1", "ann OFFER 1 bo"])
+    probes = [
+      "REGISTER 1", "STATUS 1", "STATUS 2", "CHAIN 1", "QUARANTINE", "CLOSE 1", "OFFER 2 cy",
+    ]
+    for step in ["REGISTER 3 OWN", "ACK 1 4", "NEST 1 3", "OFFER 3 cy", "BROKEN 2", "CANCEL 3 8"] {
+      expect ask("bo", step).starts_with("OK ")
+      for probe in probes { replies.push(ask("bo", probe)) }
+    }
+  })
+
+  replies
+}
+
+// He can still try an item's reference in a REGISTER. NOTES.md has that question.
+test "nothing that a courier is told depends on what's in a pouch" {
+  expect told_to_courier(each(1, 3)) == told_to_courier(0)
+}
+
+test "no token reaches the log or the ledger's files" {
+  with_server(() => {
+    since = scenarios.checkpoint()
+    given(["ann REGISTER 1 memo-7"])
+    expect sign_in_reply("0123456789abcdef-zed") == "ERR bad_token"
+    expect ask("bo", "AUTH 0123456789abcdef-bo") == "ERR unknown_command"
+    restart(true)
+
+    expect scenarios.count_writes_containing("MEMO-7") > 0
+    expect scenarios.count_writes_containing("0123456789abcdef") == 0
+    expect since.places_reached("0123456789abcdef").is_empty()
+  })
+}

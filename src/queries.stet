@@ -1,6 +1,7 @@
 // Answers questions about the ledger, in the protocol's words.
 import ./ledger { Ledger }
 import ./names { Item, Seal }
+import ./pouches { Pouch }
 
 // A listing is read a page at a time, so a long one neither holds up the engine nor fills a
 // connection's memory. A page ends with the line that reaches this size.
@@ -36,7 +37,10 @@ pub fn answer(ledger: Ledger, query: Query) -> Answer {
   }
 
   match query {
-    :status(seal) => status(ledger, seal)
+    :status(seal) => {
+      pouch = ledger.pouch(seal) else return :unknown_pouch
+      :line(status_line(pouch, ledger.outer_seal(seal)))
+    }
     :page(:chain(seal), start) => {
       pouch = ledger.pouch(seal) else return :unknown_pouch
       :page(page(pouch.chain.size, start, index => step_line(ledger, pouch.chain[index])))
@@ -103,15 +107,19 @@ fn quarantine_line(ledger: Ledger, seal: Seal) -> Text {
 
 fn spaced(items: [Item]) -> Text { items.map(item => " {item}").join("") }
 
-fn status(ledger: Ledger, seal: Seal) -> Answer {
-  pouch = ledger.pouch(seal) else return :unknown_pouch
+fn status_line(pouch: Pouch, outer_seal: Seal?) -> Text {
   var line = match pouch.condition {
     :sealed => "sealed holder={pouch.holder}"
     :quarantined(broken_seal) => "quarantined holder={pouch.holder} broken={broken_seal}"
     :closed => "closed holder={pouch.holder}"
   }
 
-  if ledger.outer_seal(seal) is some(outer) { line.add(" inside={outer}") }
+  if outer_seal is some(outer) { line.add(" inside={outer}") }
   if pouch.offer is some(offer) { line.add(" handover={offer.handover} to={offer.receiver}") }
-  :line(line)
+  line
+}
+
+// Couriers may ask for a status, so it says nothing about the items.
+pub proof fn status_ignores_items(pouch: Pouch, outer_seal: Seal?, items: List<Item>) {
+  claim status_line(Pouch { ..pouch, items }, outer_seal) == status_line(pouch, outer_seal)
 }
