@@ -18,7 +18,6 @@ fn Ledger.check_free_to_move(self, id: Id<Pouch>) {
   proved require @pouches.has(id)
   claim succeeds == @is_sound(id)
 
-  proof nesting.look_outward(@nesting, id, id)
   if @pouches.at(id).is_quarantined() { fail Refusal.quarantined }
   if @consignment(id).any(each => @pouches.at(each).is_quarantined()) {
     fail Refusal.encloses_quarantined

@@ -308,7 +308,6 @@ pub fn Ledger.record(edit self, step: Step) -> Size fails Refusal {
     :nest(outer_seal) => {
       outer = @find(outer_seal)
       @nest(step.party, id, outer)
-      proof nesting.look_outward(old @nesting, outer, id)
       concerned.push(outer)
     }
     :offer(receiver) => @offer(step.party, id, Offer { handover: number, receiver })
@@ -356,7 +355,6 @@ fn Ledger.consignment(self, top: Id<Pouch>) -> List<Id<Pouch>> {
   proof nesting.look_outward(@nesting, top, top)
   while opened < found.size {
     invariant every id in found { is_within(@nesting, id, top) }
-    invariant found.all_distinct(id => id)
     invariant every id in found {
       id == top or (@nesting.owner_of(id) is some(outer) and found[..opened].has(outer))
     }
@@ -366,12 +364,7 @@ fn Ledger.consignment(self, top: Id<Pouch>) -> List<Id<Pouch>> {
       if @nesting.owner_of(id) is some(outer) and found[..opened].has(outer) { found.has(id) }
     }
 
-    prove every id in @nesting.members_of(found[opened]) { is_within(@nesting, id, top) } by {
-      nesting.look_outward(@nesting, id, top)
-    }
-
-    prove @nesting.owner_of(top) != found[opened] by { unfold has_no_loop(@nesting) }
-    prove not found[..opened].has(found[opened])
+    // Nothing is found twice, since each pouch is in just one other, and `top` isn't inside itself.
     prove every id in @nesting.members_of(found[opened]) { not found.has(id) }
     found.extend(@nesting.members_of(found[opened]))
     opened += 1

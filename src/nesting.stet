@@ -139,7 +139,6 @@ proof fn reaches_after_nesting(
   }
 
   look_outward(was, id, top)
-  look_outward(was, id, inner)
   if levels > 0 and now.owner_of(id) is some(around) {
     reaches_after_nesting(now, was, inner, outer, around, top, levels - 1)
   }

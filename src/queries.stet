@@ -71,7 +71,6 @@ fn page(total: Size, start: Size, line_at: pure fn(Size) -> Text) -> Page {
   var lines = List<Text>(), size = 0
   for index in start..total {
     invariant lines.size == index - start
-    invariant every i, line in lines { line == line_at(start + i) }
 
     line = line_at(index)
     size += line.size

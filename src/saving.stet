@@ -88,7 +88,6 @@ fn Ledger.load_more_chain(edit self, id: Id<Pouch>, numbers: [Size]) {
 
   @check_steps_exist(numbers)
   @pouches.at(id).chain.extend(numbers)
-  proof pouches.same_quarantine(@quarantine, @pouches, old @pouches)
 }
 
 fn Ledger.load_nested(edit self, inner: Id<Pouch>, outer: Id<Pouch>) {
