@@ -7,6 +7,7 @@
 - **Can a seal be reported broken after its pouch is closed out?** No. The journey is over, and its items may be in other pouches by then.
 - **May a pouch be nested in one that has already traveled?** Yes, by whoever holds both. The spec doesn't say when packing ends. Both chains of custody show it.
 - **Who closes a pouch out?** Any clerk who holds it. An embassy's registry signs in as a clerk, and a pouch has no recorded destination.
+- **Are a pouch's items a secret from couriers?** They get no listing, but a courier who guesses an item's reference can learn that it's underway, since `REGISTER` then gives `item_in_use`. Only clerks registering would close that.
 
 ## What must always hold
 1. A seal number is never accepted twice, even after its pouch is closed out.
@@ -23,8 +24,9 @@
 - A nested pouch comes out only when the one around it is closed out.
 - A report on an inner pouch is in the chains of that pouch and its contents, and not of those around it.
 - The pouches that one report quarantines are listed a layer at a time from the outside, and those in the same pouch in the order that they were put there. A restart never changes that order.
+- If several reasons for a refusal apply, the caller's role and an unknown receiver come first, then an unknown or closed pouch, then who has it or was offered it, and then quarantine.
 - A delivered item can be registered again, in a new pouch.
 - The roster is read once, at the start. The server won't start if a name has two roles, a role is unknown or two names share a token.
 - A party who leaves the roster still holds their pouches. To move those, give that name a new token.
-- A connection is closed after ten idle minutes, or if a request takes over 30 seconds to arrive.
+- A connection is closed after ten idle minutes, or if a request takes over 30 seconds to arrive. A line without its line break never runs.
 - When memory is short, every step is refused but `BROKEN`.

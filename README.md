@@ -15,6 +15,8 @@ Build it with `stet build`. The roster has a line for each party: a name, a role
 
 In place of a token, the roster can have `sha256:` and the token's hash in hex. Connections aren't encrypted, so put a TLS proxy or a VPN in front of any that leave the machine.
 
+Use random tokens, as above. Wrong ones are limited only if they're under 16 bytes and come from a public address, so behind a proxy nobody is limited.
+
 Once there is data, set `DATA_THERE=1`, so that a mistyped folder stops the server. Otherwise it starts an empty ledger, which would accept old seal numbers. Before an upgrade, stop the old build with SIGTERM, since a new build won't replay the log that a crash leaves.
 
 ## The protocol
@@ -82,23 +84,43 @@ After `ERR outcome_unknown`, or no reply, a step may or may not have been record
 
 ## What's proved
 
-These hold for any step that's given to the ledger (src/ledger.stet):
+The proofs are about calls that return, so they don't rule out a panic.
 
-- A registration is accepted only for a new seal number, and no step frees one.
-- A pouch changes hands only when the receiver of an open offer acknowledges that offer by its number. An offer is opened only by the pouch's holder, and never to themselves. A nested pouch always has the same holder as the one around it.
-- The first report on a pouch that hasn't been closed out is always accepted, and quarantines it and every pouch inside it, at any depth.
-- A quarantined pouch stays quarantined, with the same holder and items, and none of those items can be registered in another pouch.
-- A pouch's chain only grows, and has every step that changed its holder.
+These hold of every ledger, including one that's loaded from a snapshot (src/ledger.stet):
+
+- No pouch is inside itself, at any depth. A nested pouch has the same holder as the one around it, and is in quarantine if that one is.
+- The quarantine's list has each quarantined pouch exactly once, and nothing else.
+- An item is in at most one pouch that hasn't been closed out, and no offer is to the pouch's own holder.
+
+These hold of any step that's given to the ledger:
+
+- A registration is accepted exactly when its seal number is new and its items are in no pouch that's underway. No step frees a seal number, changes a pouch's items, or changes anything about a pouch that's closed out.
+- An offer is accepted exactly when it's from the pouch's holder to someone else, the pouch isn't closed out, nested or already on offer, and neither it nor any pouch inside it is in quarantine. It stays open until it's acknowledged, or one of its two parties cancels it, as either always can.
+- An acknowledgement is accepted exactly when it's from the receiver of that open offer, and neither the pouch nor any inside it is in quarantine. It moves the pouch and all that's inside. Nothing else changes a holder.
+- The first report on a pouch that hasn't been closed out is always accepted. It quarantines that pouch and every pouch inside it, at any depth, and no other. No other step quarantines anything.
+- A quarantined pouch stays quarantined, with the same holder and items, and none of those items can be registered in another pouch. The quarantine's list only grows, at its end.
+- `NEST` moves just the inner pouch. `CLOSE` closes just its own, and lets out just those directly inside it. Each is accepted exactly when its pouches are in the party's hands and no quarantine forbids it, except that a `NEST` may be refused for its size.
+- A step goes once into the chain of its pouch, of each pouch inside that, and of a nesting's outer pouch, and into no other. So a chain has every step that changed its pouch's holder, and the report that quarantined it. Neither a chain nor the steps in it are ever rewritten.
 - A step that the ledger refuses changes nothing.
+
+These hold between a parsed request and the ledger (src/talk.stet and src/queries.stet):
+
+- A step is the one that was asked for, under the name that signed in on that connection. An auditor's can only be a report, only a clerk's can close out, and anyone's report is passed on.
+- A courier gets no listing, and the line that `STATUS` prints doesn't depend on the pouch's items.
+- A page of `QUARANTINE` or `CHAIN` has a line for each entry from its start on, in order.
 
 ## What's only tested
 
-- That other valid steps are accepted, that `NEST` and `CLOSE` move the right pouches, and that a report quarantines nothing outside its pouch. The server is compared with a plain model, on generated steps.
-- Signing in, roles, parsing, and what `STATUS`, `CHAIN` and `QUARANTINE` print.
+- Reading the roster, checking tokens, who can receive a pouch, parsing, the wording of replies, and joining a listing's pages.
+- That a valid request gets through to the ledger, which reason a refusal gives, and the order in which one report lists its pouches. The server is compared with a plain model, on generated steps and restarts.
 - That an `OK` step survives a kill, a power failure or a bad disk, and that a snapshot brings back the same ledger.
 - That concurrent offers, acknowledgements and reports fit some sequential order.
-- The largest line and the deepest nesting, on the built server.
+- That a line which is cut short never runs, the two timeouts, and the limit on wrong tokens.
+- That a courier's other replies don't depend on the items, apart from `item_in_use`, and that no token reaches the log or the ledger's files.
+- On the built server: the largest line, the limit of 1,000 pouches, and that a seal can be reported when memory is short.
 
-As a snapshot is loaded, it's checked for an item in two pouches, an offer to its own maker, or a pouch that disagrees with the one around it. The server won't start on one.
+## What's checked at run time
+
+The server won't start on a snapshot that has a seal number twice, an item or a pouch in two pouches, an offer to its own maker, a pouch that's inside itself or disagrees with the one around it, or a chain that names a missing step. Nor will it if the snapshot's quarantine has a pouch twice, or one that isn't quarantined. A quarantined pouch that it leaves out is listed anyway, after the others.
 
 The whole ledger is kept in memory. A million newly registered pouches, with two items each, took 600 MB, and a second to load.
