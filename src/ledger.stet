@@ -355,6 +355,7 @@ fn Ledger.consignment(self, top: Id<Pouch>) -> List<Id<Pouch>> {
   proof nesting.look_outward(@nesting, top, top)
   while opened < found.size {
     invariant every id in found { is_within(@nesting, id, top) }
+    invariant found.all_distinct(id => id)  // The steps below keep this true.
     invariant every id in found {
       id == top or (@nesting.owner_of(id) is some(outer) and found[..opened].has(outer))
     }
@@ -364,7 +365,18 @@ fn Ledger.consignment(self, top: Id<Pouch>) -> List<Id<Pouch>> {
       if @nesting.owner_of(id) is some(outer) and found[..opened].has(outer) { found.has(id) }
     }
 
-    // Nothing is found twice, since each pouch is in just one other, and `top` isn't inside itself.
+    // What's directly inside a pouch that's within `top` is within it too.
+    prove every id in @nesting.members_of(found[opened]) { is_within(@nesting, id, top) } by {
+      nesting.look_outward(@nesting, id, top)
+    }
+
+    // Nothing is found twice, since `top` isn't inside itself,
+    prove @nesting.owner_of(top) != found[opened] by { unfold has_no_loop(@nesting) }
+
+    // no pouch is opened twice,
+    prove not found[..opened].has(found[opened])
+
+    // and each is directly inside just one other.
     prove every id in @nesting.members_of(found[opened]) { not found.has(id) }
     found.extend(@nesting.members_of(found[opened]))
     opened += 1
