@@ -99,7 +99,7 @@ These hold of any step that's given to the ledger:
 - An acknowledgement is accepted exactly when it's from the receiver of that open offer, and neither the pouch nor any inside it is in quarantine. It moves the pouch and all that's inside. Nothing else changes a holder.
 - The first report on a pouch that hasn't been closed out is always accepted. It quarantines that pouch and every pouch inside it, at any depth, and no other. No other step quarantines anything.
 - A quarantined pouch stays quarantined, with the same holder and items, and none of those items can be registered in another pouch. The quarantine's list only grows, at its end.
-- `NEST` moves just the inner pouch. `CLOSE` closes just its own, and lets out just those directly inside it. Each is accepted exactly when its pouches are in the party's hands and no quarantine forbids it, except that a `NEST` may be refused for its size.
+- `NEST` moves just the inner pouch. `CLOSE` closes just its own, and lets out just those directly inside it. Each is accepted exactly when the party holds its pouches, none is closed out, nested or on offer, and no quarantine forbids it. The exceptions are that a `NEST` takes two different pouches, and may be refused for its size.
 - A step goes once into the chain of its pouch, of each pouch inside that, and of a nesting's outer pouch, and into no other. So a chain has every step that changed its pouch's holder, and the report that quarantined it. Neither a chain nor the steps in it are ever rewritten.
 - A step that the ledger refuses changes nothing.
 
@@ -107,7 +107,7 @@ These hold between a parsed request and the ledger (src/talk.stet and src/querie
 
 - A step is the one that was asked for, under the name that signed in on that connection. An auditor's can only be a report, only a clerk's can close out, and anyone's report is passed on.
 - A courier gets no listing, and the line that `STATUS` prints doesn't depend on the pouch's items.
-- A page of `QUARANTINE` or `CHAIN` has a line for each entry from its start on, in order.
+- A page of `QUARANTINE` or `CHAIN` has its listing's entries in order, and skips none. What a line says is only tested.
 
 ## What's only tested
 

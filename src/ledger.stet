@@ -395,7 +395,11 @@ fn Ledger.find(self, seal: Seal) -> Id<Pouch> {
 
 // ## Reading
 
-pub fn Ledger.pouch(self, seal: Seal) -> read Pouch? { @pouches.at(try @pouches.find(seal)) }
+pub fn Ledger.pouch(self, seal: Seal) -> read Pouch? {
+  claim result?.seal == if @pouches.find(seal) is none { none } else { some(seal) }
+
+  @pouches.at(try @pouches.find(seal))
+}
 
 // The pouch that this one is directly inside.
 pub fn Ledger.outer_seal(self, seal: Seal) -> Seal? {
