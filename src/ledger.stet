@@ -370,13 +370,13 @@ fn Ledger.consignment(self, top: Id<Pouch>) -> List<Id<Pouch>> {
       nesting.look_outward(@nesting, id, top)
     }
 
-    // Nothing is found twice, since `top` isn't inside itself,
+    // `top` isn't inside itself.
     prove @nesting.owner_of(top) != found[opened] by { unfold has_no_loop(@nesting) }
 
-    // no pouch is opened twice,
+    // No pouch is opened twice.
     prove not found[..opened].has(found[opened])
 
-    // and each is directly inside just one other.
+    // So nothing is found twice, since a pouch is directly inside just one other.
     prove every id in @nesting.members_of(found[opened]) { not found.has(id) }
     found.extend(@nesting.members_of(found[opened]))
     opened += 1
