@@ -163,7 +163,38 @@ fn report_when_memory_is_short(port: net.Port) {
     }
   })
 
-  if exec.stop(second, :term, 30s) is not :exited(0) { panic("the server didn't stop cleanly") }
+  stop_cleanly(second)
+}
+
+fn stop_cleanly(server: exec.Child) {
+  if exec.stop(server, :term, 30s) is not :exited(0) { panic("the server didn't stop cleanly") }
+}
+
+// Every step on a consignment goes into the chains of all its pouches. These come to fill half of
+// the memory, with 4,096 steps each, which is just when a List would double its room.
+fn outlast_long_chains(port: net.Port, restarts_first: Bool) {
+  folder = "chains-{restarts_first}"
+  var server = start_server(port, folder, memory: "64M")
+  as_party(port, "ann", (edit ann) => {
+    for seal in 1..=max_consignment_size { _ = accepted(edit ann, "REGISTER {seal}") }
+    for seal in 2..=max_consignment_size { _ = accepted(edit ann, "NEST {seal} 1") }
+    for _ in 0..2_047 {
+      handover = accepted(edit ann, "OFFER 1 bo")
+      _ = accepted(edit ann, "CANCEL 1 {handover}")
+    }
+  })
+
+  if restarts_first {
+    stop_cleanly(server)
+    server = start_server(port, folder, memory: "64M")
+  }
+
+  as_party(port, "ida", (edit ida) => {
+    _ = accepted(edit ida, "BROKEN 1")
+    if listing(edit ida, "CHAIN 2").size != 4_097 { panic("wrong chain") }
+  })
+
+  stop_cleanly(server)
 }
 
 fn main() {
@@ -181,8 +212,9 @@ fn main() {
   for _ in 0..2 {
     server = start_server(port)
     audit(port)
-    if exec.stop(server, :term, 30s) is not :exited(0) { panic("the server didn't stop cleanly") }
+    stop_cleanly(server)
   }
 
   report_when_memory_is_short(port)
+  for restarts_first in [false, true] { outlast_long_chains(port, restarts_first) }
 }
