@@ -1,0 +1,91 @@
+// Measures the ledger's memory as it grows in many shapes, which a simulated test can't do.
+//
+// The server refuses most steps from 70% of its memory limit, and can't serve anyone near 90%. So a
+// report, which it takes beyond the first mark, may add only a little. The same goes for a restart.
+import bytes
+import runtime
+import tasks
+import /src/ledger { Ledger, SavedRow }
+import /src/names { Seal }
+import /src/steps { Action, Step }
+
+// Each ledger grows to this size, and then all its seals are reported broken.
+const full_size = 20 << 20
+
+// Pouches are packed in consignments of this size, and each of those is then offered and withdrawn
+// this many times. In a deep one, each pouch is inside the next. Otherwise all are inside the last.
+data Shape { size: Int, is_deep: Bool, offers: Int }
+
+// `size` is the memory that the ledger's steps have taken.
+type Trial { shape: Shape, ledger: Ledger = Ledger.new(), size: Int = 0 }
+
+fn memory_in_use() -> Int {
+  runtime.read(:memory_long_lived) else panic("main sets a limit")
+}
+
+// A step on the largest consignment may take a megabyte, and the allocator keeps some spare.
+fn Trial.expect_little_growth(self, cause: Str, new_size: Int) {
+  if new_size > @size + @size / 20 + (2 << 20) {
+    panic("{cause} took a ledger of {@shape} from {@size >> 10} KB to {new_size >> 10} KB")
+  }
+}
+
+// Registering and nesting add to maps, which may double. The server undoes such a step if it has no
+// room for that. Any other step adds to the same lists as a report does.
+fn Trial.record(edit self, seal: Seal, action: Action) -> Size {
+  before = memory_in_use()
+  number = @ledger.record(Step { at: Moment.epoch(), party: "ann", seal, action })
+  new_size = @size + memory_in_use() - before
+  if action is not :register(_) | :nest(_) { @expect_little_growth("a step", new_size) }
+  @size = new_size
+  number
+}
+
+fn Trial.add_consignment(edit self, first: Seal) {
+  last = first + @shape.size - 1
+  for seal in first..=last { _ = @record(seal, :register(["ITEM-{seal}"])) }
+  for seal in first..last {
+    _ = @record(seal, :nest(if @shape.is_deep { seal + 1 } else { last }))
+  }
+
+  for _ in 0..@shape.offers {
+    if @size >= full_size { return }
+    handover = @record(last, :offer("bo"))
+    _ = @record(last, :cancel(handover))
+  }
+}
+
+fn Trial.restart(self) -> Ledger {
+  before = memory_in_use()
+  var loaded = Ledger.new()
+  @ledger.each_row(row => {
+    loaded.restore(bytes.try_decode<SavedRow>(bytes.encode(row)) else panic("a row can be read"))
+  })
+
+  @expect_little_growth("a restart", memory_in_use() - before)
+  loaded
+}
+
+fn main() {
+  tasks.set_process_memory_limit(4 << 30)
+
+  // No ledger is freed, or the next would seem smaller for reusing its memory.
+  var kept = List<Ledger>()
+  for (size, is_deep) in [(1, false), (30, true), (1_000, false), (1_000, true)] {
+    // After 500 offers, a chain just overflows one row of a snapshot.
+    for offers in [0, 7, 500, 1_000_000] {
+      var trial = Trial { shape: Shape { size, is_deep, offers } }, seals = 0
+      while trial.size < full_size {
+        trial.add_consignment(seals)
+        seals += size
+      }
+
+      kept.push(trial.restart())
+      for seal in 0..seals { _ = trial.record(seal, :report_broken) }
+      kept.push(trial.restart())
+      kept.push(take trial.ledger)
+    }
+  }
+
+  Console.print("measured {kept.size} ledgers")
+}
