@@ -51,7 +51,7 @@ fn Ledger.register(edit self, party: Party, seal: Seal, items: List<Item>) {
 
 fn Ledger.add(edit self, pouch: Pouch) {
   proved require pouch.offer?.receiver != pouch.holder
-  proved require every number in pouch.chain { 1 <= number <= @history.size }
+  proved require every number in pouch.chain.items() { 1 <= number <= @history.items().size }
   proved require pouch.condition is :closed or every item in pouch.items { not @packed.has(item) }
 
   id = @pouches.add(pouch.seal, pouch) else panic("the seal number is new")

@@ -3,6 +3,7 @@
 part actions, saving
 
 import idmap { Groups, Id, NamedIdMap }
+import ./blocks { Blocks }
 import ./names { Item, Party, Seal }
 import ./nesting { Nesting, has_no_loop, is_within }
 import ./pouches {
@@ -19,7 +20,7 @@ pub type Ledger {
   // Which pouch each item is in, until that's closed out.
   packed: Map<Item, Id<Pouch>> = Map(),
   // Every step that was accepted. Step number n is at index n - 1.
-  history: List<Step> = [],
+  history: Blocks<Step> = Blocks.new(),
   // The seals of the quarantined pouches, in the order that they were quarantined.
   pub readonly quarantine: List<Seal> = [],
   // While a snapshot is loaded, the positions in `quarantine` that it hasn't yet put in order.
@@ -50,7 +51,7 @@ pub type Ledger {
   // A chain names only steps that were taken.
   claim every id: Id<Pouch> {
     if @pouches.get(id) is some(pouch) {
-      every number in pouch.chain { 1 <= number <= @history.size }
+      every number in pouch.chain.items() { 1 <= number <= @history.items().size }
     }
   }
   claim lists_quarantine(@quarantine, @pouches)
@@ -194,7 +195,7 @@ pub fn Ledger.record(edit self, step: Step) -> Size fails Refusal {
         and now.condition is :sealed
         and not now.is_reported
         and succeeds
-        and now.chain == [result]
+        and now.chain.items() == [result]
     }
   }
 
@@ -263,13 +264,13 @@ pub fn Ledger.record(edit self, step: Step) -> Size fails Refusal {
 
   // History is only added to, and a pouch's chain has every step that changed its holder.
   claim if succeeds {
-    @history == old @history + [step] and result == @history.size
+    @history.items() == old @history.items() + [step] and result == @history.items().size
   }
 
   claim every id: Id<Pouch> {
     if succeeds and (old @pouches).get(id) is some(was) {
-      @pouches.at(id).chain.starts_with(was.chain)
-        and (@pouches.at(id).holder == was.holder or @pouches.at(id).chain.last() == result)
+      @pouches.at(id).chain.begins_with(was.chain)
+        and (@pouches.at(id).holder == was.holder or @pouches.at(id).chain.items().last() == result)
     }
   }
 
@@ -280,7 +281,7 @@ pub fn Ledger.record(edit self, step: Step) -> Size fails Refusal {
       succeeds
         and step.action is :report_broken
         and step.seal == broken_seal
-        and @pouches.at(id).chain.last() == result
+        and @pouches.at(id).chain.items().last() == result
     }
   }
 
@@ -289,14 +290,14 @@ pub fn Ledger.record(edit self, step: Step) -> Size fails Refusal {
   claim every id: Id<Pouch> {
     if succeeds and (old @pouches).get(id) is some(was) {
       if (old self).encloses(step.seal, id) or step.action == :nest(was.seal) {
-        @pouches.at(id).chain == was.chain + [result]
+        @pouches.at(id).chain.items() == was.chain.items() + [result]
       } else {
-        @pouches.at(id).chain == was.chain
+        @pouches.at(id).chain.items() == was.chain.items()
       }
     }
   }
 
-  number = @history.size + 1
+  number = @history.size() + 1
   if step.action is :register(items) { @register(step.party, step.seal, items) }
 
   id = @find(step.seal)
@@ -406,7 +407,7 @@ pub fn Ledger.outer_seal(self, seal: Seal) -> Seal? {
   @pouches.at(try @nesting.owner_of(try @pouches.find(seal))).seal
 }
 
-pub fn Ledger.step(self, number: Size) -> read Step { @history[number - 1] }
+pub fn Ledger.step(self, number: Size) -> read Step { @history.at(number - 1) }
 
 // ## Terms for the claims
 // The code uses none of these, so a slip in it can't change what's claimed.

@@ -8,7 +8,7 @@ fn loaded(rows: [SavedRow]) -> Ledger {
   ledger
 }
 
-fn plain(seal: Seal) -> Pouch { Pouch { seal, holder: "ann", items: ["ITEM-{seal}"] } }
+fn plain(seal: Seal) -> SavedPouch { SavedPouch { seal, holder: "ann", items: ["ITEM-{seal}"] } }
 
 // Pouch 1 holds 2, which holds 3, and 4 is by itself.
 fn four_pouches() -> List<SavedRow> {
@@ -24,10 +24,10 @@ fn flaw_in(rows: List<SavedRow>) -> Flaw? {
 
 test "a snapshot can't bring in a flawed pouch" {
   offer = Offer { handover: 1, receiver: "ann" }
-  expect flaw_in([:pouch(Pouch { ..plain(5), seal: 1 })]) == :seal_used_twice
-  expect flaw_in([:pouch(Pouch { ..plain(5), offer })]) == :offer_to_its_maker
-  expect flaw_in([:pouch(Pouch { ..plain(1), seal: 5 })]) == :item_in_two_pouches
-  expect flaw_in([:pouch(Pouch { ..plain(1), seal: 5, condition: :closed })]) is none
+  expect flaw_in([:pouch(SavedPouch { ..plain(5), seal: 1 })]) == :seal_used_twice
+  expect flaw_in([:pouch(SavedPouch { ..plain(5), offer })]) == :offer_to_its_maker
+  expect flaw_in([:pouch(SavedPouch { ..plain(1), seal: 5 })]) == :item_in_two_pouches
+  expect flaw_in([:pouch(SavedPouch { ..plain(1), seal: 5, condition: :closed })]) is none
 }
 
 test "a snapshot can't put a pouch inside itself, in two others or in an unknown one" {
@@ -39,17 +39,20 @@ test "a snapshot can't put a pouch inside itself, in two others or in an unknown
 
 test "a snapshot can't have a pouch that disagrees with the one around it" {
   (pouch, row) = each(
-    (Pouch { ..plain(5), holder: "bo" }, SavedRow.nested(5, 4)),
-    (Pouch { ..plain(5), offer: Offer { handover: 1, receiver: "bo" } }, SavedRow.nested(5, 4)),
-    (Pouch { ..plain(5), condition: :closed }, SavedRow.nested(5, 4)),
-    (Pouch { ..plain(5), condition: :closed }, SavedRow.nested(4, 5)),
-    (Pouch { ..plain(5), condition: :quarantined(5) }, SavedRow.nested(4, 5)),
+    (SavedPouch { ..plain(5), holder: "bo" }, SavedRow.nested(5, 4)),
+    (
+      SavedPouch { ..plain(5), offer: Offer { handover: 1, receiver: "bo" } },
+      SavedRow.nested(5, 4),
+    ),
+    (SavedPouch { ..plain(5), condition: :closed }, SavedRow.nested(5, 4)),
+    (SavedPouch { ..plain(5), condition: :closed }, SavedRow.nested(4, 5)),
+    (SavedPouch { ..plain(5), condition: :quarantined(5) }, SavedRow.nested(4, 5)),
   )
   expect flaw_in([:pouch(pouch), row]) == :pouch_unlike_its_outer
 }
 
 fn broken(seal: Seal) -> SavedRow {
-  :pouch(Pouch { ..plain(seal), condition: :quarantined(seal) })
+  :pouch(SavedPouch { ..plain(seal), condition: :quarantined(seal) })
 }
 
 test "a snapshot's quarantine can't list a pouch twice, or one that isn't quarantined" {
@@ -74,8 +77,8 @@ fn by_ann(seal: Seal, action: steps.Action) -> Step {
 
 test "a snapshot can't have a chain that names a step it lacks" {
   step = SavedRow.step(by_ann(5, :register([])))
-  expect flaw_in([step, :pouch(Pouch { ..plain(5), chain: [1] })]) is none
-  expect flaw_in([step, :pouch(Pouch { ..plain(5), chain: [1, each(0, 2)] })]) == :unknown_step
+  expect flaw_in([step, :pouch(SavedPouch { ..plain(5), chain: [1] })]) is none
+  expect flaw_in([step, :pouch(SavedPouch { ..plain(5), chain: [1, each(0, 2)] })]) == :unknown_step
   expect flaw_in([step, :more_chain(4, [1, each(0, 2)])]) == :unknown_step
 }
 

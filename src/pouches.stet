@@ -1,5 +1,6 @@
 // What the ledger knows about a pouch.
 import idmap { Id, NamedIdMap }
+import ./blocks { Blocks }
 import ./names { Item, Party, Seal }
 import ./steps { Refusal }
 
@@ -14,9 +15,9 @@ pub data Pouch {
   holder: Party,
   items: List<Item>,
   condition: Condition = :sealed,
-  is_reported: Bool = false,  // Whether its own seal has been reported broken.
-  offer: Offer? = none,       // A handover that awaits its acknowledgement.
-  chain: List<Size> = [],     // The numbers of the steps that concern it, oldest first.
+  is_reported: Bool = false,           // Whether its own seal has been reported broken.
+  offer: Offer? = none,                // A handover that awaits its acknowledgement.
+  chain: Blocks<Size> = Blocks.new(),  // The numbers of the steps that concern it, oldest first.
 }
 
 pub fn Pouch.is_quarantined(self) -> Bool {
@@ -113,7 +114,7 @@ pub fn add_to_chains(edit pouches: Pouches, ids: [Id<Pouch>], number: Size) {
 
 // True if nothing has changed, except that the step has been added to the chain.
 pub spec fn has_added_step(now: Pouch, was: Pouch, number: Size) -> Bool {
-  now == Pouch { ..was, chain: now.chain } and now.chain == was.chain + [number]
+  now == Pouch { ..was, chain: now.chain } and now.chain.items() == was.chain.items() + [number]
 }
 
 pub fn give_each(edit pouches: Pouches, ids: [Id<Pouch>], holder: Party) {

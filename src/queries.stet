@@ -31,9 +31,9 @@ pub fn answer(ledger: Ledger, query: Query) -> Answer {
 
   claim if query is :page(:chain(seal), start) and ledger.pouch(seal) is some(pouch) {
     result is :page(found)
-      and found.total == pouch.chain.size
+      and found.total == pouch.chain.items().size
       and is_page(found, start)
-      and every i, line in found.lines { line == step_line(ledger, pouch.chain[start + i]) }
+      and every i, line in found.lines { line == step_line(ledger, pouch.chain.items()[start + i]) }
   }
 
   match query {
@@ -43,7 +43,7 @@ pub fn answer(ledger: Ledger, query: Query) -> Answer {
     }
     :page(:chain(seal), start) => {
       pouch = ledger.pouch(seal) else return :unknown_pouch
-      :page(page(pouch.chain.size, start, index => step_line(ledger, pouch.chain[index])))
+      :page(page(pouch.chain.size(), start, index => step_line(ledger, pouch.chain.at(index))))
     }
     :page(:quarantine, start) => :page(
       page(

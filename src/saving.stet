@@ -7,9 +7,20 @@ import server/state_machine
 // Nothing limits a chain's length, and reading a large row when memory is short ends the server.
 const max_steps_in_row = 1_000
 
+// A pouch, with just the start of its chain.
+pub data SavedPouch {
+  seal: Seal,
+  holder: Party,
+  items: List<Item>,
+  condition: Condition = :sealed,
+  is_reported: Bool = false,
+  offer: Offer? = none,
+  chain: List<Size> = [],
+}
+
 pub type SavedRow =
   | step(Step)
-  | pouch(Pouch)
+  | pouch(SavedPouch)
   | nested(inner: Seal, outer: Seal)
   | quarantined(Seal)
   | more_chain(seal: Seal, numbers: List<Size>)
@@ -20,12 +31,21 @@ pub Ledger is state_machine.InRows {
   Row = SavedRow
 
   fn each_row(self, save: fn(take SavedRow)) {
-    for step in @history { save(:step(step)) }
+    for index in 0..@history.size() { save(:step(@history.at(index))) }
     for pouch in @pouches.by_id.values {
-      first = pouch.chain.first_items(max_steps_in_row)
-      save(:pouch(Pouch { ..pouch, items: copy pouch.items, chain: copy first }))
-      for numbers in pouch.chain[first.size..].chunks(max_steps_in_row) {
-        save(:more_chain(pouch.seal, copy numbers))
+      Pouch { seal, holder, items, condition, is_reported, offer, chain } = pouch
+      save(:pouch(SavedPouch {
+        seal,
+        holder,
+        items,
+        condition,
+        is_reported,
+        offer,
+        chain: row_from(chain, 0),
+      }))
+
+      for start in max_steps_in_row..chain.size() by max_steps_in_row {
+        save(:more_chain(seal, row_from(chain, start)))
       }
     }
 
@@ -47,6 +67,10 @@ pub Ledger is state_machine.InRows {
   fn restore(edit self, row: SavedRow) {
     @load(row) catch flaw { panic("the snapshot is flawed: {flaw.name}") }
   }
+}
+
+fn row_from(chain: Blocks<Size>, start: Size) -> List<Size> {
+  List.filled_by(min(chain.size() - start, max_steps_in_row), index => chain.at(start + index))
 }
 
 // Why a row can't be part of a ledger that keeps its rules.
@@ -71,9 +95,10 @@ fn Ledger.load(edit self, row: SavedRow) fails Flaw {
   }
 }
 
-fn Ledger.load_pouch(edit self, pouch: Pouch) {
+fn Ledger.load_pouch(edit self, saved: SavedPouch) {
+  SavedPouch { seal, holder, items, condition, is_reported, offer, chain } = saved
+  pouch = Pouch { seal, holder, items, condition, is_reported, offer }
   if @pouches.find(pouch.seal) is not none { fail Flaw.seal_used_twice }
-  @check_steps_exist(pouch.chain)
   if pouch.offer?.receiver == pouch.holder { fail Flaw.offer_to_its_maker }
   if pouch.condition is not :closed and pouch.items.any(item => @packed.has(item)) {
     fail Flaw.item_in_two_pouches
@@ -81,13 +106,24 @@ fn Ledger.load_pouch(edit self, pouch: Pouch) {
 
   if pouch.is_quarantined() { @unordered[pouch.seal] = @quarantine.size }
   @add(pouch)
+  @load_more_chain(@saved_id(seal), chain)
 }
 
 fn Ledger.load_more_chain(edit self, id: Id<Pouch>, numbers: [Size]) {
   proved require @pouches.has(id)
 
   @check_steps_exist(numbers)
-  @pouches.at(id).chain.extend(numbers)
+  append(edit @pouches.at(id).chain, numbers)
+}
+
+fn append(edit chain: Blocks<Size>, numbers: [Size]) {
+  claim chain.items() == old chain.items() + numbers
+
+  for done, number in numbers {
+    invariant chain.items() == old chain.items() + numbers[..done]
+
+    chain.push(number)
+  }
 }
 
 fn Ledger.load_nested(edit self, inner: Id<Pouch>, outer: Id<Pouch>) {
@@ -108,10 +144,11 @@ fn Ledger.put_next_in_quarantine(edit self, seal: Seal) {
   position = @unordered.swap_remove(seal) else fail Flaw.wrongly_in_quarantine
   @quarantine.swap(next, position)
   if position != next { @unordered[@quarantine[position]] = position }
+  if @unordered.is_empty() { @unordered.shrink_to_fit() }
 }
 
 fn Ledger.check_steps_exist(self, numbers: [Size]) {
-  if not numbers.all(number => 1 <= number <= @history.size) { fail Flaw.unknown_step }
+  if not numbers.all(number => 1 <= number <= @history.size()) { fail Flaw.unknown_step }
 }
 
 fn Ledger.saved_id(self, seal: Seal) -> Id<Pouch> {
