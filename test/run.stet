@@ -197,6 +197,49 @@ fn outlast_long_chains(port: net.Port, restarts_first: Bool) {
   stop_cleanly(server)
 }
 
+// Packs consignments in which each pouch is inside the next, until a step is put off. Returns the
+// seals that were registered.
+fn fill_with_consignments(port: net.Port) -> List<Int> {
+  var seals = List<Int>()
+  as_party(port, "ann", (edit ann) => {
+    for seal in 0..1_000_000 {
+      if is_put_off(edit ann, "REGISTER {seal}") { return }
+      seals.push(seal)
+      if seal % max_consignment_size > 0 and is_put_off(edit ann, "NEST {seal - 1} {seal}") {
+        return
+      }
+    }
+
+    panic("memory never ran short")
+  })
+
+  seals
+}
+
+// Reports go on when other steps have stopped, and these would take more memory than is left.
+fn outlast_reports(port: net.Port) {
+  first = start_server(port, "reports", memory: "64M")
+  seals = fill_with_consignments(port)
+  var reported = 0
+  as_party(port, "bo", (edit bo) => {
+    while not is_put_off(edit bo, "BROKEN {seals[reported]}") { reported += 1 }
+  })
+
+  if reported < 100 { panic("only {reported} reports were taken") }
+  expect_quarantine(port, reported)
+  stop_cleanly(first)
+
+  second = start_server(port, "reports", memory: "64M")
+  expect_quarantine(port, reported)
+  stop_cleanly(second)
+}
+
+fn expect_quarantine(port: net.Port, size: Int) {
+  as_party(port, "ida", (edit ida) => {
+    if listing(edit ida, "QUARANTINE").size != size { panic("wrong quarantine") }
+  })
+}
+
 fn main() {
   port = settings.port("PORT") else panic("PORT isn't set")
   io.save(
@@ -217,4 +260,5 @@ fn main() {
 
   report_when_memory_is_short(port)
   for restarts_first in [false, true] { outlast_long_chains(port, restarts_first) }
+  outlast_reports(port)
 }
