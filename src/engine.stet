@@ -1,5 +1,6 @@
 // The one task that owns the ledger. It runs a step at a time, and answers once that's on disk.
 import error
+import runtime
 import server/state_machine
 import ./ledger { Ledger }
 import ./names { Seal }
@@ -26,6 +27,9 @@ fn may_grow(step: Step) -> Bool { step.action is not :report_broken }
 
 // Returns the step's number.
 pub fn record(step: Step) -> Size fails Refusal | error.Error {
+  // Every step takes memory. So each is either one that the engine checks, or has room set aside.
+  claim before state_machine.execute(_, _) { may_grow(step) or runtime.reserve returned some(_) }
+
   state_machine.execute(Engine, step)
 }
 

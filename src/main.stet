@@ -18,7 +18,8 @@ data Options is cli.Cli {
   data: cli.File,       // the folder that holds the ledger
 }
 
-// No step reaches the ledger without the checks in talk.stet.
+// No step reaches the ledger without the checks in talk.stet and engine.stet.
+claim never uses state_machine.execute except [engine.record]
 claim never uses engine.record except [talk.respond]
 claim never uses talk.respond except [talk.handle_connection]
 
