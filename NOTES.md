@@ -29,4 +29,4 @@
 - The roster is read once, at the start. The server won't start if a name has two roles, a role is unknown or two names share a token.
 - A party who leaves the roster still holds their pouches. To move those, give that name a new token.
 - A connection is closed after ten idle minutes, or if a request takes over 30 seconds to arrive. A line without its line break never runs.
-- When memory is short, every step is refused but `BROKEN`.
+- From 70% of the memory limit, every step is refused but `BROKEN`. Reports are refused too at about 84%, which leaves room to answer questions. Each report in progress counts as a megabyte.

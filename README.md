@@ -117,10 +117,11 @@ These hold between a parsed request and the ledger (src/talk.stet and src/querie
 - That concurrent offers, acknowledgements and reports fit some sequential order.
 - That a line which is cut short never runs, the two timeouts, and the limit on wrong tokens.
 - That a courier's other replies don't depend on the items, apart from `item_in_use`, and that no token reaches the log or the ledger's files.
-- On the built server: the largest line, the limit of 1,000 pouches, and that a seal can be reported when memory is short.
+- On the built server: the largest line, the limit of 1,000 pouches, that a seal can be reported when memory is short, and that a full ledger still answers, before and after a restart.
+- That neither a report nor a restart makes the ledger's memory jump.
 
 ## What's checked at run time
 
 The server won't start on a snapshot that has a seal number twice, an item or a pouch in two pouches, an offer to its own maker, a pouch that's inside itself or disagrees with the one around it, or a chain that names a missing step. Nor will it if the snapshot's quarantine has a pouch twice, or one that isn't quarantined. A quarantined pouch that it leaves out is listed anyway, after the others.
 
-The whole ledger is kept in memory. A million newly registered pouches, with two items each, took 600 MB, and a second to load.
+The whole ledger is kept in memory. A million newly registered pouches, with two items each, took 650 MB, and a second to load. Each step on a pouch adds 8 bytes for every pouch inside it. The limit is `STET_MEMORY`, or else the container's or the machine's memory. Steps get `try_later` once the ledger nears it, until the server is restarted with more.

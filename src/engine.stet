@@ -9,6 +9,9 @@ import ./steps { Refusal, Step }
 
 pub shared port Engine = state_machine.Machine<Ledger, Step, Query, Size, Refusal, Answer>
 
+// The memory that a report may take: a block for each chain in the largest consignment.
+const report_size = 1 << 20
+
 // Loads the ledger from `folder`, and keeps it for as long as `serve` runs.
 pub fn run(folder: Path, serve: concurrent fn() fails error.Error) {
   state_machine.run(
@@ -22,7 +25,7 @@ pub fn run(folder: Path, serve: concurrent fn() fails error.Error) {
   )
 }
 
-// When memory is short, a broken seal can still be reported, since each can be only once.
+// The engine refuses these steps when memory is short. A broken seal can be reported for longer.
 fn may_grow(step: Step) -> Bool { step.action is not :report_broken }
 
 // Returns the step's number.
@@ -30,6 +33,9 @@ pub fn record(step: Step) -> Size fails Refusal | error.Error {
   // Every step takes memory. So each is either one that the engine checks, or has room set aside.
   claim before state_machine.execute(_, _) { may_grow(step) or runtime.reserve returned some(_) }
 
+  if may_grow(step) { return state_machine.execute(Engine, step) }
+
+  _room = runtime.reserve(report_size) else fail error.new(507, "no memory is left for a report")
   state_machine.execute(Engine, step)
 }
 

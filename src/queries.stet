@@ -4,8 +4,9 @@ import ./names { Item, Seal }
 import ./pouches { Pouch }
 
 // A listing is read a page at a time, so a long one neither holds up the engine nor fills a
-// connection's memory. A page ends with the line that reaches this size.
-const page_size = 32 << 10
+// connection's memory. A page ends with the line that reaches this size. Short lines take about ten
+// times their size in memory, and a connection gets little of that once the ledger is full.
+const page_size = 8 << 10
 
 // A listing only grows at its end, and its lines never change. So its pages fit together, whatever
 // is recorded between them.
