@@ -26,7 +26,7 @@
 - The pouches that one report quarantines are listed a layer at a time from the outside, and those in the same pouch in the order that they were put there. A restart never changes that order.
 - If several reasons for a refusal apply, the caller's role and an unknown receiver come first, then an unknown or closed pouch, then who has it or was offered it, and then quarantine.
 - A delivered item can be registered again, in a new pouch.
-- The roster is read once, at the start. The server won't start if a name has two roles, a role is unknown or two names share a token.
+- The roster is read only at the start, and has to be an ordinary file, not a pipe. The server won't start if a name has two roles, a role is unknown or two names share a token.
 - A party who leaves the roster still holds their pouches. To move those, give that name a new token.
 - A connection is closed after ten idle minutes, or if a request takes over 30 seconds to arrive. A line without its line break never runs.
 - From 70% of the memory limit, every step is refused but `BROKEN`. Reports are refused too at about 84%, which leaves room to answer questions. Each report in progress counts as a megabyte.

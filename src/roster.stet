@@ -18,6 +18,11 @@ pub type Caller { pub readonly name: Party, pub readonly role: Role }
 pub type Roster { tokens: config.Tokens, roles: Map<Party, Role> }
 
 pub fn load(file: Path) -> Roster {
+  // It's read twice, and a pipe would be empty when its roles were checked.
+  if io.stat(file) is some(found) and found.kind != :file {
+    fail config.exit_error(2, "the roster has to be an ordinary file")
+  }
+
   tokens = config.tokens_from_file(file)
   check_role_codes(io.read(file).utf8_lossy())
 
