@@ -30,6 +30,10 @@ fn may_grow(step: Step) -> Bool { step.action is not :report_broken }
 
 // Returns the step's number.
 pub fn record(step: Step) -> Size fails Refusal | error.Error {
+  // The engine gets the step as it was given, and only once.
+  claim before state_machine.execute<Ledger, Step, Query, Size>(_, command) { command == step }
+  claim state_machine.execute.calls.size <= 1
+
   // Every step takes memory. So each is either one that the engine checks, or has room set aside.
   claim before state_machine.execute(_, _) { may_grow(step) or runtime.reserve returned some(_) }
 

@@ -20,6 +20,11 @@ pub data Page { total: Size, lines: List<Text> }
 pub type Answer = line(Text) | page(Page) | unknown_pouch
 
 pub fn answer(ledger: Ledger, query: Query) -> Answer {
+  // A status is just the line that `status_ignores_items` is about.
+  claim if query is :status(seal) and ledger.pouch(seal) is some(pouch) {
+    result is :line(line) and line == status_line(pouch, ledger.outer_seal(seal))
+  }
+
   // A page has its listing's lines from `start` on, in order and with none left out.
   claim if query is :page(:quarantine, start) {
     result is :page(found)

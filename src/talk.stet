@@ -26,6 +26,9 @@ pub fn handle_connection(edit connection: listener.Connection, roster: Roster) {
     last sign_in returned some(signed_in) and acting == signed_in
   }
 
+  // What's answered is the request that was just parsed.
+  claim before respond(_, _, asked) { last protocol.parse returned parsed and asked == parsed }
+
   caller = sign_in(edit connection, roster) else return
   loop {
     connection.mark_idle()  // A shutdown doesn't wait for a connection that is between requests.
