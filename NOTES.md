@@ -3,11 +3,12 @@
 ## Open questions about the spec
 - **How does a quarantine end?** The spec gives no way, so it never does. A quarantined pouch stays with its holder, can't be closed out, and its items can't be packed again.
 - **Who may report a broken seal?** Anyone who has signed in, holder or not. The report carries their name, but a false one can't be undone.
-- **What of a sound pouch around a quarantined one?** It isn't quarantined, but it can't be handed over, since the quarantined one would go with it. A clerk who holds it can close it out, which frees the rest. A courier who holds it has no way to pass it on.
-- **Can a seal be reported broken after its pouch is closed out?** No. The journey is over, and its items may be in other pouches by then.
+- **What of a sound pouch around a quarantined one?** It isn't quarantined, but it can't be handed over, since the quarantined one would go with it. A clerk who holds it can close it out, which frees the rest. A courier who holds it has no way to pass it on, or the sound pouches inside it, so one false report strands them all for good.
+- **Can a seal be reported broken after its pouch is closed out?** No. The journey is over, and its items may be in other pouches by then. So if a break is found just after closing out, the pouches that were inside can travel on unless each is reported.
 - **May a pouch be nested in one that has already traveled?** Yes, by whoever holds both. The spec doesn't say when packing ends. Both chains of custody show it.
 - **Who closes a pouch out?** Any clerk who holds it. An embassy's registry signs in as a clerk, and a pouch has no recorded destination.
 - **Are a pouch's items a secret from couriers?** They get no listing, but a courier who guesses an item's reference can learn that it's underway, since `REGISTER` then gives `item_in_use`. Only clerks registering would close that.
+- **Should a party have a quota?** There's none, and nothing is ever deleted. One courier can use up seal numbers, keep an item's reference from the registry by registering it first, or fill the memory, which stops everyone's steps. Offering and withdrawing 1,000 nested pouches fills a gigabyte in some 90,000 requests.
 
 ## What must always hold
 1. A seal number is never accepted twice, even after its pouch is closed out.

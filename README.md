@@ -17,7 +17,7 @@ In place of a token, the roster can have `sha256:` and the token's hash in hex. 
 
 Use random tokens, as above. Wrong ones are limited only if they're under 16 bytes and come from a public address, so behind a proxy nobody is limited.
 
-Once there is data, set `DATA_THERE=1`, so that a mistyped folder stops the server. Otherwise it starts an empty ledger, which would accept old seal numbers. Before an upgrade, stop the old build with SIGTERM, since a new build won't replay the log that a crash leaves.
+Once there is data, set `DATA_THERE=1`, so that a mistyped folder stops the server. Otherwise it starts an empty ledger, which would accept old seal numbers. If the log is cut short after a crash, as by a bad copy, the server warns and starts without the steps that were cut off. Before an upgrade, stop the old build with SIGTERM, since a new build won't replay the log that a crash leaves.
 
 ## The protocol
 
@@ -103,7 +103,7 @@ These hold of any step that's given to the ledger:
 - A step goes once into the chain of its pouch, of each pouch inside that, and of a nesting's outer pouch, and into no other. So a chain has every step that changed its pouch's holder, and the report that quarantined it. Neither a chain nor the steps in it are ever rewritten.
 - A step that the ledger refuses changes nothing.
 
-These hold between a parsed request and the ledger (src/talk.stet and src/queries.stet):
+These hold between a parsed request and the ledger (src/talk.stet, src/engine.stet and src/queries.stet):
 
 - A step is the one that was asked for, under the name that signed in on that connection. An auditor's can only be a report, only a clerk's can close out, and anyone's report is passed on.
 - A courier gets no listing, and the line that `STATUS` prints doesn't depend on the pouch's items.
