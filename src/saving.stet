@@ -119,11 +119,7 @@ fn Ledger.load_more_chain(edit self, id: Id<Pouch>, numbers: [Size]) {
 fn append(edit chain: Blocks<Size>, numbers: [Size]) {
   claim chain.items() == old chain.items() + numbers
 
-  for done, number in numbers {
-    invariant chain.items() == old chain.items() + numbers[..done]
-
-    chain.push(number)
-  }
+  for number in numbers { chain.push(number) }
 }
 
 fn Ledger.load_nested(edit self, inner: Id<Pouch>, outer: Id<Pouch>) {
