@@ -1,33 +1,39 @@
 # Notes
 
 ## Open questions about the spec
-- **How does a quarantine end?** The spec gives no way, so it never does. A quarantined pouch stays with its holder, can't be closed out, and its items can't be packed again.
-- **Who may report a broken seal?** Anyone who has signed in, holder or not. The report carries their name, but a false one can't be undone.
-- **What of a sound pouch around a quarantined one?** It isn't quarantined, but it can't be handed over, since the quarantined one would go with it. A clerk who holds it can close it out, which frees the rest. A courier who holds it has no way to pass it on, or the sound pouches inside it, so one false report strands them all for good.
-- **Can a seal be reported broken after its pouch is closed out?** No. The journey is over, and its items may be in other pouches by then. So if a break is found just after closing out, the pouches that were inside can travel on unless each is reported.
-- **May a pouch be nested in one that has already traveled?** Yes, by whoever holds both. The spec doesn't say when packing ends. Both chains of custody show it.
-- **Who closes a pouch out?** Any clerk who holds it. An embassy's registry signs in as a clerk, and a pouch has no recorded destination.
-- **Are a pouch's items a secret from couriers?** They get no listing, but a courier who guesses an item's reference can learn that it's underway, since `REGISTER` then gives `item_in_use`. Only clerks registering would close that.
-- **Should a party have a quota?** There's none, and nothing is ever deleted. One courier can use up seal numbers, keep an item's reference from the registry by registering it first, or fill the memory, which stops everyone's steps. Offering and withdrawing 1,000 nested pouches fills a gigabyte in some 90,000 requests.
+- **Should a courier see what a finding says is missing?** They get no listing, and `STATUS` gives only the finding's number and verdict. So a courier who reseals takes the inspector's word for the missing items, and a wrong one can never be registered again. Until the reseal, a later finding can put the list right.
 
 ## What must always hold
-1. A seal number is never accepted twice, even after its pouch is closed out.
+1. A seal number is never accepted twice, by a registration or a reseal, even after its pouch is closed out.
 2. A pouch changes hands only when its holder has offered it and the receiver has acknowledged that same handover. Nobody is both.
 3. When a seal is reported broken, its pouch and every pouch and item inside it, at any depth, are quarantined at once, and nothing else is.
-4. Nothing that's quarantined changes hands: not by itself, not inside another pouch, not on an earlier offer, and not repacked under a new seal.
-5. A step that was answered with OK is never lost, even in a crash or a power failure.
-6. A pouch's chain of custody shows every change of hands, including those it made inside another pouch, and is never rewritten.
-7. Nobody acts under another party's name.
+4. Nothing that's quarantined changes hands: not by itself, not inside another pouch, and not on an earlier offer. Only a reseal gives a quarantined item a new seal.
+5. Nothing leaves quarantine without a finding and its holder's step, by two different parties. A finding never undoes a report made after it.
+6. A seal that has been found broken is never found intact.
+7. A reseal loses no item: each is in the new pouch or in `MISSING`, never both. A missing item is never registered again.
+8. A step that was answered with OK is never lost, even in a crash or a power failure.
+9. A pouch's chain of custody shows every change of hands, including those it made inside another pouch, and is never rewritten.
+10. A listing shows one moment, whatever is recorded while it's being sent.
+11. Nobody acts under another party's name.
 
 ## Other rules
-- An offer never expires. One that a broken seal has blocked stays open until it's canceled.
+- Anyone who has signed in may report a seal, holder or not, but not after its pouch is closed out.
+- A holder may nest a pouch into one that has already traveled.
+- Any clerk who holds a pouch may close it out. A pouch has no recorded destination.
+- Couriers may register, though `item_in_use` or `item_missing` can confirm an item that they guessed.
+- There's no quota, and nothing is ever deleted. One party can use up seal numbers, take an item's reference first, or fill the memory.
+- An offer never expires. One that a broken seal has blocked stays open until it's canceled, or is acknowledged after a release.
 - A pouch that's in quarantine, or encloses one that is, can't be nested or take another pouch.
-- A nested pouch comes out only when the one around it is closed out.
-- A report on an inner pouch is in the chains of that pouch and its contents, and not of those around it.
-- The pouches that one report quarantines are listed a layer at a time from the outside, and those in the same pouch in the order that they were put there. A restart never changes that order.
-- If several reasons for a refusal apply, the caller's role and an unknown receiver come first, then an unknown or closed pouch, then who has it or was offered it, and then quarantine.
+- A nested pouch comes out only when the one around it is closed out or resealed. So a courier gets at a broken inner pouch by having the sound one around it reported, found broken and resealed.
+- A step on an inner pouch is in the chains of that pouch and its contents, and not of those around it.
+- A report on an inner pouch doesn't void a finding on one around it. A release then leaves the inner one in quarantine.
+- A seal that's reported again, while a finding is open, still dates from its earliest undismissed report.
+- A pouch that a reseal lets out goes on showing the seal that it showed. Releasing it frees all that's inside it too, unless that has a report of its own.
+- An item is missing only from the reseal on. A finding that's replaced or voided leaves nothing in `MISSING`.
+- The pouches that one report quarantines are listed a layer at a time from the outside, and those in the same pouch in the order that they were put there. One that's released and quarantined again goes to the end. A restart never changes that order.
+- If several reasons for a refusal apply, the caller's role and an unknown receiver come first, then an unknown or closed pouch, then who has it, whether it's nested or on offer, then quarantine, then the finding, and last a reseal's new seal. A registration gives `seal_used`, then `item_missing`, then `item_in_use`.
 - A delivered item can be registered again, in a new pouch.
 - The roster is read only at the start, and has to be an ordinary file, not a pipe. The server won't start if a name has two roles, a role is unknown or two names share a token.
 - A party who leaves the roster still holds their pouches. To move those, give that name a new token.
 - A connection is closed after ten idle minutes, or if a request takes over 30 seconds to arrive. A line without its line break never runs.
-- From 70% of the memory limit, every step is refused but `BROKEN`. Reports are refused too at about 84%, which leaves room to answer questions. Each report in progress counts as a megabyte.
+- From 70% of the memory limit, every step is refused but `BROKEN`, so no quarantine can be ended. Reports are refused too at about 84%, which leaves room to answer questions. Each report in progress counts as a megabyte.
