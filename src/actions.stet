@@ -50,7 +50,7 @@ fn Ledger.register(edit self, party: Party, seal: Seal, items: List<Item>) {
 }
 
 fn Ledger.add(edit self, pouch: Pouch) {
-  proved require pouch.offer?.receiver != pouch.holder
+  proved require pouch.offer?.receiver != pouch.holder and is_coherent(pouch)
   proved require every number in pouch.chain.items() { 1 <= number <= @history.items().size }
   proved require pouch.condition is :closed or every item in pouch.items { not @packed.has(item) }
 
@@ -180,7 +180,7 @@ fn Ledger.cancel(edit self, party: Party, id: Id<Pouch>, handover: Size) {
 fn Ledger.report_broken(edit self, id: Id<Pouch>) {
   proved require @is_underway(id)
   claim if fails { identical(self, old self) }
-  claim fails == (old @pouches).at(id).is_reported
+  claim succeeds == (old self).can_be_reported(id)
   claim identical(self, Ledger { ..old self, pouches: @pouches, quarantine: @quarantine })
   claim has_same_seals(@pouches, old @pouches) and @quarantine.starts_with(old @quarantine)
   claim every each: Id<Pouch> {
@@ -188,6 +188,7 @@ fn Ledger.report_broken(edit self, id: Id<Pouch>) {
       @pouches.get(each) == Pouch {
         ..was,
         is_reported: was.is_reported or each == id,
+        finding: if is_within(@nesting, each, id) { none } else { was.finding },
         condition: if was.condition is :sealed and is_within(@nesting, each, id) {
           :quarantined((old @pouches).at(id).seal)
         } else {
@@ -197,11 +198,45 @@ fn Ledger.report_broken(edit self, id: Id<Pouch>) {
     }
   }
 
-  if @pouches.at(id).is_reported { fail Refusal.already_reported }
+  if @pouches.at(id).is_reported and @pouches.at(id).finding is none {
+    fail Refusal.already_reported
+  }
 
   consignment = @consignment(id)
   @pouches.at(id).is_reported = true
   quarantine_each(edit @pouches, edit @quarantine, consignment, @pouches.at(id).seal)
+}
+
+// ## Ending a quarantine
+
+fn Ledger.inspect(edit self, id: Id<Pouch>, finding: Finding) {
+  proved require @is_underway(id)
+  spec was = (old @pouches).at(id)
+  claim if fails { identical(self, old self) }
+  claim succeeds == (old self).can_be_found(id, finding.inspector, finding.verdict)
+  claim identical(self, Ledger { ..old self, pouches: @pouches })
+  claim if succeeds {
+    replaces(@pouches, old @pouches, id, Pouch {
+      ..was,
+      was_found_broken: finding.verdict is :broken(_),
+      finding: @pouches.at(id).finding,
+    }) and @pouches.at(id).finding?.value == finding
+  }
+
+  pouch = @pouches.at(id)
+  if finding.inspector == pouch.holder { fail Refusal.same_party }
+  if not pouch.is_quarantined() { fail Refusal.not_quarantined }
+  if @nesting.owner_of(id) is some(outer) and @pouches.at(outer).is_quarantined() {
+    fail Refusal.outer_quarantined
+  }
+
+  match finding.verdict {
+    :intact => if pouch.was_found_broken { fail Refusal.found_broken }
+    :broken(missing) => if not pouch.has_all(missing) { fail Refusal.unknown_item }
+  }
+
+  @pouches.at(id).was_found_broken = finding.verdict is :broken(_)
+  @pouches.at(id).finding = Box.of(finding)
 }
 
 // ## Closing out

@@ -7,10 +7,10 @@ import ./blocks { Blocks }
 import ./names { Item, Party, Seal }
 import ./nesting { Nesting, has_no_loop, is_within }
 import ./pouches {
-  Condition, Offer, Pouch, Pouches, add_to_chains, can_enclose, give_each, has_same_seals,
-  is_filed_by_seal, lists_quarantine, quarantine_each, replaces,
+  Condition, Finding, Offer, Pouch, Pouches, add_to_chains, can_enclose, give_each, has_same_seals,
+  is_coherent, is_filed_by_seal, lists_quarantine, quarantine_each, replaces,
 }
-import ./steps { Refusal, Step }
+import ./steps { Refusal, Step, Verdict }
 
 pub type Ledger {
   // Every pouch that was ever registered. None is removed, so its seal number stays taken.
@@ -37,6 +37,10 @@ pub type Ledger {
     if @pouches.get(id) is some(pouch) and pouch.offer is some(offer) {
       offer.receiver != pouch.holder
     }
+  }
+  // A pouch that's reported or found broken isn't sealed, and no finding is its holder's own.
+  claim every id: Id<Pouch> {
+    if @pouches.get(id) is some(pouch) { is_coherent(pouch) }
   }
   // An item is in only one pouch at a time.
   claim every id: Id<Pouch> {
@@ -160,9 +164,10 @@ pub fn Ledger.record(edit self, step: Step) -> Size fails Refusal {
     succeeds and @pouch(step.seal)?.condition is some(:quarantined(_))
   }
 
-  // Any other report is refused, and a seal counts as reported only once it has been.
-  claim if succeeds and step.action is :report_broken {
-    (old self).underway(step.seal) is some(id) and not (old @pouches).at(id).is_reported
+  // So is one while a finding is open. Any other is refused, and a seal counts as reported only
+  // once it has been.
+  claim if step.action is :report_broken {
+    succeeds == ((old self).underway(step.seal) is some(id) and (old self).can_be_reported(id))
   }
 
   claim every id: Id<Pouch> {
@@ -316,6 +321,8 @@ pub fn Ledger.record(edit self, step: Step) -> Size fails Refusal {
     :cancel(handover) => @cancel(step.party, id, handover)
     :report_broken => @report_broken(id)
     :close => @close(step.party, id)
+    :inspect(verdict) =>
+      @inspect(id, Finding { inspection: number, inspector: step.party, verdict })
   }
 
   @history.push(step)
@@ -439,6 +446,23 @@ spec fn Ledger.is_sound(self, top: Id<Pouch>) -> Bool {
   every id: Id<Pouch> {
     if is_within(@nesting, id, top) { @pouches.get(id)?.condition is not some(:quarantined(_)) }
   }
+}
+
+spec fn Ledger.can_be_reported(self, id: Id<Pouch>) -> Bool {
+  @pouches.get(id) is some(pouch) and (not pouch.is_reported or pouch.finding is not none)
+}
+
+// True if the inspector may record this verdict on the pouch.
+spec fn Ledger.can_be_found(self, id: Id<Pouch>, inspector: Party, verdict: Verdict) -> Bool {
+  @pouches.get(id) is some(pouch)
+    and inspector != pouch.holder
+    and pouch.condition is :quarantined(_)
+    and not (@nesting.owner_of(id) is some(outer)
+      and @pouches.get(outer)?.condition is some(:quarantined(_)))
+    and match verdict {
+      :intact => not pouch.was_found_broken
+      :broken(missing) => every item in missing { pouch.items.has(item) }
+    }
 }
 
 // True if every pouch that has one of the items has been closed out.

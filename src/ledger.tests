@@ -55,6 +55,33 @@ fn broken(seal: Seal) -> SavedRow {
   :pouch(SavedPouch { ..plain(seal), condition: :quarantined(seal) })
 }
 
+// Pouch 5, in quarantine with an open finding.
+fn inspected(inspector: Party, verdict: Verdict) -> SavedPouch {
+  SavedPouch {
+    ..plain(5),
+    condition: :quarantined(5),
+    is_reported: true,
+    was_found_broken: verdict is :broken(_),
+    finding: Box.of(Finding { inspection: 1, inspector, verdict }),
+  }
+}
+
+test "a snapshot can't bring in a report or a finding that no steps could have left" {
+  sound = inspected("ida", each(:intact, :broken(["ITEM-5"])))
+  expect flaw_in([:pouch(sound), :nested(5, 4)]) is none
+  expect flaw_in([:pouch(sound), broken(6), :nested(5, 6)]) == :pouch_unlike_its_outer
+
+  flawed = each(
+    inspected("ann", :intact),
+    inspected("ida", :broken(["ITEM-4"])),
+    SavedPouch { ..sound, was_found_broken: not sound.was_found_broken },
+    SavedPouch { ..sound, condition: :closed },
+    SavedPouch { ..plain(5), is_reported: true },
+    SavedPouch { ..plain(5), was_found_broken: true },
+  )
+  expect flaw_in([:pouch(flawed)]) == :impossible_report_or_finding
+}
+
 test "a snapshot's quarantine can't list a pouch twice, or one that isn't quarantined" {
   expect flaw_in([broken(5), :quarantined(5)]) is none
   expect flaw_in([broken(5), :quarantined(5), :quarantined(each(5, 4, 6))])

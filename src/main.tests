@@ -4,7 +4,7 @@ import net
 import random
 import tasks
 import server/scenarios { power_loss, send_sigterm, set_disk_fault, start, wait, write_bytes }
-import ./model { Model }
+import ./model { Model, some_packing }
 import ./steps { Refusal }
 
 with scenarios
@@ -304,6 +304,54 @@ test "closing out is no way out of quarantine" {
   })
 }
 
+// ## Ending a quarantine
+
+test "a finding is on the outermost quarantined pouch, by a clerk or auditor who doesn't hold it" {
+  with_server(() => {
+    given_three_nested()
+    given(["bo BROKEN 2"])
+    expect ask("bo", "INSPECT 2 intact") == "ERR forbidden"
+    expect ask("ann", "INSPECT 2 intact") == "ERR same_party"
+    expect ask("ida", "INSPECT 1 intact") == "ERR not_quarantined"
+    expect ask("ida", "INSPECT 3 intact") == "ERR outer_quarantined"
+    for item in ["map", "key"] {
+      expect ask("ida", "INSPECT 2 broken {item}") == "ERR unknown_item"
+    }
+
+    expect ask(each("eve", "ida"), "INSPECT 2 intact") == "OK 7"
+    expect ask("ida", "INSPECT 2 broken memo") == "OK 8"
+
+    restart(each(false, true))
+    expect ask("bo", "STATUS 2")
+      == "OK quarantined holder=ann broken=2 inside=1 inspection=8 finding=broken"
+    expect chain(3).last() == "8 ida INSPECT 2 broken MEMO"
+    expect chain(1).last() == "5 ann NEST 2 1"
+  })
+}
+
+test "a report on a pouch or around it voids its finding" {
+  with_server(() => {
+    given_three_nested()
+    given(["bo BROKEN 2", "ida INSPECT 2 broken", "bo BROKEN 3"])
+    expect ask("bo", "STATUS 2").ends_with("inspection=7 finding=broken")
+    given(["bo BROKEN {each(1, 2)}"])
+
+    restart(each(false, true))
+    expect ask("bo", "STATUS 2") == "OK quarantined holder=ann broken=2 inside=1"
+    expect ask("bo", "BROKEN 2") == "ERR already_reported"
+  })
+}
+
+test "a seal that was found broken is never found intact" {
+  with_server(() => {
+    given(["ann REGISTER 1", "bo BROKEN 1", "ida INSPECT 1 broken", "bo BROKEN 1"])
+    restart(each(false, true))
+    expect ask("eve", "INSPECT 1 intact") == "ERR found_broken"
+  })
+}
+
+// ## Comparing with a model
+
 fn expect_same_ledger(model: Model) {
   for seal in model.seals() {
     expect ask("ida", "STATUS {seal}") == model.status(seal)
@@ -317,6 +365,10 @@ fn expect_same_ledger(model: Model) {
 // Takes the same steps on the server and the model, and returns the replies.
 fn compare_with_model(seed: u64) -> List<Text> {
   var model = Model {}, rng = random.new(seed), replies = List<Text>()
+  for request in some_packing(edit rng) {
+    expect ask("ann", request) == model.apply("ann", request)
+  }
+
   for _ in 0..3 {
     for _ in 0..40 {
       (party, request) = model.invent(edit rng)
@@ -349,7 +401,7 @@ test "the server agrees with a plain model, through restarts" (seed: u64) {
 test "the comparison with the model meets every reason for a refusal" {
   set_time_limit(120s)
   var replies = Set<Text>()
-  for seed in 0..8 {
+  for seed in 0..24 {
     with_server(() => replies.extend(compare_with_model(u64(seed))))
   }
 

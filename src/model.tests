@@ -12,6 +12,7 @@ data Bag {
   place: List<Int> = [],  // Once it's quarantined, what the listing is sorted by.
   offer: (Int, Text)? = none,
   is_broken: Bool = false,
+  finding: (Int, List<Text>)? = none,  // Its number, and the request's words after the seal.
   is_closed: Bool = false,
   chain: List<Text> = [],
 }
@@ -19,6 +20,7 @@ data Bag {
 pub data Model { bags: List<Bag> = [], steps: Int = 0 }
 
 const clerks: List<Text> = ["ann", "eve"]
+const inspectors: List<Text> = ["ann", "eve", "ida"]
 const handlers: List<Text> = ["ann", "eve", "bo", "cy"]
 
 fn Model.bag(self, seal: Int) -> edit Bag? { @bags.first_where(bag => bag.seal == seal) }
@@ -66,7 +68,8 @@ fn refuse(reason: Str) -> never { fail Refused { reason } }
 fn number(word: Str) -> Int { word.to_int() else panic("a test's request is well formed") }
 
 fn Model.check(self, party: Str, words: [Str]) {
-  if words[0] != "BROKEN" and not handlers.has(party) { refuse("forbidden") }
+  if words[0] is not "BROKEN" | "INSPECT" and not handlers.has(party) { refuse("forbidden") }
+  if words[0] == "INSPECT" and not inspectors.has(party) { refuse("forbidden") }
   if words[0] == "CLOSE" and not clerks.has(party) { refuse("forbidden") }
   if words[0] == "OFFER" and not handlers.has(words[2]) { refuse("unknown_receiver") }
 
@@ -99,7 +102,16 @@ fn Model.check(self, party: Str, words: [Str]) {
     ["CANCEL", _, handover] => if receiver_of(bag, handover) != party and bag.holder != party {
       refuse("not_involved")
     }
-    ["BROKEN", _] => if bag.is_broken { refuse("already_reported") }
+    ["BROKEN", _] => if bag.is_broken and bag.finding is none { refuse("already_reported") }
+    ["INSPECT", _, verdict, ..] => {
+      if @holder(bag) == party { refuse("same_party") }
+      if not @is_quarantined(bag) { refuse("not_quarantined") }
+      if @outward(bag)[1..].any(it => @is_quarantined(it)) { refuse("outer_quarantined") }
+      if words[3..].any(it => not bag.items.has(it)) { refuse("unknown_item") }
+      if verdict == "intact" and bag.chain.any(it => it.contains("INSPECT {bag.seal} broken")) {
+        refuse("found_broken")
+      }
+    }
     ["CLOSE", _] => {
       @check_in_hand(party, bag)
       if @is_quarantined(bag) { refuse("quarantined") }
@@ -124,6 +136,7 @@ pub fn Model.apply(edit self, party: Str, request: Str) -> Text {
     is_new_outer = words[0] == "NEST" and @bags[index].seal == number(words[2])
     if is_new_outer or @is_within(@bags[index], seal) {
       @bags[index].chain.push("{step} {party} {request}")
+      if words[0] == "BROKEN" { @bags[index].finding = none }
     }
   }
 
@@ -137,6 +150,7 @@ pub fn Model.apply(edit self, party: Str, request: Str) -> Text {
       "CANCEL" => bag.offer = none
       "BROKEN" => bag.is_broken = true
       "CLOSE" => bag.is_closed = true
+      "INSPECT" => bag.finding = (step, words[2..].map(it => Text(it)))
       else => {}
     }
   }
@@ -181,6 +195,7 @@ pub fn Model.status(self, seal: Int) -> Text {
 
   if bag.outer is some(outer) { line.add(" inside={outer}") }
   if bag.offer is some((handover, to)) { line.add(" handover={handover} to={to}") }
+  if bag.finding is some((step, found)) { line.add(" inspection={step} finding={found[0]}") }
   line
 }
 
@@ -188,6 +203,18 @@ pub fn Model.quarantine(self) -> List<Text> {
   @bags.filter(bag => @is_quarantined(bag)).sorted_by(bag => bag.place[..]).map(bag => {
     (["{bag.seal} {@holder(bag)} {@first_broken(bag)}"] + bag.items).join(" ")
   })
+}
+
+// Ann's first requests, which half the time pack a few pouches into one. Random steps seldom nest
+// so deep.
+pub fn some_packing(edit rng: random.Rng) -> List<Text> {
+  size = if rng.below(2) == 0 { 0 } else { 3 + rng.below(5) }
+  var requests = List.filled_by(size, seal => "REGISTER {seal} ITEM-{seal} A{seal} B{seal}")
+  for outer in 1..size {
+    requests.push("NEST {outer - 1} {min(outer + rng.below(2), size - 1)}")
+  }
+
+  requests
 }
 
 // Makes up a party and a request. Most come from a party who might make them, or few would be
@@ -203,7 +230,7 @@ pub fn Model.invent(self, edit rng: random.Rng) -> (Text, Text) {
     )
   (handover, receiver) = bag.offer else (rng.below(@steps + 1), anyone)
   holder = @holder(bag)
-  (party, request) = match rng.below(20) {
+  (party, request) = match rng.below(if @is_quarantined(bag) { 36 } else { 21 }) {
     0 => (anyone, "REGISTER {seal}")
     1..=4 => (holder, "NEST {seal} {rng.below(@bags.size + 1)}")
     5..=8 => (holder, "NEST {seal} {@some_packer(edit rng)}")
@@ -211,8 +238,9 @@ pub fn Model.invent(self, edit rng: random.Rng) -> (Text, Text) {
     12..=15 => (receiver, "ACK {seal} {handover}")
     16 => (receiver, "ACK {seal} {rng.below(@steps + 1)}")
     17 => ([holder, receiver, anyone, anyone][rng.below(4)], "CANCEL {seal} {handover}")
-    18 => (anyone, "BROKEN {seal}")
-    else => (holder, "CLOSE {seal}")
+    18 | 21..=24 => (anyone, "BROKEN {seal}")
+    19 => (holder, "CLOSE {seal}")
+    else => (inspectors[rng.below(3)], "INSPECT {seal} {some_verdict(bag, edit rng)}")
   }
 
   (if rng.below(8) == 0 { everyone[rng.below(everyone.size)] } else { party }, request)
@@ -221,4 +249,13 @@ pub fn Model.invent(self, edit rng: random.Rng) -> (Text, Text) {
 // The outermost pouch around some other, so that pouches often end up side by side.
 fn Model.some_packer(self, edit rng: random.Rng) -> Int {
   @outward(@bags[rng.below(@bags.size)]).reversed()[0].seal
+}
+
+fn some_verdict(bag: Bag, edit rng: random.Rng) -> Text {
+  if rng.below(2) == 0 { return "intact" }
+
+  var missing = bag.items.filter(_ => rng.below(2) == 0)
+  if rng.below(4) == 0 { missing.push_unique("ITEM-{rng.below(12)}") }
+  rng.shuffle(edit missing)
+  "broken" + missing.map(it => " {it}").join("")
 }

@@ -2,9 +2,11 @@
 import idmap { Id, NamedIdMap }
 import ./blocks { Blocks }
 import ./names { Item, Party, Seal }
-import ./steps { Refusal }
+import ./steps { Refusal, Verdict }
 
 pub data Offer { handover: Size, receiver: Party }
+
+pub data Finding { inspection: Size, inspector: Party, verdict: Verdict }
 
 // `broken_seal` is the seal whose report quarantined the pouch. An item is quarantined when the
 // pouch that it's in is.
@@ -16,6 +18,8 @@ pub data Pouch {
   items: List<Item>,
   condition: Condition = :sealed,
   is_reported: Bool = false,           // Whether its own seal has been reported broken.
+  was_found_broken: Bool = false,      // Whether any inspection has found that seal broken.
+  finding: Box<Finding>? = none,       // One that awaits its holder's step. Few pouches have one.
   offer: Offer? = none,                // A handover that awaits its acknowledgement.
   chain: Blocks<Size> = Blocks.new(),  // The numbers of the steps that concern it, oldest first.
 }
@@ -31,6 +35,24 @@ pub fn Pouch.pending(self, handover: Size) -> read Offer {
   fail Refusal.no_such_offer
 }
 
+// What holds of every pouch's reports and findings.
+pub fn is_coherent(pouch: Pouch) -> Bool {
+  if pouch.condition is :sealed and (pouch.is_reported or pouch.was_found_broken) { return false }
+
+  finding = pouch.finding else return true
+  pouch.is_quarantined() and finding.inspector != pouch.holder and match finding.verdict {
+    :intact => not pouch.was_found_broken
+    :broken(missing) => pouch.was_found_broken and pouch.has_all(missing)
+  }
+}
+
+pub fn Pouch.has_all(self, items: [Item]) -> Bool {
+  claim result == every item in items { @items.has(item) }
+
+  own = Set.of(@items)
+  items.all(item => own.has(item))
+}
+
 // What holds of every pouch and the one around it.
 pub fn can_enclose(outer: Pouch, inner: Pouch) -> Bool {
   inner.holder == outer.holder
@@ -38,6 +60,7 @@ pub fn can_enclose(outer: Pouch, inner: Pouch) -> Bool {
     and inner.condition is not :closed
     and outer.condition is not :closed
     and (inner.is_quarantined() or not outer.is_quarantined())
+    and (inner.finding is none or not outer.is_quarantined())
 }
 
 pub type Pouches = NamedIdMap<Seal, Pouch>
@@ -137,6 +160,15 @@ pub fn give_each(edit pouches: Pouches, ids: [Id<Pouch>], holder: Party) {
   }
 }
 
+// What a report does to each pouch that it reaches.
+pub spec fn after_report(was: Pouch, broken_seal: Seal) -> Pouch {
+  Pouch {
+    ..was,
+    condition: if was.is_quarantined() { was.condition } else { :quarantined(broken_seal) },
+    finding: none,
+  }
+}
+
 pub fn quarantine_each(
   edit pouches: Pouches,
   edit listed: List<Seal>,
@@ -148,12 +180,7 @@ pub fn quarantine_each(
   claim has_same_seals(pouches, old pouches)
   claim every id: Id<Pouch> {
     if (old pouches).get(id) is some(was) {
-      pouches.get(id)
-        == if ids.has(id) and not was.is_quarantined() {
-          Pouch { ..was, condition: :quarantined(broken_seal) }
-        } else {
-          was
-        }
+      pouches.get(id) == if ids.has(id) { after_report(was, broken_seal) } else { was }
     }
   }
 
@@ -162,16 +189,12 @@ pub fn quarantine_each(
     invariant has_same_seals(pouches, old pouches)
     invariant every id: Id<Pouch> {
       if (old pouches).get(id) is some(was) {
-        pouches.get(id)
-          == if ids[..done].has(id) and not was.is_quarantined() {
-            Pouch { ..was, condition: :quarantined(broken_seal) }
-          } else {
-            was
-          }
+        pouches.get(id) == if ids[..done].has(id) { after_report(was, broken_seal) } else { was }
       }
     }
 
     edit pouch = pouches.at(each)
+    pouch.finding = none
     if not pouch.is_quarantined() {
       pouch.condition = :quarantined(broken_seal)
       listed.push(pouch.seal)

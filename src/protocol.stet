@@ -24,6 +24,9 @@ pub fn parse(line: [u8]) -> Request fails BadLine {
     ["CANCEL", seal, handover] => :record(parse_seal(seal), :cancel(parse_handover(handover)))
     ["BROKEN", seal] => :record(parse_seal(seal), :report_broken)
     ["CLOSE", seal] => :record(parse_seal(seal), :close)
+    ["INSPECT", seal, "intact"] => :record(parse_seal(seal), :inspect(:intact))
+    ["INSPECT", seal, "broken", ..] =>
+      :record(parse_seal(seal), :inspect(:broken(parse_items(words[3..]))))
     ["STATUS", seal] => :status(parse_seal(seal))
     ["CHAIN", seal] => :list(:chain(parse_seal(seal)))
     ["QUARANTINE"] => :list(:quarantine)
@@ -33,8 +36,8 @@ pub fn parse(line: [u8]) -> Request fails BadLine {
 }
 
 fn is_command(word: Str) -> Bool {
-  word is "REGISTER" | "NEST" | "OFFER" | "ACK" | "CANCEL" | "BROKEN" | "CLOSE" | "STATUS" | "CHAIN"
-    | "QUARANTINE"
+  word is "REGISTER" | "NEST" | "OFFER" | "ACK" | "CANCEL" | "BROKEN" | "CLOSE" | "INSPECT"
+    | "STATUS" | "CHAIN" | "QUARANTINE"
 }
 
 fn parse_seal(word: Str) -> Seal { names.parse_seal(word) else fail BadLine.bad_arguments }
@@ -61,3 +64,9 @@ expect parse(
 
 expect parse(each("", "register 7", "AUTH again")) fails :unknown_command
 expect parse(each("OFFER 7", "OFFER 7 Bo", "ACK 7", "ACK 7 -1", "STATUS 7 8")) fails :bad_arguments
+
+expect parse("INSPECT 7 broken b a") == :record(7, :inspect(:broken(["B", "A"])))
+
+expect parse(
+  each("INSPECT 7", "INSPECT 7 INTACT", "INSPECT 7 intact a", "INSPECT 7 broken a A")
+) fails :bad_arguments

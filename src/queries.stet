@@ -98,6 +98,8 @@ fn step_line(ledger: Ledger, number: Size) -> Text {
     :cancel(handover) => "CANCEL {step.seal} {handover}"
     :report_broken => "BROKEN {step.seal}"
     :close => "CLOSE {step.seal}"
+    :inspect(:intact) => "INSPECT {step.seal} intact"
+    :inspect(:broken(missing)) => "INSPECT {step.seal} broken{spaced(missing)}"
   }
 
   "{number} {step.at} {step.party} {request}"
@@ -121,6 +123,11 @@ fn status_line(pouch: Pouch, outer_seal: Seal?) -> Text {
 
   if outer_seal is some(outer) { line.add(" inside={outer}") }
   if pouch.offer is some(offer) { line.add(" handover={offer.handover} to={offer.receiver}") }
+  if pouch.finding is some(finding) {
+    verdict = if finding.verdict is :intact { "intact" } else { "broken" }
+    line.add(" inspection={finding.inspection} finding={verdict}")
+  }
+
   line
 }
 

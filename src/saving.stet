@@ -16,6 +16,8 @@ pub data SavedPouch {
   is_reported: Bool = false,
   offer: Offer? = none,
   chain: List<Size> = [],
+  was_found_broken: Bool = false,
+  finding: Box<Finding>? = none,
 }
 
 pub type SavedRow =
@@ -33,19 +35,9 @@ pub Ledger is state_machine.InRows {
   fn each_row(self, save: fn(take SavedRow)) {
     for index in 0..@history.size() { save(:step(@history.at(index))) }
     for pouch in @pouches.by_id.values {
-      Pouch { seal, holder, items, condition, is_reported, offer, chain } = pouch
-      save(:pouch(SavedPouch {
-        seal,
-        holder,
-        items,
-        condition,
-        is_reported,
-        offer,
-        chain: row_from(chain, 0),
-      }))
-
-      for start in max_steps_in_row..chain.size() by max_steps_in_row {
-        save(:more_chain(seal, row_from(chain, start)))
+      save(:pouch(to_saved(pouch)))
+      for start in max_steps_in_row..pouch.chain.size() by max_steps_in_row {
+        save(:more_chain(pouch.seal, row_from(pouch.chain, start)))
       }
     }
 
@@ -69,6 +61,22 @@ pub Ledger is state_machine.InRows {
   }
 }
 
+fn to_saved(pouch: Pouch) -> SavedPouch {
+  Pouch { seal, holder, items, condition, is_reported, was_found_broken, finding, offer, chain } =
+    pouch
+  SavedPouch {
+    seal,
+    holder,
+    items,
+    condition,
+    is_reported,
+    was_found_broken,
+    finding,
+    offer,
+    chain: row_from(chain, 0),
+  }
+}
+
 fn row_from(chain: Blocks<Size>, start: Size) -> List<Size> {
   List.filled_by(min(chain.size() - start, max_steps_in_row), index => chain.at(start + index))
 }
@@ -77,6 +85,7 @@ fn row_from(chain: Blocks<Size>, start: Size) -> List<Size> {
 type Flaw =
   | seal_used_twice
   | offer_to_its_maker
+  | impossible_report_or_finding
   | item_in_two_pouches
   | unknown_pouch
   | unknown_step
@@ -96,10 +105,22 @@ fn Ledger.load(edit self, row: SavedRow) fails Flaw {
 }
 
 fn Ledger.load_pouch(edit self, saved: SavedPouch) {
-  SavedPouch { seal, holder, items, condition, is_reported, offer, chain } = saved
-  pouch = Pouch { seal, holder, items, condition, is_reported, offer }
+  SavedPouch {
+    seal,
+    holder,
+    items,
+    condition,
+    is_reported,
+    was_found_broken,
+    finding,
+    offer,
+    chain,
+  } = saved
+
+  pouch = Pouch { seal, holder, items, condition, is_reported, was_found_broken, finding, offer }
   if @pouches.find(pouch.seal) is not none { fail Flaw.seal_used_twice }
   if pouch.offer?.receiver == pouch.holder { fail Flaw.offer_to_its_maker }
+  if not is_coherent(pouch) { fail Flaw.impossible_report_or_finding }
   if pouch.condition is not :closed and pouch.items.any(item => @packed.has(item)) {
     fail Flaw.item_in_two_pouches
   }

@@ -7,7 +7,8 @@ pub data Step { at: Moment, party: Party, seal: Seal, action: Action }
 
 pub Step is Bytes
 
-// A handover is known by the number of the step that offered it.
+// A handover is known by the number of the step that offered it, and an inspection by that of the
+// step that recorded its finding.
 pub type Action =
   | register(items: List<Item>)
   | nest(outer: Seal)
@@ -16,6 +17,10 @@ pub type Action =
   | cancel(handover: Size)
   | report_broken
   | close
+  | inspect(Verdict)
+
+// What an inspector found of a seal, and which of its pouch's items were gone.
+pub type Verdict = intact | broken(missing: List<Item>)
 
 // The client gets "ERR" and the case's name. README.md explains each.
 pub type Refusal =
@@ -35,3 +40,7 @@ pub type Refusal =
   | quarantined
   | encloses_quarantined
   | already_reported
+  | not_quarantined
+  | outer_quarantined
+  | unknown_item
+  | found_broken

@@ -82,6 +82,8 @@ fn sign_in(edit connection: listener.Connection, roster: Roster) -> Caller? {
 table is_allowed(role: Role, request: Request) -> Bool {
   _                  | :status(_)                 => true
   _                  | :record(_, :report_broken) => true
+  :clerk or :auditor | :record(_, :inspect(_))    => true
+  :courier           | :record(_, :inspect(_))    => false
   :courier           | :record(_, :close)         => false
   :clerk or :courier | :record(_, _)              => true
   :auditor           | :record(_, _)              => false
@@ -97,9 +99,11 @@ fn respond(roster: Roster, caller: Caller, request: Request) -> Reply {
     step.party == caller.name and request == :record(step.seal, step.action)
   }
 
-  // An auditor can only report, only a clerk can close out, and only a handler is offered a pouch.
+  // An auditor can only report or inspect, a courier can't inspect, only a clerk can close out, and
+  // only a handler is offered a pouch.
   claim before engine.record(step) {
-    (caller.role != :auditor or step.action is :report_broken)
+    (caller.role != :auditor or step.action is :report_broken | :inspect(_))
+      and (caller.role != :courier or step.action is not :inspect(_))
       and (step.action is not :close or caller.role == :clerk)
       and if step.action is :offer(receiver) { roster.can_receive(receiver) } else { true }
   }
