@@ -55,7 +55,11 @@ fn Ledger.add(edit self, pouch: Pouch) {
   proved require pouch.condition is :closed or every item in pouch.items { not @packed.has(item) }
 
   id = @pouches.add(pouch.seal, pouch) else panic("the seal number is new")
-  if pouch.is_quarantined() { @quarantine.push(pouch.seal) }
+  if pouch.condition is :quarantined(broken_seal) {
+    stay = Stay { seal: pouch.seal, holder: pouch.holder, broken_seal }
+    @pouches.at(id).place = @quarantine.add(stay)
+  }
+
   if pouch.condition is :closed { return }
   for done, item in pouch.items {
     invariant every each in pouch.items[..done] { @packed.get(each) == id }
@@ -182,11 +186,13 @@ fn Ledger.report_broken(edit self, id: Id<Pouch>) {
   claim if fails { identical(self, old self) }
   claim succeeds == (old self).can_be_reported(id)
   claim identical(self, Ledger { ..old self, pouches: @pouches, quarantine: @quarantine })
-  claim has_same_seals(@pouches, old @pouches) and @quarantine.starts_with(old @quarantine)
+  claim has_same_seals(@pouches, old @pouches)
+  claim @quarantine.stays.begins_with(old @quarantine.stays)
   claim every each: Id<Pouch> {
     if succeeds and (old @pouches).get(each) is some(was) {
       @pouches.get(each) == Pouch {
         ..was,
+        place: @pouches.at(each).place,
         is_reported: was.is_reported or each == id,
         finding: if is_within(@nesting, each, id) { none } else { was.finding },
         condition: if was.condition is :sealed and is_within(@nesting, each, id) {

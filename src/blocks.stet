@@ -53,9 +53,24 @@ pub fn Blocks.push(edit self, take item: T) {
   if @last.size == block_size { @full.push(replace(edit @last, [])) }
 }
 
+pub fn Blocks.put(edit self, index: Size, take item: T) {
+  require index < @size()
+  claim identical(@items(), (old @items()).with_item_at(index, old item))
+
+  number = index / block_size
+  if number < @full.size {
+    @full[number][index % block_size] = item
+  } else {
+    @last[index % block_size] = item
+  }
+}
+
 test "blocks keep their items in order" {
   size = each(0, 1, block_size - 1, block_size, block_size + 1, 3 * block_size + 5)
   var blocks = Blocks.new<Int>()
   for item in 0..size { blocks.push(item) }
   expect List.filled_by(blocks.size(), index => blocks.at(index)) == List.filled_by(size, it => it)
+
+  for index in 0..size { blocks.put(index, -index) }
+  expect List.filled_by(size, index => blocks.at(index)) == List.filled_by(size, it => -it)
 }

@@ -4,7 +4,7 @@ import runtime
 import server/state_machine
 import ./ledger { Ledger }
 import ./names { Seal }
-import ./queries { Answer, Listing, Page, Query }
+import ./queries { Answer, Bookmark, Listing, Page, Query }
 import ./steps { Refusal, Step }
 
 pub shared port Engine = state_machine.Machine<Ledger, Step, Query, Size, Refusal, Answer>
@@ -48,8 +48,8 @@ pub fn status(seal: Seal) -> Text fails Refusal | error.Error {
   line
 }
 
-pub fn page(listing: Listing, start: Size) -> Page fails Refusal | error.Error {
-  :page(found) = look_up(:page(listing, start)) else panic("a listing comes in pages")
+pub fn page(listing: Listing, from: Bookmark?) -> Page fails Refusal | error.Error {
+  :page(found) = look_up(:page(listing, from)) else panic("a listing comes in pages")
   found
 }
 

@@ -10,6 +10,7 @@ import ./pouches {
   Condition, Finding, Offer, Pouch, Pouches, add_to_chains, can_enclose, give_each, has_same_seals,
   is_coherent, is_filed_by_seal, lists_quarantine, quarantine_each, replaces,
 }
+import ./quarantine { Quarantine, Stay }
 import ./steps { Refusal, Step, Verdict }
 
 pub type Ledger {
@@ -21,10 +22,10 @@ pub type Ledger {
   packed: Map<Item, Id<Pouch>> = Map(),
   // Every step that was accepted. Step number n is at index n - 1.
   history: Blocks<Step> = Blocks.new(),
-  // The seals of the quarantined pouches, in the order that they were quarantined.
-  pub readonly quarantine: List<Seal> = [],
-  // While a snapshot is loaded, the positions in `quarantine` that it hasn't yet put in order.
-  unordered: Map<Seal, Size> = Map(),
+  // The pouches that are or were quarantined, in the order that they were quarantined.
+  pub readonly quarantine: Quarantine = Quarantine.new(),
+  // While a snapshot is loaded, how many of the quarantine's stays it has put in order.
+  ordered: Size = 0,
 }
   claim is_filed_by_seal(@pouches)
   claim @nesting.joins(@pouches.by_id, @pouches.by_id)
@@ -58,7 +59,7 @@ pub type Ledger {
       every number in pouch.chain.items() { 1 <= number <= @history.items().size }
     }
   }
-  claim lists_quarantine(@quarantine, @pouches)
+  claim lists_quarantine(@quarantine.stays.items(), @pouches)
 
 pub fn Ledger.new() -> Ledger { Ledger {} }
 
@@ -265,7 +266,7 @@ pub fn Ledger.record(edit self, step: Step) -> Size fails Refusal {
   }
 
   // The quarantine's list only grows, at its end.
-  claim @quarantine.starts_with(old @quarantine)
+  claim @quarantine.stays.begins_with(old @quarantine.stays)
 
   // History is only added to, and a pouch's chain has every step that changed its holder.
   claim if succeeds {
@@ -326,9 +327,7 @@ pub fn Ledger.record(edit self, step: Step) -> Size fails Refusal {
   }
 
   @history.push(step)
-  spec unchained = @pouches
   add_to_chains(edit @pouches, concerned, number)
-  proof pouches.same_quarantine(@quarantine, @pouches, unchained)
   number
 }
 
@@ -413,6 +412,8 @@ pub fn Ledger.pouch(self, seal: Seal) -> read Pouch? {
 pub fn Ledger.outer_seal(self, seal: Seal) -> Seal? {
   @pouches.at(try @nesting.owner_of(try @pouches.find(seal))).seal
 }
+
+pub fn Ledger.step_count(self) -> Size { @history.size() }
 
 pub fn Ledger.step(self, number: Size) -> read Step { @history.at(number - 1) }
 

@@ -94,8 +94,11 @@ test "a snapshot gives the quarantine its order, and can't leave a pouch out" (s
   rng.shuffle(edit seals)
   listed = seals[..each(6, 5, 0)]
 
-  quarantine = loaded(pouches + listed.map(seal => SavedRow.quarantined(seal))).quarantine
+  ledger = loaded(pouches + listed.map(seal => SavedRow.quarantined(seal)))
+  stays = ledger.quarantine.stays
+  quarantine = List.filled_by(stays.size(), place => stays.at(place).seal)
   expect quarantine.starts_with(listed) and quarantine.sorted() == seals.sorted()
+  for place, seal in quarantine { expect ledger.pouch(seal)?.place == place }
 }
 
 fn by_ann(seal: Seal, action: steps.Action) -> Step {
@@ -107,6 +110,25 @@ test "a snapshot can't have a chain that names a step it lacks" {
   expect flaw_in([step, :pouch(SavedPouch { ..plain(5), chain: [1] })]) is none
   expect flaw_in([step, :pouch(SavedPouch { ..plain(5), chain: [1, each(0, 2)] })]) == :unknown_step
   expect flaw_in([step, :more_chain(4, [1, each(0, 2)])]) == :unknown_step
+}
+
+fn amended(seal: Seal, broken_seal: Seal?, until: Size = 1, holder: Party = "ann") -> SavedRow {
+  :amended_stay(Stay {
+    seal,
+    holder,
+    broken_seal,
+    past: [quarantine.Past { until, broken_seal: 1 }],
+  })
+}
+
+test "a snapshot can't have an amended stay that disagrees with its pouch or its steps" {
+  rows: List<SavedRow> = [:step(by_ann(5, :register([]))), broken(5)]
+  expect flaw_in(rows + [amended(4, none), amended(5, none), amended(5, 5)]) is none
+  expect flaw_in(rows + [amended(6, none)]) == :unknown_pouch
+  expect flaw_in(rows + [amended(5, 5, until: 2)]) == :unknown_step
+  expect flaw_in(rows + [each(amended(4, 4), amended(5, 4), amended(5, 5, holder: "bo"))])
+    == :wrongly_in_quarantine
+  expect flaw_in(rows + [:quarantined(5), amended(5, 5)]) == :wrongly_in_quarantine
 }
 
 test "a long chain is saved in small rows, and comes back whole" {

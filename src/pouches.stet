@@ -2,6 +2,7 @@
 import idmap { Id, NamedIdMap }
 import ./blocks { Blocks }
 import ./names { Item, Party, Seal }
+import ./quarantine { Quarantine, Stay }
 import ./steps { Refusal, Verdict }
 
 pub data Offer { handover: Size, receiver: Party }
@@ -17,6 +18,7 @@ pub data Pouch {
   holder: Party,
   items: List<Item>,
   condition: Condition = :sealed,
+  place: Size = 0,                     // Where its latest stay is in the quarantine's list.
   is_reported: Bool = false,           // Whether its own seal has been reported broken.
   was_found_broken: Bool = false,      // Whether any inspection has found that seal broken.
   finding: Box<Finding>? = none,       // One that awaits its holder's step. Few pouches have one.
@@ -75,23 +77,23 @@ pub spec fn is_filed_by_seal(pouches: Pouches) -> Bool {
     }
 }
 
-// The list has the seal of each quarantined pouch exactly once, and nothing else.
-pub spec fn lists_quarantine(listed: [Seal], pouches: Pouches) -> Bool {
+// Each quarantined pouch has exactly one stay that isn't over, which gives its holder and its
+// broken seal. No other pouch has one.
+pub spec fn lists_quarantine(stays: [Stay], pouches: Pouches) -> Bool {
   opaque
-  every seal: Seal {
-    listed.count_of(seal)
-      == if pouches.find(seal) is some(id) and pouches.at(id).condition is :quarantined(_) {
-        1
-      } else {
-        0
-      }
-  }
-}
-
-pub proof fn same_quarantine(listed: [Seal], now: Pouches, was: Pouches) {
-  require lists_quarantine(listed, was) and has_same_seals(now, was)
-  require every id: Id<Pouch> { now.get(id)?.condition == was.get(id)?.condition }
-  claim lists_quarantine(listed, now)
+  (every id: Id<Pouch> {
+    if pouches.get(id) is some(pouch) and pouch.condition is :quarantined(broken_seal) {
+      stays.get(pouch.place) is some(stay)
+        and stay.seal == pouch.seal
+        and stay.holder == pouch.holder
+        and stay.broken_seal == broken_seal
+    }
+  })
+    and every place, stay in stays {
+      pouches.find(stay.seal) is some(id)
+        and (stay.broken_seal is none
+          or (pouches.at(id).is_quarantined() and pouches.at(id).place == place))
+    }
 }
 
 // ## Editing many at once
@@ -161,35 +163,46 @@ pub fn give_each(edit pouches: Pouches, ids: [Id<Pouch>], holder: Party) {
 }
 
 // What a report does to each pouch that it reaches.
-pub spec fn after_report(was: Pouch, broken_seal: Seal) -> Pouch {
-  Pouch {
-    ..was,
-    condition: if was.is_quarantined() { was.condition } else { :quarantined(broken_seal) },
-    finding: none,
-  }
+pub spec fn is_after_report(now: Pouch, was: Pouch, broken_seal: Seal) -> Bool {
+  now
+    == if was.is_quarantined() {
+      Pouch { ..was, finding: none }
+    } else {
+      Pouch { ..was, finding: none, condition: :quarantined(broken_seal), place: now.place }
+    }
 }
 
 pub fn quarantine_each(
   edit pouches: Pouches,
-  edit listed: List<Seal>,
+  edit listed: Quarantine,
   ids: [Id<Pouch>],
   broken_seal: Seal,
 ) {
-  proved require is_filed_by_seal(pouches) and lists_quarantine(listed, pouches)
-  claim lists_quarantine(listed, pouches) and listed.starts_with(old listed)
+  proved require is_filed_by_seal(pouches) and lists_quarantine(listed.stays.items(), pouches)
+  claim lists_quarantine(listed.stays.items(), pouches)
+    and listed.stays.begins_with(old listed.stays)
   claim has_same_seals(pouches, old pouches)
   claim every id: Id<Pouch> {
     if (old pouches).get(id) is some(was) {
-      pouches.get(id) == if ids.has(id) { after_report(was, broken_seal) } else { was }
+      if ids.has(id) {
+        is_after_report(pouches.at(id), was, broken_seal)
+      } else {
+        pouches.at(id) == was
+      }
     }
   }
 
   for done, each in ids {
-    invariant lists_quarantine(listed, pouches) and listed.starts_with(old listed)
+    invariant lists_quarantine(listed.stays.items(), pouches)
+    invariant listed.stays.begins_with(old listed.stays)
     invariant has_same_seals(pouches, old pouches)
     invariant every id: Id<Pouch> {
       if (old pouches).get(id) is some(was) {
-        pouches.get(id) == if ids[..done].has(id) { after_report(was, broken_seal) } else { was }
+        if ids[..done].has(id) {
+          is_after_report(pouches.at(id), was, broken_seal)
+        } else {
+          pouches.at(id) == was
+        }
       }
     }
 
@@ -197,7 +210,7 @@ pub fn quarantine_each(
     pouch.finding = none
     if not pouch.is_quarantined() {
       pouch.condition = :quarantined(broken_seal)
-      listed.push(pouch.seal)
+      pouch.place = listed.add(Stay { seal: pouch.seal, holder: pouch.holder, broken_seal })
     }
   }
 }

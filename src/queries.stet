@@ -2,20 +2,26 @@
 import ./ledger { Ledger }
 import ./names { Item, Seal }
 import ./pouches { Pouch }
+import ./quarantine { Stay }
 
 // A listing is read a page at a time, so a long one neither holds up the engine nor fills a
 // connection's memory. A page ends with the line that reaches this size. Short lines take about ten
 // times their size in memory, and a connection gets little of that once the ledger is full.
 const page_size = 8 << 10
 
-// A listing only grows at its end, and its lines never change. So its pages fit together, whatever
-// is recorded between them.
+// A chain only grows at its end, and its lines never change. The quarantine is read as it stood
+// after one step. So a listing's pages fit together, whatever is recorded between them.
 pub type Listing = chain(Seal) | quarantine
 
-pub type Query = status(Seal) | page(Listing, start: Size)
+// Where a listing goes on from, and the last step that had been taken when it began.
+pub data Bookmark { position: Size, step: Size }
 
-// `total` is the number of lines in the whole listing.
-pub data Page { total: Size, lines: List<Text> }
+// A listing's first page has no bookmark.
+pub type Query = status(Seal) | page(Listing, from: Bookmark?)
+
+// `total` is the number of lines that the whole listing has now. Any that it has gained since the
+// first page come after all the others.
+pub data Page { total: Size, lines: List<Text>, next: Bookmark }
 
 pub type Answer = line(Text) | page(Page) | unknown_pouch
 
@@ -25,21 +31,31 @@ pub fn answer(ledger: Ledger, query: Query) -> Answer {
     result is :line(line) and line == status_line(pouch, ledger.outer_seal(seal))
   }
 
-  // A page has its listing's lines from `start` on, in order and with none left out.
-  claim if query is :page(:quarantine, start) {
+  // A page has its listing's lines from the bookmark on, in order and with none left out.
+  claim if query is :page(:quarantine, from) {
+    start = bookmark(ledger, from)
+    stays = ledger.quarantine.stays.items()
     result is :page(found)
       and found.total == ledger.quarantine.size
-      and is_page(found, start)
-      and every i, line in found.lines {
-        line == quarantine_line(ledger, ledger.quarantine[start + i])
+      and moves_on(start, found.next, stays.size)
+      and {
+        listed = range_list(start.position, found.next.position)
+          .filter(place => stays[place].shown_after(start.step) is not none)
+        found.lines.size == listed.size and every i, line in found.lines {
+          line == quarantine_line(ledger, stays[listed[i]], start.step)
+        }
       }
   }
 
-  claim if query is :page(:chain(seal), start) and ledger.pouch(seal) is some(pouch) {
+  claim if query is :page(:chain(seal), from) and ledger.pouch(seal) is some(pouch) {
+    start = bookmark(ledger, from)
     result is :page(found)
       and found.total == pouch.chain.items().size
-      and is_page(found, start)
-      and every i, line in found.lines { line == step_line(ledger, pouch.chain.items()[start + i]) }
+      and moves_on(start, found.next, found.total)
+      and found.lines.size == found.next.position - start.position
+      and every i, line in found.lines {
+        line == step_line(ledger, pouch.chain.items()[start.position + i])
+      }
   }
 
   match query {
@@ -47,44 +63,59 @@ pub fn answer(ledger: Ledger, query: Query) -> Answer {
       pouch = ledger.pouch(seal) else return :unknown_pouch
       :line(status_line(pouch, ledger.outer_seal(seal)))
     }
-    :page(:chain(seal), start) => {
-      pouch = ledger.pouch(seal) else return :unknown_pouch
-      :page(page(pouch.chain.size(), start, index => step_line(ledger, pouch.chain.at(index))))
-    }
-    :page(:quarantine, start) => :page(
-      page(
-        ledger.quarantine.size,
-        start,
-        index => quarantine_line(ledger, ledger.quarantine[index]),
+    :page(:chain(seal), from) => {
+      chain = (ledger.pouch(seal) else return :unknown_pouch).chain
+      :page(
+        page(
+          bookmark(ledger, from),
+          chain.size(),
+          _ => true,
+          index => step_line(ledger, chain.at(index)),
+        )
       )
-    )
+    }
+    :page(:quarantine, from) => {
+      start = bookmark(ledger, from)
+      stays = ledger.quarantine.stays
+      found = page(
+        start,
+        stays.size(),
+        place => stays.at(place).shown_after(start.step) is not none,
+        place => quarantine_line(ledger, stays.at(place), start.step),
+      )
+      :page(Page { ..found, total: ledger.quarantine.size })
+    }
   }
 }
 
-// A page is empty only if it starts past the listing's end.
-spec fn is_page(found: Page, start: Size) -> Bool {
-  if start < found.total {
-    0 < found.lines.size <= found.total - start
-  } else {
-    found.lines.is_empty()
-  }
+fn bookmark(ledger: Ledger, from: Bookmark?) -> Bookmark {
+  from else Bookmark { position: 0, step: ledger.step_count() }
 }
 
-fn page(total: Size, start: Size, line_at: pure fn(Size) -> Text) -> Page {
-  claim result.total == total and is_page(result, start)
-  claim every i, line in result.lines { line == line_at(start + i) }
+// The next page is of the same moment, and starts further on unless this one started past the end.
+spec fn moves_on(start: Bookmark, next: Bookmark, end: Int) -> Bool {
+  next.step == start.step
+    and if start.position < end { start.position < next.position <= end } else { next == start }
+}
 
-  var lines = List<Text>(), size = 0
-  for index in start..total {
-    invariant lines.size == index - start
+fn page(
+  start: Bookmark,
+  end: Size,
+  is_listed: pure fn(Size) -> Bool,
+  line_at: pure fn(Size) -> Text,
+) -> Page {
+  var lines = List<Text>(), size = 0, position = start.position
+  while position < end and size < page_size {
+    if is_listed(position) {
+      line = line_at(position)
+      size += line.size
+      lines.push(line)
+    }
 
-    line = line_at(index)
-    size += line.size
-    lines.push(line)
-    if size >= page_size { break }
+    position += 1
   }
 
-  Page { total, lines }
+  Page { total: end, lines, next: Bookmark { ..start, position } }
 }
 
 // A step's number, time and party, and then the request that made it.
@@ -106,10 +137,10 @@ fn step_line(ledger: Ledger, number: Size) -> Text {
 }
 
 // A quarantined pouch's seal, its holder, the seal that was broken, and then its items.
-fn quarantine_line(ledger: Ledger, seal: Seal) -> Text {
-  pouch = ledger.pouch(seal) else panic("the quarantine lists registered pouches")
-  :quarantined(broken_seal) = pouch.condition else panic("a quarantine never ends")
-  "{seal} {pouch.holder} {broken_seal}{spaced(pouch.items)}"
+fn quarantine_line(ledger: Ledger, stay: Stay, step: Size) -> Text {
+  pouch = ledger.pouch(stay.seal) else panic("the quarantine lists registered pouches")
+  broken_seal = stay.shown_after(step) else panic("a stay that's over isn't listed")
+  "{stay.seal} {stay.holder} {broken_seal}{spaced(pouch.items)}"
 }
 
 fn spaced(items: [Item]) -> Text { items.map(item => " {item}").join("") }

@@ -26,6 +26,9 @@ pub type SavedRow =
   | nested(inner: Seal, outer: Seal)
   | quarantined(Seal)
   | more_chain(seal: Seal, numbers: List<Size>)
+  // Stays that are over are saved too. If the disk fills up, the engine loads the ledger again, and
+  // that may be between a listing's pages.
+  | amended_stay(Stay)
 
 pub SavedRow is Bytes
 
@@ -53,7 +56,10 @@ pub Ledger is state_machine.InRows {
       }
     }
 
-    for seal in @quarantine { save(:quarantined(seal)) }
+    for place in 0..@quarantine.stays.size() {
+      stay = @quarantine.stays.at(place)
+      save(if stay.past.is_empty() { :quarantined(stay.seal) } else { :amended_stay(stay) })
+    }
   }
 
   fn restore(edit self, row: SavedRow) {
@@ -62,8 +68,19 @@ pub Ledger is state_machine.InRows {
 }
 
 fn to_saved(pouch: Pouch) -> SavedPouch {
-  Pouch { seal, holder, items, condition, is_reported, was_found_broken, finding, offer, chain } =
-    pouch
+  Pouch {
+    seal,
+    holder,
+    items,
+    condition,
+    is_reported,
+    was_found_broken,
+    finding,
+    offer,
+    chain,
+    ..,
+  } = pouch
+
   SavedPouch {
     seal,
     holder,
@@ -100,7 +117,8 @@ fn Ledger.load(edit self, row: SavedRow) fails Flaw {
     :pouch(pouch) => @load_pouch(pouch)
     :more_chain(seal, numbers) => @load_more_chain(@saved_id(seal), numbers)
     :nested(inner, outer) => @load_nested(@saved_id(inner), @saved_id(outer))
-    :quarantined(seal) => @put_next_in_quarantine(seal)
+    :quarantined(seal) => @put_next_in_quarantine(@unordered_place(seal))
+    :amended_stay(stay) => @load_amended_stay(stay)
   }
 }
 
@@ -125,7 +143,6 @@ fn Ledger.load_pouch(edit self, saved: SavedPouch) {
     fail Flaw.item_in_two_pouches
   }
 
-  if pouch.is_quarantined() { @unordered[pouch.seal] = @quarantine.size }
   @add(pouch)
   @load_more_chain(@saved_id(seal), chain)
 }
@@ -156,12 +173,36 @@ fn Ledger.load_nested(edit self, inner: Id<Pouch>, outer: Id<Pouch>) {
 
 // Nothing tells the ledger that a snapshot has ended, so it couldn't notice that a row is missing.
 // Instead each quarantined pouch is listed as it's loaded, and these rows only give the order.
-fn Ledger.put_next_in_quarantine(edit self, seal: Seal) {
-  next = @quarantine.size - @unordered.size
-  position = @unordered.swap_remove(seal) else fail Flaw.wrongly_in_quarantine
-  @quarantine.swap(next, position)
-  if position != next { @unordered[@quarantine[position]] = position }
-  if @unordered.is_empty() { @unordered.shrink_to_fit() }
+fn Ledger.put_next_in_quarantine(edit self, place: Size) {
+  next = @ordered
+  (moved, displaced) = (copy @quarantine.stays.at(place), copy @quarantine.stays.at(next))
+  for (stay, new_place) in [(displaced, place), (moved, next)] {
+    if stay.broken_seal is not none { @pouches.at(@saved_id(stay.seal)).place = new_place }
+    @quarantine.put(new_place, stay)
+  }
+
+  @ordered += 1
+}
+
+// Where a quarantined pouch is listed, so long as no row has put it in order yet.
+fn Ledger.unordered_place(self, seal: Seal) -> Size {
+  pouch = @pouch(seal) else fail Flaw.wrongly_in_quarantine
+  if not pouch.is_quarantined() or pouch.place < @ordered { fail Flaw.wrongly_in_quarantine }
+  pouch.place
+}
+
+fn Ledger.load_amended_stay(edit self, stay: Stay) {
+  @check_steps_exist(stay.past.map(past => past.until))
+  if stay.broken_seal is none {
+    _ = @saved_id(stay.seal)
+    @put_next_in_quarantine(@quarantine.add(stay))
+    return
+  }
+
+  place = @unordered_place(stay.seal)
+  if @quarantine.stays.at(place) != Stay { ..stay, past: [] } { fail Flaw.wrongly_in_quarantine }
+  @quarantine.put(place, stay)
+  @put_next_in_quarantine(place)
 }
 
 fn Ledger.check_steps_exist(self, numbers: [Size]) {

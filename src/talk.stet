@@ -122,16 +122,16 @@ fn respond(roster: Roster, caller: Caller, request: Request) -> Reply {
       :line("OK {number}")
     }
     :status(seal) => :line("OK {engine.status(seal)}")
-    :list(listing) => :listing(listing, engine.page(listing, 0))
+    :list(listing) => :listing(listing, engine.page(listing, none))
   }
 }
 
 // Sends the listing as it stood when its first page was read.
 fn send_listing(edit connection: listener.Connection, listing: Listing, first: Page) {
   connection.send("OK {first.total}\n{as_lines(first.lines)}")
-  var sent = first.lines.size
+  var sent = first.lines.size, next = first.next
   while sent < first.total {
-    page = engine.page(listing, sent) catch e {
+    page = engine.page(listing, next) catch e {
       // It's too late for an ERR, so reset the connection, lest a part be taken for the whole.
       Log.line("can't finish a listing: {e}")
       fail listener.EndReason.aborted
@@ -140,6 +140,7 @@ fn send_listing(edit connection: listener.Connection, listing: Listing, first: P
     lines = page.lines.first_items(first.total - sent)
     connection.send(as_lines(lines))
     sent += lines.size
+    next = page.next
   }
 }
 
