@@ -181,7 +181,7 @@ fn Ledger.cancel(edit self, party: Party, id: Id<Pouch>, handover: Size) {
 
 // ## Broken seals
 
-fn Ledger.report_broken(edit self, id: Id<Pouch>) {
+fn Ledger.report_broken(edit self, id: Id<Pouch>, number: Size) {
   proved require @is_underway(id)
   claim if fails { identical(self, old self) }
   claim succeeds == (old self).can_be_reported(id)
@@ -193,7 +193,7 @@ fn Ledger.report_broken(edit self, id: Id<Pouch>) {
       @pouches.get(each) == Pouch {
         ..was,
         place: @pouches.at(each).place,
-        is_reported: was.is_reported or each == id,
+        report: if each == id { some(was.report else number) } else { was.report },
         finding: if is_within(@nesting, each, id) { none } else { was.finding },
         condition: if was.condition is :sealed and is_within(@nesting, each, id) {
           :quarantined((old @pouches).at(id).seal)
@@ -204,12 +204,12 @@ fn Ledger.report_broken(edit self, id: Id<Pouch>) {
     }
   }
 
-  if @pouches.at(id).is_reported and @pouches.at(id).finding is none {
+  if @pouches.at(id).report is not none and @pouches.at(id).finding is none {
     fail Refusal.already_reported
   }
 
   consignment = @consignment(id)
-  @pouches.at(id).is_reported = true
+  if @pouches.at(id).report is none { @pouches.at(id).report = number }
   quarantine_each(edit @pouches, edit @quarantine, consignment, @pouches.at(id).seal)
 }
 
@@ -243,6 +243,32 @@ fn Ledger.inspect(edit self, id: Id<Pouch>, finding: Finding) {
 
   @pouches.at(id).was_found_broken = finding.verdict is :broken(_)
   @pouches.at(id).finding = Box.of(finding)
+}
+
+fn Ledger.release(edit self, party: Party, id: Id<Pouch>, inspection: Size, number: Size) {
+  if @pouches.at(id).holder != party { fail Refusal.not_holder }
+  if @pouches.at(id).verdict(inspection) is not :intact { fail Refusal.wrong_finding }
+
+  consignment = @consignment(id)
+  broken_seals = consignment.map(each => @first_reported_inside(id, each))
+  @pouches.at(id).report = none
+  @pouches.at(id).finding = none
+  release_each(edit @pouches, edit @quarantine, consignment, broken_seals, number)
+}
+
+// The seal with the earliest undismissed report on or around a pouch, of those inside `top`.
+fn Ledger.first_reported_inside(self, top: Id<Pouch>, id: Id<Pouch>) -> Seal? {
+  var first: (Size, Seal)? = none, around = id
+  while around != top {
+    pouch = @pouches.at(around)
+    if pouch.report is some(report) and not (first is some((earlier, _)) and earlier < report) {
+      first = (report, pouch.seal)
+    }
+
+    around = @nesting.owner_of(around) else panic("the pouch is inside `top`")
+  }
+
+  first?.1
 }
 
 // ## Closing out

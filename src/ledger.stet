@@ -8,7 +8,7 @@ import ./names { Item, Party, Seal }
 import ./nesting { Nesting, has_no_loop, is_within }
 import ./pouches {
   Condition, Finding, Offer, Pouch, Pouches, add_to_chains, can_enclose, give_each, has_same_seals,
-  is_coherent, is_filed_by_seal, lists_quarantine, quarantine_each, replaces,
+  is_coherent, is_filed_by_seal, lists_quarantine, quarantine_each, release_each, replaces,
 }
 import ./quarantine { Quarantine, Stay }
 import ./steps { Refusal, Step, Verdict }
@@ -161,7 +161,7 @@ pub fn Ledger.record(edit self, step: Step) -> Size fails Refusal {
   claim if step.action is :report_broken
       and (old self).pouch(step.seal) is some(was)
       and was.condition is not :closed
-      and not was.is_reported {
+      and was.report is none {
     succeeds and @pouch(step.seal)?.condition is some(:quarantined(_))
   }
 
@@ -173,8 +173,11 @@ pub fn Ledger.record(edit self, step: Step) -> Size fails Refusal {
 
   claim every id: Id<Pouch> {
     if succeeds and (old @pouches).get(id) is some(was) {
-      @pouches.at(id).is_reported
-        == (was.is_reported or (step.action is :report_broken and was.seal == step.seal))
+      @pouches.at(id).report == match step.action {
+        :report_broken if was.seal == step.seal => some(was.report else result)
+        :release(_) if was.seal == step.seal => none
+        else => was.report
+      }
     }
   }
 
@@ -199,7 +202,7 @@ pub fn Ledger.record(edit self, step: Step) -> Size fails Refusal {
         and now.seal == step.seal
         and now.holder == step.party
         and now.condition is :sealed
-        and not now.is_reported
+        and now.report is none
         and succeeds
         and now.chain.items() == [result]
     }
@@ -320,10 +323,11 @@ pub fn Ledger.record(edit self, step: Step) -> Size fails Refusal {
     :offer(receiver) => @offer(step.party, id, Offer { handover: number, receiver })
     :acknowledge(handover) => @acknowledge(step.party, id, handover)
     :cancel(handover) => @cancel(step.party, id, handover)
-    :report_broken => @report_broken(id)
+    :report_broken => @report_broken(id, number)
     :close => @close(step.party, id)
     :inspect(verdict) =>
       @inspect(id, Finding { inspection: number, inspector: step.party, verdict })
+    :release(inspection) => @release(step.party, id, inspection, number)
   }
 
   @history.push(step)
@@ -450,7 +454,7 @@ spec fn Ledger.is_sound(self, top: Id<Pouch>) -> Bool {
 }
 
 spec fn Ledger.can_be_reported(self, id: Id<Pouch>) -> Bool {
-  @pouches.get(id) is some(pouch) and (not pouch.is_reported or pouch.finding is not none)
+  @pouches.get(id) is some(pouch) and (pouch.report is none or pouch.finding is not none)
 }
 
 // True if the inspector may record this verdict on the pouch.

@@ -47,6 +47,7 @@ test "a snapshot can't have a pouch that disagrees with the one around it" {
     (SavedPouch { ..plain(5), condition: :closed }, SavedRow.nested(5, 4)),
     (SavedPouch { ..plain(5), condition: :closed }, SavedRow.nested(4, 5)),
     (SavedPouch { ..plain(5), condition: :quarantined(5) }, SavedRow.nested(4, 5)),
+    (SavedPouch { ..plain(5), condition: :quarantined(5) }, SavedRow.nested(5, 4)),
   )
   expect flaw_in([:pouch(pouch), row]) == :pouch_unlike_its_outer
 }
@@ -131,6 +132,32 @@ test "a snapshot can't have an amended stay that disagrees with its pouch or its
   expect flaw_in(rows + [:quarantined(5), amended(5, 5)]) == :wrongly_in_quarantine
 }
 
+fn rows_of(ledger: Ledger) -> List<SavedRow> {
+  var rows = List<SavedRow>()
+  ledger.each_row(row => rows.push(row))
+  rows
+}
+
+test "an older snapshot's reports get their numbers from the chains, however long those are" {
+  var ledger = Ledger.new()
+  for seal in [1, 2] { _ = ledger.record(by_ann(seal, :register([]))) }
+  _ = ledger.record(by_ann(2, :nest(1)))
+  for _ in 0..each(0, 1_200) {
+    _ = ledger.record(by_ann(1, :cancel(ledger.record(by_ann(1, :offer("bo"))))))
+  }
+
+  reports = [1, 2].map(seal => some(ledger.record(by_ann(seal, :report_broken))))
+  older = loaded(rows_of(ledger).map(row => {
+    if row is :pouch(saved) {
+      SavedRow.pouch(SavedPouch { ..saved, report: unnumbered })
+    } else {
+      copy row
+    }
+  }))
+
+  expect [1, 2].map(seal => older.pouch(seal)?.report) == reports
+}
+
 test "a long chain is saved in small rows, and comes back whole" {
   var ledger = Ledger.new()
   _ = ledger.record(by_ann(1, :register(["KEY"])))
@@ -138,8 +165,7 @@ test "a long chain is saved in small rows, and comes back whole" {
     _ = ledger.record(by_ann(1, if number % 2 == 0 { :offer("bo") } else { :cancel(number - 1) }))
   }
 
-  var rows = List<SavedRow>()
-  ledger.each_row(row => rows.push(row))
+  rows = rows_of(ledger)
   expect rows.all(row => bytes.encode(row).size < 10_000)
   expect loaded(rows).pouch(1) == ledger.pouch(1)
 }

@@ -350,6 +350,106 @@ test "a seal that was found broken is never found intact" {
   })
 }
 
+// Each line is a party, a request, "=>" and the reply. A listing's lines are parted by " / ".
+fn play(script: Str) {
+  for line in script.lines() {
+    (asked, reply) = line.cut_text("=>")
+    (party, request) = asked.trim().cut(' ')
+    expect (line, ask(party, request else "").replace("\n", " / "))
+      == (line, (reply else "").trim())
+  }
+}
+
+// These go in order, on one server.
+const false_report_on_an_inner_pouch = """
+  ann REGISTER 101 memo-7      => OK 1
+  ann REGISTER 100 map-2       => OK 2
+  ann NEST 101 100             => OK 3
+  ann OFFER 100 bo             => OK 4
+  bo ACK 100 4                 => OK 5
+  bo OFFER 100 cy              => OK 6
+  cy BROKEN 101                => OK 7
+  ida INSPECT 101 intact       => OK 8
+  bo STATUS 101 => OK quarantined holder=bo broken=101 inside=100 inspection=8 finding=intact
+  cy ACK 100 6                 => ERR encloses_quarantined
+  bo RELEASE 101 8             => OK 9
+  ida QUARANTINE               => OK 0
+  cy ACK 100 6                 => OK 10
+  cy BROKEN 101                => OK 11
+  """
+
+const finding_voided_by_a_later_report = """
+  cy INSPECT 101 intact        => ERR forbidden
+  ida INSPECT 100 intact       => ERR not_quarantined
+  ida INSPECT 101 broken map-2 => ERR unknown_item
+  ida INSPECT 101 intact map-2 => ERR bad_arguments
+  ida INSPECT 101 intact       => OK 12
+  bo RELEASE 101 12            => ERR not_holder
+  cy RELEASE 101 8             => ERR no_such_inspection
+  ann BROKEN 101               => OK 13
+  cy RELEASE 101 12            => ERR no_such_inspection
+  ann BROKEN 101               => ERR already_reported
+  cy STATUS 101                => OK quarantined holder=cy broken=101 inside=100
+  """
+
+const release_beside_another_report = """
+  ann REGISTER 203 c           => OK 14
+  ann REGISTER 202 b           => OK 15
+  ann REGISTER 201 a           => OK 16
+  ann REGISTER 200             => OK 17
+  ann NEST 203 202             => OK 18
+  ann NEST 202 200             => OK 19
+  ann NEST 201 200             => OK 20
+  bo BROKEN 200                => OK 21
+  bo BROKEN 202                => OK 22
+  ann INSPECT 200 intact       => ERR same_party
+  eve INSPECT 202 intact       => ERR outer_quarantined
+  eve INSPECT 200 intact       => OK 23
+  ann RELEASE 200 23           => OK 24
+  ida QUARANTINE               => OK 3 / 101 cy 101 MEMO-7 / 202 ann 202 B / 203 ann 202 C
+  ann STATUS 201               => OK sealed holder=ann inside=200
+  ann OFFER 200 bo             => ERR encloses_quarantined
+  """
+
+test "a quarantine ends by a finding and its holder's step" {
+  with_server(() => {
+    play(false_report_on_an_inner_pouch)
+    play(finding_voided_by_a_later_report)
+    play(release_beside_another_report)
+  })
+}
+
+test "what a release leaves in quarantine shows the earliest report that still covers it" {
+  with_server(() => {
+    (first, second) = each((2, 3), (3, 2))
+    given_three_nested()
+    given(["bo BROKEN 1", "bo BROKEN {first}", "bo BROKEN {second}", "ida INSPECT 1 intact"])
+    restart(each(false, true))
+    given(["ann RELEASE 1 9"])
+    expect ask("ida", "QUARANTINE") == "OK 2\n2 ann 2 MEMO\n3 ann {first} KEY"
+
+    // Reporting 2 again doesn't make its report any later.
+    given(["ida INSPECT 2 intact", "bo BROKEN 2", "bo BROKEN 1", "ida INSPECT 1 intact"])
+    restart(each(false, true))
+    given(["ann RELEASE 1 14"])
+    expect ask("ida", "QUARANTINE") == "OK 2\n2 ann 2 MEMO\n3 ann {first} KEY"
+    expect chain(3).last() == "15 ann RELEASE 1 14"
+  })
+}
+
+test "a release doesn't undo a report that was made inside after the finding" {
+  with_server(() => {
+    given_three_nested()
+    given(["bo BROKEN 1", "ida INSPECT 1 intact", "bo BROKEN 3", "ann RELEASE 1 7"])
+    expect ask("ida", "QUARANTINE") == "OK 1\n3 ann 3 KEY"
+
+    // Those that left go to the end if they come back.
+    given(["bo BROKEN 1"])
+    restart(each(false, true))
+    expect ask("ida", "QUARANTINE") == "OK 3\n3 ann 3 KEY\n1 ann 1 MAP\n2 ann 1 MEMO"
+  })
+}
+
 // ## Comparing with a model
 
 fn expect_same_ledger(model: Model) {

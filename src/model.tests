@@ -9,9 +9,9 @@ data Bag {
   holder: Text,  // Only up to date while it's inside no other.
   outer: Int? = none,
   nested_at: Int = 0,     // The step that put it in `outer`.
-  place: List<Int> = [],  // Once it's quarantined, what the listing is sorted by.
+  place: List<Int> = [],  // While it's quarantined, what the listing is sorted by.
   offer: (Int, Text)? = none,
-  is_broken: Bool = false,
+  reports: List<Int> = [],             // Those on its own seal that haven't been dismissed.
   finding: (Int, List<Text>)? = none,  // Its number, and the request's words after the seal.
   is_closed: Bool = false,
   chain: List<Text> = [],
@@ -34,7 +34,9 @@ fn Model.is_within(self, bag: Bag, seal: Int) -> Bool { @outward(bag).any(it => 
 
 fn Model.holder(self, bag: Bag) -> Text { @outward(bag).reversed()[0].holder }
 
-fn Model.is_quarantined(self, bag: Bag) -> Bool { @outward(bag).any(it => it.is_broken) }
+fn Model.is_quarantined(self, bag: Bag) -> Bool {
+  @outward(bag).any(it => not it.reports.is_empty())
+}
 
 // The pouch if it's still underway. These checks fail with the reason that the server should give.
 fn Model.underway(self, seal: Int) -> Bag {
@@ -59,6 +61,14 @@ fn Model.check_in_hand(self, party: Str, bag: Bag) {
 fn receiver_of(bag: Bag, handover: Str) -> Text {
   if bag.offer is some((n, to)) and n == number(handover) { return to }
   refuse("no_such_offer")
+}
+
+// Returns the words of the finding, after its verdict.
+fn found(bag: Bag, inspection: Str, verdict: Str) -> List<Text> {
+  (step, words) = bag.finding else refuse("no_such_inspection")
+  if step != number(inspection) { refuse("no_such_inspection") }
+  if words[0] != verdict { refuse("wrong_finding") }
+  words[1..]
 }
 
 data Refused { reason: Text }
@@ -102,7 +112,9 @@ fn Model.check(self, party: Str, words: [Str]) {
     ["CANCEL", _, handover] => if receiver_of(bag, handover) != party and bag.holder != party {
       refuse("not_involved")
     }
-    ["BROKEN", _] => if bag.is_broken and bag.finding is none { refuse("already_reported") }
+    ["BROKEN", _] => if not bag.reports.is_empty() and bag.finding is none {
+      refuse("already_reported")
+    }
     ["INSPECT", _, verdict, ..] => {
       if @holder(bag) == party { refuse("same_party") }
       if not @is_quarantined(bag) { refuse("not_quarantined") }
@@ -111,6 +123,10 @@ fn Model.check(self, party: Str, words: [Str]) {
       if verdict == "intact" and bag.chain.any(it => it.contains("INSPECT {bag.seal} broken")) {
         refuse("found_broken")
       }
+    }
+    ["RELEASE", _, inspection] => {
+      if @holder(bag) != party { refuse("not_holder") }
+      _ = found(bag, inspection, "intact")
     }
     ["CLOSE", _] => {
       @check_in_hand(party, bag)
@@ -148,15 +164,18 @@ pub fn Model.apply(edit self, party: Str, request: Str) -> Text {
       "OFFER" => bag.offer = (step, words[2])
       "ACK" => bag = Bag { ..bag, offer: none, holder: party }
       "CANCEL" => bag.offer = none
-      "BROKEN" => bag.is_broken = true
+      "BROKEN" => bag.reports.push(step)
       "CLOSE" => bag.is_closed = true
       "INSPECT" => bag.finding = (step, words[2..].map(it => Text(it)))
+      "RELEASE" => bag = Bag { ..bag, reports: [], finding: none }
       else => {}
     }
   }
 
   for index in 0..@bags.size {
-    if @is_quarantined(@bags[index]) and @bags[index].place.is_empty() {
+    if not @is_quarantined(@bags[index]) {
+      @bags[index].place = []
+    } else if @bags[index].place.is_empty() {
       @bags[index].place = @place_in_quarantine(@bags[index], step)
     }
   }
@@ -179,10 +198,9 @@ pub fn Model.outermost_seals(self) -> List<Int> {
 
 pub fn Model.chain(self, seal: Int) -> List<Text> { @bag(seal)?.chain else [] }
 
-// The seal whose report first reached the pouch.
-fn Model.first_broken(self, bag: Bag) -> Str {
-  report = bag.chain.first_where(line => line.contains("BROKEN")) else panic("it's quarantined")
-  report.words().list()[3]
+// The seal of the earliest undismissed report on or around the pouch.
+fn Model.first_broken(self, bag: Bag) -> Int {
+  @outward(bag).flat_map(it => it.reports.map(report => (report, it.seal))).sorted()[0].1
 }
 
 pub fn Model.status(self, seal: Int) -> Text {
@@ -195,7 +213,7 @@ pub fn Model.status(self, seal: Int) -> Text {
 
   if bag.outer is some(outer) { line.add(" inside={outer}") }
   if bag.offer is some((handover, to)) { line.add(" handover={handover} to={to}") }
-  if bag.finding is some((step, found)) { line.add(" inspection={step} finding={found[0]}") }
+  if bag.finding is some((step, words)) { line.add(" inspection={step} finding={words[0]}") }
   line
 }
 
@@ -230,7 +248,14 @@ pub fn Model.invent(self, edit rng: random.Rng) -> (Text, Text) {
     )
   (handover, receiver) = bag.offer else (rng.below(@steps + 1), anyone)
   holder = @holder(bag)
-  (party, request) = match rng.below(if @is_quarantined(bag) { 36 } else { 21 }) {
+  inspection = if bag.finding is some((step, _)) and rng.below(8) > 0 {
+    step
+  } else {
+    rng.below(@steps + 1)
+  }
+
+  kinds = if bag.finding is not none { 60 } else if @is_quarantined(bag) { 36 } else { 21 }
+  (party, request) = match rng.below(kinds) {
     0 => (anyone, "REGISTER {seal}")
     1..=4 => (holder, "NEST {seal} {rng.below(@bags.size + 1)}")
     5..=8 => (holder, "NEST {seal} {@some_packer(edit rng)}")
@@ -240,6 +265,7 @@ pub fn Model.invent(self, edit rng: random.Rng) -> (Text, Text) {
     17 => ([holder, receiver, anyone, anyone][rng.below(4)], "CANCEL {seal} {handover}")
     18 | 21..=24 => (anyone, "BROKEN {seal}")
     19 => (holder, "CLOSE {seal}")
+    35..=59 => (holder, "RELEASE {seal} {inspection}")
     else => (inspectors[rng.below(3)], "INSPECT {seal} {some_verdict(bag, edit rng)}")
   }
 

@@ -19,7 +19,7 @@ pub data Pouch {
   items: List<Item>,
   condition: Condition = :sealed,
   place: Size = 0,                     // Where its latest stay is in the quarantine's list.
-  is_reported: Bool = false,           // Whether its own seal has been reported broken.
+  report: Size? = none,                // The earliest undismissed report on its own seal.
   was_found_broken: Bool = false,      // Whether any inspection has found that seal broken.
   finding: Box<Finding>? = none,       // One that awaits its holder's step. Few pouches have one.
   offer: Offer? = none,                // A handover that awaits its acknowledgement.
@@ -37,9 +37,16 @@ pub fn Pouch.pending(self, handover: Size) -> read Offer {
   fail Refusal.no_such_offer
 }
 
+pub fn Pouch.verdict(self, inspection: Size) -> read Verdict {
+  if @finding is some(finding) and finding.inspection == inspection { return finding.verdict }
+  fail Refusal.no_such_inspection
+}
+
 // What holds of every pouch's reports and findings.
 pub fn is_coherent(pouch: Pouch) -> Bool {
-  if pouch.condition is :sealed and (pouch.is_reported or pouch.was_found_broken) { return false }
+  if pouch.condition is :sealed and (pouch.report is not none or pouch.was_found_broken) {
+    return false
+  }
 
   finding = pouch.finding else return true
   pouch.is_quarantined() and finding.inspector != pouch.holder and match finding.verdict {
@@ -63,6 +70,9 @@ pub fn can_enclose(outer: Pouch, inner: Pouch) -> Bool {
     and outer.condition is not :closed
     and (inner.is_quarantined() or not outer.is_quarantined())
     and (inner.finding is none or not outer.is_quarantined())
+    // Only a report of its own keeps it in quarantine when the outer one is released.
+    and (inner.report is not none or not inner.was_found_broken)
+    and (inner.report is not none or not inner.is_quarantined() or outer.is_quarantined())
 }
 
 pub type Pouches = NamedIdMap<Seal, Pouch>
@@ -212,5 +222,20 @@ pub fn quarantine_each(
       pouch.condition = :quarantined(broken_seal)
       pouch.place = listed.add(Stay { seal: pouch.seal, holder: pouch.holder, broken_seal })
     }
+  }
+}
+
+// Each pouch now shows the broken seal that's given for it, or leaves quarantine if there's none.
+pub fn release_each(
+  edit pouches: Pouches,
+  edit listed: Quarantine,
+  ids: [Id<Pouch>],
+  broken_seals: [Seal?],
+  step: Size,
+) {
+  for done, each in ids {
+    edit pouch = pouches.at(each)
+    pouch.condition = if broken_seals[done] is some(seal) { :quarantined(seal) } else { :sealed }
+    listed.amend(pouch.place, broken_seals[done], step)
   }
 }

@@ -20,13 +20,15 @@ pub fn parse(line: [u8]) -> Request fails BadLine {
     ["REGISTER", seal, ..] => :record(parse_seal(seal), :register(parse_items(words[2..])))
     ["NEST", inner, outer] => :record(parse_seal(inner), :nest(parse_seal(outer)))
     ["OFFER", seal, receiver] => :record(parse_seal(seal), :offer(parse_party(receiver)))
-    ["ACK", seal, handover] => :record(parse_seal(seal), :acknowledge(parse_handover(handover)))
-    ["CANCEL", seal, handover] => :record(parse_seal(seal), :cancel(parse_handover(handover)))
+    ["ACK", seal, handover] => :record(parse_seal(seal), :acknowledge(parse_step_number(handover)))
+    ["CANCEL", seal, handover] => :record(parse_seal(seal), :cancel(parse_step_number(handover)))
     ["BROKEN", seal] => :record(parse_seal(seal), :report_broken)
     ["CLOSE", seal] => :record(parse_seal(seal), :close)
     ["INSPECT", seal, "intact"] => :record(parse_seal(seal), :inspect(:intact))
     ["INSPECT", seal, "broken", ..] =>
       :record(parse_seal(seal), :inspect(:broken(parse_items(words[3..]))))
+    ["RELEASE", seal, inspection] =>
+      :record(parse_seal(seal), :release(parse_step_number(inspection)))
     ["STATUS", seal] => :status(parse_seal(seal))
     ["CHAIN", seal] => :list(:chain(parse_seal(seal)))
     ["QUARANTINE"] => :list(:quarantine)
@@ -37,14 +39,14 @@ pub fn parse(line: [u8]) -> Request fails BadLine {
 
 fn is_command(word: Str) -> Bool {
   word is "REGISTER" | "NEST" | "OFFER" | "ACK" | "CANCEL" | "BROKEN" | "CLOSE" | "INSPECT"
-    | "STATUS" | "CHAIN" | "QUARANTINE"
+    | "RELEASE" | "STATUS" | "CHAIN" | "QUARANTINE"
 }
 
 fn parse_seal(word: Str) -> Seal { names.parse_seal(word) else fail BadLine.bad_arguments }
 
 fn parse_party(word: Str) -> Party { Party.of(word) else fail BadLine.bad_arguments }
 
-fn parse_handover(word: Str) -> Size {
+fn parse_step_number(word: Str) -> Size {
   number = word.parse_digits(10) else fail BadLine.bad_arguments
   Size.of(number) else fail BadLine.bad_arguments
 }
@@ -63,7 +65,10 @@ expect parse(
 ) fails :bad_arguments
 
 expect parse(each("", "register 7", "AUTH again")) fails :unknown_command
-expect parse(each("OFFER 7", "OFFER 7 Bo", "ACK 7", "ACK 7 -1", "STATUS 7 8")) fails :bad_arguments
+
+expect parse(
+  each("OFFER 7", "OFFER 7 Bo", "ACK 7", "ACK 7 -1", "RELEASE 7", "STATUS 7 8")
+) fails :bad_arguments
 
 expect parse("INSPECT 7 broken b a") == :record(7, :inspect(:broken(["B", "A"])))
 

@@ -131,6 +131,7 @@ fn step_line(ledger: Ledger, number: Size) -> Text {
     :close => "CLOSE {step.seal}"
     :inspect(:intact) => "INSPECT {step.seal} intact"
     :inspect(:broken(missing)) => "INSPECT {step.seal} broken{spaced(missing)}"
+    :release(inspection) => "RELEASE {step.seal} {inspection}"
   }
 
   "{number} {step.at} {step.party} {request}"

@@ -7,6 +7,9 @@ import server/state_machine
 // Nothing limits a chain's length, and reading a large row when memory is short ends the server.
 const max_steps_in_row = 1_000
 
+// Snapshots from before there were releases don't say which step a report was. Its chain does.
+const unnumbered = 0
+
 // A pouch, with just the start of its chain.
 pub data SavedPouch {
   seal: Seal,
@@ -16,6 +19,7 @@ pub data SavedPouch {
   is_reported: Bool = false,
   offer: Offer? = none,
   chain: List<Size> = [],
+  report: Size = unnumbered,
   was_found_broken: Bool = false,
   finding: Box<Finding>? = none,
 }
@@ -68,29 +72,17 @@ pub Ledger is state_machine.InRows {
 }
 
 fn to_saved(pouch: Pouch) -> SavedPouch {
-  Pouch {
-    seal,
-    holder,
-    items,
-    condition,
-    is_reported,
-    was_found_broken,
-    finding,
-    offer,
-    chain,
-    ..,
-  } = pouch
-
   SavedPouch {
-    seal,
-    holder,
-    items,
-    condition,
-    is_reported,
-    was_found_broken,
-    finding,
-    offer,
-    chain: row_from(chain, 0),
+    seal: pouch.seal,
+    holder: pouch.holder,
+    items: pouch.items,
+    condition: pouch.condition,
+    is_reported: pouch.report is not none,
+    offer: pouch.offer,
+    chain: row_from(pouch.chain, 0),
+    report: pouch.report else unnumbered,
+    was_found_broken: pouch.was_found_broken,
+    finding: pouch.finding,
   }
 }
 
@@ -123,19 +115,9 @@ fn Ledger.load(edit self, row: SavedRow) fails Flaw {
 }
 
 fn Ledger.load_pouch(edit self, saved: SavedPouch) {
-  SavedPouch {
-    seal,
-    holder,
-    items,
-    condition,
-    is_reported,
-    was_found_broken,
-    finding,
-    offer,
-    chain,
-  } = saved
-
-  pouch = Pouch { seal, holder, items, condition, is_reported, was_found_broken, finding, offer }
+  SavedPouch { seal, holder, items, condition, offer, was_found_broken, finding, .. } = saved
+  report = if saved.is_reported { some(saved.report) } else { none }
+  pouch = Pouch { seal, holder, items, condition, report, was_found_broken, finding, offer }
   if @pouches.find(pouch.seal) is not none { fail Flaw.seal_used_twice }
   if pouch.offer?.receiver == pouch.holder { fail Flaw.offer_to_its_maker }
   if not is_coherent(pouch) { fail Flaw.impossible_report_or_finding }
@@ -144,7 +126,7 @@ fn Ledger.load_pouch(edit self, saved: SavedPouch) {
   }
 
   @add(pouch)
-  @load_more_chain(@saved_id(seal), chain)
+  @load_more_chain(@saved_id(seal), saved.chain)
 }
 
 fn Ledger.load_more_chain(edit self, id: Id<Pouch>, numbers: [Size]) {
@@ -152,6 +134,12 @@ fn Ledger.load_more_chain(edit self, id: Id<Pouch>, numbers: [Size]) {
 
   @check_steps_exist(numbers)
   append(edit @pouches.at(id).chain, numbers)
+
+  seal = @pouches.at(id).seal
+  if @pouches.at(id).report == unnumbered
+      and numbers.first_where(number => @step(number).is_report_on(seal)) is some(report) {
+    @pouches.at(id).report = report
+  }
 }
 
 fn append(edit chain: Blocks<Size>, numbers: [Size]) {

@@ -7,6 +7,8 @@ pub data Step { at: Moment, party: Party, seal: Seal, action: Action }
 
 pub Step is Bytes
 
+pub fn Step.is_report_on(self, seal: Seal) -> Bool { @action is :report_broken and @seal == seal }
+
 // A handover is known by the number of the step that offered it, and an inspection by that of the
 // step that recorded its finding.
 pub type Action =
@@ -18,6 +20,7 @@ pub type Action =
   | report_broken
   | close
   | inspect(Verdict)
+  | release(inspection: Size)
 
 // What an inspector found of a seal, and which of its pouch's items were gone.
 pub type Verdict = intact | broken(missing: List<Item>)
@@ -44,3 +47,5 @@ pub type Refusal =
   | outer_quarantined
   | unknown_item
   | found_broken
+  | no_such_inspection
+  | wrong_finding
