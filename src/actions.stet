@@ -44,6 +44,7 @@ fn Ledger.register(edit self, party: Party, seal: Seal, items: List<Item>) {
   }
 
   if @pouches.find(seal) is not none { fail Refusal.seal_used }
+  if items.any(item => @missing.has(item)) { fail Refusal.item_missing }
   if items.any(item => @packed.has(item)) { fail Refusal.item_in_use }
 
   @add(Pouch { seal, holder: party, items })
@@ -52,7 +53,8 @@ fn Ledger.register(edit self, party: Party, seal: Seal, items: List<Item>) {
 fn Ledger.add(edit self, pouch: Pouch) {
   proved require pouch.offer?.receiver != pouch.holder and is_coherent(pouch)
   proved require every number in pouch.chain.items() { 1 <= number <= @history.items().size }
-  proved require pouch.condition is :closed or every item in pouch.items { not @packed.has(item) }
+  proved require pouch.condition is :closed
+    or every item in pouch.items { not @packed.has(item) and not @missing.has(item) }
 
   id = @pouches.add(pouch.seal, pouch) else panic("the seal number is new")
   if pouch.condition is :quarantined(broken_seal) {
@@ -271,11 +273,33 @@ fn Ledger.first_reported_inside(self, top: Id<Pouch>, id: Id<Pouch>) -> Seal? {
   first?.1
 }
 
+// Returns the new pouch.
+fn Ledger.reseal(
+  edit self,
+  party: Party,
+  id: Id<Pouch>,
+  inspection: Size,
+  new_seal: Seal,
+  number: Size,
+) -> Id<Pouch> {
+  @check_in_hand(party, id)
+  :broken(missing) = copy @pouches.at(id).verdict(inspection) else fail Refusal.wrong_finding
+  if @pouches.find(new_seal) is not none { fail Refusal.seal_used }
+
+  @close_out(id, number)
+  @pouches.at(id).resealed_as = new_seal
+  pouch = @pouches.at(id)
+  for item in missing { @missing[item] = Loss { seal: pouch.seal, inspection } }
+
+  items = pouch.items.filter(item => not @missing.has(item))
+  @add(Pouch { seal: new_seal, holder: party, items, chain: pouch.chain.refilled() })
+  @find(new_seal)
+}
+
 // ## Closing out
 
-// The pouch's items are delivered. The pouches that were directly inside it stay as they are, with
-// the same holder, and can travel on.
-fn Ledger.close(edit self, party: Party, id: Id<Pouch>) {
+// The pouch's items are delivered.
+fn Ledger.close(edit self, party: Party, id: Id<Pouch>, number: Size) {
   proved require @is_underway(id)
   spec was = (old @pouches).at(id)
   claim if fails { identical(self, old self) }
@@ -295,6 +319,12 @@ fn Ledger.close(edit self, party: Party, id: Id<Pouch>) {
   @check_in_hand(party, id)
   if @pouches.at(id).is_quarantined() { fail Refusal.quarantined }
 
+  @close_out(id, number)
+}
+
+// Ends a pouch's journey, and frees its items. The pouches that were directly inside it come out as
+// they are, with the same holder.
+fn Ledger.close_out(edit self, id: Id<Pouch>, number: Size) {
   _ = @nesting.remove_owner(id)
   proof nesting.unpacking_makes_no_loop(@nesting, old @nesting)
   for done, item in @pouches.at(id).items {
@@ -307,5 +337,8 @@ fn Ledger.close(edit self, party: Party, id: Id<Pouch>) {
     _ = @packed.swap_remove(item)
   }
 
-  @pouches.at(id).condition = :closed
+  edit pouch = @pouches.at(id)
+  if pouch.is_quarantined() { @quarantine.amend(pouch.place, none, number) }
+  pouch.condition = :closed
+  pouch.finding = none
 }

@@ -65,6 +65,15 @@ pub fn Blocks.put(edit self, index: Size, take item: T) {
   }
 }
 
+// A plain copy would take less room than the same items do after a restart.
+pub fn Blocks.refilled<T: Copy>(self) -> Blocks<T> {
+  claim identical(result.items(), @items())
+
+  var blocks = Blocks.new<T>()
+  for index in 0..@size() { blocks.push(@at(index)) }
+  blocks
+}
+
 test "blocks keep their items in order" {
   size = each(0, 1, block_size - 1, block_size, block_size + 1, 3 * block_size + 5)
   var blocks = Blocks.new<Int>()

@@ -7,8 +7,9 @@ import ./blocks { Blocks }
 import ./names { Item, Party, Seal }
 import ./nesting { Nesting, has_no_loop, is_within }
 import ./pouches {
-  Condition, Finding, Offer, Pouch, Pouches, add_to_chains, can_enclose, give_each, has_same_seals,
-  is_coherent, is_filed_by_seal, lists_quarantine, quarantine_each, release_each, replaces,
+  Condition, Finding, Loss, Offer, Pouch, Pouches, add_to_chains, can_enclose, give_each,
+  has_same_seals, is_coherent, is_filed_by_seal, lists_quarantine, quarantine_each, release_each,
+  replaces,
 }
 import ./quarantine { Quarantine, Stay }
 import ./steps { Refusal, Step, Verdict }
@@ -20,6 +21,8 @@ pub type Ledger {
   nesting: Nesting = Groups.new(),
   // Which pouch each item is in, until that's closed out.
   packed: Map<Item, Id<Pouch>> = Map(),
+  // The items that reseals left out, in that order. None is ever removed.
+  pub readonly missing: Map<Item, Loss> = Map(),
   // Every step that was accepted. Step number n is at index n - 1.
   history: Blocks<Step> = Blocks.new(),
   // The pouches that are or were quarantined, in the order that they were quarantined.
@@ -53,6 +56,8 @@ pub type Ledger {
   claim every item, id in @packed {
     @pouches.get(id) is some(pouch) and pouch.condition is not :closed and pouch.items.has(item)
   }
+  // A missing item is in no pouch that's underway.
+  claim every item, _ in @missing { not @packed.has(item) }
   // A chain names only steps that were taken.
   claim every id: Id<Pouch> {
     if @pouches.get(id) is some(pouch) {
@@ -77,7 +82,7 @@ pub fn Ledger.record(edit self, step: Step) -> Size fails Refusal {
     if (old @pouches).find(seal) is some(id) { @pouches.find(seal) == id }
   }
 
-  // It's refused only if the seal is taken, or an item is in a pouch that's underway.
+  // It's refused only if the seal is taken, or an item is missing or in a pouch that's underway.
   claim if step.action is :register(items) {
     succeeds == ((old @pouches).find(step.seal) is none and (old self).are_free(items))
   }
@@ -324,10 +329,12 @@ pub fn Ledger.record(edit self, step: Step) -> Size fails Refusal {
     :acknowledge(handover) => @acknowledge(step.party, id, handover)
     :cancel(handover) => @cancel(step.party, id, handover)
     :report_broken => @report_broken(id, number)
-    :close => @close(step.party, id)
+    :close => @close(step.party, id, number)
     :inspect(verdict) =>
       @inspect(id, Finding { inspection: number, inspector: step.party, verdict })
     :release(inspection) => @release(step.party, id, inspection, number)
+    :reseal(inspection, new_seal) =>
+      concerned.push(@reseal(step.party, id, inspection, new_seal, number))
   }
 
   @history.push(step)
@@ -470,9 +477,9 @@ spec fn Ledger.can_be_found(self, id: Id<Pouch>, inspector: Party, verdict: Verd
     }
 }
 
-// True if every pouch that has one of the items has been closed out.
+// True if none of the items is missing, and every pouch that has one has been closed out.
 spec fn Ledger.are_free(self, items: [Item]) -> Bool {
-  every id: Id<Pouch> {
+  (every item in items { not @missing.has(item) }) and every id: Id<Pouch> {
     if @is_underway(id) {
       every item in items { not @pouches.at(id).items.has(item) }
     }

@@ -132,6 +132,14 @@ test "a snapshot can't have an amended stay that disagrees with its pouch or its
   expect flaw_in(rows + [:quarantined(5), amended(5, 5)]) == :wrongly_in_quarantine
 }
 
+test "a snapshot can't have an item that's missing twice, or missing and in a pouch" {
+  lost = SavedRow.missing("ITEM-5", Loss { seal: 4, inspection: 1 })
+  expect flaw_in([lost, :pouch(SavedPouch { ..plain(5), condition: :closed })]) is none
+  expect flaw_in([lost, each(copy lost, :pouch(plain(5)))]) == :wrongly_missing
+  expect flaw_in([:pouch(plain(5)), lost]) == :wrongly_missing
+  expect flaw_in([:missing("KEY", Loss { seal: 5, inspection: 1 })]) == :unknown_pouch
+}
+
 fn rows_of(ledger: Ledger) -> List<SavedRow> {
   var rows = List<SavedRow>()
   ledger.each_row(row => rows.push(row))

@@ -411,11 +411,90 @@ const release_beside_another_report = """
   ann OFFER 200 bo             => ERR encloses_quarantined
   """
 
+const real_break = """
+  ann REGISTER 301 key-1       => OK 25
+  ann REGISTER 300 x y z       => OK 26
+  ann NEST 301 300             => OK 27
+  ann OFFER 300 bo             => OK 28
+  bo ACK 300 28                => OK 29
+  bo OFFER 300 cy              => OK 30
+  cy BROKEN 300                => OK 31
+  ida INSPECT 300 broken z x   => OK 32
+  eve INSPECT 300 intact       => ERR found_broken
+  bo RELEASE 300 32            => ERR wrong_finding
+  bo RESEAL 300 32 310         => ERR on_offer
+  bo CANCEL 300 30             => OK 33
+  bo RESEAL 300 32 100         => ERR seal_used
+  bo RESEAL 300 32 310         => OK 34
+  bo STATUS 300                => OK closed holder=bo resealed=310
+  bo STATUS 310                => OK sealed holder=bo
+  bo STATUS 301                => OK quarantined holder=bo broken=300
+  """
+
+const survivors_travel_on = """
+  ida MISSING                  => OK 2 / Z 300 bo 32 / X 300 bo 32
+  bo MISSING                   => ERR forbidden
+  ann REGISTER 400 x           => ERR item_missing
+  ann REGISTER 400 y           => ERR item_in_use
+  ann REGISTER 310             => ERR seal_used
+  bo OFFER 301 cy              => ERR quarantined
+  eve INSPECT 301 intact       => OK 35
+  bo RELEASE 301 35            => OK 36
+  bo NEST 301 310              => OK 37
+  bo OFFER 310 cy              => OK 38
+  """
+
+const broken_pouch_inside_a_sound_one = """
+  ida INSPECT 101 broken       => OK 39
+  cy RESEAL 101 39 111         => ERR nested
+  cy BROKEN 100                => OK 40
+  ida INSPECT 100 broken       => OK 41
+  cy RESEAL 100 41 110         => OK 42
+  cy RESEAL 101 39 111         => ERR no_such_inspection
+  ida INSPECT 101 intact       => ERR found_broken
+  ida INSPECT 101 broken       => OK 43
+  cy RESEAL 101 43 111         => OK 44
+  ida QUARANTINE               => OK 2 / 202 ann 202 B / 203 ann 202 C
+  """
+
 test "a quarantine ends by a finding and its holder's step" {
   with_server(() => {
     play(false_report_on_an_inner_pouch)
     play(finding_voided_by_a_later_report)
     play(release_beside_another_report)
+    play(real_break)
+    lines = chain(300)
+    expect lines.map(line => line[..2].to_int()) == List.filled_by(9, i => some(26 + i))
+    expect lines[6] == "32 ida INSPECT 300 broken Z X" and lines[8] == "34 bo RESEAL 300 32 310"
+    expect ask("ida", "CHAIN 310") == ask("ida", "CHAIN 300")
+
+    restart(each(false, true))
+    play(survivors_travel_on)
+    play(broken_pouch_inside_a_sound_one)
+  })
+}
+
+test "only the finding that's acted on makes items missing, and the rest keep their order" {
+  with_server(() => {
+    given([
+      "ann REGISTER 1 d c b a",
+      "bo BROKEN 1",
+      "ida INSPECT 1 broken a",
+      "ida INSPECT 1 broken c",
+    ])
+    play("""
+      ida MISSING       => OK 0
+      ann RESEAL 1 3 2  => ERR no_such_inspection
+      ida RESEAL 1 4 2  => ERR forbidden
+      ann RESEAL 1 4 1  => ERR seal_used
+      ann RESEAL 1 4 2  => OK 5
+      ann RESEAL 1 4 3  => ERR closed
+      bo BROKEN 1       => ERR closed
+      bo BROKEN 2       => OK 6
+      ida QUARANTINE    => OK 1 / 2 ann 2 D B A
+      ida MISSING       => OK 1 / C 1 ann 4
+      bo REGISTER 3 a c => ERR item_missing
+      """)
   })
 }
 
@@ -460,6 +539,7 @@ fn expect_same_ledger(model: Model) {
 
   lines = model.quarantine()
   expect ask("ida", "QUARANTINE") == (["OK {lines.size}"] + lines).join("\n")
+  expect ask("ida", "MISSING") == (["OK {model.missing.size}"] + model.missing).join("\n")
 }
 
 // Takes the same steps on the server and the model, and returns the replies.
@@ -832,7 +912,15 @@ fn told_to_courier(item_count: Int) -> List<Text> {
 
     given(["ann NEST 2 1", "ann OFFER 1 bo"])
     probes = [
-      "REGISTER 1", "STATUS 1", "STATUS 2", "CHAIN 1", "QUARANTINE", "CLOSE 1", "OFFER 2 cy",
+      "REGISTER 1",
+      "STATUS 1",
+      "STATUS 2",
+      "CHAIN 1",
+      "QUARANTINE",
+      "CLOSE 1",
+      "OFFER 2 cy",
+      "MISSING",
+      "INSPECT 2 broken SECRET-2-0",
     ]
     for step in ["REGISTER 3 OWN", "ACK 1 4", "NEST 1 3", "OFFER 3 cy", "BROKEN 2", "CANCEL 3 8"] {
       expect ask("bo", step).starts_with("OK ")
@@ -843,7 +931,7 @@ fn told_to_courier(item_count: Int) -> List<Text> {
   replies
 }
 
-// He can still try an item's reference in a REGISTER. NOTES.md has that question.
+// He can still try an item's reference in a REGISTER. NOTES.md allows that.
 test "nothing that a courier is told depends on what's in a pouch" {
   expect told_to_courier(each(1, 3)) == told_to_courier(0)
 }

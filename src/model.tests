@@ -13,11 +13,14 @@ data Bag {
   offer: (Int, Text)? = none,
   reports: List<Int> = [],             // Those on its own seal that haven't been dismissed.
   finding: (Int, List<Text>)? = none,  // Its number, and the request's words after the seal.
+  // The reports that were on or around a pouch that it was in, when that was resealed.
+  inherited: List<(Int, Int)> = [],
+  resealed: Int? = none,
   is_closed: Bool = false,
   chain: List<Text> = [],
 }
 
-pub data Model { bags: List<Bag> = [], steps: Int = 0 }
+pub data Model { bags: List<Bag> = [], steps: Int = 0, missing: List<Text> = [] }
 
 const clerks: List<Text> = ["ann", "eve"]
 const inspectors: List<Text> = ["ann", "eve", "ida"]
@@ -34,8 +37,13 @@ fn Model.is_within(self, bag: Bag, seal: Int) -> Bool { @outward(bag).any(it => 
 
 fn Model.holder(self, bag: Bag) -> Text { @outward(bag).reversed()[0].holder }
 
+// The number and the seal of each undismissed report that covers the pouch, earliest first.
+fn Model.covering(self, bag: Bag) -> List<(Int, Int)> {
+  @outward(bag).flat_map(it => it.inherited + it.reports.map(report => (report, it.seal))).sorted()
+}
+
 fn Model.is_quarantined(self, bag: Bag) -> Bool {
-  @outward(bag).any(it => not it.reports.is_empty())
+  not bag.is_closed and not @covering(bag).is_empty()
 }
 
 // The pouch if it's still underway. These checks fail with the reason that the server should give.
@@ -85,6 +93,10 @@ fn Model.check(self, party: Str, words: [Str]) {
 
   if words[0] == "REGISTER" {
     if @bag(number(words[1])) is not none { refuse("seal_used") }
+    if @missing.any(line => words[2..].any(it => line.starts_with("{it} "))) {
+      refuse("item_missing")
+    }
+
     if @bags.any(bag => not bag.is_closed and words[2..].any(it => bag.items.has(it))) {
       refuse("item_in_use")
     }
@@ -128,6 +140,11 @@ fn Model.check(self, party: Str, words: [Str]) {
       if @holder(bag) != party { refuse("not_holder") }
       _ = found(bag, inspection, "intact")
     }
+    ["RESEAL", _, inspection, new_seal] => {
+      @check_in_hand(party, bag)
+      _ = found(bag, inspection, "broken")
+      if @bag(number(new_seal)) is not none { refuse("seal_used") }
+    }
     ["CLOSE", _] => {
       @check_in_hand(party, bag)
       if @is_quarantined(bag) { refuse("quarantined") }
@@ -156,6 +173,8 @@ pub fn Model.apply(edit self, party: Str, request: Str) -> Text {
     }
   }
 
+  if words is ["RESEAL", _, inspection, new_seal] { @reseal(seal, inspection, number(new_seal)) }
+
   for edit bag in @bags {
     if words[0] == "CLOSE" and bag.outer == seal { bag = Bag { ..bag, outer: none, holder: party } }
     if bag.seal != seal { continue }
@@ -167,7 +186,8 @@ pub fn Model.apply(edit self, party: Str, request: Str) -> Text {
       "BROKEN" => bag.reports.push(step)
       "CLOSE" => bag.is_closed = true
       "INSPECT" => bag.finding = (step, words[2..].map(it => Text(it)))
-      "RELEASE" => bag = Bag { ..bag, reports: [], finding: none }
+      "RELEASE" => bag = Bag { ..bag, reports: [], inherited: [], finding: none }
+      "RESEAL" => bag = Bag { ..bag, is_closed: true, finding: none, resealed: number(words[3]) }
       else => {}
     }
   }
@@ -181,6 +201,18 @@ pub fn Model.apply(edit self, party: Str, request: Str) -> Text {
   }
 
   "OK {step}"
+}
+
+fn Model.reseal(edit self, seal: Int, inspection: Str, new_seal: Int) {
+  bag = @underway(seal)
+  (holder, inherited, gone) = (@holder(bag), @covering(bag), found(bag, inspection, "broken"))
+  for item in gone { @missing.push("{item} {seal} {holder} {inspection}") }
+  for edit inner in @bags {
+    if inner.outer == seal { inner = Bag { ..inner, outer: none, holder, inherited } }
+  }
+
+  items = bag.items.filter(item => not gone.has(item))
+  @bags.push(Bag { seal: new_seal, items, holder, chain: bag.chain })
 }
 
 // Earlier reports come first. One report's pouches are listed a layer at a time from the outside,
@@ -198,10 +230,7 @@ pub fn Model.outermost_seals(self) -> List<Int> {
 
 pub fn Model.chain(self, seal: Int) -> List<Text> { @bag(seal)?.chain else [] }
 
-// The seal of the earliest undismissed report on or around the pouch.
-fn Model.first_broken(self, bag: Bag) -> Int {
-  @outward(bag).flat_map(it => it.reports.map(report => (report, it.seal))).sorted()[0].1
-}
+fn Model.first_broken(self, bag: Bag) -> Int { @covering(bag)[0].1 }
 
 pub fn Model.status(self, seal: Int) -> Text {
   bag = @bag(seal) else return "ERR unknown_pouch"
@@ -211,6 +240,7 @@ pub fn Model.status(self, seal: Int) -> Text {
     "OK {if bag.is_closed { "closed" } else { "sealed" }} holder={@holder(bag)}"
   }
 
+  if bag.resealed is some(new_seal) { line.add(" resealed={new_seal}") }
   if bag.outer is some(outer) { line.add(" inside={outer}") }
   if bag.offer is some((handover, to)) { line.add(" handover={handover} to={to}") }
   if bag.finding is some((step, words)) { line.add(" inspection={step} finding={words[0]}") }
@@ -244,8 +274,10 @@ pub fn Model.invent(self, edit rng: random.Rng) -> (Text, Text) {
   bag = @bag(seal)
     else return (
       if rng.below(2) == 0 { "ann" } else { anyone },
-      "REGISTER {seal} ITEM-{rng.below(12)}",
+      "REGISTER {seal} {@some_item(edit rng)}",
     )
+  if bag.is_closed and rng.below(4) > 0 { return @invent(edit rng) }
+
   (handover, receiver) = bag.offer else (rng.below(@steps + 1), anyone)
   holder = @holder(bag)
   inspection = if bag.finding is some((step, _)) and rng.below(8) > 0 {
@@ -254,18 +286,21 @@ pub fn Model.invent(self, edit rng: random.Rng) -> (Text, Text) {
     rng.below(@steps + 1)
   }
 
-  kinds = if bag.finding is not none { 60 } else if @is_quarantined(bag) { 36 } else { 21 }
+  kinds = if bag.finding is not none { 60 } else if @is_quarantined(bag) { 36 } else { 22 }
   (party, request) = match rng.below(kinds) {
     0 => (anyone, "REGISTER {seal}")
     1..=4 => (holder, "NEST {seal} {rng.below(@bags.size + 1)}")
     5..=8 => (holder, "NEST {seal} {@some_packer(edit rng)}")
     9..=11 => (holder, "OFFER {seal} {anyone}")
     12..=15 => (receiver, "ACK {seal} {handover}")
+    20 => (anyone, "ACK {seal} {handover}")
     16 => (receiver, "ACK {seal} {rng.below(@steps + 1)}")
     17 => ([holder, receiver, anyone, anyone][rng.below(4)], "CANCEL {seal} {handover}")
-    18 | 21..=24 => (anyone, "BROKEN {seal}")
+    18 | 22..=25 => (anyone, "BROKEN {seal}")
     19 => (holder, "CLOSE {seal}")
-    35..=59 => (holder, "RELEASE {seal} {inspection}")
+    35..=47 => (holder, "RELEASE {seal} {inspection}")
+    48..=59 =>
+      (holder, "RESEAL {seal} {inspection} {if rng.below(6) == 0 { seal } else { @bags.size }}")
     else => (inspectors[rng.below(3)], "INSPECT {seal} {some_verdict(bag, edit rng)}")
   }
 
@@ -275,6 +310,11 @@ pub fn Model.invent(self, edit rng: random.Rng) -> (Text, Text) {
 // The outermost pouch around some other, so that pouches often end up side by side.
 fn Model.some_packer(self, edit rng: random.Rng) -> Int {
   @outward(@bags[rng.below(@bags.size)]).reversed()[0].seal
+}
+
+fn Model.some_item(self, edit rng: random.Rng) -> Text {
+  if rng.below(4) == 0 and rng.choice(@missing) is some(line) { return line.cut(' ').0 }
+  "ITEM-{rng.below(12)}"
 }
 
 fn some_verdict(bag: Bag, edit rng: random.Rng) -> Text {

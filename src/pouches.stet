@@ -9,8 +9,11 @@ pub data Offer { handover: Size, receiver: Party }
 
 pub data Finding { inspection: Size, inspector: Party, verdict: Verdict }
 
-// `broken_seal` is the seal whose report quarantined the pouch. An item is quarantined when the
-// pouch that it's in is.
+// The pouch that an item went missing from, and the inspection that found it gone.
+pub data Loss { seal: Seal, inspection: Size }
+
+// `broken_seal` is the seal whose report keeps the pouch in quarantine. An item is quarantined when
+// the pouch that it's in is.
 pub type Condition = sealed | quarantined(broken_seal: Seal) | closed
 
 pub data Pouch {
@@ -22,6 +25,7 @@ pub data Pouch {
   report: Size? = none,                // The earliest undismissed report on its own seal.
   was_found_broken: Bool = false,      // Whether any inspection has found that seal broken.
   finding: Box<Finding>? = none,       // One that awaits its holder's step. Few pouches have one.
+  resealed_as: Seal? = none,           // The pouch that its items went on in.
   offer: Offer? = none,                // A handover that awaits its acknowledgement.
   chain: Blocks<Size> = Blocks.new(),  // The numbers of the steps that concern it, oldest first.
 }

@@ -29,9 +29,12 @@ pub fn parse(line: [u8]) -> Request fails BadLine {
       :record(parse_seal(seal), :inspect(:broken(parse_items(words[3..]))))
     ["RELEASE", seal, inspection] =>
       :record(parse_seal(seal), :release(parse_step_number(inspection)))
+    ["RESEAL", seal, inspection, new_seal] =>
+      :record(parse_seal(seal), :reseal(parse_step_number(inspection), parse_seal(new_seal)))
     ["STATUS", seal] => :status(parse_seal(seal))
     ["CHAIN", seal] => :list(:chain(parse_seal(seal)))
     ["QUARANTINE"] => :list(:quarantine)
+    ["MISSING"] => :list(:missing)
     [word, ..] if is_command(word) => fail BadLine.bad_arguments
     else => fail BadLine.unknown_command
   }
@@ -39,7 +42,7 @@ pub fn parse(line: [u8]) -> Request fails BadLine {
 
 fn is_command(word: Str) -> Bool {
   word is "REGISTER" | "NEST" | "OFFER" | "ACK" | "CANCEL" | "BROKEN" | "CLOSE" | "INSPECT"
-    | "RELEASE" | "STATUS" | "CHAIN" | "QUARANTINE"
+    | "RELEASE" | "RESEAL" | "STATUS" | "CHAIN" | "QUARANTINE" | "MISSING"
 }
 
 fn parse_seal(word: Str) -> Seal { names.parse_seal(word) else fail BadLine.bad_arguments }
@@ -67,7 +70,16 @@ expect parse(
 expect parse(each("", "register 7", "AUTH again")) fails :unknown_command
 
 expect parse(
-  each("OFFER 7", "OFFER 7 Bo", "ACK 7", "ACK 7 -1", "RELEASE 7", "STATUS 7 8")
+  each(
+    "OFFER 7",
+    "OFFER 7 Bo",
+    "ACK 7",
+    "ACK 7 -1",
+    "RELEASE 7",
+    "RESEAL 7 8",
+    "MISSING 7",
+    "STATUS 7 8",
+  )
 ) fails :bad_arguments
 
 expect parse("INSPECT 7 broken b a") == :record(7, :inspect(:broken(["B", "A"])))

@@ -9,9 +9,10 @@ import ./quarantine { Stay }
 // times their size in memory, and a connection gets little of that once the ledger is full.
 const page_size = 8 << 10
 
-// A chain only grows at its end, and its lines never change. The quarantine is read as it stood
-// after one step. So a listing's pages fit together, whatever is recorded between them.
-pub type Listing = chain(Seal) | quarantine
+// The quarantine is read as it stood after one step. The other listings only grow at their ends,
+// and their lines never change. So a listing's pages fit together, whatever is recorded between
+// them.
+pub type Listing = chain(Seal) | quarantine | missing
 
 // Where a listing goes on from, and the last step that had been taken when it began.
 pub data Bookmark { position: Size, step: Size }
@@ -85,6 +86,14 @@ pub fn answer(ledger: Ledger, query: Query) -> Answer {
       )
       :page(Page { ..found, total: ledger.quarantine.size })
     }
+    :page(:missing, from) => :page(
+      page(
+        bookmark(ledger, from),
+        ledger.missing.size,
+        _ => true,
+        index => missing_line(ledger, index),
+      )
+    )
   }
 }
 
@@ -132,6 +141,7 @@ fn step_line(ledger: Ledger, number: Size) -> Text {
     :inspect(:intact) => "INSPECT {step.seal} intact"
     :inspect(:broken(missing)) => "INSPECT {step.seal} broken{spaced(missing)}"
     :release(inspection) => "RELEASE {step.seal} {inspection}"
+    :reseal(inspection, new_seal) => "RESEAL {step.seal} {inspection} {new_seal}"
   }
 
   "{number} {step.at} {step.party} {request}"
@@ -144,6 +154,13 @@ fn quarantine_line(ledger: Ledger, stay: Stay, step: Size) -> Text {
   "{stay.seal} {stay.holder} {broken_seal}{spaced(pouch.items)}"
 }
 
+// A missing item, the seal that it was under, that pouch's holder and the finding's number.
+fn missing_line(ledger: Ledger, index: Size) -> Text {
+  loss = ledger.missing.value_at(index)
+  pouch = ledger.pouch(loss.seal) else panic("an item goes missing from a registered pouch")
+  "{ledger.missing.key_at(index)} {loss.seal} {pouch.holder} {loss.inspection}"
+}
+
 fn spaced(items: [Item]) -> Text { items.map(item => " {item}").join("") }
 
 fn status_line(pouch: Pouch, outer_seal: Seal?) -> Text {
@@ -153,6 +170,7 @@ fn status_line(pouch: Pouch, outer_seal: Seal?) -> Text {
     :closed => "closed holder={pouch.holder}"
   }
 
+  if pouch.resealed_as is some(new_seal) { line.add(" resealed={new_seal}") }
   if outer_seal is some(outer) { line.add(" inside={outer}") }
   if pouch.offer is some(offer) { line.add(" handover={offer.handover} to={offer.receiver}") }
   if pouch.finding is some(finding) {

@@ -22,6 +22,7 @@ pub data SavedPouch {
   report: Size = unnumbered,
   was_found_broken: Bool = false,
   finding: Box<Finding>? = none,
+  resealed_as: Seal? = none,
 }
 
 pub type SavedRow =
@@ -33,6 +34,7 @@ pub type SavedRow =
   // Stays that are over are saved too. If the disk fills up, the engine loads the ledger again, and
   // that may be between a listing's pages.
   | amended_stay(Stay)
+  | missing(Item, Loss)
 
 pub SavedRow is Bytes
 
@@ -64,6 +66,8 @@ pub Ledger is state_machine.InRows {
       stay = @quarantine.stays.at(place)
       save(if stay.past.is_empty() { :quarantined(stay.seal) } else { :amended_stay(stay) })
     }
+
+    for item, loss in @missing { save(:missing(item, loss)) }
   }
 
   fn restore(edit self, row: SavedRow) {
@@ -83,6 +87,7 @@ fn to_saved(pouch: Pouch) -> SavedPouch {
     report: pouch.report else unnumbered,
     was_found_broken: pouch.was_found_broken,
     finding: pouch.finding,
+    resealed_as: pouch.resealed_as,
   }
 }
 
@@ -102,6 +107,7 @@ type Flaw =
   | pouch_inside_itself
   | pouch_unlike_its_outer
   | wrongly_in_quarantine
+  | wrongly_missing
 
 fn Ledger.load(edit self, row: SavedRow) fails Flaw {
   match row {
@@ -111,18 +117,35 @@ fn Ledger.load(edit self, row: SavedRow) fails Flaw {
     :nested(inner, outer) => @load_nested(@saved_id(inner), @saved_id(outer))
     :quarantined(seal) => @put_next_in_quarantine(@unordered_place(seal))
     :amended_stay(stay) => @load_amended_stay(stay)
+    :missing(item, loss) => @load_missing(item, loss)
   }
 }
 
 fn Ledger.load_pouch(edit self, saved: SavedPouch) {
-  SavedPouch { seal, holder, items, condition, offer, was_found_broken, finding, .. } = saved
+  SavedPouch { seal, holder, items, condition, offer, was_found_broken, finding, resealed_as, .. } =
+    saved
   report = if saved.is_reported { some(saved.report) } else { none }
-  pouch = Pouch { seal, holder, items, condition, report, was_found_broken, finding, offer }
+  pouch = Pouch {
+    seal,
+    holder,
+    items,
+    condition,
+    report,
+    was_found_broken,
+    finding,
+    resealed_as,
+    offer,
+  }
+
   if @pouches.find(pouch.seal) is not none { fail Flaw.seal_used_twice }
   if pouch.offer?.receiver == pouch.holder { fail Flaw.offer_to_its_maker }
   if not is_coherent(pouch) { fail Flaw.impossible_report_or_finding }
   if pouch.condition is not :closed and pouch.items.any(item => @packed.has(item)) {
     fail Flaw.item_in_two_pouches
+  }
+
+  if pouch.condition is not :closed and pouch.items.any(item => @missing.has(item)) {
+    fail Flaw.wrongly_missing
   }
 
   @add(pouch)
@@ -191,6 +214,13 @@ fn Ledger.load_amended_stay(edit self, stay: Stay) {
   if @quarantine.stays.at(place) != Stay { ..stay, past: [] } { fail Flaw.wrongly_in_quarantine }
   @quarantine.put(place, stay)
   @put_next_in_quarantine(place)
+}
+
+fn Ledger.load_missing(edit self, item: Item, loss: Loss) {
+  _ = @saved_id(loss.seal)
+  if @packed.has(item) or @missing.has(item) { fail Flaw.wrongly_missing }
+
+  @missing[item] = loss
 }
 
 fn Ledger.check_steps_exist(self, numbers: [Size]) {

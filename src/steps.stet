@@ -21,6 +21,7 @@ pub type Action =
   | close
   | inspect(Verdict)
   | release(inspection: Size)
+  | reseal(inspection: Size, new_seal: Seal)
 
 // What an inspector found of a seal, and which of its pouch's items were gone.
 pub type Verdict = intact | broken(missing: List<Item>)
@@ -49,3 +50,4 @@ pub type Refusal =
   | found_broken
   | no_such_inspection
   | wrong_finding
+  | item_missing
