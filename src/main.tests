@@ -21,11 +21,15 @@ const roster_file = """
 
 fn with_server(scene: fn()) { with_program(main, scene) }
 
-fn with_program(program: concurrent fn() -> u8, scene: fn()) {
+fn with_program(
+  program: concurrent fn() -> u8,
+  files: [(Str, [u8])] = [("roster", roster_file)],
+  scene: fn(),
+) {
   scenarios.run(
     program,
     settings: ["--listen", "127.0.0.1:8090", "--roster", "roster", "--data", "data"],
-    files: [("roster", roster_file)],
+    files: files,
     scene,
   )
 }
@@ -529,6 +533,28 @@ test "a release doesn't undo a report that was made inside after the finding" {
   })
 }
 
+// The last build without inspections wrote these files. It was given
+// `release_beside_another_report` as far as the two reports, and then SIGTERM.
+const old_log_0: [u8] = embed "../test/old-ledger/state_machine.0"
+const old_log_1: [u8] = embed "../test/old-ledger/state_machine.1"
+
+test "a quarantine from before there were inspections can be ended" {
+  files: [(Str, [u8]); 3] = [
+    ("roster", roster_file),
+    ("data/state_machine.0", old_log_0),
+    ("data/state_machine.1", old_log_1),
+  ]
+  with_program(main, files: files, () => {
+    play("""
+      ida QUARANTINE         => OK 4 / 200 ann 200 / 202 ann 200 B / 201 ann 200 A / 203 ann 200 C
+      eve INSPECT 200 intact => OK 10
+      ann RELEASE 200 10     => OK 11
+      ida QUARANTINE         => OK 2 / 202 ann 202 B / 203 ann 202 C
+      bo BROKEN 202          => ERR already_reported
+      """)
+  })
+}
+
 // ## Comparing with a model
 
 fn expect_same_ledger(model: Model) {
@@ -614,6 +640,58 @@ test "a listing is of one moment, even if the quarantine grows between its pages
 
     expect replies[1] == "OK ida auditor\nOK 2\n1 ann 1 {items}\n2 ann 2\n"
     expect replies[2] == "OK ida auditor\nOK 6\n"
+  })
+}
+
+test "a listing that's left unread is of one moment, even if the ledger is loaded again meanwhile" {
+  with_server(() => {
+    given(["ann REGISTER 9", "bo BROKEN 9", "ida INSPECT 9 intact", "ann RELEASE 9 3"])
+    for seal in 10..14 {
+      items = List.filled_by(900, i => "{seal}/{i.zero_pad(60)}").join(" ")
+      given(["ann REGISTER {seal} {items}", "bo BROKEN {seal}"])
+    }
+
+    given_three_nested()
+    given(["bo BROKEN 1", "bo BROKEN 3", "ida INSPECT 1 intact", "ida INSPECT 13 broken"])
+    listing = ask("ida", "QUARANTINE")
+    restart(true)
+
+    connect("ida")
+    start = write_bytes("ida", "QUARANTINE\n", 0s).bytes()
+    wait(1s)
+    given(["ann RELEASE 1 20", "ann RESEAL 13 21 14", "ann CLOSE 1", "bo BROKEN 9", "bo BROKEN 2"])
+    if each(false, true) {
+      set_disk_fault(:full)
+      expect ask("ann", "REGISTER 15") == "ERR try_later"
+    }
+
+    expect start.size < 100_000
+    expect concat([start, write_bytes("ida", "", 1s).bytes()]) == "{listing}\n"
+  })
+}
+
+test "a report at the same time as a release or a reseal is never undone" {
+  with_server(() => {
+    (verdict, ending) = each(("intact", "RELEASE 1 3"), ("broken key", "RESEAL 1 3 2"))
+    given(["ann REGISTER 1 key", "bo BROKEN 1", "ida INSPECT 1 {verdict}"])
+    replies =
+      simulate(only: [], () => tasks.all(() => ask("ann", ending), () => ask("cy", "BROKEN 1")))
+    if replies == ("OK 4", "ERR closed") {
+      expect ask("ida", "STATUS 1") == "OK closed holder=ann resealed=2"
+    } else {
+      expect replies == ("ERR no_such_inspection", "OK 4") or replies == ("OK 4", "OK 5")
+      expect ask("ida", "STATUS 1") == "OK quarantined holder=ann broken=1"
+      expect ask("ida", "MISSING") == "OK 0"
+    }
+  })
+}
+
+test "of a reseal and a registration that want one seal number at once, just one succeeds" {
+  with_server(() => {
+    given(["ann REGISTER 1", "bo BROKEN 1", "ida INSPECT 1 broken"])
+    requests = ["RESEAL 1 3 2", "REGISTER 2"]
+    replies = simulate(only: [], () => tasks.map(requests, request => ask("ann", request)))
+    expect replies.sorted() == ["ERR seal_used", "OK 4"]
   })
 }
 
@@ -708,6 +786,26 @@ test "whatever fails, a handover or a report happens whole or not at all, and an
     for seal in 1..=3 {
       expect ask("ida", "STATUS {seal}").starts_with("OK {condition} holder={holder}")
     }
+  })
+}
+
+test "whatever fails, a reseal happens whole or not at all, and an OK is kept" {
+  set_time_limit(120s)
+  with_server(() => {
+    given_three_nested()
+    given(["bo BROKEN 1", "ida INSPECT 1 broken map"])
+    reply = simulate(() => ask("ann", "RESEAL 1 7 4"))
+    restart(false)
+
+    was_kept = chain(1).last() == "8 ann RESEAL 1 7 4"
+    if reply.starts_with("OK") { expect was_kept }
+    if reply == "ERR try_later" { expect not was_kept }
+    expect ["STATUS 4", "STATUS 2", "MISSING"].map(question => ask("ida", question))
+      == if was_kept {
+        ["OK sealed holder=ann", "OK quarantined holder=ann broken=1", "OK 1\nMAP 1 ann 7"]
+      } else {
+        ["ERR unknown_pouch", "OK quarantined holder=ann broken=1 inside=1", "OK 0"]
+      }
   })
 }
 
