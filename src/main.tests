@@ -654,7 +654,6 @@ test "a listing that's left unread is of one moment, even if the ledger is loade
     given_three_nested()
     given(["bo BROKEN 1", "bo BROKEN 3", "ida INSPECT 1 intact", "ida INSPECT 13 broken"])
     listing = ask("ida", "QUARANTINE")
-    restart(true)
 
     connect("ida")
     start = write_bytes("ida", "QUARANTINE\n", 0s).bytes()

@@ -30,13 +30,17 @@ fn Trial.expect_little_growth(self, cause: Str, new_size: Int) {
   }
 }
 
-// Registering and nesting add to maps, which may double. The server undoes such a step if it has no
-// room for that. Any other step adds to the same lists as a report does.
+// Registering, nesting and resealing add to maps, which may double. The server undoes such a step
+// if it has no room for that. Any other step adds to the same lists as a report does.
 fn Trial.record(edit self, seal: Seal, action: Action) -> Size {
+  party = if action is :inspect(_) { "ida" } else { "ann" }
   before = memory_in_use()
-  number = @ledger.record(Step { at: Moment.epoch(), party: "ann", seal, action })
+  number = @ledger.record(Step { at: Moment.epoch(), party, seal, action })
   new_size = @size + memory_in_use() - before
-  if action is not :register(_) | :nest(_) { @expect_little_growth("a step", new_size) }
+  if action is not :register(_) | :nest(_) | :reseal(_, _) {
+    @expect_little_growth("a step", new_size)
+  }
+
   @size = new_size
   number
 }
@@ -53,6 +57,19 @@ fn Trial.add_consignment(edit self, first: Seal) {
     handover = @record(last, :offer("bo"))
     _ = @record(last, :cancel(handover))
   }
+}
+
+// Reports every seal of a consignment from the outside in, and ends the quarantines in that order.
+fn Trial.report_and_release(edit self, first: Seal) {
+  for seal in reverse first..first + @shape.size { _ = @record(seal, :report_broken) }
+  for seal in reverse first..first + @shape.size {
+    _ = @record(seal, :release(@record(seal, :inspect(:intact))))
+  }
+}
+
+fn Trial.break_and_reseal(edit self, seal: Seal, new_seal: Seal) {
+  _ = @record(seal, :report_broken)
+  _ = @record(seal, :reseal(@record(seal, :inspect(:broken([]))), new_seal))
 }
 
 fn Trial.restart(self) -> Ledger {
@@ -85,6 +102,27 @@ fn main() {
       kept.push(trial.restart())
       kept.push(take trial.ledger)
     }
+  }
+
+  for (size, is_deep) in [(1, false), (30, true), (1_000, false), (1_000, true)] {
+    var trial = Trial { shape: Shape { size, is_deep, offers: 0 } }
+    trial.add_consignment(0)
+    while trial.size < full_size { trial.report_and_release(0) }
+    kept.push(trial.restart())
+    kept.push(take trial.ledger)
+  }
+
+  // A reseal copies a chain. These have just over half a block of steps, and nearly four blocks.
+  for offers in [31, 250] {
+    var trial = Trial { shape: Shape { size: 1, is_deep: false, offers } }, seals = 0
+    while trial.size < full_size {
+      trial.add_consignment(seals)
+      for seal in seals..seals + 10 { trial.break_and_reseal(seal, seal + 1) }
+      seals += 11
+    }
+
+    kept.push(trial.restart())
+    kept.push(take trial.ledger)
   }
 
   Console.print("measured {kept.size} ledgers")
