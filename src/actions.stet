@@ -58,8 +58,7 @@ fn Ledger.add(edit self, pouch: Pouch) {
 
   id = @pouches.add(pouch.seal, pouch) else panic("the seal number is new")
   if pouch.condition is :quarantined(broken_seal) {
-    stay = Stay { seal: pouch.seal, holder: pouch.holder, broken_seal }
-    @pouches.at(id).place = @quarantine.add(stay)
+    @pouches.at(id).place = @quarantine.add(Stay { seal: pouch.seal, broken_seal })
   }
 
   if pouch.condition is :closed { return }
@@ -123,7 +122,7 @@ fn Ledger.offer(edit self, party: Party, id: Id<Pouch>, offer: Offer) {
   if offer.receiver == party { fail Refusal.same_party }
   @check_free_to_move(id)
 
-  @pouches.at(id).offer = offer
+  @pouches.at(id).offer = Box.of(offer)
 }
 
 fn Ledger.acknowledge(edit self, party: Party, id: Id<Pouch>, handover: Size) {
@@ -287,7 +286,6 @@ fn Ledger.reseal(
   if @pouches.find(new_seal) is not none { fail Refusal.seal_used }
 
   @close_out(id, number)
-  @pouches.at(id).resealed_as = new_seal
   pouch = @pouches.at(id)
   for item in missing { @missing[item] = Loss { seal: pouch.seal, inspection } }
 
@@ -338,7 +336,7 @@ fn Ledger.close_out(edit self, id: Id<Pouch>, number: Size) {
   }
 
   edit pouch = @pouches.at(id)
-  if pouch.is_quarantined() { @quarantine.amend(pouch.place, none, number) }
+  if pouch.is_quarantined() { @quarantine.amend(pouch.place, pouch.holder, none, number) }
   pouch.condition = :closed
   pouch.finding = none
 }

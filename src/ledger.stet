@@ -424,6 +424,15 @@ pub fn Ledger.outer_seal(self, seal: Seal) -> Seal? {
   @pouches.at(try @nesting.owner_of(try @pouches.find(seal))).seal
 }
 
+// The pouch that this one's items went on in. A closed pouch's chain ends with the step that closed
+// it.
+pub fn Ledger.resealed_as(self, seal: Seal) -> Seal? {
+  pouch = try @pouch(seal)
+  if pouch.condition is not :closed or pouch.chain.size() == 0 { return none }
+  :reseal(_, new_seal) = @step(pouch.chain.at(pouch.chain.size() - 1)).action else return none
+  new_seal
+}
+
 pub fn Ledger.step_count(self) -> Size { @history.size() }
 
 pub fn Ledger.step(self, number: Size) -> read Step { @history.at(number - 1) }

@@ -114,11 +114,11 @@ test "a snapshot can't have a chain that names a step it lacks" {
 }
 
 fn amended(seal: Seal, broken_seal: Seal?, until: Size = 1, holder: Party = "ann") -> SavedRow {
+  past = quarantine.Past { until, broken_seal: 1 }
   :amended_stay(Stay {
     seal,
-    holder,
     broken_seal,
-    past: [quarantine.Past { until, broken_seal: 1 }],
+    changes: Box.of(quarantine.Changes { holder, past: [past] }),
   })
 }
 

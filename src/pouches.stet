@@ -16,6 +16,7 @@ pub data Loss { seal: Seal, inspection: Size }
 // the pouch that it's in is.
 pub type Condition = sealed | quarantined(broken_seal: Seal) | closed
 
+// Every pouch stays in memory for good, so what few of them have is kept in a box.
 pub data Pouch {
   seal: Seal,
   holder: Party,
@@ -24,9 +25,8 @@ pub data Pouch {
   place: Size = 0,                     // Where its latest stay is in the quarantine's list.
   report: Size? = none,                // The earliest undismissed report on its own seal.
   was_found_broken: Bool = false,      // Whether any inspection has found that seal broken.
-  finding: Box<Finding>? = none,       // One that awaits its holder's step. Few pouches have one.
-  resealed_as: Seal? = none,           // The pouch that its items went on in.
-  offer: Offer? = none,                // A handover that awaits its acknowledgement.
+  finding: Box<Finding>? = none,       // One that awaits its holder's step.
+  offer: Box<Offer>? = none,           // A handover that awaits its acknowledgement.
   chain: Blocks<Size> = Blocks.new(),  // The numbers of the steps that concern it, oldest first.
 }
 
@@ -37,7 +37,7 @@ pub fn Pouch.is_quarantined(self) -> Bool {
 }
 
 pub fn Pouch.pending(self, handover: Size) -> read Offer {
-  if @offer is some(offer) and offer.handover == handover { return offer }
+  if @offer is some(offer) and offer.handover == handover { return offer.value }
   fail Refusal.no_such_offer
 }
 
@@ -91,21 +91,21 @@ pub spec fn is_filed_by_seal(pouches: Pouches) -> Bool {
     }
 }
 
-// Each quarantined pouch has exactly one stay that isn't over, which gives its holder and its
-// broken seal. No other pouch has one.
+// Each quarantined pouch has exactly one stay that isn't over, which gives its broken seal and no
+// other holder. No other pouch has one.
 pub spec fn lists_quarantine(stays: [Stay], pouches: Pouches) -> Bool {
   opaque
   (every id: Id<Pouch> {
     if pouches.get(id) is some(pouch) and pouch.condition is :quarantined(broken_seal) {
       stays.get(pouch.place) is some(stay)
         and stay.seal == pouch.seal
-        and stay.holder == pouch.holder
+        and (stay.changes?.holder else pouch.holder) == pouch.holder
         and stay.broken_seal == broken_seal
     }
   })
     and every place, stay in stays {
       pouches.find(stay.seal) is some(id)
-        and (stay.broken_seal is none
+        and ((stay.broken_seal is none and stay.changes is not none)
           or (pouches.at(id).is_quarantined() and pouches.at(id).place == place))
     }
 }
@@ -224,7 +224,7 @@ pub fn quarantine_each(
     pouch.finding = none
     if not pouch.is_quarantined() {
       pouch.condition = :quarantined(broken_seal)
-      pouch.place = listed.add(Stay { seal: pouch.seal, holder: pouch.holder, broken_seal })
+      pouch.place = listed.add(Stay { seal: pouch.seal, broken_seal })
     }
   }
 }
@@ -240,6 +240,6 @@ pub fn release_each(
   for done, each in ids {
     edit pouch = pouches.at(each)
     pouch.condition = if broken_seals[done] is some(seal) { :quarantined(seal) } else { :sealed }
-    listed.amend(pouch.place, broken_seals[done], step)
+    listed.amend(pouch.place, pouch.holder, broken_seals[done], step)
   }
 }

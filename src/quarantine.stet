@@ -6,17 +6,24 @@ import ./names { Party, Seal }
 // The seal that a stay showed before step number `until` changed that.
 pub data Past { until: Size, broken_seal: Seal }
 
-// One pouch's time in quarantine, during which its holder can't change.
+// `holder` had the pouch throughout its stay, and may have handed it on since. The past is oldest
+// first.
+pub data Changes { holder: Party, past: List<Past> }
+
+// One pouch's time in quarantine. Reports make these when memory is short, so they're kept small.
 pub data Stay {
   seal: Seal,
-  holder: Party,
-  broken_seal: Seal?,     // This is none once the stay is over.
-  past: List<Past> = [],  // Oldest first.
+  broken_seal: Seal?,  // This is none once the stay is over.
+  changes: Box<Changes>? = none,
+}
+
+pub fn Stay.past(self) -> [Past] {
+  if @changes is some(changes) { changes.past[..] } else { [] }
 }
 
 // The broken seal that was shown just after this step, or none if the stay was over by then.
 pub fn Stay.shown_after(self, step: Size) -> Seal? {
-  if @past.first_where(past => step < past.until) is some(past) { return past.broken_seal }
+  if @past().first_where(past => step < past.until) is some(past) { return past.broken_seal }
   @broken_seal
 }
 
@@ -44,13 +51,13 @@ pub fn Quarantine.add(edit self, take stay: Stay) -> Size {
 }
 
 // From this step on, the stay shows another broken seal, or is over if there's none.
-pub fn Quarantine.amend(edit self, place: Size, broken_seal: Seal?, step: Size) {
+pub fn Quarantine.amend(edit self, place: Size, holder: Party, broken_seal: Seal?, step: Size) {
   stay = @stays.at(place)
   if broken_seal == stay.broken_seal { return }
 
   shown = stay.broken_seal else panic("a stay that's over isn't taken up again")
-  past = stay.past + [Past { until: step, broken_seal: shown }]
-  @put(place, Stay { ..stay, broken_seal, past })
+  past = stay.past() + [Past { until: step, broken_seal: shown }]
+  @put(place, Stay { ..stay, broken_seal, changes: Box.of(Changes { holder, past }) })
 }
 
 pub fn Quarantine.put(edit self, place: Size, take stay: Stay) {
@@ -64,13 +71,13 @@ pub fn Quarantine.put(edit self, place: Size, take stay: Stay) {
 
 test "a stay shows what it did after each step" {
   var quarantine = Quarantine.new()
-  place = quarantine.add(Stay { seal: 3, holder: "ann", broken_seal: 1 })
-  quarantine.amend(place, 2, step: 5)
-  quarantine.amend(place, 2, step: 6)
+  place = quarantine.add(Stay { seal: 3, broken_seal: 1 })
+  quarantine.amend(place, "ann", 2, step: 5)
+  quarantine.amend(place, "ann", 2, step: 6)
   expect quarantine.size == 1
 
-  quarantine.amend(place, none, step: 7)
+  quarantine.amend(place, "ann", none, step: 7)
   stay = quarantine.stays.at(place)
-  expect quarantine.size == 0 and stay.past.size == 2
+  expect quarantine.size == 0 and stay.past().size == 2
   expect List.filled_by(5, i => stay.shown_after(4 + i)) == [1, 2, 2, none, none]
 }

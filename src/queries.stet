@@ -29,7 +29,8 @@ pub type Answer = line(Text) | page(Page) | unknown_pouch
 pub fn answer(ledger: Ledger, query: Query) -> Answer {
   // A status is just the line that `status_ignores_items` is about.
   claim if query is :status(seal) and ledger.pouch(seal) is some(pouch) {
-    result is :line(line) and line == status_line(pouch, ledger.outer_seal(seal))
+    result is :line(line)
+      and line == status_line(pouch, ledger.outer_seal(seal), ledger.resealed_as(seal))
   }
 
   // A page has its listing's lines from the bookmark on, in order and with none left out.
@@ -62,7 +63,7 @@ pub fn answer(ledger: Ledger, query: Query) -> Answer {
   match query {
     :status(seal) => {
       pouch = ledger.pouch(seal) else return :unknown_pouch
-      :line(status_line(pouch, ledger.outer_seal(seal)))
+      :line(status_line(pouch, ledger.outer_seal(seal), ledger.resealed_as(seal)))
     }
     :page(:chain(seal), from) => {
       chain = (ledger.pouch(seal) else return :unknown_pouch).chain
@@ -151,7 +152,8 @@ fn step_line(ledger: Ledger, number: Size) -> Text {
 fn quarantine_line(ledger: Ledger, stay: Stay, step: Size) -> Text {
   pouch = ledger.pouch(stay.seal) else panic("the quarantine lists registered pouches")
   broken_seal = stay.shown_after(step) else panic("a stay that's over isn't listed")
-  "{stay.seal} {stay.holder} {broken_seal}{spaced(pouch.items)}"
+  holder = stay.changes?.holder else pouch.holder
+  "{stay.seal} {holder} {broken_seal}{spaced(pouch.items)}"
 }
 
 // A missing item, the seal that it was under, that pouch's holder and the finding's number.
@@ -163,14 +165,14 @@ fn missing_line(ledger: Ledger, index: Size) -> Text {
 
 fn spaced(items: [Item]) -> Text { items.map(item => " {item}").join("") }
 
-fn status_line(pouch: Pouch, outer_seal: Seal?) -> Text {
+fn status_line(pouch: Pouch, outer_seal: Seal?, resealed_as: Seal?) -> Text {
   var line = match pouch.condition {
     :sealed => "sealed holder={pouch.holder}"
     :quarantined(broken_seal) => "quarantined holder={pouch.holder} broken={broken_seal}"
     :closed => "closed holder={pouch.holder}"
   }
 
-  if pouch.resealed_as is some(new_seal) { line.add(" resealed={new_seal}") }
+  if resealed_as is some(new_seal) { line.add(" resealed={new_seal}") }
   if outer_seal is some(outer) { line.add(" inside={outer}") }
   if pouch.offer is some(offer) { line.add(" handover={offer.handover} to={offer.receiver}") }
   if pouch.finding is some(finding) {
@@ -182,6 +184,12 @@ fn status_line(pouch: Pouch, outer_seal: Seal?) -> Text {
 }
 
 // Couriers may ask for a status, so it says nothing about the items.
-pub proof fn status_ignores_items(pouch: Pouch, outer_seal: Seal?, items: List<Item>) {
-  claim status_line(Pouch { ..pouch, items }, outer_seal) == status_line(pouch, outer_seal)
+pub proof fn status_ignores_items(
+  pouch: Pouch,
+  outer_seal: Seal?,
+  resealed_as: Seal?,
+  items: List<Item>,
+) {
+  claim status_line(Pouch { ..pouch, items }, outer_seal, resealed_as)
+    == status_line(pouch, outer_seal, resealed_as)
 }

@@ -22,7 +22,6 @@ pub data SavedPouch {
   report: Size = unnumbered,
   was_found_broken: Bool = false,
   finding: Box<Finding>? = none,
-  resealed_as: Seal? = none,
 }
 
 pub type SavedRow =
@@ -64,7 +63,7 @@ pub Ledger is state_machine.InRows {
 
     for place in 0..@quarantine.stays.size() {
       stay = @quarantine.stays.at(place)
-      save(if stay.past.is_empty() { :quarantined(stay.seal) } else { :amended_stay(stay) })
+      save(if stay.changes is none { :quarantined(stay.seal) } else { :amended_stay(stay) })
     }
 
     for item, loss in @missing { save(:missing(item, loss)) }
@@ -82,12 +81,11 @@ fn to_saved(pouch: Pouch) -> SavedPouch {
     items: pouch.items,
     condition: pouch.condition,
     is_reported: pouch.report is not none,
-    offer: pouch.offer,
+    offer: pouch.offer?.value,
     chain: row_from(pouch.chain, 0),
     report: pouch.report else unnumbered,
     was_found_broken: pouch.was_found_broken,
     finding: pouch.finding,
-    resealed_as: pouch.resealed_as,
   }
 }
 
@@ -122,8 +120,7 @@ fn Ledger.load(edit self, row: SavedRow) fails Flaw {
 }
 
 fn Ledger.load_pouch(edit self, saved: SavedPouch) {
-  SavedPouch { seal, holder, items, condition, offer, was_found_broken, finding, resealed_as, .. } =
-    saved
+  SavedPouch { seal, holder, items, condition, was_found_broken, finding, .. } = saved
   report = if saved.is_reported { some(saved.report) } else { none }
   pouch = Pouch {
     seal,
@@ -133,8 +130,7 @@ fn Ledger.load_pouch(edit self, saved: SavedPouch) {
     report,
     was_found_broken,
     finding,
-    resealed_as,
-    offer,
+    offer: saved.offer.map(offer => Box.of(offer)),
   }
 
   if @pouches.find(pouch.seal) is not none { fail Flaw.seal_used_twice }
@@ -203,7 +199,8 @@ fn Ledger.unordered_place(self, seal: Seal) -> Size {
 }
 
 fn Ledger.load_amended_stay(edit self, stay: Stay) {
-  @check_steps_exist(stay.past.map(past => past.until))
+  changes = stay.changes else fail Flaw.wrongly_in_quarantine
+  @check_steps_exist(changes.past.map(past => past.until))
   if stay.broken_seal is none {
     _ = @saved_id(stay.seal)
     @put_next_in_quarantine(@quarantine.add(stay))
@@ -211,7 +208,11 @@ fn Ledger.load_amended_stay(edit self, stay: Stay) {
   }
 
   place = @unordered_place(stay.seal)
-  if @quarantine.stays.at(place) != Stay { ..stay, past: [] } { fail Flaw.wrongly_in_quarantine }
+  if stay.broken_seal != @quarantine.stays.at(place).broken_seal
+      or changes.holder != @pouch(stay.seal)?.holder {
+    fail Flaw.wrongly_in_quarantine
+  }
+
   @quarantine.put(place, stay)
   @put_next_in_quarantine(place)
 }
