@@ -58,7 +58,7 @@ fn Ledger.add(edit self, pouch: Pouch) {
 
   id = @pouches.add(pouch.seal, pouch) else panic("the seal number is new")
   if pouch.condition is :quarantined(broken_seal) {
-    @pouches.at(id).place = @quarantine.add(Stay { seal: pouch.seal, broken_seal })
+    @pouches.at(id).place = @quarantine.add(pouch.seal, broken_seal)
   }
 
   if pouch.condition is :closed { return }
@@ -246,7 +246,7 @@ fn Ledger.inspect(edit self, id: Id<Pouch>, finding: Finding) {
   @pouches.at(id).finding = Box.of(finding)
 }
 
-fn Ledger.release(edit self, party: Party, id: Id<Pouch>, inspection: Size, number: Size) {
+fn Ledger.release(edit self, party: Party, id: Id<Pouch>, inspection: Size) {
   if @pouches.at(id).holder != party { fail Refusal.not_holder }
   if @pouches.at(id).verdict(inspection) is not :intact { fail Refusal.wrong_finding }
 
@@ -254,7 +254,7 @@ fn Ledger.release(edit self, party: Party, id: Id<Pouch>, inspection: Size, numb
   broken_seals = consignment.map(each => @first_reported_inside(id, each))
   @pouches.at(id).report = none
   @pouches.at(id).finding = none
-  release_each(edit @pouches, edit @quarantine, consignment, broken_seals, number)
+  release_each(edit @pouches, edit @quarantine, consignment, broken_seals)
 }
 
 // The seal with the earliest undismissed report on or around a pouch, of those inside `top`.
@@ -279,13 +279,12 @@ fn Ledger.reseal(
   id: Id<Pouch>,
   inspection: Size,
   new_seal: Seal,
-  number: Size,
 ) -> Id<Pouch> {
   @check_in_hand(party, id)
   :broken(missing) = copy @pouches.at(id).verdict(inspection) else fail Refusal.wrong_finding
   if @pouches.find(new_seal) is not none { fail Refusal.seal_used }
 
-  @close_out(id, number)
+  @close_out(id)
   pouch = @pouches.at(id)
   for item in missing { @missing[item] = Loss { seal: pouch.seal, inspection } }
 
@@ -297,7 +296,7 @@ fn Ledger.reseal(
 // ## Closing out
 
 // The pouch's items are delivered.
-fn Ledger.close(edit self, party: Party, id: Id<Pouch>, number: Size) {
+fn Ledger.close(edit self, party: Party, id: Id<Pouch>) {
   proved require @is_underway(id)
   spec was = (old @pouches).at(id)
   claim if fails { identical(self, old self) }
@@ -317,12 +316,12 @@ fn Ledger.close(edit self, party: Party, id: Id<Pouch>, number: Size) {
   @check_in_hand(party, id)
   if @pouches.at(id).is_quarantined() { fail Refusal.quarantined }
 
-  @close_out(id, number)
+  @close_out(id)
 }
 
 // Ends a pouch's journey, and frees its items. The pouches that were directly inside it come out as
 // they are, with the same holder.
-fn Ledger.close_out(edit self, id: Id<Pouch>, number: Size) {
+fn Ledger.close_out(edit self, id: Id<Pouch>) {
   _ = @nesting.remove_owner(id)
   proof nesting.unpacking_makes_no_loop(@nesting, old @nesting)
   for done, item in @pouches.at(id).items {
@@ -336,7 +335,7 @@ fn Ledger.close_out(edit self, id: Id<Pouch>, number: Size) {
   }
 
   edit pouch = @pouches.at(id)
-  if pouch.is_quarantined() { @quarantine.amend(pouch.place, pouch.holder, none, number) }
+  if pouch.is_quarantined() { @quarantine.amend(pouch.place, pouch.holder, none) }
   pouch.condition = :closed
   pouch.finding = none
 }

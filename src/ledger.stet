@@ -329,12 +329,11 @@ pub fn Ledger.record(edit self, step: Step) -> Size fails Refusal {
     :acknowledge(handover) => @acknowledge(step.party, id, handover)
     :cancel(handover) => @cancel(step.party, id, handover)
     :report_broken => @report_broken(id, number)
-    :close => @close(step.party, id, number)
+    :close => @close(step.party, id)
     :inspect(verdict) =>
       @inspect(id, Finding { inspection: number, inspector: step.party, verdict })
-    :release(inspection) => @release(step.party, id, inspection, number)
-    :reseal(inspection, new_seal) =>
-      concerned.push(@reseal(step.party, id, inspection, new_seal, number))
+    :release(inspection) => @release(step.party, id, inspection)
+    :reseal(inspection, new_seal) => concerned.push(@reseal(step.party, id, inspection, new_seal))
   }
 
   @history.push(step)
@@ -432,8 +431,6 @@ pub fn Ledger.resealed_as(self, seal: Seal) -> Seal? {
   :reseal(_, new_seal) = @step(pouch.chain.at(pouch.chain.size() - 1)).action else return none
   new_seal
 }
-
-pub fn Ledger.step_count(self) -> Size { @history.size() }
 
 pub fn Ledger.step(self, number: Size) -> read Step { @history.at(number - 1) }
 

@@ -113,8 +113,8 @@ test "a snapshot can't have a chain that names a step it lacks" {
   expect flaw_in([step, :more_chain(4, [1, each(0, 2)])]) == :unknown_step
 }
 
-fn amended(seal: Seal, broken_seal: Seal?, until: Size = 1, holder: Party = "ann") -> SavedRow {
-  past = quarantine.Past { until, broken_seal: 1 }
+fn amended(seal: Seal, broken_seal: Seal?, holder: Party = "ann") -> SavedRow {
+  past = quarantine.Past { until: 1, broken_seal: 1 }
   :amended_stay(Stay {
     seal,
     broken_seal,
@@ -122,11 +122,10 @@ fn amended(seal: Seal, broken_seal: Seal?, until: Size = 1, holder: Party = "ann
   })
 }
 
-test "a snapshot can't have an amended stay that disagrees with its pouch or its steps" {
-  rows: List<SavedRow> = [:step(by_ann(5, :register([]))), broken(5)]
+test "a snapshot can't have an amended stay that disagrees with its pouch" {
+  rows: List<SavedRow> = [broken(5)]
   expect flaw_in(rows + [amended(4, none), amended(5, none), amended(5, 5)]) is none
   expect flaw_in(rows + [amended(6, none)]) == :unknown_pouch
-  expect flaw_in(rows + [amended(5, 5, until: 2)]) == :unknown_step
   expect flaw_in(rows + [each(amended(4, 4), amended(5, 4), amended(5, 5, holder: "bo"))])
     == :wrongly_in_quarantine
   expect flaw_in(rows + [:quarantined(5), amended(5, 5)]) == :wrongly_in_quarantine

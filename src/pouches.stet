@@ -224,7 +224,7 @@ pub fn quarantine_each(
     pouch.finding = none
     if not pouch.is_quarantined() {
       pouch.condition = :quarantined(broken_seal)
-      pouch.place = listed.add(Stay { seal: pouch.seal, broken_seal })
+      pouch.place = listed.add(pouch.seal, broken_seal)
     }
   }
 }
@@ -235,11 +235,10 @@ pub fn release_each(
   edit listed: Quarantine,
   ids: [Id<Pouch>],
   broken_seals: [Seal?],
-  step: Size,
 ) {
   for done, each in ids {
     edit pouch = pouches.at(each)
     pouch.condition = if broken_seals[done] is some(seal) { :quarantined(seal) } else { :sealed }
-    listed.amend(pouch.place, pouch.holder, broken_seals[done], step)
+    listed.amend(pouch.place, pouch.holder, broken_seals[done])
   }
 }

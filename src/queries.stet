@@ -9,13 +9,13 @@ import ./quarantine { Stay }
 // times their size in memory, and a connection gets little of that once the ledger is full.
 const page_size = 8 << 10
 
-// The quarantine is read as it stood after one step. The other listings only grow at their ends,
+// The quarantine is read as it stood at one revision. The other listings only grow at their ends,
 // and their lines never change. So a listing's pages fit together, whatever is recorded between
 // them.
 pub type Listing = chain(Seal) | quarantine | missing
 
-// Where a listing goes on from, and the last step that had been taken when it began.
-pub data Bookmark { position: Size, step: Size }
+// Where a listing goes on from, and the quarantine's revision when it began.
+pub data Bookmark { position: Size, revision: Size }
 
 // A listing's first page has no bookmark.
 pub type Query = status(Seal) | page(Listing, from: Bookmark?)
@@ -42,9 +42,9 @@ pub fn answer(ledger: Ledger, query: Query) -> Answer {
       and moves_on(start, found.next, stays.size)
       and {
         listed = range_list(start.position, found.next.position)
-          .filter(place => stays[place].shown_after(start.step) is not none)
+          .filter(place => stays[place].shown_at(start.revision) is not none)
         found.lines.size == listed.size and every i, line in found.lines {
-          line == quarantine_line(ledger, stays[listed[i]], start.step)
+          line == quarantine_line(ledger, stays[listed[i]], start.revision)
         }
       }
   }
@@ -82,8 +82,8 @@ pub fn answer(ledger: Ledger, query: Query) -> Answer {
       found = page(
         start,
         stays.size(),
-        place => stays.at(place).shown_after(start.step) is not none,
-        place => quarantine_line(ledger, stays.at(place), start.step),
+        place => stays.at(place).shown_at(start.revision) is not none,
+        place => quarantine_line(ledger, stays.at(place), start.revision),
       )
       :page(Page { ..found, total: ledger.quarantine.size })
     }
@@ -99,12 +99,12 @@ pub fn answer(ledger: Ledger, query: Query) -> Answer {
 }
 
 fn bookmark(ledger: Ledger, from: Bookmark?) -> Bookmark {
-  from else Bookmark { position: 0, step: ledger.step_count() }
+  from else Bookmark { position: 0, revision: ledger.quarantine.revision }
 }
 
 // The next page is of the same moment, and starts further on unless this one started past the end.
 spec fn moves_on(start: Bookmark, next: Bookmark, end: Int) -> Bool {
-  next.step == start.step
+  next.revision == start.revision
     and if start.position < end { start.position < next.position <= end } else { next == start }
 }
 
@@ -149,9 +149,9 @@ fn step_line(ledger: Ledger, number: Size) -> Text {
 }
 
 // A quarantined pouch's seal, its holder, the seal that was broken, and then its items.
-fn quarantine_line(ledger: Ledger, stay: Stay, step: Size) -> Text {
+fn quarantine_line(ledger: Ledger, stay: Stay, revision: Size) -> Text {
   pouch = ledger.pouch(stay.seal) else panic("the quarantine lists registered pouches")
-  broken_seal = stay.shown_after(step) else panic("a stay that's over isn't listed")
+  broken_seal = stay.shown_at(revision) else panic("a stay that's over isn't listed")
   holder = stay.changes?.holder else pouch.holder
   "{stay.seal} {holder} {broken_seal}{spaced(pouch.items)}"
 }

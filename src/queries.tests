@@ -32,22 +32,22 @@ test "the quarantine can be read as it stood after any step, even from a snapsho
   var ledger = Ledger.new(), model = Model {}, rng = random.new(seed)
   for request in some_packing(edit rng) { take_step(edit ledger, edit model, "ann", request) }
 
-  var listings = Map<Size, List<Text>>()
+  var listings = List<(Size, List<Text>)>()
   for _ in 0..300 {
     (party, request) = model.invent(edit rng)
     take_step(edit ledger, edit model, party, request)
     if rng.below(20) == 0 { ledger = restarted(ledger) }
-    if listings.has(ledger.step_count()) { continue }
+    if listings.size == model.steps { continue }
 
     first = page_of(ledger, :quarantine, none)
     expect first.lines == model.quarantine() and first.total == first.lines.size
-    listings[first.next.step] = first.lines
+    listings.grow_to(model.steps, (first.next.revision, first.lines))
     for seal in model.seals() {
       expect answer(ledger, :status(seal)) == :line(model.status(seal).trim_prefix("OK "))
     }
   }
 
-  for step, lines in listings {
-    expect page_of(ledger, :quarantine, Bookmark { position: 0, step }).lines.starts_with(lines)
+  for (revision, lines) in listings {
+    expect page_of(ledger, :quarantine, Bookmark { position: 0, revision }).lines.starts_with(lines)
   }
 }

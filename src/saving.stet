@@ -200,17 +200,17 @@ fn Ledger.unordered_place(self, seal: Seal) -> Size {
 
 fn Ledger.load_amended_stay(edit self, stay: Stay) {
   changes = stay.changes else fail Flaw.wrongly_in_quarantine
-  @check_steps_exist(changes.past.map(past => past.until))
-  if stay.broken_seal is none {
-    _ = @saved_id(stay.seal)
-    @put_next_in_quarantine(@quarantine.add(stay))
-    return
+  pouch = @pouches.at(@saved_id(stay.seal))
+  if stay.broken_seal is some(broken_seal)
+      and (pouch.condition != :quarantined(broken_seal) or pouch.holder != changes.holder) {
+    fail Flaw.wrongly_in_quarantine
   }
 
-  place = @unordered_place(stay.seal)
-  if stay.broken_seal != @quarantine.stays.at(place).broken_seal
-      or changes.holder != @pouch(stay.seal)?.holder {
-    fail Flaw.wrongly_in_quarantine
+  // No pouch's row has made a place for a stay that's over.
+  place = if stay.broken_seal is none {
+    @quarantine.add(stay.seal, stay.seal)
+  } else {
+    @unordered_place(stay.seal)
   }
 
   @quarantine.put(place, stay)
