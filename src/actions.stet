@@ -115,7 +115,7 @@ fn Ledger.offer(edit self, party: Party, id: Id<Pouch>, offer: Offer) {
     == ((old self).is_in_hand(id, party) and offer.receiver != party and (old self).is_sound(id))
   claim identical(self, Ledger { ..old self, pouches: @pouches })
   claim if succeeds {
-    replaces(@pouches, old @pouches, id, Pouch { ..(old @pouches).at(id), offer })
+    replaces(@pouches, old @pouches, id, Pouch { ..(old @pouches).at(id), offer: Box.of(offer) })
   }
 
   @check_in_hand(party, id)
@@ -191,16 +191,16 @@ fn Ledger.report_broken(edit self, id: Id<Pouch>, number: Size) {
   claim @quarantine.stays.begins_with(old @quarantine.stays)
   claim every each: Id<Pouch> {
     if succeeds and (old @pouches).get(each) is some(was) {
-      @pouches.get(each) == Pouch {
-        ..was,
-        place: @pouches.at(each).place,
-        report: if each == id { some(was.report else number) } else { was.report },
-        finding: if is_within(@nesting, each, id) { none } else { was.finding },
-        condition: if was.condition is :sealed and is_within(@nesting, each, id) {
-          :quarantined((old @pouches).at(id).seal)
-        } else {
-          was.condition
-        },
+      if is_within(@nesting, each, id) {
+        report = if each == id { some(was.report else number) } else { was.report }
+        was.condition is not :closed
+          and is_after_report(
+            @pouches.at(each),
+            Pouch { ..was, report },
+            (old @pouches).at(id).seal,
+          )
+      } else {
+        @pouches.at(each) == was
       }
     }
   }
@@ -247,11 +247,49 @@ fn Ledger.inspect(edit self, id: Id<Pouch>, finding: Finding) {
 }
 
 fn Ledger.release(edit self, party: Party, id: Id<Pouch>, inspection: Size) {
+  proved require @is_underway(id)
+  claim if fails { identical(self, old self) }
+  claim succeeds == ((old self).open_verdict(id, party, inspection) is some(:intact))
+  claim identical(self, Ledger { ..old self, pouches: @pouches, quarantine: @quarantine })
+  claim has_same_seals(@pouches, old @pouches)
+    and only_amends(@quarantine, old @quarantine, old @pouches)
+  claim every each: Id<Pouch> {
+    if succeeds and (old @pouches).get(each) is some(was) {
+      if is_within(@nesting, each, id) {
+        was.condition is :quarantined(_)
+          and (old self).is_left_by_release(id, each, @pouches.at(each).condition)
+          and @pouches.at(each) == Pouch {
+            ..was,
+            condition: @pouches.at(each).condition,
+            report: if each == id { none } else { was.report },
+            finding: if each == id { none } else { was.finding },
+          }
+      } else {
+        @pouches.at(each) == was
+      }
+    }
+  }
+
   if @pouches.at(id).holder != party { fail Refusal.not_holder }
   if @pouches.at(id).verdict(inspection) is not :intact { fail Refusal.wrong_finding }
 
   consignment = @consignment(id)
   broken_seals = consignment.map(each => @first_reported_inside(id, each))
+
+  // A pouch stays in quarantine exactly if it has a report of its own, or the one around it stays.
+  prove every i, inner in consignment {
+    (broken_seals[i] is not none) == @is_still_covered(id, inner)
+  }
+
+  prove every inner in consignment {
+    @is_still_covered(id, inner)
+      == (inner != id
+        and (@pouches.at(inner).report is not none
+          or (@nesting.owner_of(inner) is some(outer) and @is_still_covered(id, outer))))
+  } by {
+    covered_from_outside(self, id, inner)
+  }
+
   @pouches.at(id).report = none
   @pouches.at(id).finding = none
   release_each(edit @pouches, edit @quarantine, consignment, broken_seals)
@@ -259,17 +297,82 @@ fn Ledger.release(edit self, party: Party, id: Id<Pouch>, inspection: Size) {
 
 // The seal with the earliest undismissed report on or around a pouch, of those inside `top`.
 fn Ledger.first_reported_inside(self, top: Id<Pouch>, id: Id<Pouch>) -> Seal? {
+  proved require @pouches.has(id) and is_within(@nesting, id, top)
+  proved require @pouches.get(top)?.finding is not none
+  claim @is_left_by_release(top, id, showing(result))
+  claim (result is not none) == @is_still_covered(top, id)
+
   var first: (Size, Seal)? = none, around = id
+  proof nesting.look_outward(@nesting, id, id)
   while around != top {
+    invariant @pouches.has(around) and is_within(@nesting, id, around)
+    invariant if first is some((report, seal)) {
+      @pouches.find(seal) is some(reported) and @report_around(top, id, reported) == report
+    }
+
+    invariant every other: Id<Pouch> {
+      if @report_around(top, id, other) is some(report) and not is_within(@nesting, around, other) {
+        first is some((earliest, _)) and earliest <= report
+      }
+    }
+
     pouch = @pouches.at(around)
     if pouch.report is some(report) and not (first is some((earlier, _)) and earlier < report) {
       first = (report, pouch.seal)
     }
 
-    around = @nesting.owner_of(around) else panic("the pouch is inside `top`")
+    outer = @nesting.owner_of(around) else panic("the pouch is inside `top`")
+    prove every other: Id<Pouch> {
+      is_within(@nesting, around, other) == (around == other or is_within(@nesting, outer, other))
+    } by {
+      nesting.look_outward(@nesting, around, other)
+    }
+
+    proof nesting.look_outward(@nesting, outer, outer)
+    proof nesting.within_is_transitive(@nesting, id, around, outer)
+    around = outer
   }
 
+  proof nothing_covers_a_finding(self, top)
   first?.1
+}
+
+spec fn Ledger.is_still_covered(self, top: Id<Pouch>, id: Id<Pouch>) -> Bool {
+  opaque
+  any other: Id<Pouch> { @report_around(top, id, other) is not none }
+}
+
+// A report around the pouch would have voided its finding.
+proof fn nothing_covers_a_finding(ledger: Ledger, top: Id<Pouch>) {
+  require ledger.pouches.get(top)?.finding is not none
+  claim every other: Id<Pouch> { ledger.report_around(top, top, other) is none }
+
+  prove every other: Id<Pouch> { ledger.report_around(top, top, other) is none } by {
+    nesting.look_outward(ledger.nesting, top, other)
+    if ledger.nesting.owner_of(top) is some(outer) {
+      nesting.quarantined_within(ledger.nesting, ledger.pouches, outer, other)
+    }
+  }
+}
+
+proof fn covered_from_outside(ledger: Ledger, top: Id<Pouch>, id: Id<Pouch>) {
+  require ledger.pouches.get(top)?.finding is not none
+  claim ledger.is_still_covered(top, id)
+    == (id != top
+      and (ledger.pouches.get(id)?.report is not none
+        or (ledger.nesting.owner_of(id) is some(outer) and ledger.is_still_covered(top, outer))))
+
+  nothing_covers_a_finding(ledger, top)
+  prove every other: Id<Pouch> {
+    is_within(ledger.nesting, id, other)
+      == (id == other
+        or (ledger.nesting.owner_of(id) is some(outer) and is_within(ledger.nesting, outer, other)))
+  } by {
+    nesting.look_outward(ledger.nesting, id, other)
+  }
+
+  prove ledger.report_around(top, id, id)
+    == if id == top { none } else { ledger.pouches.get(id)?.report }
 }
 
 // Returns the new pouch.
@@ -280,17 +383,58 @@ fn Ledger.reseal(
   inspection: Size,
   new_seal: Seal,
 ) -> Id<Pouch> {
+  proved require @is_underway(id)
+  spec was = (old @pouches).at(id)
+  claim if fails { identical(self, old self) }
+  claim succeeds == (old self).can_reseal(id, party, inspection, new_seal)
+  claim identical(@history, old @history)
+    and only_amends(@quarantine, old @quarantine, old @pouches)
+  claim if succeeds { lets_out(@nesting, old @nesting, id) }
+  claim every other: Seal {
+    other == new_seal or @pouches.find(other) == (old @pouches).find(other)
+  }
+
+  claim if succeeds {
+    @pouches.find(new_seal) == result
+      and not (old @pouches).has(result)
+      and @pouches.get(id) == Pouch { ..was, condition: :closed, finding: none }
+      and every other: Id<Pouch> {
+        other == id or other == result or @pouches.get(other) == (old @pouches).get(other)
+      }
+  }
+
+  claim if succeeds and was.finding?.verdict is some(:broken(gone)) {
+    @pouches.get(result) is some(new)
+      and new == Pouch { seal: new_seal, holder: party, items: new.items, chain: new.chain }
+      and new.items == was.items.filter(item => not gone.has(item))
+      and new.chain.items() == was.chain.items()
+      and adds_losses(@missing, old @missing, gone, Loss { seal: was.seal, inspection })
+  }
+
   @check_in_hand(party, id)
-  :broken(missing) = copy @pouches.at(id).verdict(inspection) else fail Refusal.wrong_finding
+  :broken(gone) = copy @pouches.at(id).verdict(inspection) else fail Refusal.wrong_finding
   if @pouches.find(new_seal) is not none { fail Refusal.seal_used }
 
   @close_out(id)
   pouch = @pouches.at(id)
-  for item in missing { @missing[item] = Loss { seal: pouch.seal, inspection } }
+  add_losses(edit @missing, gone, Loss { seal: pouch.seal, inspection })
 
   items = pouch.items.filter(item => not @missing.has(item))
+  prove every item in pouch.items { @missing.has(item) == gone.has(item) }
+  proof filter_same(pouch.items, item => not @missing.has(item), item => not gone.has(item))
   @add(Pouch { seal: new_seal, holder: party, items, chain: pouch.chain.refilled() })
-  @find(new_seal)
+  @pouches.find(new_seal) else panic("it was just added")
+}
+
+fn add_losses(edit missing: Map<Item, Loss>, gone: [Item], loss: Loss) {
+  proved require every item in gone { not missing.has(item) }
+  claim adds_losses(missing, old missing, gone, loss)
+
+  for done, item in gone {
+    invariant adds_losses(missing, old missing, gone[..done], loss)
+
+    missing[item] = loss
+  }
 }
 
 // ## Closing out
@@ -302,16 +446,12 @@ fn Ledger.close(edit self, party: Party, id: Id<Pouch>) {
   claim if fails { identical(self, old self) }
   claim succeeds == ((old self).is_in_hand(id, party) and was.condition is :sealed)
   claim @history == old @history and @quarantine == old @quarantine
+  claim identical(@missing, old @missing)
   claim if succeeds {
     replaces(@pouches, old @pouches, id, Pouch { ..was, condition: :closed })
   }
 
-  claim every each: Id<Pouch> {
-    if succeeds {
-      @nesting.owner_of(each)
-        == if (old @nesting).owner_of(each) == id { none } else { (old @nesting).owner_of(each) }
-    }
-  }
+  claim if succeeds { lets_out(@nesting, old @nesting, id) }
 
   @check_in_hand(party, id)
   if @pouches.at(id).is_quarantined() { fail Refusal.quarantined }
@@ -322,6 +462,15 @@ fn Ledger.close(edit self, party: Party, id: Id<Pouch>) {
 // Ends a pouch's journey, and frees its items. The pouches that were directly inside it come out as
 // they are, with the same holder.
 fn Ledger.close_out(edit self, id: Id<Pouch>) {
+  proved require @is_underway(id) and @nesting.owner_of(id) is none
+  spec was = (old @pouches).at(id)
+  claim identical(@history, old @history) and identical(@missing, old @missing)
+  claim only_amends(@quarantine, old @quarantine, old @pouches)
+  claim was.condition is :quarantined(_) or @quarantine == old @quarantine
+  claim replaces(@pouches, old @pouches, id, Pouch { ..was, condition: :closed, finding: none })
+  claim lets_out(@nesting, old @nesting, id)
+  claim every item in was.items { not @packed.has(item) }
+
   _ = @nesting.remove_owner(id)
   proof nesting.unpacking_makes_no_loop(@nesting, old @nesting)
   for done, item in @pouches.at(id).items {

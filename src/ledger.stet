@@ -8,10 +8,10 @@ import ./names { Item, Party, Seal }
 import ./nesting { Nesting, has_no_loop, is_within }
 import ./pouches {
   Condition, Finding, Loss, Offer, Pouch, Pouches, add_to_chains, can_enclose, give_each,
-  has_same_seals, is_coherent, is_filed_by_seal, lists_quarantine, quarantine_each, release_each,
-  replaces,
+  has_same_seals, is_after_report, is_coherent, is_filed_by_seal, listed_holder, lists_quarantine,
+  only_amends, quarantine_each, release_each, replaces, showing,
 }
-import ./quarantine { Quarantine, Stay }
+import ./quarantine { Quarantine, Stay, keeps_past }
 import ./steps { Refusal, Step, Verdict }
 
 pub type Ledger {
@@ -76,6 +76,10 @@ pub fn Ledger.record(edit self, step: Step) -> Size fails Refusal {
   // A seal number is accepted only if it's new, and it's taken from then on.
   claim if succeeds and step.action is :register(_) {
     (old @pouches).find(step.seal) is none and @pouches.find(step.seal) is not none
+  }
+
+  claim if succeeds and step.action is :reseal(_, new_seal) {
+    (old @pouches).find(new_seal) is none and @pouches.find(new_seal) is not none
   }
 
   claim every seal: Seal {
@@ -170,12 +174,12 @@ pub fn Ledger.record(edit self, step: Step) -> Size fails Refusal {
     succeeds and @pouch(step.seal)?.condition is some(:quarantined(_))
   }
 
-  // So is one while a finding is open. Any other is refused, and a seal counts as reported only
-  // once it has been.
+  // So is one while a finding is open. Any other is refused.
   claim if step.action is :report_broken {
     succeeds == ((old self).underway(step.seal) is some(id) and (old self).can_be_reported(id))
   }
 
+  // Only a release dismisses reports, and just those on its own seal.
   claim every id: Id<Pouch> {
     if succeeds and (old @pouches).get(id) is some(was) {
       @pouches.at(id).report == match step.action {
@@ -186,31 +190,98 @@ pub fn Ledger.record(edit self, step: Step) -> Size fails Refusal {
     }
   }
 
-  // A report quarantines just what's within its pouch, and closing out closes just its own pouch.
-  // Nothing else changes a pouch's condition.
+  // An inspection, a release or a reseal is accepted exactly when it's valid.
+  claim if step.action is :inspect(verdict) {
+    succeeds
+      == ((old self).underway(step.seal) is some(id)
+        and (old self).can_be_found(id, step.party, verdict))
+  }
+
+  claim if step.action is :release(inspection) {
+    succeeds
+      == ((old self).underway(step.seal) is some(id)
+        and (old self).open_verdict(id, step.party, inspection) is some(:intact))
+  }
+
+  claim if step.action is :reseal(inspection, new_seal) {
+    succeeds
+      == ((old self).underway(step.seal) is some(id)
+        and (old self).can_reseal(id, step.party, inspection, new_seal))
+  }
+
+  // A finding is its inspector's step. It's open until it's replaced or acted on, or until there's
+  // a report on its pouch or one around that. So it's later than every report that it can dismiss.
   claim every id: Id<Pouch> {
     if succeeds and (old @pouches).get(id) is some(was) {
-      @pouches.at(id).condition == match step.action {
-        :report_broken if was.condition is :sealed and (old self).encloses(step.seal, id) =>
-          Condition.quarantined(step.seal)
-        :close if (old @pouches).find(step.seal) == id => Condition.closed
-        else => was.condition
+      now = @pouches.at(id)
+      match step.action {
+        :inspect(verdict) if was.seal == step.seal => now.finding?.value
+          == Finding { inspection: result, inspector: step.party, verdict }
+        :release(_) | :reseal(_, _) if was.seal == step.seal => now.finding is none
+        :report_broken if (old self).encloses(step.seal, id) => now.finding is none
+        else => now.finding == was.finding
       }
     }
   }
 
-  // Only a registration makes a pouch. It's sealed, with the party and the items that were given.
+  // A seal that has been found broken stays so.
+  claim every id: Id<Pouch> {
+    if succeeds and (old @pouches).get(id) is some(was) {
+      @pouches.at(id).was_found_broken
+        == (was.was_found_broken or (step.action is :inspect(:broken(_)) and was.seal == step.seal))
+    }
+  }
+
+  // A report quarantines just what's within its pouch, and a release frees just what's within its
+  // own and under no other report. Closing out or resealing closes just its own pouch. Nothing else
+  // changes a pouch's condition.
+  claim every id: Id<Pouch> {
+    if succeeds
+        and (old @pouches).get(id) is some(was)
+        and @pouches.find(step.seal) is some(named) {
+      now = @pouches.at(id).condition
+      match step.action {
+        :report_broken if was.condition is :sealed and (old self).encloses(step.seal, id) =>
+          now == :quarantined(step.seal)
+        :release(_) if (old self).encloses(step.seal, id) =>
+          (old self).is_left_by_release(named, id, now)
+        :close | :reseal(_, _) if id == named => now is :closed
+        else => now == was.condition
+      }
+    }
+  }
+
+  // Only a registration or a reseal makes a pouch, which is sealed and is that party's. It has the
+  // items that were given, or else the old pouch's chain and its items less the missing.
   claim every id: Id<Pouch> {
     if @pouches.get(id) is some(now) and not (old @pouches).has(id) {
-      step.action == :register(now.items)
-        and @pouches.find(step.seal) == id
-        and now.seal == step.seal
-        and now.holder == step.party
-        and now.condition is :sealed
-        and now.report is none
-        and succeeds
-        and now.chain.items() == [result]
+      succeeds
+        and now == Pouch { seal: now.seal, holder: step.party, items: now.items, chain: now.chain }
+        and match step.action {
+          :register(items) =>
+            now.seal == step.seal and now.items == items and now.chain.items() == [result]
+          :reseal(_, new_seal) => now.seal == new_seal
+            and (old self).pouch(step.seal) is some(was)
+            and was.finding?.verdict is some(:broken(gone))
+            and now.items == was.items.filter(item => not gone.has(item))
+            and now.chain.items() == was.chain.items() + [result]
+          else => false
+        }
     }
+  }
+
+  // Only a reseal makes items missing, and just those that its finding names. They stay so.
+  claim step.action is :reseal(_, _) or identical(@missing, old @missing)
+  claim if succeeds and step.action is :reseal(inspection, _) {
+    (old self).pouch(step.seal)?.finding?.verdict is some(:broken(gone))
+      and adds_losses(@missing, old @missing, gone, Loss { seal: step.seal, inspection })
+  }
+
+  // A reseal loses no item: each is in the new pouch or is missing, and never both.
+  claim if succeeds and step.action is :reseal(_, new_seal) {
+    (old self).pouch(step.seal) is some(was)
+      and @pouch(new_seal) is some(new)
+      and every item in was.items { new.items.has(item) != @missing.has(item) }
   }
 
   // No step changes a pouch's seal or its items, or anything about a pouch that's closed out.
@@ -222,14 +293,14 @@ pub fn Ledger.record(edit self, step: Step) -> Size fails Refusal {
     }
   }
 
-  // Only nesting and closing out change which pouch is inside which. The first moves just the inner
-  // pouch, and the second lets out just those that were directly inside.
-  claim step.action is :nest(_) | :close or identical(@nesting, old @nesting)
+  // Only nesting, closing out and resealing change which pouch is inside which. The first moves
+  // just the inner pouch, and the others let out just those that were directly inside.
+  claim step.action is :nest(_) | :close | :reseal(_, _) or identical(@nesting, old @nesting)
   claim every id: Id<Pouch> {
     if succeeds and @pouches.find(step.seal) is some(named) {
       @nesting.owner_of(id) == match step.action {
         :nest(outer) if id == named => @pouches.find(outer)
-        :close if (old @nesting).owner_of(id) == named => none
+        :close | :reseal(_, _) if (old @nesting).owner_of(id) == named => none
         else => (old @nesting).owner_of(id)
       }
     }
@@ -255,16 +326,23 @@ pub fn Ledger.record(edit self, step: Step) -> Size fails Refusal {
         and (old @pouches).at(id).condition is :sealed)
   }
 
-  // Whatever is done, a quarantined pouch stays quarantined, and stays with its holder.
+  // Whatever is done, a quarantined pouch stays with its holder. It stays quarantined too, unless
+  // the holder acts on another party's finding, on that pouch or one around it.
   claim every id: Id<Pouch> {
     if (old @pouches).get(id) is some(was) and was.condition is :quarantined(_) {
-      @pouches.at(id).condition == was.condition
-        and @pouches.at(id).holder == was.holder
+      @pouches.at(id).holder == was.holder
         and @pouches.at(id).items == was.items
+        and (@pouches.at(id).condition == was.condition
+          or (step.party == was.holder
+            and (old self).encloses(step.seal, id)
+            and (old self).pouch(step.seal)?.finding is some(finding)
+            and finding.inspector != step.party
+            and (step.action == :release(finding.inspection)
+              or (step.action is :reseal(inspection, _) and inspection == finding.inspection))))
     }
   }
 
-  // Nor can its items leave under a new seal.
+  // Nor can its items be registered under a new seal.
   claim if succeeds and step.action is :register(items) {
     every id: Id<Pouch> {
       if (old @pouches).get(id) is some(was) and was.condition is :quarantined(_) {
@@ -273,8 +351,15 @@ pub fn Ledger.record(edit self, step: Step) -> Size fails Refusal {
     }
   }
 
-  // The quarantine's list only grows, at its end.
-  claim @quarantine.stays.begins_with(old @quarantine.stays)
+  // An earlier listing of the quarantine can still be read as it was, with the same holders. Only a
+  // report adds to the list.
+  claim keeps_past(@quarantine, old @quarantine)
+  claim every place, stay in old @quarantine.stays.items() {
+    listed_holder(@quarantine.stays.items()[place], @pouches) == listed_holder(stay, old @pouches)
+  }
+
+  claim step.action is :report_broken
+    or @quarantine.stays.items().size == old @quarantine.stays.items().size
 
   // History is only added to, and a pouch's chain has every step that changed its holder.
   claim if succeeds {
@@ -337,7 +422,9 @@ pub fn Ledger.record(edit self, step: Step) -> Size fails Refusal {
   }
 
   @history.push(step)
+  spec unchained = @pouches
   add_to_chains(edit @pouches, concerned, number)
+  proof pouches.same_quarantine(@quarantine.stays.items(), @pouches, unchained)
   number
 }
 
@@ -481,6 +568,64 @@ spec fn Ledger.can_be_found(self, id: Id<Pouch>, inspector: Party, verdict: Verd
       :intact => not pouch.was_found_broken
       :broken(missing) => every item in missing { pouch.items.has(item) }
     }
+}
+
+// The verdict of this inspection, if its finding is open on a pouch that the party holds.
+spec fn Ledger.open_verdict(self, id: Id<Pouch>, party: Party, inspection: Size) -> Verdict? {
+  if @pouches.get(id) is some(pouch)
+      and pouch.holder == party
+      and pouch.finding is some(finding)
+      and finding.inspection == inspection {
+    finding.verdict
+  } else {
+    none
+  }
+}
+
+spec fn Ledger.can_reseal(
+  self,
+  id: Id<Pouch>,
+  party: Party,
+  inspection: Size,
+  new_seal: Seal,
+) -> Bool {
+  @open_verdict(id, party, inspection) is some(:broken(_))
+    and @is_in_hand(id, party)
+    and @pouches.find(new_seal) is none
+}
+
+// The earliest report on `other`, if it still covers the pouch once those on `top` are dismissed.
+spec fn Ledger.report_around(self, top: Id<Pouch>, id: Id<Pouch>, other: Id<Pouch>) -> Size? {
+  if other != top and is_within(@nesting, id, other) { @pouches.get(other)?.report } else { none }
+}
+
+// When `top` is released, a pouch in it is sealed again if no report still covers it. Otherwise it
+// shows the seal of the earliest that does.
+spec fn Ledger.is_left_by_release(self, top: Id<Pouch>, id: Id<Pouch>, now: Condition) -> Bool {
+  opaque
+  match now {
+    :sealed => every other: Id<Pouch> { @report_around(top, id, other) is none }
+    :quarantined(broken_seal) => @pouches.find(broken_seal) is some(reported)
+      and @report_around(top, id, reported) is some(earliest)
+      and every other: Id<Pouch> {
+        if @report_around(top, id, other) is some(report) { earliest <= report }
+      }
+    :closed => false
+  }
+}
+
+// True if just the pouches that were directly inside `outer` have come out.
+spec fn lets_out(now: Nesting, was: Nesting, outer: Id<Pouch>) -> Bool {
+  every id: Id<Pouch> {
+    now.owner_of(id) == if was.owner_of(id) == outer { none } else { was.owner_of(id) }
+  }
+}
+
+// True if just these items have been added, after all that were there.
+spec fn adds_losses(now: Map<Item, Loss>, was: Map<Item, Loss>, gone: [Item], loss: Loss) -> Bool {
+  now.entry_list().starts_with(was.entry_list()) and every item: Item {
+    now.get(item) == if gone.has(item) { some(loss) } else { was.get(item) }
+  }
 }
 
 // True if none of the items is missing, and every pouch that has one has been closed out.

@@ -1,7 +1,7 @@
 // What it means for one pouch to be inside another at any depth. Only claims use this, and it looks
 // outward from the inner pouch, where the ledger's code looks inward.
 import idmap { Groups, Id }
-import ./pouches { Pouch }
+import ./pouches { Pouch, Pouches }
 
 // A pouch's owner is the one that it's directly inside.
 pub type Nesting = Groups<Pouch, Pouch>
@@ -96,6 +96,51 @@ proof fn has_all_reached(
   }
 }
 
+// True if whatever is directly inside a pouch that's no longer sealed is in quarantine.
+pub spec fn quarantines_inward(nesting: Nesting, pouches: Pouches) -> Bool {
+  every id: Id<Pouch> {
+    if nesting.owner_of(id) is some(outer) and pouches.get(outer)?.condition is not some(:sealed) {
+      pouches.get(id)?.condition is some(:quarantined(_))
+    }
+  }
+}
+
+pub proof fn quarantined_within(nesting: Nesting, pouches: Pouches, id: Id<Pouch>, top: Id<Pouch>) {
+  require quarantines_inward(nesting, pouches)
+  claim if id != top
+      and is_within(nesting, id, top)
+      and pouches.get(top)?.condition is not some(:sealed) {
+    pouches.get(id)?.condition is some(:quarantined(_))
+  }
+
+  prove every depth: Depth {
+    if id != top
+        and reaches(nesting, id, top, depth.levels)
+        and pouches.get(top)?.condition is not some(:sealed) {
+      pouches.get(id)?.condition is some(:quarantined(_))
+    }
+  } by {
+    quarantined_if_reached(nesting, pouches, id, top, depth.levels)
+  }
+}
+
+proof fn quarantined_if_reached(
+  nesting: Nesting,
+  pouches: Pouches,
+  id: Id<Pouch>,
+  top: Id<Pouch>,
+  levels: Int,
+) {
+  require quarantines_inward(nesting, pouches) and reaches(nesting, id, top, levels)
+  require pouches.get(top)?.condition is not some(:sealed)
+  decreases levels
+  claim id == top or pouches.get(id)?.condition is some(:quarantined(_))
+
+  if levels > 0 and nesting.owner_of(id) is some(outer) {
+    quarantined_if_reached(nesting, pouches, outer, top, levels - 1)
+  }
+}
+
 // True if each pouch that's inside another in `now` was there in `was`, or is `inner` in `outer`.
 pub spec fn adds_only(now: Nesting, was: Nesting, inner: Id<Pouch>, outer: Id<Pouch>) -> Bool {
   every id: Id<Pouch> {
@@ -144,7 +189,12 @@ proof fn reaches_after_nesting(
   }
 }
 
-proof fn within_is_transitive(nesting: Nesting, id: Id<Pouch>, middle: Id<Pouch>, top: Id<Pouch>) {
+pub proof fn within_is_transitive(
+  nesting: Nesting,
+  id: Id<Pouch>,
+  middle: Id<Pouch>,
+  top: Id<Pouch>,
+) {
   claim if is_within(nesting, id, middle) and is_within(nesting, middle, top) {
     is_within(nesting, id, top)
   }

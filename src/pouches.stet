@@ -2,7 +2,7 @@
 import idmap { Id, NamedIdMap }
 import ./blocks { Blocks }
 import ./names { Item, Party, Seal }
-import ./quarantine { Quarantine, Stay }
+import ./quarantine { Quarantine, Stay, keeps_past }
 import ./steps { Refusal, Verdict }
 
 pub data Offer { handover: Size, receiver: Party }
@@ -108,6 +108,32 @@ pub spec fn lists_quarantine(stays: [Stay], pouches: Pouches) -> Bool {
         and ((stay.broken_seal is none and stay.changes is not none)
           or (pouches.at(id).is_quarantined() and pouches.at(id).place == place))
     }
+}
+
+// The holder in a stay's line.
+pub spec fn listed_holder(stay: Stay, pouches: Pouches) -> Party? {
+  if stay.changes is some(changes) { return changes.holder }
+  pouches.get(try pouches.find(stay.seal))?.holder
+}
+
+// True if no stay has been added, and each that has changed keeps its past and its holder.
+pub spec fn only_amends(now: Quarantine, was: Quarantine, pouches: Pouches) -> Bool {
+  keeps_past(now, was)
+    and now.stays.items().size == was.stays.items().size
+    and every place, stay in now.stays.items() {
+      stay == was.stays.items()[place]
+        or (stay.changes is some(changes)
+          and changes.holder == listed_holder(was.stays.items()[place], pouches))
+    }
+}
+
+pub proof fn same_quarantine(stays: [Stay], now: Pouches, was: Pouches) {
+  require lists_quarantine(stays, was) and has_same_seals(now, was)
+  require every id: Id<Pouch> {
+    if was.get(id) is some(pouch) { now.get(id) == Pouch { ..pouch, chain: now.at(id).chain } }
+  }
+
+  claim lists_quarantine(stays, now)
 }
 
 // ## Editing many at once
@@ -229,6 +255,10 @@ pub fn quarantine_each(
   }
 }
 
+pub fn showing(broken_seal: Seal?) -> Condition {
+  if broken_seal is some(seal) { :quarantined(seal) } else { :sealed }
+}
+
 // Each pouch now shows the broken seal that's given for it, or leaves quarantine if there's none.
 pub fn release_each(
   edit pouches: Pouches,
@@ -236,9 +266,32 @@ pub fn release_each(
   ids: [Id<Pouch>],
   broken_seals: [Seal?],
 ) {
+  proved require is_filed_by_seal(pouches) and lists_quarantine(listed.stays.items(), pouches)
+  proved require ids.all_distinct(id => id) and ids.size == broken_seals.size
+  proved require every id in ids { pouches.get(id)?.condition is some(:quarantined(_)) }
+  claim lists_quarantine(listed.stays.items(), pouches)
+  claim only_amends(listed, old listed, old pouches)
+  claim has_same_seals(pouches, old pouches)
+  claim every id: Id<Pouch> { ids.has(id) or pouches.get(id) == (old pouches).get(id) }
+  claim every i, id in ids {
+    pouches.at(id) == Pouch { ..(old pouches).at(id), condition: showing(broken_seals[i]) }
+  }
+
   for done, each in ids {
+    invariant lists_quarantine(listed.stays.items(), pouches)
+    invariant only_amends(listed, old listed, old pouches)
+    invariant has_same_seals(pouches, old pouches)
+    invariant every id: Id<Pouch> {
+      ids[..done].has(id) or pouches.get(id) == (old pouches).get(id)
+    }
+
+    invariant every i, id in ids[..done] {
+      pouches.at(id) == Pouch { ..(old pouches).at(id), condition: showing(broken_seals[i]) }
+    }
+
+    prove not ids[..done].has(each)
     edit pouch = pouches.at(each)
-    pouch.condition = if broken_seals[done] is some(seal) { :quarantined(seal) } else { :sealed }
+    pouch.condition = showing(broken_seals[done])
     listed.amend(pouch.place, pouch.holder, broken_seals[done])
   }
 }

@@ -27,6 +27,21 @@ pub fn Stay.shown_at(self, revision: Size) -> Seal? {
   @broken_seal
 }
 
+// True if every line of an earlier listing can still be read as it was.
+pub spec fn keeps_past(now: Quarantine, was: Quarantine) -> Bool {
+  now.revision >= was.revision
+    and now.stays.items().size >= was.stays.items().size
+    and every place, stay in was.stays.items() {
+      is_continued(now.stays.items()[place], stay, was.revision)
+    }
+}
+
+pub spec fn is_continued(now: Stay, was: Stay, revision: Size) -> Bool {
+  now.seal == was.seal and (was.broken_seal is not none or now == was) and every earlier: Size {
+    if earlier <= revision { now.shown_at(earlier) == was.shown_at(earlier) }
+  }
+}
+
 // A stay keeps its place for good, and new ones go at the end. So an earlier listing is the first
 // lines that `shown_at` gives.
 pub type Quarantine {
@@ -38,6 +53,13 @@ pub type Quarantine {
   claim every stay in @stays.items() {
     every past in stay.past() { past.until <= @revision }
   }
+
+// A listing that begins now has just the stays that aren't over, and `size` is its length.
+pub proof fn latest_is_current(quarantine: Quarantine) {
+  claim every stay in quarantine.stays.items() {
+    stay.shown_at(quarantine.revision) == stay.broken_seal
+  }
+}
 
 pub fn Quarantine.new() -> Quarantine {
   claim result.stays.items().is_empty()
@@ -57,6 +79,18 @@ pub fn Quarantine.add(edit self, seal: Seal, broken_seal: Seal) -> Size {
 
 // From now on the stay shows another broken seal, or is over if there's none.
 pub fn Quarantine.amend(edit self, place: Size, holder: Party, broken_seal: Seal?) {
+  proved require place < @stays.items().size and @stays.items()[place].broken_seal is not none
+  spec was = (old @stays.items())[place]
+  claim keeps_past(self, old self)
+  claim @stays.items().size == old @stays.items().size
+  claim every other, stay in @stays.items() {
+    if other == place and broken_seal != was.broken_seal {
+      stay.broken_seal == broken_seal and stay.changes?.holder == holder
+    } else {
+      stay == (old @stays.items())[other]
+    }
+  }
+
   stay = @stays.at(place)
   if broken_seal == stay.broken_seal { return }
 
@@ -71,7 +105,7 @@ pub fn Quarantine.put(edit self, place: Size, take stay: Stay) {
   claim @stays.items() == (old @stays.items()).with_item_at(place, old stay)
   claim @revision >= old @revision
 
-  for past in stay.past() { @revision = max(@revision, past.until) }
+  @revision = max(@revision, stay.past().map(past => past.until).max() else 0)
   if stay.broken_seal is not none { @size += 1 }
   if @stays.at(place).broken_seal is not none { @size -= 1 }
   @stays.put(place, stay)

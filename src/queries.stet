@@ -35,29 +35,25 @@ pub fn answer(ledger: Ledger, query: Query) -> Answer {
 
   // A page has its listing's lines from the bookmark on, in order and with none left out.
   claim if query is :page(:quarantine, from) {
-    start = bookmark(ledger, from)
-    stays = ledger.quarantine.stays.items()
-    result is :page(found)
-      and found.total == ledger.quarantine.size
-      and moves_on(start, found.next, stays.size)
-      and {
-        listed = range_list(start.position, found.next.position)
-          .filter(place => stays[place].shown_at(start.revision) is not none)
-        found.lines.size == listed.size and every i, line in found.lines {
-          line == quarantine_line(ledger, stays[listed[i]], start.revision)
-        }
-      }
+    result is :page(found) and found == quarantine_page(ledger, bookmark(ledger, from))
   }
 
   claim if query is :page(:chain(seal), from) and ledger.pouch(seal) is some(pouch) {
     start = bookmark(ledger, from)
     result is :page(found)
       and found.total == pouch.chain.items().size
-      and moves_on(start, found.next, found.total)
-      and found.lines.size == found.next.position - start.position
+      and is_page(found, start)
       and every i, line in found.lines {
         line == step_line(ledger, pouch.chain.items()[start.position + i])
       }
+  }
+
+  claim if query is :page(:missing, from) {
+    start = bookmark(ledger, from)
+    result is :page(found)
+      and found.total == ledger.missing.size
+      and is_page(found, start)
+      and every i, line in found.lines { line == missing_line(ledger, start.position + i) }
   }
 
   match query {
@@ -66,35 +62,13 @@ pub fn answer(ledger: Ledger, query: Query) -> Answer {
       :line(status_line(pouch, ledger.outer_seal(seal), ledger.resealed_as(seal)))
     }
     :page(:chain(seal), from) => {
-      chain = (ledger.pouch(seal) else return :unknown_pouch).chain
-      :page(
-        page(
-          bookmark(ledger, from),
-          chain.size(),
-          _ => true,
-          index => step_line(ledger, chain.at(index)),
-        )
-      )
-    }
-    :page(:quarantine, from) => {
+      pouch = ledger.pouch(seal) else return :unknown_pouch
       start = bookmark(ledger, from)
-      stays = ledger.quarantine.stays
-      found = page(
-        start,
-        stays.size(),
-        place => stays.at(place).shown_at(start.revision) is not none,
-        place => quarantine_line(ledger, stays.at(place), start.revision),
-      )
-      :page(Page { ..found, total: ledger.quarantine.size })
+      :page(page(pouch.chain.size(), start, index => step_line(ledger, pouch.chain.at(index))))
     }
-    :page(:missing, from) => :page(
-      page(
-        bookmark(ledger, from),
-        ledger.missing.size,
-        _ => true,
-        index => missing_line(ledger, index),
-      )
-    )
+    :page(:quarantine, from) => :page(quarantine_page(ledger, bookmark(ledger, from)))
+    :page(:missing, from) =>
+      :page(page(ledger.missing.size, bookmark(ledger, from), index => missing_line(ledger, index)))
   }
 }
 
@@ -108,16 +82,43 @@ spec fn moves_on(start: Bookmark, next: Bookmark, end: Int) -> Bool {
     and if start.position < end { start.position < next.position <= end } else { next == start }
 }
 
-fn page(
-  start: Bookmark,
-  end: Size,
-  is_listed: pure fn(Size) -> Bool,
-  line_at: pure fn(Size) -> Text,
-) -> Page {
+spec fn is_page(found: Page, start: Bookmark) -> Bool {
+  moves_on(start, found.next, found.total)
+    and found.lines.size == found.next.position - start.position
+}
+
+fn page(total: Size, start: Bookmark, line_at: pure fn(Size) -> Text) -> Page {
+  claim result.total == total and is_page(result, start)
+  claim every i, line in result.lines { line == line_at(start.position + i) }
+
+  var lines = List<Text>(), size = 0
+  for index in start.position..total {
+    invariant lines.size == index - start.position
+
+    line = line_at(index)
+    size += line.size
+    lines.push(line)
+    if size >= page_size { break }
+  }
+
+  Page { total, lines, next: Bookmark { ..start, position: start.position + lines.size } }
+}
+
+// This skips the stays that were over when the listing began.
+fn quarantine_page(ledger: Ledger, start: Bookmark) -> Page {
+  claim result.total == ledger.quarantine.size
+  claim moves_on(start, result.next, ledger.quarantine.stays.items().size)
+  claim lists_stays(result.lines, ledger, start, result.next.position)
+
+  stays = ledger.quarantine.stays
   var lines = List<Text>(), size = 0, position = start.position
-  while position < end and size < page_size {
-    if is_listed(position) {
-      line = line_at(position)
+  while position < stays.size() and size < page_size {
+    invariant position == start.position or start.position < position <= stays.items().size
+    invariant position > start.position or size == 0
+    invariant lists_stays(lines, ledger, start, position)
+
+    if stays.at(position).shown_at(start.revision) is not none {
+      line = quarantine_line(ledger, stays.at(position), start.revision)
       size += line.size
       lines.push(line)
     }
@@ -125,7 +126,17 @@ fn page(
     position += 1
   }
 
-  Page { total: end, lines, next: Bookmark { ..start, position } }
+  Page { total: ledger.quarantine.size, lines, next: Bookmark { ..start, position } }
+}
+
+// True if there's a line for each stay from `start` to `end` that wasn't over at that revision.
+spec fn lists_stays(lines: [Text], ledger: Ledger, start: Bookmark, end: Int) -> Bool {
+  stays = ledger.quarantine.stays.items()
+  listed = range_list(start.position, end)
+    .filter(place => stays.get(place)?.shown_at(start.revision) is not none)
+  lines.size == listed.size and every i, line in lines {
+    line == quarantine_line(ledger, stays[listed[i]], start.revision)
+  }
 }
 
 // A step's number, time and party, and then the request that made it.

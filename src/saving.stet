@@ -183,12 +183,41 @@ fn Ledger.load_nested(edit self, inner: Id<Pouch>, outer: Id<Pouch>) {
 fn Ledger.put_next_in_quarantine(edit self, place: Size) {
   next = @ordered
   (moved, displaced) = (copy @quarantine.stays.at(place), copy @quarantine.stays.at(next))
-  for (stay, new_place) in [(displaced, place), (moved, next)] {
-    if stay.broken_seal is not none { @pouches.at(@saved_id(stay.seal)).place = new_place }
-    @quarantine.put(new_place, stay)
+  prove lists_quarantine(@quarantine.stays.items(), @pouches)
+  prove every id: Id<Pouch> {
+    if @pouches.get(id) is some(pouch) {
+      (pouch.is_quarantined() and pouch.place == place)
+          == (moved.broken_seal is not none and @pouches.find(moved.seal) == id)
+        and (pouch.is_quarantined() and pouch.place == next)
+          == (displaced.broken_seal is not none and @pouches.find(displaced.seal) == id)
+    }
+  } by {
+    unfold lists_quarantine(@quarantine.stays.items(), @pouches)
   }
 
+  @quarantine.put(place, displaced)
+  @quarantine.put(next, moved)
+  note_place(edit @pouches, displaced, place)
+  note_place(edit @pouches, moved, next)
   @ordered += 1
+}
+
+fn note_place(edit pouches: Pouches, stay: Stay, place: Size) {
+  claim has_same_seals(pouches, old pouches)
+  claim every id: Id<Pouch> {
+    if (old pouches).get(id) is some(was) {
+      pouches.at(id)
+        == if stay.broken_seal is not none and pouches.find(stay.seal) == id {
+          Pouch { ..was, place }
+        } else {
+          was
+        }
+    }
+  }
+
+  if stay.broken_seal is not none and pouches.find(stay.seal) is some(id) {
+    pouches.at(id).place = place
+  }
 }
 
 // Where a quarantined pouch is listed, so long as no row has put it in order yet.
