@@ -303,7 +303,6 @@ fn Ledger.first_reported_inside(self, top: Id<Pouch>, id: Id<Pouch>) -> Seal? {
   claim (result is not none) == @is_still_covered(top, id)
 
   var first: (Size, Seal)? = none, around = id
-  proof nesting.look_outward(@nesting, id, id)
   while around != top {
     invariant @pouches.has(around) and is_within(@nesting, id, around)
     invariant if first is some((report, seal)) {
@@ -324,8 +323,6 @@ fn Ledger.first_reported_inside(self, top: Id<Pouch>, id: Id<Pouch>) -> Seal? {
     outer = @nesting.owner_of(around) else panic("the pouch is inside `top`")
     prove every other: Id<Pouch> {
       is_within(@nesting, around, other) == (around == other or is_within(@nesting, outer, other))
-    } by {
-      nesting.look_outward(@nesting, around, other)
     }
 
     proof nesting.look_outward(@nesting, outer, outer)
@@ -348,7 +345,6 @@ proof fn nothing_covers_a_finding(ledger: Ledger, top: Id<Pouch>) {
   claim every other: Id<Pouch> { ledger.report_around(top, top, other) is none }
 
   prove every other: Id<Pouch> { ledger.report_around(top, top, other) is none } by {
-    nesting.look_outward(ledger.nesting, top, other)
     if ledger.nesting.owner_of(top) is some(outer) {
       nesting.quarantined_within(ledger.nesting, ledger.pouches, outer, other)
     }
@@ -370,9 +366,6 @@ proof fn covered_from_outside(ledger: Ledger, top: Id<Pouch>, id: Id<Pouch>) {
   } by {
     nesting.look_outward(ledger.nesting, id, other)
   }
-
-  prove ledger.report_around(top, id, id)
-    == if id == top { none } else { ledger.pouches.get(id)?.report }
 }
 
 // Returns the new pouch.
@@ -430,11 +423,7 @@ fn add_losses(edit missing: Map<Item, Loss>, gone: [Item], loss: Loss) {
   proved require every item in gone { not missing.has(item) }
   claim adds_losses(missing, old missing, gone, loss)
 
-  for done, item in gone {
-    invariant adds_losses(missing, old missing, gone[..done], loss)
-
-    missing[item] = loss
-  }
+  for item in gone { missing[item] = loss }
 }
 
 // ## Closing out

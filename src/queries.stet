@@ -113,10 +113,6 @@ fn quarantine_page(ledger: Ledger, start: Bookmark) -> Page {
   stays = ledger.quarantine.stays
   var lines = List<Text>(), size = 0, position = start.position
   while position < stays.size() and size < page_size {
-    invariant position == start.position or start.position < position <= stays.items().size
-    invariant position > start.position or size == 0
-    invariant lists_stays(lines, ledger, start, position)
-
     if stays.at(position).shown_at(start.revision) is not none {
       line = quarantine_line(ledger, stays.at(position), start.revision)
       size += line.size
