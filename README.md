@@ -1,6 +1,6 @@
 # Diplomatic Pouch Custody Ledger
 
-A TCP server that tracks sealed pouches from a ministry's registry, through couriers, to an embassy. A seal number is used once, a handover takes an offer and an acknowledgement, and a broken seal quarantines all that it encloses.
+A TCP server that tracks sealed pouches from a ministry's registry, through couriers, to an embassy. A seal number is used once, a handover takes an offer and an acknowledgement, and a broken seal quarantines all that it encloses. A quarantine ends only when an inspector records a finding, and the holder acts on it.
 
 ## Running it
 
@@ -17,7 +17,7 @@ In place of a token, the roster can have `sha256:` and the token's hash in hex. 
 
 Use random tokens, as above. Wrong ones are limited only if they're under 16 bytes and come from a public address, so behind a proxy nobody is limited.
 
-Once there is data, set `DATA_THERE=1`, so that a mistyped folder stops the server. Otherwise it starts an empty ledger, which would accept old seal numbers. If the log is cut short after a crash, as by a bad copy, the server warns and starts without the steps that were cut off. Before an upgrade, stop the old build with SIGTERM, since a new build won't replay the log that a crash leaves.
+Once there is data, set `DATA_THERE=1`, so that a mistyped folder stops the server. Otherwise it starts an empty ledger, which would accept old seal numbers. If the log is cut short after a crash, as by a bad copy, the server warns and starts without the steps that were cut off. Before an upgrade, stop the old build with SIGTERM, since a new build won't replay the log that a crash leaves. Older ledgers open as they are, but a build without `INSPECT` can't be counted on to read what this one saves.
 
 ## The protocol
 
@@ -37,6 +37,9 @@ A request is one line of words, and the reply is `OK …` or `ERR reason`. Each 
     ida> QUARANTINE              OK 2
                                  100 bo 100 MAP-2
                                  101 bo 100 MEMO-7
+    ida> INSPECT 100 intact      OK 7
+    bo>  RELEASE 100 7           OK 8
+    bo>  OFFER 100 ann           OK 9
 
 These are the *steps*. Each gets `OK` and its number, once it's on disk.
 
@@ -49,14 +52,20 @@ These are the *steps*. Each gets `OK` and its number, once it's on disk.
 | `CANCEL seal handover` | Either of them | Withdraws or declines it. |
 | `BROKEN seal` | Anyone | Quarantines the pouch and all that's inside. |
 | `CLOSE seal` | A clerk who holds it | Ends its journey. Its items are delivered, and the pouches directly inside it can travel on. |
+| `INSPECT seal intact`, `INSPECT seal broken item…` | A clerk or an auditor who doesn't hold it | Records a finding on a quarantined pouch, whose number is this step's. The items, if any, are those found missing. |
+| `RELEASE seal inspection` | The holder, on an `intact` finding | Dismisses the reports on that seal. The pouch and all that's inside leave quarantine, except any with an undismissed report of its own, and what's inside that. An open offer stays open. |
+| `RESEAL seal inspection new` | The holder, on a `broken` finding | Closes the pouch out. Its items, less the missing, go into a new pouch, whose chain starts as the old one's. The pouches directly inside come out, still in quarantine. |
 
-These are the questions. A listing is `OK n`, and then n lines.
+A finding is open until it's acted on, replaced by a later one, or voided by a report on that pouch or one around it. While it's open, that seal can be reported again.
+
+These are the questions. A listing is `OK n`, and then n lines, which all show one moment.
 
 | Request | Who | The reply |
 |-|-|-|
-| `STATUS seal` | Anyone | `sealed`, `quarantined` or `closed`, and `holder=`. Where they apply, `broken=` is the seal that quarantined it, `inside=` the pouch around it, and `handover=` and `to=` its open offer. |
+| `STATUS seal` | Anyone | `sealed`, `quarantined` or `closed`, and `holder=`. Where they apply, `broken=` is the seal of the earliest undismissed report that covers it, `resealed=` the pouch that its items went on in, `inside=` the pouch around it, `handover=` and `to=` its open offer, and `inspection=` and `finding=` its open finding. |
 | `CHAIN seal` | An auditor or a clerk | A listing of the steps taken on the pouch, or on one that it was inside, and of each nesting into it. A line has the step's number, time, party and request, as in `5 2027-01-07T09:30:00.250113Z bo ACK 100 4`. |
-| `QUARANTINE` | An auditor or a clerk | A listing of the quarantined pouches, oldest first. A line has the pouch's seal, its holder, the seal that was broken, and its items. |
+| `QUARANTINE` | An auditor or a clerk | A listing of the pouches that are still in quarantine, oldest first. A line has the pouch's seal, its holder, the seal that was broken, and its items. |
+| `MISSING` | An auditor or a clerk | A listing of the items that reseals left out, oldest first. A line has the item, the old seal, its holder and the finding's number. |
 
 A seal is a number below 10^18, and `042` is the same as `42`. An item is up to 64 letters, digits and `-_./`, in either case. A party's name is up to 64 lower-case letters, digits and `-_.`.
 
@@ -68,16 +77,21 @@ A refused request changes nothing.
 | `unknown_command`, `too_long` | The line isn't a command, or is over 64 KiB (1 KiB for `AUTH`). The connection is closed. |
 | `bad_arguments` | An argument is missing or malformed, or an item is listed twice. |
 | `forbidden` | The caller's role doesn't allow it. |
-| `seal_used` | That seal number has been registered before. |
+| `seal_used` | That seal number has been used before. |
 | `item_in_use` | An item is in a pouch that hasn't been closed out. |
+| `item_missing` | An item is in `MISSING`, and can never be registered again. |
 | `unknown_pouch`, `closed` | There's no such pouch, or it has been closed out. |
 | `not_holder`, `nested`, `on_offer` | The pouch is with someone else, inside another, or already offered. |
 | `same_pouch`, `too_many_pouches` | A pouch can't go inside itself, and at most 1,000 can travel as one. |
-| `same_party`, `unknown_receiver` | The receiver has to be another clerk or courier on the roster. |
+| `same_party`, `unknown_receiver` | The receiver has to be another clerk or courier on the roster. `same_party` also means that an inspector holds the pouch. |
 | `no_such_offer` | That handover isn't open on that pouch. |
 | `not_receiver`, `not_involved` | The handover is someone else's to acknowledge, or to cancel. |
 | `quarantined`, `encloses_quarantined` | The pouch is in quarantine, or one inside it is. |
-| `already_reported` | That seal has been reported broken before. |
+| `already_reported` | That seal has an undismissed report, and no open finding. |
+| `not_quarantined`, `outer_quarantined` | Only a quarantined pouch can be inspected, and only once the one around it isn't. |
+| `unknown_item` | An item in the finding isn't that pouch's own. |
+| `found_broken` | That seal has been found broken, so it can't be found intact. |
+| `no_such_inspection`, `wrong_finding` | That finding isn't open on that pouch, or it calls for the other step. |
 | `try_later` | The disk or memory is full or failing, or an address has sent too many wrong tokens. |
 
 After `ERR outcome_unknown`, or no reply, a step may or may not have been recorded. Look with `STATUS` before you send it again.
@@ -89,39 +103,44 @@ The proofs are about calls that return, so they don't rule out a panic.
 These hold of every ledger, including one that's loaded from a snapshot (src/ledger.stet):
 
 - No pouch is inside itself, at any depth. A nested pouch has the same holder as the one around it, and is in quarantine if that one is.
-- The quarantine's list has each quarantined pouch exactly once, and nothing else.
-- An item is in at most one pouch that hasn't been closed out, and no offer is to the pouch's own holder.
+- The quarantine's list, as it stands, has each quarantined pouch exactly once, and nothing else.
+- An item is in at most one pouch that hasn't been closed out, and in none if it's missing. No offer is to the pouch's own holder.
+- A pouch that has an undismissed report, or was ever found broken, is in quarantine or closed out. An open finding is never the holder's own.
 
 These hold of any step that's given to the ledger:
 
-- A registration is accepted exactly when its seal number is new and its items are in no pouch that's underway. No step frees a seal number, changes a pouch's items, or changes anything about a pouch that's closed out.
+- A registration is accepted exactly when its seal number is new and its items are neither missing nor in a pouch that's underway. A reseal's seal number is new too. No step frees a seal number, changes a pouch's items, or changes anything about a pouch that's closed out.
 - An offer is accepted exactly when it's from the pouch's holder to someone else, the pouch isn't closed out, nested or already on offer, and neither it nor any pouch inside it is in quarantine. It stays open until it's acknowledged, or one of its two parties cancels it, as either always can.
 - An acknowledgement is accepted exactly when it's from the receiver of that open offer, and neither the pouch nor any inside it is in quarantine. It moves the pouch and all that's inside. Nothing else changes a holder.
-- The first report on a pouch that hasn't been closed out is always accepted. It quarantines that pouch and every pouch inside it, at any depth, and no other. No other step quarantines anything.
-- A quarantined pouch stays quarantined, with the same holder and items, and none of those items can be registered in another pouch. The quarantine's list only grows, at its end.
+- A report on a pouch that hasn't been closed out is accepted exactly when that seal has no undismissed report, or has an open finding. It quarantines that pouch and every pouch inside it, at any depth, and no other. No other step quarantines anything.
+- A quarantined pouch keeps its holder and its items, and none of those can be registered in another pouch. It leaves quarantine only when its holder releases or reseals on another party's open finding, on that pouch or one around it.
+- `INSPECT`, `RELEASE` and `RESEAL` are each accepted exactly when the pouch, its holder and its finding are as the tables above require. Only `INSPECT` opens a finding, and a report voids those on its pouch and inside it.
+- A release dismisses the reports on its own seal and no others. It frees just the pouches in it that no other report is on or around, and each of the rest shows the earliest such report. So a finding never undoes a later report.
+- A reseal closes just its own pouch, and lets out just those directly inside it, in quarantine as they were. Each of its items is then in the new pouch or is missing, and never both. The new pouch is sealed, and has the same holder, the other items in their order, and the whole chain. No other step changes what's missing.
+- No step changes the holder or the broken seal that a pouch had in an earlier listing of the quarantine, or its place there. Only a report adds to the list, at its end.
 - `NEST` moves just the inner pouch. `CLOSE` closes just its own, and lets out just those directly inside it. Each is accepted exactly when the party holds its pouches, none is closed out, nested or on offer, and no quarantine forbids it. The exceptions are that a `NEST` takes two different pouches, and may be refused for its size.
 - A step goes once into the chain of its pouch, of each pouch inside that, and of a nesting's outer pouch, and into no other. So a chain has every step that changed its pouch's holder, and the report that quarantined it. Neither a chain nor the steps in it are ever rewritten.
 - A step that the ledger refuses changes nothing.
 
 These hold between a parsed request and the ledger (src/talk.stet, src/engine.stet and src/queries.stet):
 
-- A step is the one that was asked for, under the name that signed in on that connection. An auditor's can only be a report, only a clerk's can close out, and anyone's report is passed on.
+- A step is the one that was asked for, under the name that signed in on that connection. An auditor's can only be a report or a finding, a courier's can't be a finding, only a clerk's can be `CLOSE`, and anyone's report is passed on.
 - A courier gets no listing, and the line that `STATUS` prints doesn't depend on the pouch's items.
-- A page of `QUARANTINE` or `CHAIN` has its listing's entries in order, and skips none. What a line says is only tested.
+- A page of `QUARANTINE`, `CHAIN` or `MISSING` has its listing's entries in order, and skips none. One of `QUARANTINE` has just the pouches that hadn't left when the listing began. What a line says is only tested.
 
 ## What's only tested
 
-- Reading the roster, checking tokens, who can receive a pouch, parsing, the wording of replies, and joining a listing's pages.
-- That a valid request gets through to the ledger, which reason a refusal gives, and the order in which one report lists its pouches. The server is compared with a plain model, on generated steps and restarts.
-- That an `OK` step survives a kill, a power failure or a bad disk, and that a snapshot brings back the same ledger.
-- That concurrent offers, acknowledgements and reports fit some sequential order.
+- Reading the roster, checking tokens, who can receive a pouch, parsing, the wording of replies, and joining a listing's pages, which includes leaving off the lines that came later.
+- That a valid request gets through to the ledger, which reason a refusal gives, and the order in which one report lists its pouches, or one reseal its missing items. The server is compared with a plain model, on generated steps and restarts.
+- That an `OK` step survives a kill, a power failure or a bad disk, and that a snapshot brings back the same ledger, even one from before there were inspections.
+- That concurrent offers, acknowledgements and reports fit some sequential order, and that a report at the same time as a release or a reseal isn't undone.
 - That a line which is cut short never runs, the two timeouts, and the limit on wrong tokens.
-- That a courier's other replies don't depend on the items, apart from `item_in_use`, and that no token reaches the log or the ledger's files.
-- On the built server: the largest line, the limit of 1,000 pouches, that a seal can be reported when memory is short, and that a full ledger still answers, before and after a restart.
+- That a courier's other replies don't depend on the items, apart from `item_in_use` and `item_missing`, and that no token reaches the log or the ledger's files.
+- On the built server: the largest line, the limit of 1,000 pouches, ending their quarantine, a long listing that's read slowly, that a seal can be reported when memory is short, and that a full ledger still answers, before and after a restart.
 - That neither a report nor a restart makes the ledger's memory jump.
 
 ## What's checked at run time
 
-The server won't start on a snapshot that has a seal number twice, an item or a pouch in two pouches, an offer to its own maker, a pouch that's inside itself or disagrees with the one around it, or a chain that names a missing step. Nor will it if the snapshot's quarantine has a pouch twice, or one that isn't quarantined. A quarantined pouch that it leaves out is listed anyway, after the others.
+The server won't start on a snapshot that has a seal number twice, an item or a pouch in two pouches, an offer to its own maker, a pouch that's inside itself or disagrees with the one around it, a chain that names a missing step, a finding that its pouch couldn't have, or a missing item that's in a pouch. Nor will it if the snapshot's quarantine has a pouch twice, or one that isn't quarantined. A quarantined pouch that it leaves out is listed anyway, after the others.
 
-The whole ledger is kept in memory. A million newly registered pouches, with two items each, took 650 MB, and a second to load. Each step on a pouch adds 8 bytes for every pouch inside it. The limit is `STET_MEMORY`, or else the container's or the machine's memory. Steps get `try_later` once the ledger nears it, until the server is restarted with more.
+The whole ledger is kept in memory. A million newly registered pouches, with two items each, took 650 MB, and a second to load. Each step on a pouch adds 8 bytes for every pouch inside it, and a reseal copies its pouch's chain. A pouch's time in quarantine is remembered after it ends, and takes some 130 bytes. The limit is `STET_MEMORY`, or else the container's or the machine's memory. Steps get `try_later` once the ledger nears it, until the server is restarted with more.

@@ -9,7 +9,8 @@ import ./steps { Refusal, Step }
 
 pub shared port Engine = state_machine.Machine<Ledger, Step, Query, Size, Refusal, Answer>
 
-// The memory that a report may take: a block for each chain in the largest consignment.
+// The memory that a report may take: a block for each chain in the largest consignment, and its
+// stays in the quarantine.
 const report_size = 1 << 20
 
 // Loads the ledger from `folder`, and keeps it for as long as `serve` runs.
