@@ -1,0 +1,118 @@
+// What the scripts that run the built server share. Each runs in an empty folder, with the
+// program's path in PROGRAM and a free port in PORT.
+import error
+import exec
+import io
+import net
+import settings
+import tasks
+import server/listener
+
+pub const max_consignment_size = 1_000
+const max_line_size = 64 << 10
+
+// Writes the roster, and returns the port to listen on.
+pub fn prepare() -> net.Port {
+  port = settings.port("PORT") else panic("PORT isn't set")
+  io.save(
+    "roster",
+    "ann 1 0123456789abcdef-ann\nbo 2 0123456789abcdef-bo\nida 3 0123456789abcdef-ida\n",
+  )
+  port
+}
+
+pub fn start_server(port: net.Port, folder: Str = "data", memory: Setting = "1G") -> exec.Child {
+  program = Env.get("PROGRAM") else panic("PROGRAM isn't set")
+  arguments: List<Text> = ["--listen", "127.0.0.1:{port}", "--roster", "roster", "--data", folder]
+  :started(server) = exec.start(exec.any_program(program, arguments), exec.Start {
+    output: :pipe,
+    error: :inherit,
+    settings: [exec.EnvVar { name: "STET_MEMORY", value: memory }],
+  }) else panic("the server didn't start")
+
+  if Exec.stream(server, :output)?.next() is none { panic("the server didn't start") }
+  server
+}
+
+pub fn as_party(
+  port: net.Port,
+  party: Str,
+  work: fn(edit listener.Connection) fails listener.EndReason | error.Error,
+) {
+  socket = net.connect("127.0.0.1", port)
+  var connection = listener.wrap_outgoing(socket.id(), 60s)
+  _ = accepted(edit connection, "AUTH 0123456789abcdef-{party}")
+  work(edit connection)
+}
+
+pub fn next_line(edit connection: listener.Connection) -> Text {
+  connection.read_line(2 * max_line_size).utf8_lossy()
+}
+
+pub fn ask(edit connection: listener.Connection, request: Str) -> Text {
+  connection.send("{request}\n")
+  next_line(edit connection)
+}
+
+// Returns what follows the OK.
+pub fn accepted(edit connection: listener.Connection, request: Str) -> Text {
+  reply = ask(edit connection, request)
+  reply.strip_prefix("OK ") else panic("{request.first_bytes(40)} got {reply}")
+}
+
+pub fn expect_reply(edit connection: listener.Connection, request: Str, expected: Str) {
+  reply = ask(edit connection, request)
+  if reply != expected {
+    panic("{request.first_bytes(40)} got {reply}, and not {expected}")
+  }
+}
+
+pub fn listing(edit connection: listener.Connection, request: Str) -> List<Text> {
+  size = accepted(edit connection, request).to_int() else panic("a listing starts with its size")
+  var lines = List<Text>()
+  for _ in 0..size { lines.push(next_line(edit connection)) }
+  lines
+}
+
+// A request of exactly the longest size.
+pub fn longest_registration(seal: Int) -> Text {
+  var request = "REGISTER {seal}"
+  while request.size < max_line_size - 64 { request.add(" {seal}/{request.size.zero_pad(20)}") }
+  "{request} {seal}/".pad_end(max_line_size, 'X')
+}
+
+// Pouch 1 is the innermost, and each is inside the next.
+pub fn pack_deepest_consignment(port: net.Port) {
+  _ = tasks.map_index(100, client => as_party(port, "ann", (edit ann) => {
+    for seal in client + 1..=max_consignment_size by 100 {
+      _ = accepted(
+        edit ann,
+        if seal <= 300 { longest_registration(seal) } else { "REGISTER {seal}" },
+      )
+    }
+  }))
+
+  as_party(port, "ann", (edit ann) => {
+    for seal in 1..max_consignment_size { _ = accepted(edit ann, "NEST {seal} {seal + 1}") }
+    _ = accepted(edit ann, "REGISTER 0")
+    expect_reply(edit ann, "NEST 0 {max_consignment_size}", "ERR too_many_pouches")
+    expect_reply(edit ann, "{longest_registration(2_000)}X", "ERR too_long")
+  })
+}
+
+pub fn hand_over_and_break(port: net.Port) {
+  var handover = ""
+  as_party(
+    port,
+    "ann",
+    (edit ann) => handover = accepted(edit ann, "OFFER {max_consignment_size} bo"),
+  )
+  as_party(port, "bo", (edit bo) => {
+    _ = accepted(edit bo, "ACK {max_consignment_size} {handover}")
+    _ = accepted(edit bo, "BROKEN {max_consignment_size}")
+  })
+}
+
+pub fn stop_cleanly(server: exec.Child) {
+  if exec.stop(server, :term, 30s) is not :exited(0) { panic("the server didn't stop cleanly") }
+}
