@@ -137,7 +137,7 @@ fn Ledger.acknowledge(edit self, party: Party, id: Id<Pouch>, handover: Size) {
     if succeeds and (old @pouches).get(each) is some(was) {
       @pouches.get(each)
         == if is_within(@nesting, each, id) {
-          Pouch { ..was, holder: party, offer: none }
+          Pouch { ..was, holder: party, offer: none, has_traveled: true }
         } else {
           was
         }
@@ -398,7 +398,13 @@ fn Ledger.reseal(
 
   claim if succeeds and was.finding?.verdict is some(:broken(gone)) {
     @pouches.get(result) is some(new)
-      and new == Pouch { seal: new_seal, holder: party, items: new.items, chain: new.chain }
+      and new == Pouch {
+        seal: new_seal,
+        holder: party,
+        items: new.items,
+        has_traveled: was.has_traveled,
+        chain: new.chain,
+      }
       and new.items == was.items.filter(item => not gone.has(item))
       and new.chain.items() == was.chain.items()
       and adds_losses(@missing, old @missing, gone, Loss { seal: was.seal, inspection })
@@ -415,7 +421,14 @@ fn Ledger.reseal(
   items = pouch.items.filter(item => not @missing.has(item))
   prove every item in pouch.items { @missing.has(item) == gone.has(item) }
   proof filter_same(pouch.items, item => not @missing.has(item), item => not gone.has(item))
-  @add(Pouch { seal: new_seal, holder: party, items, chain: pouch.chain.refilled() })
+  @add(Pouch {
+    seal: new_seal,
+    holder: party,
+    items,
+    has_traveled: pouch.has_traveled,
+    chain: pouch.chain.refilled(),
+  })
+
   @pouches.find(new_seal) else panic("it was just added")
 }
 

@@ -129,6 +129,13 @@ pub fn Ledger.record(edit self, step: Step) -> Size fails Refusal {
     }
   }
 
+  // A pouch has traveled from its first change of hands on, even if that was inside another.
+  claim every id: Id<Pouch> {
+    if (old @pouches).get(id) is some(was) {
+      @pouches.at(id).has_traveled == (was.has_traveled or @pouches.at(id).holder != was.holder)
+    }
+  }
+
   // An offer that's accepted is open until it's acknowledged or canceled.
   claim every id: Id<Pouch> {
     if succeeds and (old @pouches).get(id) is some(was) {
@@ -256,15 +263,24 @@ pub fn Ledger.record(edit self, step: Step) -> Size fails Refusal {
   claim every id: Id<Pouch> {
     if @pouches.get(id) is some(now) and not (old @pouches).has(id) {
       succeeds
-        and now == Pouch { seal: now.seal, holder: step.party, items: now.items, chain: now.chain }
+        and now == Pouch {
+          seal: now.seal,
+          holder: step.party,
+          items: now.items,
+          has_traveled: now.has_traveled,
+          chain: now.chain,
+        }
         and match step.action {
-          :register(items) =>
-            now.seal == step.seal and now.items == items and now.chain.items() == [result]
+          :register(items) => now.seal == step.seal
+            and now.items == items
+            and now.chain.items() == [result]
+            and not now.has_traveled
           :reseal(_, new_seal) => now.seal == new_seal
             and (old self).pouch(step.seal) is some(was)
             and was.finding?.verdict is some(:broken(gone))
             and now.items == was.items.filter(item => not gone.has(item))
             and now.chain.items() == was.chain.items() + [result]
+            and now.has_traveled == was.has_traveled
           else => false
         }
     }

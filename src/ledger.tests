@@ -176,3 +176,28 @@ test "a long chain is saved in small rows, and comes back whole" {
   expect rows.all(row => bytes.encode(row).size < 10_000)
   expect loaded(rows).pouch(1) == ledger.pouch(1)
 }
+
+test "a snapshot's chains tell which pouches have traveled, however long those are" {
+  var ledger = Ledger.new()
+  for seal in [1, 2, 3] { _ = ledger.record(by_ann(seal, :register([]))) }
+  _ = ledger.record(by_ann(2, :nest(1)))
+  (before, after) = each((0, 0), (600, 0), (0, 600))
+  for round in 0..=before + after {
+    handover = ledger.record(by_ann(1, :offer("bo")))
+    if round != before {
+      _ = ledger.record(by_ann(1, :cancel(handover)))
+      continue
+    }
+
+    for action in [steps.Action.acknowledge(handover), :offer("ann")] {
+      _ = ledger.record(Step { ..by_ann(1, action), party: "bo" })
+    }
+
+    _ = ledger.record(by_ann(1, :acknowledge(handover + 2)))
+  }
+
+  _ = ledger.record(by_ann(3, :nest(1)))
+  for it in [loaded(rows_of(ledger)), ledger] {
+    expect [1, 2, 3].map(seal => it.pouch(seal)?.has_traveled) == [true, true, false]
+  }
+}

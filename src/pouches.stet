@@ -25,6 +25,7 @@ pub data Pouch {
   place: Size = 0,                     // Where its latest stay is in the quarantine's list.
   report: Size? = none,                // The earliest undismissed report on its own seal.
   was_found_broken: Bool = false,      // Whether any inspection has found that seal broken.
+  has_traveled: Bool = false,          // Whether its chain has a change of hands.
   finding: Box<Finding>? = none,       // One that awaits its holder's step.
   offer: Box<Offer>? = none,           // A handover that awaits its acknowledgement.
   chain: Blocks<Size> = Blocks.new(),  // The numbers of the steps that concern it, oldest first.
@@ -186,7 +187,7 @@ pub fn give_each(edit pouches: Pouches, ids: [Id<Pouch>], holder: Party) {
   claim has_same_seals(pouches, old pouches)
   claim every id: Id<Pouch> {
     if (old pouches).get(id) is some(was) {
-      pouches.get(id) == if ids.has(id) { Pouch { ..was, holder } } else { was }
+      pouches.get(id) == if ids.has(id) { Pouch { ..was, holder, has_traveled: true } } else { was }
     }
   }
 
@@ -194,11 +195,13 @@ pub fn give_each(edit pouches: Pouches, ids: [Id<Pouch>], holder: Party) {
     invariant has_same_seals(pouches, old pouches)
     invariant every id: Id<Pouch> {
       if (old pouches).get(id) is some(was) {
-        pouches.get(id) == if ids[..done].has(id) { Pouch { ..was, holder } } else { was }
+        pouches.get(id)
+          == if ids[..done].has(id) { Pouch { ..was, holder, has_traveled: true } } else { was }
       }
     }
 
     pouches.at(each).holder = holder
+    pouches.at(each).has_traveled = true
   }
 }
 

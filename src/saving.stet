@@ -154,6 +154,11 @@ fn Ledger.load_more_chain(edit self, id: Id<Pouch>, numbers: [Size]) {
   @check_steps_exist(numbers)
   append(edit @pouches.at(id).chain, numbers)
 
+  // No snapshot says whether a pouch has traveled. Its chain has just the handovers that moved it.
+  if not @pouches.at(id).has_traveled {
+    @pouches.at(id).has_traveled = numbers.any(number => @step(number).action is :acknowledge(_))
+  }
+
   seal = @pouches.at(id).seal
   if @pouches.at(id).report == unnumbered
       and numbers.first_where(number => @step(number).is_report_on(seal)) is some(report) {
