@@ -61,16 +61,69 @@ fn Ledger.add(edit self, pouch: Pouch) {
     @pouches.at(id).place = @quarantine.add(pouch.seal, broken_seal)
   }
 
-  if pouch.condition is :closed { return }
-  for done, item in pouch.items {
-    invariant every each in pouch.items[..done] { @packed.get(each) == id }
-    invariant every each, owner in old @packed { @packed.get(each) == owner }
-    invariant every each, owner in @packed {
-      (old @packed).get(each) == owner or (owner == id and pouch.items.has(each))
-    }
+  if pouch.condition is not :closed { pack(edit @packed, pouch.items, id) }
+}
 
-    @packed[item] = id
+fn pack(edit packed: Map<Item, Id<Pouch>>, items: [Item], id: Id<Pouch>) {
+  claim every item: Item {
+    packed.get(item) == if items.has(item) { some(id) } else { (old packed).get(item) }
   }
+
+  for item in items { packed[item] = id }
+}
+
+fn unpack(edit packed: Map<Item, Id<Pouch>>, items: [Item]) {
+  claim every item: Item {
+    packed.get(item) == if items.has(item) { none } else { (old packed).get(item) }
+  }
+
+  for item in items { _ = packed.swap_remove(item) }
+}
+
+// ## Correcting
+
+// Whoever holds a pouch that hasn't traveled is its maker.
+fn Ledger.correct(edit self, party: Party, id: Id<Pouch>, items: List<Item>) {
+  proved require @is_underway(id)
+  spec was = (old @pouches).at(id)
+  claim if fails { identical(self, old self) }
+  claim succeeds == (old self).can_correct(id, party, items)
+  claim identical(self, Ledger {
+    ..old self,
+    pouches: @pouches,
+    packed: @packed,
+    quarantine: @quarantine,
+  })
+
+  claim if succeeds { replaces(@pouches, old @pouches, id, Pouch { ..was, items }) }
+
+  pouch = @pouches.at(id)
+  if pouch.holder != party { fail Refusal.not_holder }
+  if pouch.has_traveled { fail Refusal.has_traveled }
+  if @is_offered(id) { fail Refusal.on_offer }
+  if pouch.is_quarantined() { fail Refusal.quarantined }
+  if items.any(item => @missing.has(item)) { fail Refusal.item_missing }
+  if items.any(item => @packed.get(item) is some(owner) and owner != id) {
+    fail Refusal.item_in_use
+  }
+
+  unpack(edit @packed, pouch.items)
+  pack(edit @packed, items, id)
+  former = replace(edit @pouches.at(id).items, items)
+  @quarantine.keep_former(@pouches.at(id).seal, FormerList {
+    until: @quarantine.revision,
+    items: former,
+  })
+}
+
+// True if the pouch is on offer, or one around it is. Only the outermost can be.
+fn Ledger.is_offered(self, id: Id<Pouch>) -> Bool {
+  proved require @pouches.has(id)
+  claim result == not @has_no_offer_around(id)
+
+  var around = id
+  while @nesting.owner_of(around) is some(outer) { around = outer }
+  @pouches.at(around).offer is not none
 }
 
 // ## Nesting
@@ -475,15 +528,7 @@ fn Ledger.close_out(edit self, id: Id<Pouch>) {
 
   _ = @nesting.remove_owner(id)
   proof nesting.unpacking_makes_no_loop(@nesting, old @nesting)
-  for done, item in @pouches.at(id).items {
-    invariant every each, owner in @packed {
-      (old @packed).get(each) == owner and not @pouches.at(id).items[..done].has(each)
-    }
-
-    invariant every each, owner in old @packed { owner == id or @packed.get(each) == owner }
-
-    _ = @packed.swap_remove(item)
-  }
+  unpack(edit @packed, @pouches.at(id).items)
 
   edit pouch = @pouches.at(id)
   if pouch.is_quarantined() { @quarantine.amend(pouch.place, pouch.holder, none) }

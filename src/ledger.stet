@@ -11,7 +11,7 @@ import ./pouches {
   has_same_seals, is_after_report, is_coherent, is_filed_by_seal, listed_holder, lists_quarantine,
   only_amends, quarantine_each, release_each, replaces, showing,
 }
-import ./quarantine { Quarantine, Stay, keeps_past }
+import ./quarantine { FormerList, Quarantine, Stay, keeps_past }
 import ./steps { Refusal, Step, Verdict }
 
 pub type Ledger {
@@ -19,7 +19,7 @@ pub type Ledger {
   pouches: Pouches = NamedIdMap.new(),
   // The pouches that are directly inside each pouch.
   nesting: Nesting = Groups.new(),
-  // Which pouch each item is in, until that's closed out.
+  // Which pouch each item is in, until that's closed out or the item is taken off its list.
   packed: Map<Item, Id<Pouch>> = Map(),
   // The items that reseals left out, in that order. None is ever removed.
   pub readonly missing: Map<Item, Loss> = Map(),
@@ -300,12 +300,32 @@ pub fn Ledger.record(edit self, step: Step) -> Size fails Refusal {
       and every item in was.items { new.items.has(item) != @missing.has(item) }
   }
 
-  // No step changes a pouch's seal or its items, or anything about a pouch that's closed out.
+  // A correction is accepted exactly when it's valid, and its list is then the pouch's.
+  claim if step.action is :correct(items) {
+    succeeds
+      == ((old self).underway(step.seal) is some(id)
+        and (old self).can_correct(id, step.party, items))
+  }
+
+  claim if succeeds and step.action is :correct(items) { @pouch(step.seal)?.items == items }
+
+  // Nothing else changes a pouch's items. So they change only by a step that's in its chain, and
+  // only before it has changed hands, when its holder is still the party who made it.
+  claim every id: Id<Pouch> {
+    if (old @pouches).get(id) is some(was) and @pouches.at(id).items != was.items {
+      succeeds
+        and step.action is :correct(_)
+        and step.seal == was.seal
+        and step.party == was.holder
+        and not was.has_traveled
+        and @pouches.at(id).chain.items().last() == result
+    }
+  }
+
+  // No step changes a pouch's seal, or anything about a pouch that's closed out.
   claim every id: Id<Pouch> {
     if (old @pouches).get(id) is some(was) {
-      @pouches.at(id).seal == was.seal
-        and @pouches.at(id).items == was.items
-        and (was.condition is not :closed or @pouches.at(id) == was)
+      @pouches.at(id).seal == was.seal and (was.condition is not :closed or @pouches.at(id) == was)
     }
   }
 
@@ -358,8 +378,8 @@ pub fn Ledger.record(edit self, step: Step) -> Size fails Refusal {
     }
   }
 
-  // Nor can its items be registered under a new seal.
-  claim if succeeds and step.action is :register(items) {
+  // Nor can its items be listed under another seal.
+  claim if succeeds and step.action is :register(items) | :correct(items) {
     every id: Id<Pouch> {
       if (old @pouches).get(id) is some(was) and was.condition is :quarantined(_) {
         every item in items { not was.items.has(item) }
@@ -421,6 +441,7 @@ pub fn Ledger.record(edit self, step: Step) -> Size fails Refusal {
     :register(_) => {
       proof nesting.has_all_within(@nesting, [id], id)  // Nothing is inside a new pouch.
     }
+    :correct(items) => @correct(step.party, id, items)
     :nest(outer_seal) => {
       outer = @find(outer_seal)
       @nest(step.party, id, outer)
@@ -567,6 +588,28 @@ spec fn Ledger.is_sound(self, top: Id<Pouch>) -> Bool {
   every id: Id<Pouch> {
     if is_within(@nesting, id, top) { @pouches.get(id)?.condition is not some(:quarantined(_)) }
   }
+}
+
+// True if neither the pouch nor any around it is on offer.
+spec fn Ledger.has_no_offer_around(self, id: Id<Pouch>) -> Bool {
+  every other: Id<Pouch> {
+    if is_within(@nesting, id, other) { @pouches.get(other)?.offer is none }
+  }
+}
+
+// True if the party may give the pouch this list of items.
+spec fn Ledger.can_correct(self, id: Id<Pouch>, party: Party, items: [Item]) -> Bool {
+  @pouches.get(id) is some(pouch)
+    and pouch.holder == party
+    and not pouch.has_traveled
+    and pouch.condition is :sealed
+    and @has_no_offer_around(id)
+    and (every item in items { not @missing.has(item) })
+    and every other: Id<Pouch> {
+      if other != id and @is_underway(other) {
+        every item in items { not @pouches.at(other).items.has(item) }
+      }
+    }
 }
 
 spec fn Ledger.can_be_reported(self, id: Id<Pouch>) -> Bool {

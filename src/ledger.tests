@@ -131,6 +131,14 @@ test "a snapshot can't have an amended stay that disagrees with its pouch" {
   expect flaw_in(rows + [:quarantined(5), amended(5, 5)]) == :wrongly_in_quarantine
 }
 
+test "a snapshot can't have a former list that today's quarantine would show" {
+  rows: List<SavedRow> = [amended(4, none)]
+  list = FormerList { until: 1, items: ["KEY"] }
+  expect flaw_in(rows + [:former_list(4, list)]) is none
+  expect flaw_in(rows + [:former_list(5, list)]) == :unknown_pouch
+  expect flaw_in([:former_list(4, list)]) == :wrongly_in_quarantine
+}
+
 test "a snapshot can't have an item that's missing twice, or missing and in a pouch" {
   lost = SavedRow.missing("ITEM-5", Loss { seal: 4, inspection: 1 })
   expect flaw_in([lost, :pouch(SavedPouch { ..plain(5), condition: :closed })]) is none

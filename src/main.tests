@@ -555,6 +555,142 @@ test "a quarantine from before there were inspections can be ended" {
   })
 }
 
+// ## Correcting a list of items
+
+// These go in order, after those on ending a quarantine.
+const typo_put_right = """
+  ann REGISTER 500 note-1 ntoe-2 note-3 => OK 45
+  ann CORRECT 500 note-1 note-2 note-3  => OK 46
+  ann STATUS 500                        => OK sealed holder=ann
+  eve REGISTER 501 note-2               => ERR item_in_use
+  eve REGISTER 501 ntoe-2               => OK 47
+  """
+
+const refused_corrections = """
+  ida CORRECT 500 note-1        => ERR forbidden
+  eve CORRECT 500 note-1        => ERR not_holder
+  ann CORRECT 599 note-1        => ERR unknown_pouch
+  ann CORRECT 500 note-1 NOTE-1 => ERR bad_arguments
+  ann CORRECT 500 note-1 ntoe-2 => ERR item_in_use
+  eve REGISTER 502 note-3       => ERR item_in_use
+  eve CLOSE 501                 => OK 48
+  eve CORRECT 501               => ERR closed
+  """
+
+const item_under_the_wrong_pouch = """
+  ann REGISTER 510              => OK 49
+  ann NEST 500 510              => OK 50
+  ann CORRECT 510 note-3        => ERR item_in_use
+  ann CORRECT 500 note-2 note-1 => OK 51
+  ann CORRECT 510 note-3        => OK 52
+  """
+
+const handover_ends_the_chance = """
+  ann OFFER 510 bo              => OK 53
+  ann CORRECT 500 note-2        => ERR on_offer
+  ann CANCEL 510 53             => OK 54
+  ann CORRECT 510 note-3 note-4 => OK 55
+  ann OFFER 510 bo              => OK 56
+  bo ACK 510 56                 => OK 57
+  ann CORRECT 510 note-3        => ERR not_holder
+  bo CORRECT 510 note-3         => ERR has_traveled
+  bo OFFER 510 ann              => OK 58
+  ann ACK 510 58                => OK 59
+  ann CORRECT 500 note-2        => ERR has_traveled
+  """
+
+const corrections_after_a_restart = """
+  ann CORRECT 500 note-2        => ERR has_traveled
+  cy REGISTER 520 note-4        => ERR item_in_use
+  cy REGISTER 520 tag-1         => OK 60
+  cy CORRECT 520                => OK 61
+  ann REGISTER 521 tag-1        => OK 62
+  ann NEST 521 510              => OK 63
+  ann CORRECT 521 tag-2         => OK 64
+  ann CORRECT 521 tag-2         => OK 65
+  """
+
+fn step_numbers(seal: Int) -> Text { chain(seal).map(line => line.cut(' ').0).join(" ") }
+
+test "a pouch's maker can correct its list until it changes hands" {
+  with_server(() => {
+    play(false_report_on_an_inner_pouch)
+    play(finding_voided_by_a_later_report)
+    play(release_beside_another_report)
+    play(real_break)
+    play(survivors_travel_on)
+    play(broken_pouch_inside_a_sound_one)
+
+    play(typo_put_right)
+    expect chain(500)
+      == ["45 ann REGISTER 500 NOTE-1 NTOE-2 NOTE-3", "46 ann CORRECT 500 NOTE-1 NOTE-2 NOTE-3"]
+    play(refused_corrections)
+    play(item_under_the_wrong_pouch)
+    expect step_numbers(500) == "45 46 50 51 52" and step_numbers(510) == "49 50 52"
+    play(handover_ends_the_chance)
+
+    restart(each(false, true))
+    play(corrections_after_a_restart)
+    expect ask("bo", "BROKEN 510") == "OK 66"
+    expect ask("ida", "QUARANTINE").lines() == [
+      "OK 5",
+      "202 ann 202 B",
+      "203 ann 202 C",
+      "510 ann 510 NOTE-3 NOTE-4",
+      "500 ann 510 NOTE-2 NOTE-1",
+      "521 ann 510 TAG-2",
+    ]
+    expect ask("ida", "INSPECT 510 broken note-4") == "OK 67"
+  })
+}
+
+test "a correction is no way into or out of quarantine" {
+  with_server(() => {
+    given_three_nested()
+    given(["bo BROKEN 2"])
+    for request in ["2", "2 memo book", "2 memo", "3"] {
+      expect ask("ann", "CORRECT {request}") == "ERR quarantined"
+    }
+
+    play("""
+      ann CORRECT 1 map key => ERR item_in_use
+      ann CORRECT 1 atlas   => OK 7
+      ida INSPECT 2 intact  => OK 8
+      ann CORRECT 2         => ERR quarantined
+      ida QUARANTINE        => OK 2 / 2 ann 2 MEMO / 3 ann 2 KEY
+      ann RELEASE 2 8       => OK 9
+      ann CORRECT 2 map     => OK 10
+      """)
+  })
+}
+
+test "a reseal goes by the corrected list, and a correction can't bring back what's missing" {
+  with_server(() => {
+    given(["ann REGISTER 1 a ntoe", "ann CORRECT 1 note b a", "ann REGISTER 3 c", "bo BROKEN 1"])
+    play("""
+      ida INSPECT 1 broken ntoe => ERR unknown_item
+      ida INSPECT 1 broken note => OK 5
+      ann RESEAL 1 5 2          => OK 6
+      ida MISSING               => OK 1 / NOTE 1 ann 5
+      ann CORRECT 2 c note      => ERR item_missing
+      ann CORRECT 3 b           => ERR item_in_use
+      ann CORRECT 2 b d         => OK 7
+      ann CLOSE 2               => OK 8
+      ann CORRECT 3 a b d ntoe  => OK 9
+      """)
+  })
+}
+
+test "a reseal doesn't make a pouch that has traveled correctable" {
+  with_server(() => {
+    given(["ann REGISTER 1 key", "ann OFFER 1 bo", "bo ACK 1 2", "bo BROKEN 1"])
+    given(["ida INSPECT 1 broken", "bo RESEAL 1 5 2", "bo OFFER 2 cy"])
+    expect ask("bo", "CORRECT 2") == "ERR has_traveled"
+    restart(each(false, true))
+    expect ask("bo", "CORRECT 2") == "ERR has_traveled"
+  })
+}
+
 // ## Comparing with a model
 
 fn expect_same_ledger(model: Model) {
@@ -666,6 +802,31 @@ test "a listing that's left unread is of one moment, even if the ledger is loade
 
     expect start.size < 100_000
     expect concat([start, write_bytes("ida", "", 1s).bytes()]) == "{listing}\n"
+  })
+}
+
+test "a listing that's left unread has the items of its moment, even if they're corrected meanwhile" {
+  with_server(() => {
+    for seal in 10..14 {
+      items = List.filled_by(900, i => "{seal}/{i.zero_pad(60)}").join(" ")
+      given(["ann REGISTER {seal} {items}", "bo BROKEN {seal}"])
+    }
+
+    given(["ann REGISTER 1 ntoe", "bo BROKEN 1", "ida INSPECT 1 intact"])
+    listing = ask("ida", "QUARANTINE")
+
+    connect("ida")
+    start = write_bytes("ida", "QUARANTINE\n", 0s).bytes()
+    wait(1s)
+    given(["ann RELEASE 1 11", "ann CORRECT 1 nte", "ann CORRECT 1 note", "bo BROKEN 1"])
+    if each(false, true) {
+      set_disk_fault(:full)
+      expect ask("ann", "REGISTER 15") == "ERR try_later"
+    }
+
+    expect start.size < 100_000 and listing.ends_with("\n1 ann 1 NTOE")
+    expect concat([start, write_bytes("ida", "", 1s).bytes()]) == "{listing}\n"
+    expect ask("ida", "QUARANTINE").ends_with("\n1 ann 1 NOTE")
   })
 }
 

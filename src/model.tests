@@ -66,6 +66,15 @@ fn Model.check_in_hand(self, party: Str, bag: Bag) {
   if bag.offer is not none { refuse("on_offer") }
 }
 
+fn Model.check_items(self, seal: Int, items: [Str]) {
+  if @missing.any(line => items.any(it => line.starts_with("{it} "))) { refuse("item_missing") }
+  if @bags.any(
+    bag => bag.seal != seal and not bag.is_closed and items.any(it => bag.items.has(it))
+  ) {
+    refuse("item_in_use")
+  }
+}
+
 fn receiver_of(bag: Bag, handover: Str) -> Text {
   if bag.offer is some((n, to)) and n == number(handover) { return to }
   refuse("no_such_offer")
@@ -93,19 +102,20 @@ fn Model.check(self, party: Str, words: [Str]) {
 
   if words[0] == "REGISTER" {
     if @bag(number(words[1])) is not none { refuse("seal_used") }
-    if @missing.any(line => words[2..].any(it => line.starts_with("{it} "))) {
-      refuse("item_missing")
-    }
-
-    if @bags.any(bag => not bag.is_closed and words[2..].any(it => bag.items.has(it))) {
-      refuse("item_in_use")
-    }
-
+    @check_items(number(words[1]), words[2..])
     return
   }
 
   bag = @underway(number(words[1]))
   match words {
+    ["CORRECT", ..] => {
+      if @holder(bag) != party { refuse("not_holder") }
+      if bag.chain.any(it => it.contains(" ACK ")) { refuse("has_traveled") }
+      if not bag.chain[0].contains(" {party} REGISTER ") { panic("only its maker has held it") }
+      if @outward(bag).any(it => it.offer is not none) { refuse("on_offer") }
+      if @is_quarantined(bag) { refuse("quarantined") }
+      @check_items(bag.seal, words[2..])
+    }
     ["NEST", _, word] => {
       outer = @underway(number(word))
       if bag.seal == outer.seal { refuse("same_pouch") }
@@ -179,6 +189,7 @@ pub fn Model.apply(edit self, party: Str, request: Str) -> Text {
     if words[0] == "CLOSE" and bag.outer == seal { bag = Bag { ..bag, outer: none, holder: party } }
     if bag.seal != seal { continue }
     match words[0] {
+      "CORRECT" => bag.items = words[2..].map(it => Text(it))
       "NEST" => bag = Bag { ..bag, outer: number(words[2]), nested_at: step }
       "OFFER" => bag.offer = (step, words[2])
       "ACK" => bag = Bag { ..bag, offer: none, holder: party }
@@ -287,7 +298,8 @@ pub fn Model.invent(self, edit rng: random.Rng) -> (Text, Text) {
   }
 
   kinds = if bag.finding is not none { 60 } else if @is_quarantined(bag) { 36 } else { 22 }
-  (party, request) = match rng.below(kinds) {
+  (party, request) = match rng.below(kinds + 3) {
+    kind if kind >= kinds => (holder, "CORRECT {seal}{@some_correction(bag, edit rng)}")
     0 => (anyone, "REGISTER {seal}")
     1..=4 => (holder, "NEST {seal} {rng.below(@bags.size + 1)}")
     5..=8 => (holder, "NEST {seal} {@some_packer(edit rng)}")
@@ -315,6 +327,13 @@ fn Model.some_packer(self, edit rng: random.Rng) -> Int {
 fn Model.some_item(self, edit rng: random.Rng) -> Text {
   if rng.below(4) == 0 and rng.choice(@missing) is some(line) { return line.cut(' ').0 }
   "ITEM-{rng.below(12)}"
+}
+
+fn Model.some_correction(self, bag: Bag, edit rng: random.Rng) -> Text {
+  var items = bag.items.filter(_ => rng.below(4) > 0)
+  for _ in 0..rng.below(3) { items.push_unique(@some_item(edit rng)) }
+  rng.shuffle(edit items)
+  items.map(it => " {it}").join("")
 }
 
 fn some_verdict(bag: Bag, edit rng: random.Rng) -> Text {

@@ -18,6 +18,7 @@ pub fn parse(line: [u8]) -> Request fails BadLine {
   words = text.words().list()
   match words[..] {
     ["REGISTER", seal, ..] => :record(parse_seal(seal), :register(parse_items(words[2..])))
+    ["CORRECT", seal, ..] => :record(parse_seal(seal), :correct(parse_items(words[2..])))
     ["NEST", inner, outer] => :record(parse_seal(inner), :nest(parse_seal(outer)))
     ["OFFER", seal, receiver] => :record(parse_seal(seal), :offer(parse_party(receiver)))
     ["ACK", seal, handover] => :record(parse_seal(seal), :acknowledge(parse_step_number(handover)))
@@ -42,7 +43,7 @@ pub fn parse(line: [u8]) -> Request fails BadLine {
 
 fn is_command(word: Str) -> Bool {
   word is "REGISTER" | "NEST" | "OFFER" | "ACK" | "CANCEL" | "BROKEN" | "CLOSE" | "INSPECT"
-    | "RELEASE" | "RESEAL" | "STATUS" | "CHAIN" | "QUARANTINE" | "MISSING"
+    | "RELEASE" | "RESEAL" | "CORRECT" | "STATUS" | "CHAIN" | "QUARANTINE" | "MISSING"
 }
 
 fn parse_seal(word: Str) -> Seal { names.parse_seal(word) else fail BadLine.bad_arguments }
@@ -66,6 +67,10 @@ expect parse("REGISTER 7") == :record(7, :register([]))
 expect parse(
   each("REGISTER", "REGISTER x", "REGISTER 7 a A", "REGISTER 7 a,b")
 ) fails :bad_arguments
+
+expect parse("CORRECT 07 b a") == :record(7, :correct(["B", "A"]))
+expect parse("CORRECT 7") == :record(7, :correct([]))
+expect parse(each("CORRECT", "CORRECT x", "CORRECT 7 a A", "CORRECT 7 a,b")) fails :bad_arguments
 
 expect parse(each("", "register 7", "AUTH again")) fails :unknown_command
 

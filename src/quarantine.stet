@@ -1,7 +1,7 @@
 // The quarantine's list, as it stands and as it stood at each earlier revision. A long listing is
 // read a page at a time, and steps are taken between its pages.
 import ./blocks { Blocks }
-import ./names { Party, Seal }
+import ./names { Item, Party, Seal }
 
 // The seal that a stay showed before revision `until`.
 pub data Past { until: Size, broken_seal: Seal }
@@ -9,6 +9,9 @@ pub data Past { until: Size, broken_seal: Seal }
 // `holder` had the pouch throughout its stay, and may have handed it on since. The past is oldest
 // first.
 pub data Changes { holder: Party, past: List<Past> }
+
+// The items that a pouch had before revision `until`, and that a correction then replaced.
+pub data FormerList { until: Size, items: List<Item> }
 
 // One pouch's time in quarantine. Reports make these when memory is short, so they're kept small.
 pub data Stay {
@@ -48,10 +51,15 @@ pub type Quarantine {
   pub readonly stays: Blocks<Stay> = Blocks.new(),
   pub readonly size: Size = 0,      // How many pouches are in quarantine now.
   pub readonly revision: Size = 0,  // How many times a stay has been amended.
+  // A pouch may be released and corrected while it's still to come in a listing. Oldest first.
+  pub readonly former_lists: Map<Seal, List<FormerList>> = Map(),
 }
   claim @size == @stays.items().count(stay => stay.broken_seal is not none)
   claim every stay in @stays.items() {
     every past in stay.past() { past.until <= @revision }
+  }
+  claim every _, lists in @former_lists {
+    every list in lists { list.until <= @revision }
   }
 
 // A listing that begins now has just the stays that aren't over, and `size` is its length.
@@ -59,6 +67,9 @@ pub proof fn latest_is_current(quarantine: Quarantine) {
   claim every stay in quarantine.stays.items() {
     stay.shown_at(quarantine.revision) == stay.broken_seal
   }
+
+  // It has the pouches' items as they are now.
+  claim every seal: Seal { quarantine.former_items(seal, quarantine.revision) is none }
 }
 
 pub fn Quarantine.new() -> Quarantine {
@@ -99,6 +110,20 @@ pub fn Quarantine.amend(edit self, place: Size, holder: Party, broken_seal: Seal
   @put(place, Stay { ..stay, broken_seal, changes: Box.of(Changes { holder, past }) })
 }
 
+// The items that a pouch had if it was listed at this revision, or none if it still has them.
+pub fn Quarantine.former_items(self, seal: Seal, revision: Size) -> [Item]? {
+  lists = try @former_lists.get(seal)
+  (try lists.first_where(list => revision < list.until)).items[..]
+}
+
+// Earlier revisions go on showing these items, unless they show a list that's older still.
+pub fn Quarantine.keep_former(edit self, seal: Seal, take list: FormerList) {
+  proved require list.until <= @revision
+
+  if list.until <= (@former_lists.get(seal)?.last()?.until else 0) { return }
+  @former_lists.get_or_insert(seal, []).push(list)
+}
+
 // Other modules only call this to load a snapshot.
 pub fn Quarantine.put(edit self, place: Size, take stay: Stay) {
   require place < @stays.size()
@@ -120,4 +145,19 @@ test "a stay shows what it did at each revision" {
   quarantine.amend(place, "ann", none)
   expect quarantine.size == 0
   expect [0, 1, 2].map(revision => quarantine.stays.at(place).shown_at(revision)) == [1, 2, none]
+}
+
+test "just the first list that's replaced at each revision is kept" {
+  var quarantine = Quarantine.new()
+  for until in 0..=2 {
+    for item in ["A", "B"] {
+      quarantine.keep_former(3, FormerList { until, items: ["{item}{until}"] })
+    }
+
+    quarantine.amend(quarantine.add(3, broken_seal: 3), "ann", none)
+  }
+
+  expect [0, 1, 2].map(revision => quarantine.former_items(3, revision)?.join(" ") else "current")
+    == ["A1", "A2", "current"]
+  expect quarantine.former_lists.get(3)?.size == 2
 }

@@ -140,6 +140,7 @@ fn step_line(ledger: Ledger, number: Size) -> Text {
   step = ledger.step(number)
   request = match step.action {
     :register(items) => "REGISTER {step.seal}{spaced(items)}"
+    :correct(items) => "CORRECT {step.seal}{spaced(items)}"
     :nest(outer) => "NEST {step.seal} {outer}"
     :offer(receiver) => "OFFER {step.seal} {receiver}"
     :acknowledge(handover) => "ACK {step.seal} {handover}"
@@ -160,7 +161,8 @@ fn quarantine_line(ledger: Ledger, stay: Stay, revision: Size) -> Text {
   pouch = ledger.pouch(stay.seal) else panic("the quarantine lists registered pouches")
   broken_seal = stay.shown_at(revision) else panic("a stay that's over isn't listed")
   holder = stay.changes?.holder else pouch.holder
-  "{stay.seal} {holder} {broken_seal}{spaced(pouch.items)}"
+  items = ledger.quarantine.former_items(stay.seal, revision) else pouch.items[..]
+  "{stay.seal} {holder} {broken_seal}{spaced(items)}"
 }
 
 // A missing item, the seal that it was under, that pouch's holder and the finding's number.

@@ -34,6 +34,7 @@ pub type SavedRow =
   // that may be between a listing's pages.
   | amended_stay(Stay)
   | missing(Item, Loss)
+  | former_list(Seal, FormerList)
 
 pub SavedRow is Bytes
 
@@ -64,6 +65,10 @@ pub Ledger is state_machine.InRows {
     for place in 0..@quarantine.stays.size() {
       stay = @quarantine.stays.at(place)
       save(if stay.changes is none { :quarantined(stay.seal) } else { :amended_stay(stay) })
+    }
+
+    for seal, lists in @quarantine.former_lists {
+      for list in lists { save(:former_list(seal, list)) }
     }
 
     for item, loss in @missing { save(:missing(item, loss)) }
@@ -116,6 +121,7 @@ fn Ledger.load(edit self, row: SavedRow) fails Flaw {
     :quarantined(seal) => @put_next_in_quarantine(@unordered_place(seal))
     :amended_stay(stay) => @load_amended_stay(stay)
     :missing(item, loss) => @load_missing(item, loss)
+    :former_list(seal, list) => @load_former_list(seal, list)
   }
 }
 
@@ -249,6 +255,13 @@ fn Ledger.load_amended_stay(edit self, stay: Stay) {
 
   @quarantine.put(place, stay)
   @put_next_in_quarantine(place)
+}
+
+fn Ledger.load_former_list(edit self, seal: Seal, list: FormerList) {
+  _ = @saved_id(seal)
+  if list.until > @quarantine.revision { fail Flaw.wrongly_in_quarantine }
+
+  @quarantine.keep_former(seal, list)
 }
 
 fn Ledger.load_missing(edit self, item: Item, loss: Loss) {

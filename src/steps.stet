@@ -22,6 +22,7 @@ pub type Action =
   | inspect(Verdict)
   | release(inspection: Size)
   | reseal(inspection: Size, new_seal: Seal)
+  | correct(items: List<Item>)
 
 // What an inspector found of a seal, and which of its pouch's items were gone.
 pub type Verdict = intact | broken(missing: List<Item>)
@@ -51,3 +52,4 @@ pub type Refusal =
   | no_such_inspection
   | wrong_finding
   | item_missing
+  | has_traveled
