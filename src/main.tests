@@ -691,6 +691,25 @@ test "a reseal doesn't make a pouch that has traveled correctable" {
   })
 }
 
+// The last build without corrections wrote these files. Ann registered pouches 1 and 2 with the
+// items a and b, handed 2 to Bo and got it back. Then it was given SIGTERM.
+const uncorrected_log_0: [u8] = embed "../test/ledger-before-corrections/state_machine.0"
+const uncorrected_log_1: [u8] = embed "../test/ledger-before-corrections/state_machine.1"
+
+test "a pouch from before there were corrections can be corrected on the same terms" {
+  files: [(Str, [u8]); 3] = [
+    ("roster", roster_file),
+    ("data/state_machine.0", uncorrected_log_0),
+    ("data/state_machine.1", uncorrected_log_1),
+  ]
+  with_program(main, files: files, () => {
+    play("""
+      ann CORRECT 1 c => OK 7
+      ann CORRECT 2 d => ERR has_traveled
+      """)
+  })
+}
+
 // ## Comparing with a model
 
 fn expect_same_ledger(model: Model) {
@@ -855,6 +874,27 @@ test "of a reseal and a registration that want one seal number at once, just one
   })
 }
 
+test "of a correction and a registration that want one item at once, just one succeeds" {
+  with_server(() => {
+    given(["ann REGISTER 1 ntoe"])
+    requests = ["CORRECT 1 note", "REGISTER 2 note"]
+    replies = simulate(only: [], () => tasks.map(requests, request => ask("ann", request)))
+    expect replies.sorted() == ["ERR item_in_use", "OK 2"]
+  })
+}
+
+test "a correction at the same time as an offer or a report either comes first or is refused" {
+  with_server(() => {
+    (rival, refusal) = each(("OFFER 1 bo", "ERR on_offer"), ("BROKEN 1", "ERR quarantined"))
+    given_three_nested()
+    replies =
+      simulate(only: [], () => tasks.all(() => ask("ann", "CORRECT 3"), () => ask("ann", rival)))
+    expect replies == ("OK 6", "OK 7") or (replies.0 == refusal and replies.1 == "OK 6")
+    expect ask("bo", "REGISTER 4 key")
+      == if replies.0 == refusal { "ERR item_in_use" } else { "OK 8" }
+  })
+}
+
 type Racer = ann | bo | cy
 type Move = offer(to: Racer) | acknowledge | cancel | report_inner | look
 type Moves = List<Move> where it.size <= 5
@@ -966,6 +1006,21 @@ test "whatever fails, a reseal happens whole or not at all, and an OK is kept" {
       } else {
         ["ERR unknown_pouch", "OK quarantined holder=ann broken=1 inside=1", "OK 0"]
       }
+  })
+}
+
+test "whatever fails, a correction happens whole or not at all, and an OK is kept" {
+  set_time_limit(120s)
+  with_server(() => {
+    given(["ann REGISTER 1 a ntoe"])
+    reply = simulate(() => ask("ann", "CORRECT 1 note a"))
+    restart(false)
+
+    was_kept = chain(1).last() == "2 ann CORRECT 1 NOTE A"
+    if reply.starts_with("OK") { expect was_kept }
+    if reply == "ERR try_later" { expect not was_kept }
+    given(["bo REGISTER 2 {if was_kept { "ntoe" } else { "note" }}", "bo BROKEN 1"])
+    expect ask("ida", "QUARANTINE") == "OK 1\n1 ann 1 {if was_kept { "NOTE A" } else { "A NTOE" }}"
   })
 }
 
@@ -1179,6 +1234,7 @@ fn told_to_courier(item_count: Int) -> List<Text> {
       "OFFER 2 cy",
       "MISSING",
       "INSPECT 2 broken SECRET-2-0",
+      "CORRECT 2 SECRET-2-0",
     ]
     for step in ["REGISTER 3 OWN", "ACK 1 4", "NEST 1 3", "OFFER 3 cy", "BROKEN 2", "CANCEL 3 8"] {
       expect ask("bo", step).starts_with("OK ")
@@ -1189,7 +1245,7 @@ fn told_to_courier(item_count: Int) -> List<Text> {
   replies
 }
 
-// He can still try an item's reference in a REGISTER. NOTES.md allows that.
+// He can still try an item's reference in a REGISTER or a CORRECT. NOTES.md allows that.
 test "nothing that a courier is told depends on what's in a pouch" {
   expect told_to_courier(each(1, 3)) == told_to_courier(0)
 }
