@@ -30,14 +30,14 @@ fn Trial.expect_little_growth(self, cause: Str, new_size: Int) {
   }
 }
 
-// Registering, nesting and resealing add to maps, which may double. The server undoes such a step
-// if it has no room for that. Any other step adds to the same lists as a report does.
+// Registering, correcting, nesting and resealing add to maps, which may double. The server undoes
+// such a step if it has no room for that. Any other step adds to the same lists as a report does.
 fn Trial.record(edit self, seal: Seal, action: Action) -> Size {
   party = if action is :inspect(_) { "ida" } else { "ann" }
   before = memory_in_use()
   number = @ledger.record(Step { at: Moment.epoch(), party, seal, action })
   new_size = @size + memory_in_use() - before
-  if action is not :register(_) | :nest(_) | :reseal(_, _) {
+  if action is not :register(_) | :correct(_) | :nest(_) | :reseal(_, _) {
     @expect_little_growth("a step", new_size)
   }
 
@@ -108,6 +108,21 @@ fn main() {
     var trial = Trial { shape: Shape { size, is_deep, offers: 0 } }
     trial.add_consignment(0)
     while trial.size < full_size { trial.report_and_release(0) }
+    kept.push(trial.restart())
+    kept.push(take trial.ledger)
+  }
+
+  // The lists that corrections replace are kept, for each pouch and each time that it's released.
+  for size in [1, 30] {
+    var trial = Trial { shape: Shape { size, is_deep: true, offers: 0 } }
+    trial.add_consignment(0)
+    while trial.size < full_size {
+      trial.report_and_release(0)
+      for seal in 0..size {
+        _ = trial.record(seal, :correct(["ITEM-{seal}", "NOTE-{seal}"]))
+      }
+    }
+
     kept.push(trial.restart())
     kept.push(take trial.ledger)
   }
