@@ -96,6 +96,17 @@ fn Ledger.correct(edit self, party: Party, id: Id<Pouch>, items: List<Item>) {
   })
 
   claim if succeeds { replaces(@pouches, old @pouches, id, Pouch { ..was, items }) }
+  claim identical(@quarantine.stays, old @quarantine.stays)
+    and @quarantine.revision == old @quarantine.revision
+  claim every each: Id<Pouch> {
+    every revision: Size {
+      if (old @pouches).get(each) is some(pouch)
+          and (each != id or revision < @quarantine.revision) {
+        listed_items(@quarantine, @pouches.at(each), revision)
+          == listed_items(old @quarantine, pouch, revision)
+      }
+    }
+  }
 
   pouch = @pouches.at(id)
   if pouch.holder != party { fail Refusal.not_holder }
@@ -122,7 +133,30 @@ fn Ledger.is_offered(self, id: Id<Pouch>) -> Bool {
   claim result == not @has_no_offer_around(id)
 
   var around = id
-  while @nesting.owner_of(around) is some(outer) { around = outer }
+  proof nesting.look_outward(@nesting, id, id)
+  while @nesting.owner_of(around) is some(outer) {
+    invariant @pouches.has(around) and is_within(@nesting, id, around)
+    invariant every other: Id<Pouch> {
+      if is_within(@nesting, id, other) and @pouches.get(other)?.offer is not none {
+        is_within(@nesting, around, other)
+      }
+    }
+
+    prove every other: Id<Pouch> {
+      is_within(@nesting, around, other) == (around == other or is_within(@nesting, outer, other))
+    } by {
+      nesting.look_outward(@nesting, around, other)
+    }
+
+    proof nesting.look_outward(@nesting, outer, outer)
+    proof nesting.within_is_transitive(@nesting, id, around, outer)
+    around = outer
+  }
+
+  prove every other: Id<Pouch> { is_within(@nesting, around, other) == (around == other) } by {
+    nesting.look_outward(@nesting, around, other)
+  }
+
   @pouches.at(around).offer is not none
 }
 

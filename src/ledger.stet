@@ -8,8 +8,8 @@ import ./names { Item, Party, Seal }
 import ./nesting { Nesting, has_no_loop, is_within }
 import ./pouches {
   Condition, Finding, Loss, Offer, Pouch, Pouches, add_to_chains, can_enclose, give_each,
-  has_same_seals, is_after_report, is_coherent, is_filed_by_seal, listed_holder, lists_quarantine,
-  only_amends, quarantine_each, release_each, replaces, showing,
+  has_same_seals, is_after_report, is_coherent, is_filed_by_seal, listed_holder, listed_items,
+  lists_quarantine, only_amends, quarantine_each, release_each, replaces, showing,
 }
 import ./quarantine { FormerList, Quarantine, Stay, keeps_past }
 import ./steps { Refusal, Step, Verdict }
@@ -392,6 +392,18 @@ pub fn Ledger.record(edit self, step: Step) -> Size fails Refusal {
   claim keeps_past(@quarantine, old @quarantine)
   claim every place, stay in old @quarantine.stays.items() {
     listed_holder(@quarantine.stays.items()[place], @pouches) == listed_holder(stay, old @pouches)
+  }
+
+  // It has the same items too. One that began at the latest revision has just the pouches that are
+  // in quarantine, as `latest_is_current` shows.
+  claim every id: Id<Pouch> {
+    every revision: Size {
+      if (old @pouches).get(id) is some(was)
+          and (revision < old @quarantine.revision or was.condition is :quarantined(_)) {
+        listed_items(@quarantine, @pouches.at(id), revision)
+          == listed_items(old @quarantine, was, revision)
+      }
+    }
   }
 
   claim step.action is :report_broken

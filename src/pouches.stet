@@ -117,6 +117,11 @@ pub spec fn listed_holder(stay: Stay, pouches: Pouches) -> Party? {
   pouches.get(try pouches.find(stay.seal))?.holder
 }
 
+// The items in a pouch's line, in a listing that began at this revision.
+pub spec fn listed_items(quarantine: Quarantine, pouch: Pouch, revision: Size) -> [Item] {
+  quarantine.former_items(pouch.seal, revision) else pouch.items[..]
+}
+
 // True if no stay has been added, and each that has changed keeps its past and its holder.
 pub spec fn only_amends(now: Quarantine, was: Quarantine, pouches: Pouches) -> Bool {
   keeps_past(now, was)

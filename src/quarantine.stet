@@ -119,6 +119,15 @@ pub fn Quarantine.former_items(self, seal: Seal, revision: Size) -> [Item]? {
 // Earlier revisions go on showing these items, unless they show a list that's older still.
 pub fn Quarantine.keep_former(edit self, seal: Seal, take list: FormerList) {
   proved require list.until <= @revision
+  claim identical(self, Quarantine { ..old self, former_lists: @former_lists })
+  claim every other: Seal {
+    every revision: Size {
+      @former_items(other, revision) == match (old self).former_items(other, revision) {
+        none if other == seal and revision < (old list).until => some((old list).items[..])
+        kept => kept
+      }
+    }
+  }
 
   if list.until <= (@former_lists.get(seal)?.last()?.until else 0) { return }
   @former_lists.get_or_insert(seal, []).push(list)
