@@ -133,7 +133,6 @@ fn Ledger.is_offered(self, id: Id<Pouch>) -> Bool {
   claim result == not @has_no_offer_around(id)
 
   var around = id
-  proof nesting.look_outward(@nesting, id, id)
   while @nesting.owner_of(around) is some(outer) {
     invariant @pouches.has(around) and is_within(@nesting, id, around)
     invariant every other: Id<Pouch> {
@@ -144,8 +143,6 @@ fn Ledger.is_offered(self, id: Id<Pouch>) -> Bool {
 
     prove every other: Id<Pouch> {
       is_within(@nesting, around, other) == (around == other or is_within(@nesting, outer, other))
-    } by {
-      nesting.look_outward(@nesting, around, other)
     }
 
     proof nesting.look_outward(@nesting, outer, outer)
@@ -153,9 +150,7 @@ fn Ledger.is_offered(self, id: Id<Pouch>) -> Bool {
     around = outer
   }
 
-  prove every other: Id<Pouch> { is_within(@nesting, around, other) == (around == other) } by {
-    nesting.look_outward(@nesting, around, other)
-  }
+  prove every other: Id<Pouch> { is_within(@nesting, around, other) == (around == other) }
 
   @pouches.at(around).offer is not none
 }
