@@ -17,7 +17,7 @@ In place of a token, the roster can have `sha256:` and the token's hash in hex. 
 
 Use random tokens, as above. Wrong ones are limited only if they're under 16 bytes and come from a public address, so behind a proxy nobody is limited.
 
-Once there is data, set `DATA_THERE=1`, so that a mistyped folder stops the server. Otherwise it starts an empty ledger, which would accept old seal numbers. If the log is cut short after a crash, as by a bad copy, the server warns and starts without the steps that were cut off. Before an upgrade, stop the old build with SIGTERM, since a new build won't replay the log that a crash leaves. Older ledgers open as they are, but a build without `INSPECT` can't be counted on to read what this one saves.
+Once there is data, set `DATA_THERE=1`, so that a mistyped folder stops the server. Otherwise it starts an empty ledger, which would accept old seal numbers. If the log is cut short after a crash, as by a bad copy, the server warns and starts without the steps that were cut off. Before an upgrade, stop the old build with SIGTERM, since a new build won't replay the log that a crash leaves. Older ledgers open as they are, but a build without `CORRECT` can't be counted on to read what this one saves.
 
 ## The protocol
 
@@ -46,6 +46,7 @@ These are the *steps*. Each gets `OK` and its number, once it's on disk.
 | Request | Who | What it does |
 |-|-|-|
 | `REGISTER seal item…` | A clerk or a courier | Registers a pouch, which the caller then holds. It may have no items. |
+| `CORRECT seal item…` | The party who registered it, while they hold it | Replaces its whole list of items, and frees those that are left off. The pouch may be nested, but mustn't have changed hands, be in quarantine, or be on offer or inside one that is. |
 | `NEST inner outer` | The holder of both | Puts one pouch in another. It then changes hands with that one. |
 | `OFFER seal receiver` | The holder | Offers a handover, whose number is this step's. |
 | `ACK seal handover` | The receiver | Acknowledges it, and takes custody of the pouch and all that's inside. |
@@ -78,10 +79,11 @@ A refused request changes nothing.
 | `bad_arguments` | An argument is missing or malformed, or an item is listed twice. |
 | `forbidden` | The caller's role doesn't allow it. |
 | `seal_used` | That seal number has been used before. |
-| `item_in_use` | An item is in a pouch that hasn't been closed out. |
-| `item_missing` | An item is in `MISSING`, and can never be registered again. |
+| `item_in_use` | An item is in another pouch that hasn't been closed out. |
+| `item_missing` | An item is in `MISSING`, and can never be in a pouch again. |
 | `unknown_pouch`, `closed` | There's no such pouch, or it has been closed out. |
-| `not_holder`, `nested`, `on_offer` | The pouch is with someone else, inside another, or already offered. |
+| `not_holder`, `nested`, `on_offer` | The pouch is with someone else, inside another, or already offered. For `CORRECT`, an offer of a pouch around it counts too. |
+| `has_traveled` | The pouch has changed hands, by itself or inside another, so it can't be corrected. Nor can one that it was resealed as. |
 | `same_pouch`, `too_many_pouches` | A pouch can't go inside itself, and at most 1,000 can travel as one. |
 | `same_party`, `unknown_receiver` | The receiver has to be another clerk or courier on the roster. `same_party` also means that an inspector holds the pouch. |
 | `no_such_offer` | That handover isn't open on that pouch. |
@@ -109,15 +111,17 @@ These hold of every ledger, including one that's loaded from a snapshot (src/led
 
 These hold of any step that's given to the ledger:
 
-- A registration is accepted exactly when its seal number is new and its items are neither missing nor in a pouch that's underway. A reseal's seal number is new too. No step frees a seal number, changes a pouch's items, or changes anything about a pouch that's closed out.
+- A registration is accepted exactly when its seal number is new and its items are neither missing nor in a pouch that's underway. A reseal's seal number is new too. No step frees a seal number, or changes anything about a pouch that's closed out.
+- A correction is accepted exactly when it's from the holder of a sealed pouch that hasn't changed hands, neither that pouch nor any around it is on offer, and its items are neither missing nor in another pouch that's underway. Its list is then the pouch's, in that order.
+- Once a pouch has changed hands, its items never change, and nor do those of a pouch that it's resealed as. Before that, they change only by a correction that's in its chain, under the name of the party who made the pouch.
 - An offer is accepted exactly when it's from the pouch's holder to someone else, the pouch isn't closed out, nested or already on offer, and neither it nor any pouch inside it is in quarantine. It stays open until it's acknowledged, or one of its two parties cancels it, as either always can.
 - An acknowledgement is accepted exactly when it's from the receiver of that open offer, and neither the pouch nor any inside it is in quarantine. It moves the pouch and all that's inside. Nothing else changes a holder.
 - A report on a pouch that hasn't been closed out is accepted exactly when that seal has no undismissed report, or has an open finding. It quarantines that pouch and every pouch inside it, at any depth, and no other. No other step quarantines anything.
-- A quarantined pouch keeps its holder and its items, and none of those can be registered in another pouch. It leaves quarantine only when its holder releases or reseals on another party's open finding, on that pouch or one around it.
+- A quarantined pouch keeps its holder and its items, and none of those can be put in another pouch by a registration or a correction. It leaves quarantine only when its holder releases or reseals on another party's open finding, on that pouch or one around it.
 - `INSPECT`, `RELEASE` and `RESEAL` are each accepted exactly when the pouch, its holder and its finding are as the tables above require. Only `INSPECT` opens a finding, and a report voids those on its pouch and inside it.
 - A release dismisses the reports on its own seal and no others. It frees just the pouches in it that no other report is on or around, and each of the rest shows the earliest such report. So a finding never undoes a later report.
 - A reseal closes just its own pouch, and lets out just those directly inside it, in quarantine as they were. Each of its items is then in the new pouch or is missing, and never both. The new pouch is sealed, and has the same holder, the other items in their order, and the whole chain. No other step changes what's missing.
-- No step changes the holder or the broken seal that a pouch had in an earlier listing of the quarantine, or its place there. Only a report adds to the list, at its end.
+- No step changes the holder, the broken seal or the items that a pouch had in an earlier listing of the quarantine, or its place there. Only a report adds to the list, at its end.
 - `NEST` moves just the inner pouch. `CLOSE` closes just its own, and lets out just those directly inside it. Each is accepted exactly when the party holds its pouches, none is closed out, nested or on offer, and no quarantine forbids it. The exceptions are that a `NEST` takes two different pouches, and may be refused for its size.
 - A step goes once into the chain of its pouch, of each pouch inside that, and of a nesting's outer pouch, and into no other. So a chain has every step that changed its pouch's holder, and the report that quarantined it. Neither a chain nor the steps in it are ever rewritten.
 - A step that the ledger refuses changes nothing.
@@ -132,15 +136,15 @@ These hold between a parsed request and the ledger (src/talk.stet, src/engine.st
 
 - Reading the roster, checking tokens, who can receive a pouch, parsing, the wording of replies, and joining a listing's pages, which includes leaving off the lines that came later.
 - That a valid request gets through to the ledger, which reason a refusal gives, and the order in which one report lists its pouches, or one reseal its missing items. The server is compared with a plain model, on generated steps and restarts.
-- That an `OK` step survives a kill, a power failure or a bad disk, and that a snapshot brings back the same ledger, even one from before there were inspections.
-- That concurrent offers, acknowledgements and reports fit some sequential order, and that a report at the same time as a release or a reseal isn't undone.
+- That an `OK` step survives a kill, a power failure or a bad disk, and that a snapshot brings back the same ledger, even one from before there were inspections or corrections. That includes working out from the chains which pouches have changed hands.
+- That concurrent offers, acknowledgements and reports fit some sequential order, that a report at the same time as a release or a reseal isn't undone, and that a correction at the same time as an offer, a report or a registration comes wholly before or after it.
 - That a line which is cut short never runs, the two timeouts, and the limit on wrong tokens.
 - That a courier's other replies don't depend on the items, apart from `item_in_use` and `item_missing`, and that no token reaches the log or the ledger's files.
-- On the built server: the largest line, the limit of 1,000 pouches, ending their quarantine, a long listing that's read slowly, that a seal can be reported when memory is short, and that a full ledger still answers, before and after a restart.
+- On the built server: the largest line, the limit of 1,000 pouches, ending their quarantine, correcting the innermost, a long listing that's read slowly, that a seal can be reported when memory is short, and that a full ledger still answers, before and after a restart.
 - That neither a report nor a restart makes the ledger's memory jump.
 
 ## What's checked at run time
 
-The server won't start on a snapshot that has a seal number twice, an item or a pouch in two pouches, an offer to its own maker, a pouch that's inside itself or disagrees with the one around it, a chain that names a missing step, a finding that its pouch couldn't have, or a missing item that's in a pouch. Nor will it if the snapshot's quarantine has a pouch twice, or one that isn't quarantined. A quarantined pouch that it leaves out is listed anyway, after the others.
+The server won't start on a snapshot that has a seal number twice, an item or a pouch in two pouches, an offer to its own maker, a pouch that's inside itself or disagrees with the one around it, a chain that names a missing step, a finding that its pouch couldn't have, or a missing item that's in a pouch. Nor will it if the snapshot's quarantine has a pouch twice, or one that isn't quarantined, or would show a list of items that has been replaced. A quarantined pouch that it leaves out is listed anyway, after the others.
 
-The whole ledger is kept in memory. A million newly registered pouches, with two items each, took 650 MB, and a second to load. Each step on a pouch adds 8 bytes for every pouch inside it, and a reseal copies its pouch's chain. A pouch's time in quarantine is remembered after it ends, and takes some 130 bytes. The limit is `STET_MEMORY`, or else the container's or the machine's memory. Steps get `try_later` once the ledger nears it, until the server is restarted with more.
+The whole ledger is kept in memory. A million newly registered pouches, with two items each, took 650 MB, and a second to load. Each step on a pouch adds 8 bytes for every pouch inside it, and a reseal copies its pouch's chain. A pouch's time in quarantine is remembered after it ends, and takes some 130 bytes. Once any quarantine has ended, a correction may also keep the list that it replaces, for a listing that's still being sent. The limit is `STET_MEMORY`, or else the container's or the machine's memory. Steps get `try_later` once the ledger nears it, until the server is restarted with more.
