@@ -100,7 +100,12 @@ After `ERR outcome_unknown`, or no reply, a step may or may not have been record
 
 ## What's proved
 
-The proofs are about calls that return, so they don't rule out a panic.
+The rules below share these gaps:
+
+- They're about calls that return, so they don't rule out a panic.
+- "Accepted" means by the ledger. Before a step gets there, it can be refused for the caller's role, an unknown receiver, or a lack of memory or disk.
+- It's only tested that a restart brings back the same ledger. So "never" is proved from one step to the next, and tested across a restart. That includes remembering which seals are used and which pouches have changed hands.
+- It's only tested that a reply says what the ledger holds, whether it's a step's number, a `STATUS` or a line of a listing.
 
 These hold of every ledger, including one that's loaded from a snapshot (src/ledger.stet):
 
@@ -111,7 +116,7 @@ These hold of every ledger, including one that's loaded from a snapshot (src/led
 
 These hold of any step that's given to the ledger:
 
-- A registration is accepted exactly when its seal number is new and its items are neither missing nor in a pouch that's underway. A reseal's seal number is new too. No step frees a seal number, or changes anything about a pouch that's closed out.
+- A registration is accepted exactly when its seal number is new and its items are neither missing nor in a pouch that's *underway*, meaning not closed out. A reseal's seal number is new too. No step frees a seal number, or changes anything about a pouch that's closed out.
 - A correction is accepted exactly when it's from the holder of a sealed pouch that hasn't changed hands, neither that pouch nor any around it is on offer, and its items are neither missing nor in another pouch that's underway. Its list is then the pouch's, in that order.
 - Once a pouch has changed hands, its items never change, and nor do those of a pouch that it's resealed as. Before that, they change only by a correction that's in its chain, under the name of the party who made the pouch.
 - An offer is accepted exactly when it's from the pouch's holder to someone else, the pouch isn't closed out, nested or already on offer, and neither it nor any pouch inside it is in quarantine. It stays open until it's acknowledged, or one of its two parties cancels it, as either always can.
@@ -121,16 +126,17 @@ These hold of any step that's given to the ledger:
 - `INSPECT`, `RELEASE` and `RESEAL` are each accepted exactly when the pouch, its holder and its finding are as the tables above require. Only `INSPECT` opens a finding, and a report voids those on its pouch and inside it.
 - A release dismisses the reports on its own seal and no others. It frees just the pouches in it that no other report is on or around, and each of the rest shows the earliest such report. So a finding never undoes a later report.
 - A reseal closes just its own pouch, and lets out just those directly inside it, in quarantine as they were. Each of its items is then in the new pouch or is missing, and never both. The new pouch is sealed, and has the same holder, the other items in their order, and the whole chain. No other step changes what's missing.
-- No step changes the holder, the broken seal or the items that a pouch had in an earlier listing of the quarantine, or its place there. Only a report adds to the list, at its end.
-- `NEST` moves just the inner pouch. `CLOSE` closes just its own, and lets out just those directly inside it. Each is accepted exactly when the party holds its pouches, none is closed out, nested or on offer, and no quarantine forbids it. The exceptions are that a `NEST` takes two different pouches, and may be refused for its size.
-- A step goes once into the chain of its pouch, of each pouch inside that, and of a nesting's outer pouch, and into no other. So a chain has every step that changed its pouch's holder, and the report that quarantined it. Neither a chain nor the steps in it are ever rewritten.
+- The ledger keeps what it needs to finish a `QUARANTINE` listing that has begun: no later step changes a pouch's place, holder, broken seal or items as of that moment. Only a report adds to the list, at its end.
+- `NEST` moves just the inner pouch. It takes two different pouches that the party holds, where neither is closed out, nested or on offer, and neither is in quarantine or encloses one that is. It can then be refused only as `too_many_pouches`. That the limit is 1,000 is only tested.
+- `CLOSE` closes just its own pouch, and lets out just those directly inside it. It's accepted exactly when the party holds the pouch, and that isn't closed out, nested, on offer or itself in quarantine.
+- A step goes once into the chain of its pouch, of each pouch inside that, and of a nesting's outer pouch or a reseal's new one, and into no other. So a chain has every step that changed its pouch's holder, and the report that quarantined it. Neither a chain nor the steps in it are ever rewritten.
 - A step that the ledger refuses changes nothing.
 
 These hold between a parsed request and the ledger (src/talk.stet, src/engine.stet and src/queries.stet):
 
-- A step is the one that was asked for, under the name that signed in on that connection. An auditor's can only be a report or a finding, a courier's can't be a finding, only a clerk's can be `CLOSE`, and anyone's report is passed on.
+- A step is the one that was asked for, under the name that signed in on that connection. An auditor can only report or inspect, a courier can't inspect, and only a clerk can close a pouch out. No report is refused for the caller's role, but that it then reaches the ledger is only tested.
 - A courier gets no listing, and the line that `STATUS` prints doesn't depend on the pouch's items.
-- A page of `QUARANTINE`, `CHAIN` or `MISSING` has its listing's entries in order, and skips none. One of `QUARANTINE` has just the pouches that hadn't left when the listing began. What a line says is only tested.
+- A page of `QUARANTINE`, `CHAIN` or `MISSING` has its listing's entries in order, and skips none. For `QUARANTINE`, those are the pouches that hadn't left it when the listing began. That a whole listing shows one moment is only tested.
 
 ## What's only tested
 
