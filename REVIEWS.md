@@ -42,3 +42,43 @@ README.md or NOTES.md allows the first three. Each was tried, and could hurt som
 - **A ledger that has lost steps goes on taking new ones.** Even when a cut log gets its warning, and even with `DATA_THERE=1`, the lost seal numbers and step numbers are given out again. The warning counts bytes, and doesn't say that steps were lost. Should the server wait for an operator instead?
 - **Once steps and then reports have filled the memory, no broken seal can be reported.** Having no quota is settled. But in the input of bug 1, half of the pouches could no longer be reported, and they go on showing `sealed`.
 - **Swapping the data folder under a running server can lose an `OK` step.** In one try, a step sent just after the folder was moved away and a copy put in its place got `OK`, and was gone after the restart. Later steps got `try_later`, and the log said why. README.md doesn't say to stop the server before restoring a copy.
+
+## 2027-01-07, second review, of commit 359bdf9
+
+Two small bugs were found. Neither loses data or gets a step wrongly accepted. The code hasn't changed since the review above, so its three bugs are still open, and I didn't try them again.
+
+### What was tried
+I looked where that review didn't, on the built server over TCP. Here eve is a second clerk, and cy a second courier.
+
+- Writes, syncs, reads and truncations that really failed, in 35 patterns, at the start or under six callers. No `OK` step was lost, and no `try_later` step was kept.
+- Ledgers that were filled by reseals, missing items, corrections, closed pouches and deep releases, at limits from 32 to 256 MB. Others were filled further by reports, and then met a disk that took no more. Their listings were the same after kills and restarts.
+- Four million pouches, with half of them in quarantine. The longest wait during the filling was a second, and a restart took under ten. Seal numbers in regular patterns were no slower.
+- Up to 1,500 callers who registered or reported at once, 400 who listed at once, and thousands of races among `ACK`, `BROKEN` and `CORRECT`, to compare the times in their chains.
+- Batches sent without waiting for replies, and then cut off by SIGTERM, a bad line or the client's half-close. Each step that was recorded got its `OK`.
+- Upgrades and downgrades among three builds, after a kill and after SIGTERM. A folder that was copied while in use, mistyped folders with `DATA_THERE`, other signals, and tokens that are odd or shared by way of their hash. None brought the server up on a wrong ledger, or signed in the wrong party.
+- The order of refusals in NOTES.md, where several apply.
+
+### Bugs
+
+**1. On a full ledger, a step with a long list of items resets the connection, in place of `try_later`.**
+
+- Input: start with `STET_MEMORY=48M`, and send one request at a time. ann sends `REGISTER 0`, `REGISTER 1` and so on, until `ERR try_later` (at 93,313). She then sends `REGISTER 9999999` with the numbers 1 to 12,000 as its items, which is about 61 KB. On a new connection, she sends `CORRECT 0` with the same items.
+- Right answer: `ERR try_later` to both, as a short `REGISTER` gets. README.md says, "Steps get `try_later` once the ledger nears" the limit. With no reply, she has to assume that the step may have been recorded, and `STATUS` can't show whether a correction was.
+- What it did: it reset each connection without a reply, and logged `task stopped: Memory`. Neither step was recorded.
+- How often: three runs of three at 48M and at 32M, and one of one at 64M and at 80M. It gave `try_later` at 96M, 128M, 160M and 256M. It's like bug 1 of the review above, but needs no report, no restart and no long list in the ledger.
+
+**2. `NEST` can give the wrong one of two reasons for a refusal.**
+
+- Input: on a fresh ledger, ann sends `REGISTER 1`, eve sends `REGISTER 2`, and ann sends `OFFER 1 bo` and then `NEST 1 2`.
+- Right answer: `ERR not_holder`, since eve holds 2. NOTES.md puts "who has it" before "whether it's nested or on offer", and `NEST 2 1` does get `not_holder`.
+- What it did: `ERR on_offer`. So ann may withdraw a good offer, only to be refused again. If her pouch is inside another, she gets `ERR nested` in the same way.
+
+### For the owner to decide
+Nothing in the documents rules these out. Each was tried, and could hurt someone.
+
+- **Closing a pouch out shuts out a report on it, and frees the pouches that were inside.** ann nests 1 in 2, and 2 goes by way of bo to eve, who sends `CLOSE 2`. bo's `BROKEN 2` then gets `ERR closed`, and eve hands 1 on to cy as sealed. NOTES.md allows this, but a clerk who has opened a pouch can use it to get ahead of a report. Should a late report reach the pouches that are still underway?
+- **A clerk can clear a pouch that she packed and has just handed over.** ann registers 1 and hands it to bo, who reports it. ann's `INSPECT 1 intact` and bo's `RELEASE` end the quarantine. So the only two people who ever held it can clear it between them. Should an inspector be someone who has never held it?
+- **An inspector can't record that an inner pouch is gone.** With 1 inside 2, `INSPECT 2 broken` gets `unknown_item` for that pouch or its items. After the reseal, `MISSING` is empty, and `QUARANTINE` says that bo holds 1 and its items. To get them into `MISSING`, she has to inspect a pouch that isn't there, and bo has to reseal it, which leaves an empty, sealed pouch that doesn't exist.
+- **One party can take every connection.** With a limit of 1,024 open files, bo signed in 448 times and sent nothing more. Everyone else's connection was then closed without a reply, so nobody could report a seal. This is the server library's limit, but a terminal that leaks connections would reach it. Should each party have a share?
+- **The times in a chain aren't always in order, or of one width.** With hundreds of callers sending long lists, a step was dated up to 12 ms before the one above it. And a time that ends in 000 is printed short, as in `16:57:58.676Z`, so it sorts wrongly as text. The step numbers are always in order, but README.md doesn't tell auditors to go by those.
+- **A long listing is cut off if its reader pauses.** `QUARANTINE` with two million lines survived a pause of 45 seconds, and was reset after one of 75. That's the library's limit of a minute, which an auditor with a pager could meet, and NOTES.md doesn't list it with the other two timeouts.
