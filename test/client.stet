@@ -67,6 +67,22 @@ pub fn expect_reply(edit connection: listener.Connection, request: Str, expected
   }
 }
 
+// Returns true if the step was put off, and false if it was accepted.
+pub fn is_put_off(edit connection: listener.Connection, request: Str) -> Bool {
+  reply = ask(edit connection, request)
+  if reply == "ERR try_later" { return true }
+  if not reply.starts_with("OK ") { panic("{request.first_bytes(40)} got {reply}") }
+  false
+}
+
+// Sends the command for each seal from `first` on, until one is put off. Returns how many were
+// taken.
+pub fn repeat_until_full(edit connection: listener.Connection, command: Str, first: Int) -> Int {
+  var taken = 0
+  while not is_put_off(edit connection, "{command} {first + taken}") { taken += 1 }
+  taken
+}
+
 pub fn listing(edit connection: listener.Connection, request: Str) -> List<Text> {
   size = accepted(edit connection, request).to_int() else panic("a listing starts with its size")
   var lines = List<Text>()
@@ -79,6 +95,13 @@ pub fn longest_registration(seal: Int) -> Text {
   var request = "REGISTER {seal}"
   while request.size < max_line_size - 64 { request.add(" {seal}/{request.size.zero_pad(20)}") }
   "{request} {seal}/".pad_end(max_line_size, 'X')
+}
+
+// Many clients share each sync of the disk, so this is much quicker than one would be.
+pub fn register_empty(port: net.Port, first: Int, end: Int) {
+  _ = tasks.map_index(20, client => as_party(port, "ann", (edit ann) => {
+    for seal in first + client..end by 20 { _ = accepted(edit ann, "REGISTER {seal}") }
+  }))
 }
 
 // Pouch 1 is the innermost, and each is inside the next.

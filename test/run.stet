@@ -4,7 +4,7 @@ import exec
 import net
 import server/listener
 import ./client {
-  accepted, as_party, ask, expect_reply, hand_over_and_break, listing, longest_registration,
+  accepted, as_party, expect_reply, hand_over_and_break, is_put_off, listing, longest_registration,
   max_consignment_size, pack_deepest_consignment, prepare, start_server, stop_cleanly,
 }
 
@@ -23,14 +23,6 @@ fn audit(port: net.Port) {
     items = longest_registration(1).trim_prefix("REGISTER 1 ")
     if not lines.has("1 bo {max_consignment_size} {items}") { panic("items are missing") }
   })
-}
-
-// Returns true if the step was put off, and false if it was accepted.
-fn is_put_off(edit connection: listener.Connection, request: Str) -> Bool {
-  reply = ask(edit connection, request)
-  if reply == "ERR try_later" { return true }
-  if not reply.starts_with("OK ") { panic("{request.first_bytes(40)} got {reply}") }
-  false
 }
 
 // Registers pouches until there's no room even for an empty one.
