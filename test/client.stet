@@ -97,6 +97,17 @@ pub fn longest_registration(seal: Int) -> Text {
   "{request} {seal}/".pad_end(max_line_size, 'X')
 }
 
+// As many items as fit in `size` bytes, each with a space before it and padded to `width`.
+pub fn items_in(size: Int, width: Int, prefix: Str) -> Text {
+  var items = "", number = 0
+  loop {
+    item = " {prefix}{number.to_radix(36, 1).upper_ascii()}".pad_end(width + 1, '.')
+    if items.size + item.size > size { return items }
+    items.add(item)
+    number += 1
+  }
+}
+
 // Many clients share each sync of the disk, so this is much quicker than one would be.
 pub fn register_empty(port: net.Port, first: Int, end: Int) {
   _ = tasks.map_index(20, client => as_party(port, "ann", (edit ann) => {
