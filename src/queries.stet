@@ -4,9 +4,8 @@ import ./names { Item, Seal }
 import ./pouches { Pouch }
 import ./quarantine { Stay }
 
-// A listing is read a page at a time, so a long one neither holds up the engine nor fills a
-// connection's memory. A page ends with the line that reaches this size. Short lines take about ten
-// times their size in memory, and a connection gets little of that once the ledger is full.
+// A listing is read a page at a time, so a long one neither holds up the engine nor fills the
+// memory. A page ends with the line that reaches this size.
 const page_size = 8 << 10
 
 // The quarantine is read as it stood at one revision. The other listings only grow at their ends,
@@ -21,8 +20,9 @@ pub data Bookmark { position: Size, revision: Size }
 pub type Query = status(Seal) | page(Listing, from: Bookmark?)
 
 // `total` is the number of lines that the whole listing has now. Any that it has gained since the
-// first page come after all the others.
-pub data Page { total: Size, lines: List<Text>, next: Bookmark }
+// first page come after all the others. A connection only borrows the lines, since one of them can
+// be larger than all the memory that it gets once the ledger is full.
+pub data Page { total: Size, lines: Frozen<List<Text>>, next: Bookmark }
 
 pub type Answer = line(Text) | page(Page) | unknown_pouch
 
@@ -101,7 +101,8 @@ fn page(total: Size, start: Bookmark, line_at: pure fn(Size) -> Text) -> Page {
     if size >= page_size { break }
   }
 
-  Page { total, lines, next: Bookmark { ..start, position: start.position + lines.size } }
+  next = Bookmark { ..start, position: start.position + lines.size }
+  Page { total, lines: Frozen.of(lines), next }
 }
 
 // This skips the stays that were over when the listing began.
@@ -122,7 +123,8 @@ fn quarantine_page(ledger: Ledger, start: Bookmark) -> Page {
     position += 1
   }
 
-  Page { total: ledger.quarantine.size, lines, next: Bookmark { ..start, position } }
+  next = Bookmark { ..start, position }
+  Page { total: ledger.quarantine.size, lines: Frozen.of(lines), next }
 }
 
 // True if there's a line for each stay from `start` to `end` that wasn't over at that revision.
@@ -172,7 +174,13 @@ fn missing_line(ledger: Ledger, index: Size) -> Text {
   "{ledger.missing.key_at(index)} {loss.seal} {pouch.holder} {loss.inspection}"
 }
 
-fn spaced(items: [Item]) -> Text { items.map(item => " {item}").join("") }
+// A Text for each item would take a megabyte for the longest list.
+fn spaced(items: [Item]) -> Text {
+  var text = ""
+  text.reserve(items.sum(item => item.size + 1))
+  for item in items { text.add(" {item}") }
+  text
+}
 
 fn status_line(pouch: Pouch, outer_seal: Seal?, resealed_as: Seal?) -> Text {
   var line = match pouch.condition {

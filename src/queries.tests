@@ -40,8 +40,8 @@ test "the quarantine can be read as it stood after any step, even from a snapsho
     if listings.size == model.steps { continue }
 
     first = page_of(ledger, :quarantine, none)
-    expect first.lines == model.quarantine() and first.total == first.lines.size
-    listings.grow_to(model.steps, (first.next.revision, first.lines))
+    expect first.lines.value == model.quarantine() and first.total == first.lines.size
+    listings.grow_to(model.steps, (first.next.revision, first.lines.value))
     for seal in model.seals() {
       expect answer(ledger, :status(seal)) == :line(model.status(seal).trim_prefix("OK "))
     }

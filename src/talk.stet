@@ -12,6 +12,9 @@ import ./steps { Refusal, Step }
 const max_sign_in_size = 1 << 10
 const max_line_size = 64 << 10
 
+// A listing is sent in pieces of about this size, which fit in a connection's own memory.
+const piece_size = 8 << 10
+
 pub const options: listener.Options = listener.Options {
   idle_timeout: 10m,
   request_read_timeout: 30s,
@@ -128,7 +131,8 @@ fn respond(roster: Roster, caller: Caller, request: Request) -> Reply {
 
 // Sends the listing as it stood when its first page was read.
 fn send_listing(edit connection: listener.Connection, listing: Listing, first: Page) {
-  connection.send("OK {first.total}\n{as_lines(first.lines)}")
+  var unsent = copy "OK {first.total}\n".bytes
+  send_lines(edit connection, edit unsent, first.lines.value)
   var sent = first.lines.size, next = first.next
   while sent < first.total {
     page = engine.page(listing, next) catch e {
@@ -138,13 +142,30 @@ fn send_listing(edit connection: listener.Connection, listing: Listing, first: P
     }
 
     lines = page.lines.first_items(first.total - sent)
-    connection.send(as_lines(lines))
+    send_lines(edit connection, edit unsent, lines)
     sent += lines.size
     next = page.next
   }
+
+  connection.send(unsent)
 }
 
-fn as_lines(lines: [Text]) -> Text { lines.map(line => "{line}\n").join("") }
+// Adds the lines to `unsent`, and sends that whenever it's full.
+fn send_lines(edit connection: listener.Connection, edit unsent: List<u8>, lines: [Text]) {
+  for line in lines {
+    for piece in line.bytes.chunks(piece_size) {
+      if unsent.size + piece.size >= piece_size {
+        connection.send(unsent)
+        connection.flush()  // If another request has arrived, `send` would hold on to it.
+        unsent.clear()
+      }
+
+      unsent.extend(piece)
+    }
+
+    unsent.push('\n')
+  }
+}
 
 // The listener calls this whenever a connection ends, unless handle_connection returned normally.
 pub fn send_goodbye(socket: net.Conn, reason: listener.EndReason) {
