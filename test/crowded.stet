@@ -5,8 +5,8 @@
 // until it takes about 90%.
 import net
 import ./client {
-  accepted, as_party, ask, is_put_off, items_in, listing, max_consignment_size, prepare,
-  register_empty, start_server, stop_cleanly,
+  accepted, as_party, ask, expect_reply, is_put_off, items_in, listing, max_consignment_size,
+  prepare, register_empty, start_server, stop_cleanly,
 }
 
 const longest_list = 65_500
@@ -46,6 +46,63 @@ fn answers(port: net.Port) -> List<List<Text>> {
   found
 }
 
+// None of these is recorded, so each gets the same reply every time.
+fn expect_long_lines_read(port: net.Port) {
+  cases: List<(Text, Text)> = [
+    ("STATUS {"0".repeat(longest_list)}2001", "OK quarantined holder=ann broken=2001"),
+    ("{" ".repeat(longest_list)}STATUS 9999", "ERR unknown_pouch"),
+    ("STATUS{" 1".repeat(longest_list / 2)}", "ERR bad_arguments"),
+    ("STATUS 1 {"é".repeat(longest_list / 2)}", "ERR bad_arguments"),
+    ("REGISTER 1{" A".repeat(longest_list / 2)}", "ERR bad_arguments"),
+    ("INSPECT 2001 broken{items_in(longest_list, 1, "-")}", "ERR forbidden"),
+    ("X".repeat(longest_list), "ERR unknown_command"),
+    ("REGISTER 1{items_in(4 * longest_list, 1, "")}", "ERR too_long"),
+  ]
+  for (request, reply) in cases {
+    as_party(port, "bo", (edit bo) => expect_reply(edit bo, request, reply))
+  }
+}
+
+// The ledger refuses each of these steps, if there's room to give it one. They share a connection,
+// which mustn't be left holding memory for the next.
+fn expect_lists_refused(port: net.Port) {
+  as_party(port, "ann", (edit ann) => {
+    for size in [longest_list, 30_000, 8_000, 2_000, 500, 200] {
+      for width in [1, 8, 64] {
+        for (step, refusal) in [
+          ("REGISTER 1", "ERR seal_used"),
+          ("CORRECT 2000", "ERR closed"),
+          ("INSPECT 2001 broken", "ERR same_party"),
+        ] {
+          reply = ask(edit ann, "{step}{items_in(size, width, "")}")
+          if reply != refusal and reply != "ERR try_later" { panic("{step} got {reply}") }
+        }
+      }
+    }
+
+    _ = listing(edit ann, "QUARANTINE")
+  })
+}
+
+// A step takes the most memory when it's accepted, and there's least just before the ledger fills.
+fn fill_with_longest_lists(port: net.Port, limit: Literal, width: Int) {
+  server = start_server(port, "lists-{limit}-{width}", memory: "{limit}")
+  as_party(port, "ann", (edit ann) => {
+    var taken = 0
+    while not is_put_off(
+      edit ann,
+      "REGISTER {taken}{items_in(longest_list, width, "{taken.to_radix(36, 1)}/")}",
+    ) {
+      taken += 1
+    }
+
+    if taken < 10 { panic("only {taken} lists were taken at {limit}") }
+    expect_reply(edit ann, "STATUS {taken}", "ERR unknown_pouch")
+  })
+
+  stop_cleanly(server)
+}
+
 fn main() {
   port = prepare()
   var server = start_server(port, memory: "43M")
@@ -58,7 +115,12 @@ fn main() {
     stop_cleanly(server)
     server = start_server(port, memory: "{limit}")
     if answers(port) != with_plenty { panic("wrong answers at {limit}") }
+    expect_long_lines_read(port)
+    expect_lists_refused(port)
   }
 
   stop_cleanly(server)
+  for limit in limits {
+    for width in [1, 64] { fill_with_longest_lists(port, limit, width) }
+  }
 }
