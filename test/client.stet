@@ -108,11 +108,16 @@ pub fn items_in(size: Int, width: Int, prefix: Str) -> Text {
   }
 }
 
-// Many clients share each sync of the disk, so this is much quicker than one would be.
-pub fn register_empty(port: net.Port, first: Int, end: Int) {
+// Registers empty pouches from `first` on, until they're put off. Many clients share each sync of
+// the disk, so this is much quicker than one would be.
+pub fn fill_with_empty_pouches(port: net.Port, first: Int) {
   _ = tasks.map_index(20, client => as_party(port, "ann", (edit ann) => {
-    for seal in first + client..end by 20 { _ = accepted(edit ann, "REGISTER {seal}") }
+    var seal = first + client
+    while not is_put_off(edit ann, "REGISTER {seal}") { seal += 20 }
   }))
+
+  // Whatever room those clients took is free again.
+  as_party(port, "ann", (edit ann) => _ = repeat_until_full(edit ann, "REGISTER", 1_000_000))
 }
 
 // Pouch 1 is the innermost, and each is inside the next.

@@ -6,7 +6,7 @@
 import net
 import ./client {
   accepted, as_party, ask, expect_reply, is_put_off, items_in, listing, max_consignment_size,
-  prepare, register_empty, start_server, stop_cleanly,
+  prepare, start_server, stop_cleanly,
 }
 
 const longest_list = 65_500
@@ -15,7 +15,6 @@ const limits: [Literal] = ["48M", "46M", "44M", "42M", "40M", "38M", "36M", "34M
 // Each listing gets the shortest lines that it can have. Two also get the longest, of the most
 // items and of the widest.
 fn fill(port: net.Port) {
-  register_empty(port, 0, max_consignment_size)
   as_party(port, "ida", (edit ida) => as_party(port, "ann", (edit ann) => {
     for (seal, width, prefix) in [(2_000, 1, ""), (2_001, 1, "-"), (2_002, 64, "/")] {
       _ = accepted(edit ann, "REGISTER {seal}{items_in(longest_list, width, prefix)}")
@@ -24,6 +23,7 @@ fn fill(port: net.Port) {
 
     inspection = accepted(edit ida, "INSPECT 2000 broken{items_in(longest_list, 1, "")}")
     _ = accepted(edit ann, "RESEAL 2000 {inspection} 3000")
+    for seal in 0..max_consignment_size { _ = accepted(edit ann, "REGISTER {seal}") }
     for seal in 1..max_consignment_size { _ = accepted(edit ann, "NEST {seal} 0") }
     while ask(edit ann, "OFFER 0 bo").strip_prefix("OK ") is some(handover) {
       if is_put_off(edit ann, "CANCEL 0 {handover}") { break }

@@ -3,7 +3,7 @@
 import exec
 import net
 import ./client {
-  accepted, as_party, listing, prepare, register_empty, repeat_until_full, start_server,
+  accepted, as_party, fill_with_empty_pouches, listing, prepare, repeat_until_full, start_server,
   stop_cleanly,
 }
 
@@ -19,8 +19,7 @@ fn main() {
   var server = start_server(port, memory: "80M"), reported = 0
   items = List.filled_by(1_000, number => number.zero_pad(64)).join(" ")
   as_party(port, "ann", (edit ann) => _ = accepted(edit ann, "REGISTER 1 {items}"))
-  register_empty(port, 2, 120_000)
-  as_party(port, "ann", (edit ann) => _ = repeat_until_full(edit ann, "REGISTER", 120_000))
+  fill_with_empty_pouches(port, 2)
   as_party(port, "bo", (edit bo) => reported = repeat_until_full(edit bo, "BROKEN", 1))
   (quarantine, chain) = listings(port)
   if quarantine.size != reported or quarantine[0] != "1 ann 1 {items}" or chain.size != 2 {
