@@ -1024,6 +1024,18 @@ test "whatever fails, a correction happens whole or not at all, and an OK is kep
   })
 }
 
+test "whatever fails, a long step that got OK is kept, and one that got try_later isn't" {
+  set_time_limit(120s)
+  with_server(() => {
+    items = List.filled_by(200, i => " ITEM-{i}").join("")
+    reply = simulate(() => ask("ann", "REGISTER 1{items}"))
+    restart(false)
+
+    if reply.starts_with("OK") { expect chain(1) == ["1 ann REGISTER 1{items}"] }
+    if reply == "ERR try_later" { expect ask("ann", "STATUS 1") == "ERR unknown_pouch" }
+  })
+}
+
 test "whatever fails as a snapshot is written, the ledger stays the same" {
   set_time_limit(120s)
   with_server(() => {
@@ -1051,9 +1063,10 @@ test "a step that a full disk refuses takes no seal number, and reads go on" {
 
 test "a shutdown waits for a step that has begun" {
   with_server(() => {
+    items = List.filled_by(each(0, 1_000), i => " ITEM-{i}").join("")
     set_disk_fault(:slow(1s))
     (reply, _) = tasks.all(
-      () => ask("ann", "REGISTER 1"),
+      () => ask("ann", "REGISTER 1{items}"),
       () => {
         wait(100ms)
         send_sigterm()
@@ -1121,6 +1134,41 @@ test "a line that arrives in pieces runs once, whole" {
     expect write_bytes("bo", "BROKEN 10", 25s).bytes().is_empty()
     expect write_bytes("bo", "0\n", 1s).bytes() == "OK 3\n"
     expect ask("ida", "QUARANTINE") == "OK 1\n100 ann 100"
+  })
+}
+
+test "a long line that's cut short never runs, and has 30 seconds in all to arrive" {
+  with_server(() => {
+    connect("ann")
+    expect write_bytes("ann", "REGISTER 1", 1s).bytes().is_empty()
+    for piece in 0..4 {
+      items = List.filled_by(1_000, i => " {piece}/{i}").join("")
+      reply = write_bytes("ann", items, 7s)
+      expect reply.bytes().is_empty() and not reply.is_closed()
+    }
+
+    match each("dropped", "timed out", "shut down") {
+      "dropped" => scenarios.close("ann")
+      "timed out" => {
+        wait(3s)
+        expect was_dropped("ann")
+      }
+      else => restart(true)
+    }
+
+    expect ask("ann", "REGISTER 1") == "OK 1"
+  })
+}
+
+test "a line's limit doesn't count its line break, and the next line is read after it" {
+  with_server(() => {
+    (size, ending) = (each(256, 257, 4_096, 65_536, 65_537), each("\n", "\r\n"))
+    connect("ann")
+    reply = write_bytes("ann", "{"REGISTER 1".pad_end(size)}{ending}STATUS 1\n", 1s)
+    is_too_long = size > 65_536
+    expect reply.bytes()
+      == if is_too_long { "ERR too_long\n" } else { "OK 1\nOK sealed holder=ann\n" }
+    expect reply.is_closed() == is_too_long
   })
 }
 

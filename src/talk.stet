@@ -4,13 +4,13 @@ import net
 import tasks
 import server/listener
 import ./engine
+import ./lines { Line }
 import ./protocol { BadLine, Request }
 import ./queries { Listing, Page }
 import ./roster { Caller, Role, Roster }
 import ./steps { Refusal, Step }
 
 const max_sign_in_size = 1 << 10
-const max_line_size = 64 << 10
 
 // A listing is sent in pieces of about this size, which fit in a connection's own memory.
 const piece_size = 8 << 10
@@ -19,7 +19,7 @@ pub const options: listener.Options = listener.Options {
   idle_timeout: 10m,
   request_read_timeout: 30s,
   shutdown_timeout: 10s,
-  memory_per_connection: 4 * max_line_size,
+  memory_per_connection: 4 * lines.max_size,
   limits: tasks.Limits { cpu: :per_slice(10s), memory: 16 << 20 },
 }
 
@@ -29,36 +29,60 @@ pub fn handle_connection(edit connection: listener.Connection, roster: Roster) {
     last sign_in returned some(signed_in) and acting == signed_in
   }
 
-  // What's answered is the request that was just parsed.
-  claim before respond(_, _, asked) { last protocol.parse returned parsed and asked == parsed }
-
   caller = sign_in(edit connection, roster) else return
   loop {
     connection.mark_idle()  // A shutdown doesn't wait for a connection that is between requests.
-    line = connection.read_line(max_line_size)
-    request = protocol.parse(line) catch problem {
-      connection.send("ERR {problem.name}\n")
-
-      // The client may be speaking another protocol, so its later lines mustn't run as commands.
-      if problem is :unknown_command { return }
-      continue
-    }
-
-    reply = respond(roster, caller, request) catch e {
-      match e {
-        Refusal(reason) => Reply.line("ERR {reason.name}")
-        error.Error(failure) => {
-          Log.line("can't serve a request: {failure}")
-          Reply.line(if failure.had_no_effect() { "ERR try_later" } else { "ERR outcome_unknown" })
-        }
-      }
-    }
-
-    match reply {
+    line = lines.read(edit connection)
+    match reply_to(roster, caller, line) {
       :line(text) => connection.send("{text}\n")
       :listing(listing, first) => send_listing(edit connection, listing, first)
+      :last_line(text) => {
+        connection.send("{text}\n")
+        return
+      }
     }
   }
+}
+
+// A long line gets a heap of its own. The connection's would stay as large as the line had made it,
+// and the runtime would stop the connection for that once the ledger had grown.
+fn reply_to(roster: Roster, caller: Caller, line: Line) -> Reply {
+  if line.is_short() { return parse_and_respond(roster, caller, line) }
+
+  tasks.isolated(() => parse_and_respond(roster, caller, line)) catch stop {
+    Log.line("can't serve a request: {stop}")
+    failure_reply(not stop.had_side_effect)
+  }
+}
+
+fn parse_and_respond(roster: Roster, caller: Caller, line: Line) -> Reply {
+  // What's answered is the request that was just parsed, and never part of one.
+  claim before respond(_, _, asked) { last protocol.parse returned parsed and asked == parsed }
+  claim if line.is_partial { respond never called }
+
+  request = protocol.parse(line.text) catch problem {
+    // The client may be speaking another protocol, so its later lines mustn't run as commands.
+    if problem is :unknown_command { return :last_line("ERR {problem.name}") }
+    return :line("ERR {problem.name}")
+  }
+
+  if line.is_partial {
+    return :line(if is_allowed(caller.role, request) { "ERR try_later" } else { "ERR forbidden" })
+  }
+
+  respond(roster, caller, request) catch e {
+    match e {
+      Refusal(reason) => Reply.line("ERR {reason.name}")
+      error.Error(failure) => {
+        Log.line("can't serve a request: {failure}")
+        failure_reply(failure.had_no_effect())
+      }
+    }
+  }
+}
+
+fn failure_reply(had_no_effect: Bool) -> Reply {
+  :line(if had_no_effect { "ERR try_later" } else { "ERR outcome_unknown" })
 }
 
 fn sign_in(edit connection: listener.Connection, roster: Roster) -> Caller? {
@@ -94,7 +118,8 @@ table is_allowed(role: Role, request: Request) -> Bool {
   :courier           | :list(_)                   => false
 }
 
-type Reply = line(Text) | listing(Listing, first: Page)
+// The connection is closed after a `last_line`.
+type Reply = line(Text) | last_line(Text) | listing(Listing, first: Page)
 
 fn respond(roster: Roster, caller: Caller, request: Request) -> Reply {
   // A step is what was asked for, under the caller's own name.
@@ -141,9 +166,9 @@ fn send_listing(edit connection: listener.Connection, listing: Listing, first: P
       fail listener.EndReason.aborted
     }
 
-    lines = page.lines.first_items(first.total - sent)
-    send_lines(edit connection, edit unsent, lines)
-    sent += lines.size
+    wanted = page.lines.first_items(first.total - sent)
+    send_lines(edit connection, edit unsent, wanted)
+    sent += wanted.size
     next = page.next
   }
 
@@ -151,8 +176,8 @@ fn send_listing(edit connection: listener.Connection, listing: Listing, first: P
 }
 
 // Adds the lines to `unsent`, and sends that whenever it's full.
-fn send_lines(edit connection: listener.Connection, edit unsent: List<u8>, lines: [Text]) {
-  for line in lines {
+fn send_lines(edit connection: listener.Connection, edit unsent: List<u8>, texts: [Text]) {
+  for line in texts {
     for piece in line.bytes.chunks(piece_size) {
       if unsent.size + piece.size >= piece_size {
         connection.send(unsent)

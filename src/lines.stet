@@ -1,0 +1,109 @@
+// Reads a request's line, in no more memory than its connection can have.
+//
+// The runtime stops a connection that takes too much, and may leave it just 64 KB once the ledger
+// is full. The longest line doesn't fit in that, and its items take megabytes to parse.
+import runtime
+import serving
+import server/listener
+
+pub const max_size = 64 << 10
+
+// There's always room for a line of this size.
+const short_size = 256
+
+// A little more than it takes to read a line, parse it and hand its step to the engine.
+const memory_per_byte = 4
+const memory_per_word = 160
+const least_room = short_size * memory_per_byte + short_size / 2 * memory_per_word
+
+// Only a number can be longer than an item or a name, and only by its leading zeros. This many of
+// those are kept, so that the word is still too long for anything else.
+const max_zeros = 65
+
+// A word that's still longer than this is malformed.
+const max_word_size = 2 * max_zeros
+
+// `text` means what the line did. If there was room for only the line's start, that's either
+// malformed or a step with part of its list.
+pub data Line { text: List<u8>, is_partial: Bool = false }
+
+pub fn Line.is_short(self) -> Bool { @text.size <= short_size }
+
+pub fn read(edit connection: listener.Connection) -> Line {
+  text = connection.read_line(short_size) catch :too_long { return read_long(edit connection) }
+  Line { text }
+}
+
+fn read_long(edit connection: listener.Connection) -> Line {
+  var reader = Reader { room: room_now() }
+  loop {
+    _ = connection.peek(1)  // This takes in 4 KB at most, where `fill_buffer` may take 64.
+    (piece, after_line) = connection.buffered().cut('\n')
+    has_ended = after_line is not none
+    for byte in piece { reader.add(byte) }
+    if reader.size() > max_size { fail listener.EndReason.too_long }
+
+    connection.skip(piece.size + if has_ended { 1 } else { 0 })
+    if has_ended { return reader.line() }
+  }
+}
+
+fn room_now() -> Int {
+  limit = runtime.read(:memory_limit) else return Int.max_value()
+
+  // The first is only a sample, which may be from before the latest step.
+  in_use = max(runtime.read(:memory) else 0, runtime.read(:memory_long_lived) else 0)
+  max(serving.may_hold(in_use, limit), least_room)
+}
+
+// Keeps as many of a line's words as there's `room` for, without any padding.
+type Reader {
+  room: Int,
+  text: List<u8> = [],
+  is_partial: Bool = false,
+  bytes_read: Size = 0,
+  last_byte: u8 = 0,
+  word_size: Size = 0,  // How much of the latest word has been kept, or 0 if that has ended.
+  zeros: Size = 0,      // How many zeros that begins with.
+}
+
+// A carriage return at the end may be part of the line break.
+fn Reader.size(self) -> Int {
+  @bytes_read - if @last_byte == '\r' { 1 } else { 0 }
+}
+
+fn Reader.add(edit self, byte: u8) {
+  @bytes_read += 1
+  @last_byte = byte
+  if byte.is_space() {
+    @word_size = 0
+    @zeros = 0
+    return
+  }
+
+  // A word that has begun is finished if it may be valid, or its start could pass for another.
+  if @room <= 0 and (@word_size == 0 or @word_size > max_word_size) { @is_partial = true }
+  if @is_partial { return }
+
+  if byte == '0' and @zeros == @word_size {
+    if @zeros == max_zeros { return }
+    @zeros += 1
+  }
+
+  if @word_size == 0 {
+    @text.push(' ')
+    @room -= memory_per_word
+  }
+
+  @text.push(byte)
+  @word_size += 1
+  @room -= memory_per_byte
+}
+
+fn Reader.line(take self) -> Line {
+  if @is_partial {
+    return Line { text: @text.trim_partial_char(), is_partial: true }
+  }
+
+  Line { text: take @text }
+}
