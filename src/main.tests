@@ -710,6 +710,50 @@ test "a pouch from before there were corrections can be corrected on the same te
   })
 }
 
+// ## The largest findings
+
+// The numbers 0 to 1007, which fill all but a few bytes of a line.
+fn padded_numbers() -> Text {
+  List.filled_by(1_008, number => number.zero_pad(64)).join(" ")
+}
+
+test "an inspector can find all of the largest pouch's items missing" {
+  with_server(() => {
+    items = "{padded_numbers()} ABCD"
+    expect "REGISTER 7 {items}".size == 65_535
+    given(["ann REGISTER 7 {items}", "bo BROKEN 7"])
+    expect ask("ida", "INSPECT 7 broken {items}") == "OK 3"
+    expect ask("ann", "RESEAL 7 3 8") == "OK 4"
+    missing = ask("ida", "MISSING")
+    expect missing.starts_with("OK 1009\n") and missing.ends_with("\nABCD 7 ann 3")
+
+    scenarios.kill()
+    start([])
+    expect ask("ida", "MISSING") == missing
+  })
+}
+
+test "the longest list meets the longest seal" {
+  with_server(() => {
+    (items, seal) = ("{padded_numbers()} ABCDEF", 999_999_999_999_999_999)
+    (correction, finding) = ("CORRECT 7 {items}", "INSPECT {seal} broken {items}")
+    expect correction.size == 65_536 and finding.size == 65_560
+    given(["ann REGISTER 7", "ann {correction}", "bo BROKEN 7", "ida INSPECT 7 broken"])
+    given(["ann RESEAL 7 4 {seal}", "bo BROKEN {seal}"])
+    expect ask("ida", finding) == "OK 7"
+
+    for (party, line) in [
+      ("ida", finding.pad_end(65_601, 'X')),
+      ("ann", "REGISTER 8 {items}"),
+      ("eve", "{correction}G"),
+    ] {
+      connect(party)
+      reply = write_bytes(party, "{line}\n", 1s)
+      expect reply.bytes() == "ERR too_long\n" and reply.is_closed()
+    }
+  })
+}
+
 // ## Comparing with a model
 
 fn expect_same_ledger(model: Model) {
