@@ -754,6 +754,44 @@ test "the longest list meets the longest seal" {
   })
 }
 
+// Different items that fill `size` bytes exactly, with the space before each.
+fn list_of_size(size: Int, width: Int) -> Text {
+  var items = "", number = 0
+  while size - items.size > 65 {
+    items.add(" {number.zero_pad(if size - items.size > 130 { width } else { 1 })}")
+    number += 1
+  }
+
+  items + " ".pad_end(size - items.size, 'X')
+}
+
+// This asks the server how long the list can be. An auditor's line is read, but never recorded.
+fn longest_list_after(start: Str, width: Int) -> Text {
+  var fits = 1_000, too_long = 100_000
+  while fits + 1 < too_long {
+    size = (fits + too_long) / 2
+    reply = ask("ida", start + " ".repeat(size))
+    if reply == "ERR too_long" { too_long = size } else { fits = size }
+  }
+
+  list_of_size(fits, width)
+}
+
+test "whatever list a pouch can be given, one finding can name it all, under any seal" {
+  set_time_limit(120s)
+  with_server(() => {
+    start = each("REGISTER 7", "CORRECT 7")
+    items = longest_list_after(start, each(1, 64))
+    if start == "CORRECT 7" { given(["ann REGISTER 7"]) }
+    given(["ann {start}{items}", "bo BROKEN 7"])
+
+    inspection = ask("ida", "INSPECT 7 broken").trim_prefix("OK ")
+    seal = each(8, 999_999_999_999_999_999)
+    given(["ann RESEAL 7 {inspection} {seal}", "bo BROKEN {seal}"])
+    expect ask("ida", "INSPECT {seal} broken{items}").starts_with("OK ")
+  })
+}
+
 // ## Comparing with a model
 
 fn expect_same_ledger(model: Model) {
