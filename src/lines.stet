@@ -8,6 +8,9 @@ import server/listener
 
 pub const max_size = 64 << 10
 
+// A finding may repeat the longest list, after a longer start than the step that gave it.
+const max_inspection_size = 65_600
+
 // There's always room for a line of this size.
 const short_size = 256
 
@@ -41,7 +44,7 @@ fn read_long(edit connection: listener.Connection) -> Line {
     (piece, after_line) = connection.buffered().cut('\n')
     has_ended = after_line is not none
     for byte in piece { reader.add(byte) }
-    if reader.size() > max_size { fail listener.EndReason.too_long }
+    if reader.is_too_long() { fail listener.EndReason.too_long }
 
     connection.skip(piece.size + if has_ended { 1 } else { 0 })
     if has_ended { return reader.line() }
@@ -67,9 +70,10 @@ type Reader {
   zeros: Size = 0,      // How many zeros that begins with.
 }
 
-// A carriage return at the end may be part of the line break.
-fn Reader.size(self) -> Int {
-  @bytes_read - if @last_byte == '\r' { 1 } else { 0 }
+fn Reader.is_too_long(self) -> Bool {
+  // A carriage return at the end may be part of the line break.
+  size = @bytes_read - if @last_byte == '\r' { 1 } else { 0 }
+  size > if @text.words().first() is some("INSPECT") { max_inspection_size } else { max_size }
 }
 
 fn Reader.add(edit self, byte: u8) {

@@ -1244,13 +1244,16 @@ test "a long line that's cut short never runs, and has 30 seconds in all to arri
 
 test "a line's limit doesn't count its line break, and the next line is read after it" {
   with_server(() => {
-    (size, ending) = (each(256, 257, 4_096, 65_536, 65_537), each("\n", "\r\n"))
+    (request, limit, answer) = each(
+      ("STATUS 1", 65_536, "ERR unknown_pouch"),
+      ("INSPECT 1 intact", 65_600, "ERR unknown_pouch"),
+      ("REGISTER 2 INSPECT A", 65_536, "OK 1"),
+    )
+    (size, ending) = (each(256, 257, 4_096, limit, limit + 1), each("\n", "\r\n"))
     connect("ann")
-    reply = write_bytes("ann", "{"REGISTER 1".pad_end(size)}{ending}STATUS 1\n", 1s)
-    is_too_long = size > 65_536
-    expect reply.bytes()
-      == if is_too_long { "ERR too_long\n" } else { "OK 1\nOK sealed holder=ann\n" }
-    expect reply.is_closed() == is_too_long
+    reply = write_bytes("ann", "{request.pad_end(size)}{ending}MISSING\n", 1s)
+    expect reply.bytes() == if size > limit { "ERR too_long\n" } else { "{answer}\nOK 0\n" }
+    expect reply.is_closed() == (size > limit)
   })
 }
 
