@@ -1177,6 +1177,42 @@ test "the server won't start on a roster that leaves a party or a role in doubt"
   })
 }
 
+// ## The last step
+
+// Starts the server, and returns what it writes to standard error.
+fn logged_by_start() -> List<Text> {
+  since = scenarios.checkpoint()
+  start([])
+  since.log_lines()
+}
+
+// The new folder's first snapshot is in the other file.
+const log_file = "data/state_machine.0"
+
+fn read_log() -> List<u8> {
+  scenarios.read_file_bytes(log_file) else panic("there's a log")
+}
+
+// Where the log's line for the step with this item ends.
+fn end_of_step(log: [u8], item: Str) -> Size {
+  start = log.find_bytes(item) else panic("the step is in the log")
+  start + log[start..].find_or_end('\n') + 1
+}
+
+test "a start gives the last step of a log that was cut short" {
+  with_server(() => {
+    given(["ann REGISTER 1 item-1", "ann REGISTER 2 item-2", "ann REGISTER 3", "bo BROKEN 1"])
+    scenarios.kill()
+    (log, of_third_step) = (read_log(), each(0, 5))
+    scenarios.write_file(log_file, log[..end_of_step(log, "ITEM-2") + of_third_step])
+
+    lines = logged_by_start()
+    expect lines.has("ledger: last step 2")
+    expect lines.any(line => line.contains("weren't complete lines")) == (of_third_step > 0)
+    expect ask("ann", "REGISTER 3") == "OK 3"
+  })
+}
+
 // ## Slow, dropped and hostile connections
 
 // Opens a connection that has the party's name, and leaves it signed in.
