@@ -820,7 +820,9 @@ fn compare_with_model(seed: u64) -> List<Text> {
       replies.push(reply)
     }
 
+    since = scenarios.checkpoint()
     restart(rng.below(2) == 0)
+    expect last_steps(since.log_lines()) == ["{model.steps}"]
   }
 
   expect_same_ledger(model)
@@ -1186,7 +1188,11 @@ fn logged_by_start() -> List<Text> {
   since.log_lines()
 }
 
-// The new folder's first snapshot is in the other file.
+fn last_steps(lines: [Text]) -> List<Text> {
+  lines.filter_map(line => line.strip_prefix("ledger: last step ").map(number => Text(number)))
+}
+
+// This has a new ledger's steps, until its first snapshot.
 const log_file = "data/state_machine.0"
 
 fn read_log() -> List<u8> {
@@ -1211,6 +1217,27 @@ test "a start gives the last step of a log that was cut short" {
     expect lines.any(line => line.contains("weren't complete lines")) == (of_third_step > 0)
     expect ask("ann", "REGISTER 3") == "OK 3"
   })
+}
+
+test "wherever a log is cut, a start gives the last step that the ledger has" {
+  set_time_limit(120s)
+  with_server(() => {
+    given(["ann REGISTER 1 item-1", "bo BROKEN 1"])
+    expect ask("ann", "REGISTER 1") == "ERR seal_used"  // This is in the log, but isn't a step.
+    given(["ida INSPECT 1 intact", "ann REGISTER 2 item-2"])
+    scenarios.kill()
+    log = read_log()
+    first = end_of_step(log, "ITEM-1")
+    scenarios.write_file(log_file, log[..each(first..=end_of_step(log, "ITEM-2"))])
+
+    lines = logged_by_start()
+    next = ask("ann", "REGISTER 9").trim_prefix("OK ").to_int() else panic("it's accepted")
+    expect last_steps(lines) == ["{next - 1}"]
+  })
+}
+
+test "a fresh ledger's last step is 0" {
+  with_server(() => expect last_steps(scenarios.Checkpoint {}.log_lines()) == ["0"])
 }
 
 // ## Slow, dropped and hostile connections
