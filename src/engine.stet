@@ -54,6 +54,11 @@ pub fn page(listing: Listing, from: Bookmark?) -> Page fails Refusal | error.Err
   found
 }
 
+pub fn last_step() -> Size fails error.Error {
+  :step_number(number) = state_machine.look_up(Engine, :last_step) else panic("it's a number")
+  number
+}
+
 fn look_up(query: Query) -> Answer {
   answer = state_machine.look_up(Engine, query)
   if answer is :unknown_pouch { fail Refusal.unknown_pouch }

@@ -568,6 +568,9 @@ pub fn Ledger.resealed_as(self, seal: Seal) -> Seal? {
   new_seal
 }
 
+// This is 0 until a step is taken.
+pub fn Ledger.last_step(self) -> Size { @history.size() }
+
 pub fn Ledger.step(self, number: Size) -> read Step { @history.at(number - 1) }
 
 // ## Terms for the claims

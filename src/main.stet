@@ -31,6 +31,8 @@ fn main() {
   parties = roster.load(options.roster.path())
   with Engine = state_machine.new() {
     engine.run(options.data.path(), () => {
+      // The files may not show that steps were cut off, but the operator can tell from this.
+      Log.line("ledger: last step {engine.last_step()}")
       has_listened = listener.serve(
         options.listen.host,
         options.listen.port,

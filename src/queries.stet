@@ -17,14 +17,14 @@ pub type Listing = chain(Seal) | quarantine | missing
 pub data Bookmark { position: Size, revision: Size }
 
 // A listing's first page has no bookmark.
-pub type Query = status(Seal) | page(Listing, from: Bookmark?)
+pub type Query = status(Seal) | page(Listing, from: Bookmark?) | last_step
 
 // `total` is the number of lines that the whole listing has now. Any that it has gained since the
 // first page come after all the others. A connection only borrows the lines, since one of them can
 // be larger than all the memory that it gets once the ledger is full.
 pub data Page { total: Size, lines: Frozen<List<Text>>, next: Bookmark }
 
-pub type Answer = line(Text) | page(Page) | unknown_pouch
+pub type Answer = line(Text) | page(Page) | step_number(Size) | unknown_pouch
 
 pub fn answer(ledger: Ledger, query: Query) -> Answer {
   // A status is just the line that `status_ignores_items` is about.
@@ -69,6 +69,7 @@ pub fn answer(ledger: Ledger, query: Query) -> Answer {
     :page(:quarantine, from) => :page(quarantine_page(ledger, bookmark(ledger, from)))
     :page(:missing, from) =>
       :page(page(ledger.missing.size, bookmark(ledger, from), index => missing_line(ledger, index)))
+    :last_step => :step_number(ledger.last_step())
   }
 }
 
