@@ -612,15 +612,18 @@ const corrections_after_a_restart = """
 
 fn step_numbers(seal: Int) -> Text { chain(seal).map(line => line.cut(' ').0).join(" ") }
 
+fn play_quarantines() {
+  play(false_report_on_an_inner_pouch)
+  play(finding_voided_by_a_later_report)
+  play(release_beside_another_report)
+  play(real_break)
+  play(survivors_travel_on)
+  play(broken_pouch_inside_a_sound_one)
+}
+
 test "a pouch's maker can correct its list until it changes hands" {
   with_server(() => {
-    play(false_report_on_an_inner_pouch)
-    play(finding_voided_by_a_later_report)
-    play(release_beside_another_report)
-    play(real_break)
-    play(survivors_travel_on)
-    play(broken_pouch_inside_a_sound_one)
-
+    play_quarantines()
     play(typo_put_right)
     expect chain(500)
       == ["45 ann REGISTER 500 NOTE-1 NTOE-2 NOTE-3", "46 ann CORRECT 500 NOTE-1 NOTE-2 NOTE-3"]
@@ -707,6 +710,59 @@ test "a pouch from before there were corrections can be corrected on the same te
       ann CORRECT 1 c => OK 7
       ann CORRECT 2 d => ERR has_traveled
       """)
+  })
+}
+
+// ## The order of refusals
+
+// These go in order, after those on correcting a list.
+const refusals_of_two_pouches = """
+  ann REGISTER 600       => OK 68
+  eve REGISTER 601       => OK 69
+  ann REGISTER 602 tag-8 => OK 70
+  ann OFFER 600 bo       => OK 71
+  ann NEST 600 601       => ERR not_holder
+  ann NEST 601 600       => ERR not_holder
+  ann NEST 500 601       => ERR not_holder
+  ann NEST 601 501       => ERR closed
+  ann NEST 600 602       => ERR on_offer
+  ann NEST 510 600       => ERR on_offer
+  ann NEST 500 600       => ERR nested
+  ann NEST 600 500       => ERR on_offer
+  ann NEST 510 602       => ERR quarantined
+  """
+
+const corrections_around_a_quarantine = """
+  bo BROKEN 602          => OK 72
+  ann CORRECT 602 tag-8  => ERR quarantined
+  ida INSPECT 602 broken => OK 73
+  ann RESEAL 602 73 603  => OK 74
+  ann CORRECT 603 tag-9  => OK 75
+  ann RESEAL 510 67 511  => OK 76
+  ann CORRECT 511 note-3 => ERR has_traveled
+  """
+
+test "the order of refusals covers both of a nesting's pouches" {
+  with_server(() => {
+    play_quarantines()
+    for script in [
+      typo_put_right,
+      refused_corrections,
+      item_under_the_wrong_pouch,
+      handover_ends_the_chance,
+      corrections_after_a_restart,
+    ] {
+      play(script)
+    }
+
+    given(["bo BROKEN 510", "ida INSPECT 510 broken note-4"])
+    play(refusals_of_two_pouches)
+    play(corrections_around_a_quarantine)
+
+    scenarios.kill()
+    expect last_steps(logged_by_start()) == ["76"]
+    send_sigterm()
+    expect last_steps(logged_by_start()) == ["76"]
   })
 }
 
