@@ -766,6 +766,42 @@ test "the order of refusals covers both of a nesting's pouches" {
   })
 }
 
+// The steps that leave pouch # in each state, and the reason that Ann then gets for it. The ranks
+// are those of NOTES.md, and pouch #1 is another that the steps may use.
+const pouch_states: [(Str, Str, Int)] = [
+  ("", "unknown_pouch", 1),
+  ("eve REGISTER #, eve CLOSE #", "closed", 1),
+  ("eve REGISTER #", "not_holder", 2),
+  ("eve REGISTER #, eve OFFER # ann, bo BROKEN #", "not_holder", 2),
+  ("ann REGISTER #, ann REGISTER #1, ann NEST # #1", "nested", 3),
+  ("ann REGISTER #, ann REGISTER #1, ann NEST # #1, bo BROKEN #1", "nested", 3),
+  ("ann REGISTER #, ann OFFER # bo", "on_offer", 3),
+  ("ann REGISTER #, ann OFFER # bo, bo BROKEN #", "on_offer", 3),
+  ("ann REGISTER #, bo BROKEN #", "quarantined", 4),
+  ("ann REGISTER #, ann REGISTER #1, ann NEST #1 #, bo BROKEN #1", "encloses_quarantined", 4),
+  ("ann REGISTER #", "", 5),
+]
+
+test "of any two pouches' reasons, NEST gives the first in rank, or else the inner one's" {
+  with_server(() => {
+    for index, (steps, _, _) in pouch_states {
+      for seal in [100 + index, 200 + index] {
+        if not steps.is_empty() { given(steps.replace("#", "{seal}").split_text(", ").list()) }
+      }
+    }
+
+    for inner, (_, inner_reason, inner_rank) in pouch_states {
+      for outer, (_, outer_reason, outer_rank) in pouch_states {
+        reason = if outer_rank < inner_rank { outer_reason } else { inner_reason }
+        request = "NEST {100 + inner} {200 + outer}"
+        if not reason.is_empty() {
+          expect (request, ask("ann", request)) == (request, "ERR {reason}")
+        }
+      }
+    }
+  })
+}
+
 // ## The largest findings
 
 // The numbers 0 to 1007, which fill all but a few bytes of a line.

@@ -119,6 +119,7 @@ fn Model.check(self, party: Str, words: [Str]) {
     ["NEST", _, word] => {
       outer = @underway(number(word))
       if bag.seal == outer.seal { refuse("same_pouch") }
+      if [@holder(bag), @holder(outer)].any(holder => holder != party) { refuse("not_holder") }
       for each in [bag, outer] { @check_in_hand(party, each) }
       for each in [bag, outer] { @check_can_move(each) }
     }
