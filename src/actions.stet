@@ -174,6 +174,9 @@ fn Ledger.nest(edit self, party: Party, inner: Id<Pouch>, outer: Id<Pouch>) {
   }
 
   if inner == outer { fail Refusal.same_pouch }
+
+  // Who has either pouch comes before whether the inner one is nested or on offer.
+  if @pouches.at(outer).holder != party { fail Refusal.not_holder }
   @check_in_hand(party, inner)
   @check_in_hand(party, outer)
   @check_free_to_move(inner)
