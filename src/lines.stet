@@ -26,6 +26,8 @@ const max_zeros = 65
 // A word that's still longer than this is malformed.
 const max_word_size = 2 * max_zeros
 
+const whitespace = ascii_set_where(c => c.is_space())
+
 // `text` means what the line did. If there was room for only the line's start, that's either
 // malformed or a step with part of its list.
 pub data Line { text: List<u8>, is_partial: Bool = false }
@@ -43,7 +45,7 @@ fn read_long(edit connection: listener.Connection) -> Line {
     _ = connection.peek(1)  // This takes in 4 KB at most, where `fill_buffer` may take 64.
     (piece, after_line) = connection.buffered().cut('\n')
     has_ended = after_line is not none
-    for byte in piece { reader.add(byte) }
+    reader.add(piece)
     if reader.is_too_long() { fail listener.EndReason.too_long }
 
     connection.skip(piece.size + if has_ended { 1 } else { 0 })
@@ -76,32 +78,40 @@ fn Reader.is_too_long(self) -> Bool {
   size > if @text.words().first() is some("INSPECT") { max_inspection_size } else { max_size }
 }
 
-fn Reader.add(edit self, byte: u8) {
-  @bytes_read += 1
-  @last_byte = byte
-  if byte.is_space() {
+fn Reader.add(edit self, piece: [u8]) {
+  @bytes_read += piece.size
+  @last_byte = piece.last() else @last_byte
+
+  var rest = piece
+  while rest.find_in(whitespace) is some(end) {
+    @add_to_word(rest[..end])
     @word_size = 0
     @zeros = 0
-    return
+    rest = rest[end + 1..]
   }
+
+  @add_to_word(rest)
+}
+
+fn Reader.add_to_word(edit self, part: [u8]) {
+  if part.is_empty() { return }
 
   // A word that has begun is finished if it may be valid, or its start could pass for another.
   if @room <= 0 and (@word_size == 0 or @word_size > max_word_size) { @is_partial = true }
   if @is_partial { return }
-
-  if byte == '0' and @zeros == @word_size {
-    if @zeros == max_zeros { return }
-    @zeros += 1
-  }
 
   if @word_size == 0 {
     @text.push(' ')
     @room -= memory_per_word
   }
 
-  @text.push(byte)
-  @word_size += 1
-  @room -= memory_per_byte
+  zeros = if @zeros == @word_size { part.skip(0, "0") } else { 0 }
+  padding = max(@zeros + zeros - max_zeros, 0)
+  kept = part[padding..]
+  @text.extend(kept)
+  @zeros += zeros - padding
+  @word_size += kept.size
+  @room -= memory_per_byte * kept.size
 }
 
 fn Reader.line(take self) -> Line {

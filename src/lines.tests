@@ -8,9 +8,9 @@ fn parsed(line: [u8]) -> Parsed {
   :request(protocol.parse(line) catch problem { return :bad(problem) })
 }
 
-fn kept(line: Str, room: Int) -> Line {
+fn kept(line: Str, room: Int, edit rng: random.Rng) -> Line {
   var reader = Reader { room }
-  for byte in line.bytes { reader.add(byte) }
+  for piece in line.bytes.chunks([1, 7, 100, 4_096][rng.below(4)]) { reader.add(piece) }
   reader.line()
 }
 
@@ -42,7 +42,7 @@ fn some_line(edit rng: random.Rng) -> Text {
 test "a line that there's room for means what it did" (seed: u64) {
   var rng = random.new(seed)
   line = some_line(edit rng)
-  whole = kept(line, Int.max_value())
+  whole = kept(line, Int.max_value(), edit rng)
   expect not whole.is_partial and parsed(whole.text) == parsed(line)
 }
 
@@ -51,7 +51,7 @@ test "a valid line is never taken for a malformed one, and only a list is left p
 ) {
   var rng = random.new(seed)
   line = some_line(edit rng)
-  start = kept(line, least_room + rng.below(least_room))
+  start = kept(line, least_room + rng.below(least_room), edit rng)
   if not start.is_partial or parsed(start.text) is :bad(_) {
     expect parsed(start.text) == parsed(line)
   } else {
