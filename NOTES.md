@@ -1,8 +1,7 @@
 # Notes
 
 ## Open questions about the spec
-- **Should a pouch in quarantine be correctable?** The ticket for `CORRECT` doesn't say. An item that's taken off the list would leave quarantine without a finding, and one that's added would enter it without a report, against rules 3 to 5. So any correction gets `quarantined` until the quarantine ends, even one that lists the same items.
-- **Is a resealed pouch a new one, to `CORRECT`?** It's taken to be the old one going on, as its chain is. So it gets `has_traveled` if the old one had changed hands, or a courier could drop items that they'd been handed. Otherwise the party who registered the old one may correct it.
+There are none.
 
 ## What must always hold
 1. A seal number is never accepted twice, by a registration or a reseal, even after its pouch is closed out.
@@ -18,6 +17,9 @@
 11. Nobody acts under another party's name.
 12. Once a pouch has changed hands, its list of items never changes.
 13. A pouch's list changes only by a correction that's in its chain, under its maker's name.
+14. However full the ledger has grown, at a limit of 32M or more, a request sent by itself gets its reply, also after a restart. A question gets its answer.
+15. Every start tells the operator the ledger's last step.
+16. One finding can name all of any pouch's items.
 
 ## Other rules
 - Anyone who has signed in may report a seal, holder or not, but not after its pouch is closed out.
@@ -28,6 +30,8 @@
 - There's no quota, and nothing is ever deleted. One party can use up seal numbers, take an item's reference first, or fill the memory.
 - An offer never expires. One that a broken seal has blocked stays open until it's canceled, or is acknowledged after a release.
 - A pouch that's in quarantine, or encloses one that is, can't be nested or take another pouch.
+- A pouch in quarantine can't be corrected, even to the same items.
+- A resealed pouch has traveled if the old one had. Otherwise its maker may correct it.
 - A sound pouch can be corrected while one inside it is in quarantine.
 - A nested pouch comes out only when the one around it is closed out or resealed. So a courier gets at a broken inner pouch by having the sound one around it reported, found broken and resealed.
 - A step on an inner pouch is in the chains of that pouch and its contents, and not of those around it.
@@ -36,9 +40,10 @@
 - A pouch that a reseal lets out goes on showing the seal that it showed. Releasing it frees all that's inside it too, unless that has a report of its own.
 - An item is missing only from the reseal on. A finding that's replaced or voided leaves nothing in `MISSING`.
 - The pouches that one report quarantines are listed a layer at a time from the outside, and those in the same pouch in the order that they were put there. One that's released and quarantined again goes to the end. A restart never changes that order.
-- If several reasons for a refusal apply, the caller's role and an unknown receiver come first, then an unknown or closed pouch, then who has it, whether it has traveled, whether it's nested or on offer, then quarantine, then the finding, and last a reseal's new seal. A registration gives `seal_used`, then `item_missing`, then `item_in_use`, and a correction ends with the same two.
+- If several reasons for a refusal apply, the caller's role and an unknown receiver come first, then an unknown or closed pouch, then who has it, whether it has traveled, whether it's nested or on offer, then quarantine, then the finding, and last a reseal's new seal. For `NEST`, that order covers both pouches together, and where their reasons rank equally, the inner pouch's comes first. A registration gives `seal_used`, then `item_missing`, then `item_in_use`, and a correction ends with the same two.
 - A delivered item can be registered again, in a new pouch.
 - The roster is read only at the start, and has to be an ordinary file, not a pipe. The server won't start if a name has two roles, a role is unknown or two names share a token.
 - A party who leaves the roster still holds their pouches. To move those, give that name a new token.
 - A connection is closed after ten idle minutes, or if a request takes over 30 seconds to arrive. A line without its line break never runs.
 - From 70% of the memory limit, every step is refused but `BROKEN`, so no quarantine can be ended. Reports are refused too at about 84%, which leaves room to answer questions. Each report in progress counts as a megabyte.
+- A step also gets `try_later` if there's no room to read its whole list. The longest takes 3 MB, so at 32M that's from about 66%. `forbidden` still comes first, but `bad_arguments` only for the part of the line that there was room for.

@@ -17,7 +17,11 @@ In place of a token, the roster can have `sha256:` and the token's hash in hex. 
 
 Use random tokens, as above. Wrong ones are limited only if they're under 16 bytes and come from a public address, so behind a proxy nobody is limited.
 
-Once there is data, set `DATA_THERE=1`, so that a mistyped folder stops the server. Otherwise it starts an empty ledger, which would accept old seal numbers. If the log is cut short after a crash, as by a bad copy, the server warns and starts without the steps that were cut off. Before an upgrade, stop the old build with SIGTERM, since a new build won't replay the log that a crash leaves. Older ledgers open as they are, but a build without `CORRECT` can't be counted on to read what this one saves.
+Once there is data, set `DATA_THERE=1`, so that a mistyped folder stops the server. Otherwise it starts an empty ledger, which would accept old seal numbers. Stop the server before you replace its folder, or a step that gets `OK` meanwhile can be lost. Before an upgrade, stop the old build with SIGTERM, since a new build won't replay the log that a crash leaves. Older ledgers open as they are, but a build without `CORRECT` can't be counted on to read what this one saves.
+
+At every start, before it listens, the server writes `ledger: last step N` to standard error. **Compare N with the highest step number that anyone was given.** If the log has been cut short, as by a bad copy, the server starts without the steps that were cut off, and would accept their seal numbers again. It warns of a cut in the middle of a step, but one between two steps can go unnoticed.
+
+No party has a limit on connections. One party can take them all, and then nobody else can report a seal.
 
 ## The protocol
 
@@ -57,14 +61,14 @@ These are the *steps*. Each gets `OK` and its number, once it's on disk.
 | `RELEASE seal inspection` | The holder, on an `intact` finding | Dismisses the reports on that seal. The pouch and all that's inside leave quarantine, except any with an undismissed report of its own, and what's inside that. An open offer stays open. |
 | `RESEAL seal inspection new` | The holder, on a `broken` finding | Closes the pouch out. Its items, less the missing, go into a new pouch, whose chain starts as the old one's. The pouches directly inside come out, still in quarantine. |
 
-A finding is open until it's acted on, replaced by a later one, or voided by a report on that pouch or one around it. While it's open, that seal can be reported again.
+A finding is open until it's acted on, replaced by a later one, or voided by a report on that pouch or one around it. While it's open, that seal can be reported again. A finding needn't repeat an earlier one's missing items, and only the one that's acted on counts, so an inspector should read the chain first.
 
-These are the questions. A listing is `OK n`, and then n lines, which all show one moment.
+These are the questions. A listing is `OK n`, and then n lines, which all show one moment. A listing is cut off if its reader pauses for a minute.
 
 | Request | Who | The reply |
 |-|-|-|
 | `STATUS seal` | Anyone | `sealed`, `quarantined` or `closed`, and `holder=`. Where they apply, `broken=` is the seal of the earliest undismissed report that covers it, `resealed=` the pouch that its items went on in, `inside=` the pouch around it, `handover=` and `to=` its open offer, and `inspection=` and `finding=` its open finding. |
-| `CHAIN seal` | An auditor or a clerk | A listing of the steps taken on the pouch, or on one that it was inside, and of each nesting into it. A line has the step's number, time, party and request, as in `5 2027-01-07T09:30:00.250113Z bo ACK 100 4`. |
+| `CHAIN seal` | An auditor or a clerk | A listing of the steps taken on the pouch, or on one that it was inside, and of each nesting into it. A line has the step's number, time, party and request, as in `5 2027-01-07T09:30:00.250113Z bo ACK 100 4`. A chain's order is that of its step numbers, whatever its times say. |
 | `QUARANTINE` | An auditor or a clerk | A listing of the pouches that are still in quarantine, oldest first. A line has the pouch's seal, its holder, the seal that was broken, and its items. |
 | `MISSING` | An auditor or a clerk | A listing of the items that reseals left out, oldest first. A line has the item, the old seal, its holder and the finding's number. |
 
@@ -75,7 +79,7 @@ A refused request changes nothing.
 | `ERR` | Why |
 |-|-|
 | `sign_in_first`, `bad_token` | The first line wasn't `AUTH` and a valid token. The connection is closed. |
-| `unknown_command`, `too_long` | The line isn't a command, or is over 64 KiB (1 KiB for `AUTH`). The connection is closed. |
+| `unknown_command`, `too_long` | The line isn't a command, or has over 65,536 bytes, not counting its line break. `INSPECT` may have 65,600, and `AUTH` only 1,024. The connection is closed. |
 | `bad_arguments` | An argument is missing or malformed, or an item is listed twice. |
 | `forbidden` | The caller's role doesn't allow it. |
 | `seal_used` | That seal number has been used before. |
@@ -135,6 +139,7 @@ These hold of any step that's given to the ledger:
 These hold between a parsed request and the ledger (src/talk.stet, src/engine.stet and src/queries.stet):
 
 - A step is the one that was asked for, under the name that signed in on that connection. An auditor can only report or inspect, a courier can't inspect, and only a clerk can close a pouch out. No report is refused for the caller's role, but that it then reaches the ledger is only tested.
+- A request that there was only room to read part of never reaches the ledger. Noticing that it's only a part is tested.
 - A courier gets no listing, and the line that `STATUS` prints doesn't depend on the pouch's items.
 - A page of `QUARANTINE`, `CHAIN` or `MISSING` has its listing's entries in order, and skips none. For `QUARANTINE`, those are the pouches that hadn't left it when the listing began. That a whole listing shows one moment is only tested.
 
@@ -145,12 +150,15 @@ These hold between a parsed request and the ledger (src/talk.stet, src/engine.st
 - That an `OK` step survives a kill, a power failure or a bad disk, and that a snapshot brings back the same ledger, even one from before there were inspections or corrections. That includes working out from the chains which pouches have changed hands.
 - That concurrent offers, acknowledgements and reports fit some sequential order, that a report at the same time as a release or a reseal isn't undone, and that a correction at the same time as an offer, a report or a registration comes wholly before or after it.
 - That a line which is cut short never runs, the two timeouts, and the limit on wrong tokens.
+- That a long line means the same once its padding is dropped, the limits on a line's size, and that one finding can name all of any pouch's items.
+- That a start gives the ledger's last step, wherever its log was cut.
 - That a courier's other replies don't depend on the items, apart from `item_in_use` and `item_missing`, and that no token reaches the log or the ledger's files.
-- On the built server: the largest line, the limit of 1,000 pouches, ending their quarantine, correcting the innermost, a long listing that's read slowly, that a seal can be reported when memory is short, and that a full ledger still answers, before and after a restart.
-- That neither a report nor a restart makes the ledger's memory jump.
+- On the built server: the largest line, the limit of 1,000 pouches, ending their quarantine, correcting the innermost, a long listing that's read slowly, and that a seal can be reported when memory is short.
+- That a full ledger answers each question and replies to the longest lines, before and after a restart, at limits from 32M to 80M and with up to about 90% in use.
+- That neither a report nor a restart makes the ledger's memory jump, while it's far below the limit.
 
 ## What's checked at run time
 
 The server won't start on a snapshot that has a seal number twice, an item or a pouch in two pouches, an offer to its own maker, a pouch that's inside itself or disagrees with the one around it, a chain that names a missing step, a finding that its pouch couldn't have, or a missing item that's in a pouch. Nor will it if the snapshot's quarantine has a pouch twice, or one that isn't quarantined, or would show a list of items that has been replaced. A quarantined pouch that it leaves out is listed anyway, after the others.
 
-The whole ledger is kept in memory. A million newly registered pouches, with two items each, took 650 MB, and a second to load. Each step on a pouch adds 8 bytes for every pouch inside it, and a reseal copies its pouch's chain. A pouch's time in quarantine is remembered after it ends, and takes some 130 bytes. Once any quarantine has ended, a correction may also keep the list that it replaces, for a listing that's still being sent. The limit is `STET_MEMORY`, or else the container's or the machine's memory. Steps get `try_later` once the ledger nears it, until the server is restarted with more.
+The whole ledger is kept in memory. A million newly registered pouches, with two items each, took 650 MB, and a second to load. Each step on a pouch adds 8 bytes for every pouch inside it, and a reseal copies its pouch's chain. A pouch's time in quarantine is remembered after it ends, and takes some 130 bytes. Once any quarantine has ended, a correction may also keep the list that it replaces, for a listing that's still being sent. The limit is `STET_MEMORY`, or else the container's or the machine's memory. Steps get `try_later` once the ledger nears it, until the server is restarted with more. A full ledger takes up to 84% of the limit, and has been measured at up to 90% after a restart. From about 93% the server answers nobody, so don't restart a full one with less.
