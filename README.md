@@ -139,7 +139,7 @@ These hold of any step that's given to the ledger:
 These hold between a parsed request and the ledger (src/talk.stet, src/engine.stet and src/queries.stet):
 
 - A step is the one that was asked for, under the name that signed in on that connection. An auditor can only report or inspect, a courier can't inspect, and only a clerk can close a pouch out. No report is refused for the caller's role, but that it then reaches the ledger is only tested.
-- A request that there was only room to read part of never reaches the ledger. Noticing that it's only a part is tested.
+- A line that's marked as partial, because there was no room for the rest, never reaches the ledger. Marking it is only tested.
 - A courier gets no listing, and the line that `STATUS` prints doesn't depend on the pouch's items.
 - A page of `QUARANTINE`, `CHAIN` or `MISSING` has its listing's entries in order, and skips none. For `QUARANTINE`, those are the pouches that hadn't left it when the listing began. That a whole listing shows one moment is only tested.
 

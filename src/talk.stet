@@ -29,6 +29,8 @@ pub fn handle_connection(edit connection: listener.Connection, roster: Roster) {
     last sign_in returned some(signed_in) and acting == signed_in
   }
 
+  claim never uses respond except [parse_and_respond]
+
   caller = sign_in(edit connection, roster) else return
   loop {
     connection.mark_idle()  // A shutdown doesn't wait for a connection that is between requests.
