@@ -15,35 +15,21 @@ There are none.
 9. A pouch's chain of custody shows every change of hands, including those it made inside another pouch, and is never rewritten.
 10. A listing shows one moment, whatever is recorded while it's being sent.
 11. Nobody acts under another party's name.
-12. Once a pouch has changed hands, its list of items never changes.
-13. A pouch's list changes only by a correction that's in its chain, under its maker's name.
-14. However full the ledger has grown, at a limit of 32M or more, a request sent by itself gets its reply, also after a restart. A question gets its answer.
-15. Every start tells the operator the ledger's last step.
-16. One finding can name all of any pouch's items.
+12. A pouch's list of items changes only by a correction that's in its chain, under its maker's name, and never once the pouch has changed hands.
+13. However full the ledger has grown, at a limit of 32M or more, a request sent by itself gets its reply, also after a restart. A question gets its answer.
+14. Every start tells the operator the ledger's last step.
+15. One finding can name all of any pouch's items.
 
 ## Other rules
-- Anyone who has signed in may report a seal, holder or not, but not after its pouch is closed out.
-- A holder may nest a pouch into one that has already traveled.
-- Any clerk who holds a pouch may close it out. A pouch has no recorded destination.
-- Couriers may register and correct, though `item_in_use` or `item_missing` can confirm an item that they guessed.
-- A courier isn't shown the items that a finding calls missing, even when they reseal on it.
+- A pouch has no recorded destination, and may take another pouch even after it has traveled.
+- `item_in_use` or `item_missing` can confirm an item that a courier has guessed. A courier isn't shown the items that a finding calls missing, even when they reseal on it.
 - There's no quota, and nothing is ever deleted. One party can use up seal numbers, take an item's reference first, or fill the memory.
-- An offer never expires. One that a broken seal has blocked stays open until it's canceled, or is acknowledged after a release.
-- A pouch that's in quarantine, or encloses one that is, can't be nested or take another pouch.
-- A pouch in quarantine can't be corrected, even to the same items.
-- A resealed pouch has traveled if the old one had. Otherwise its maker may correct it.
-- A sound pouch can be corrected while one inside it is in quarantine.
 - A nested pouch comes out only when the one around it is closed out or resealed. So a courier gets at a broken inner pouch by having the sound one around it reported, found broken and resealed.
-- A step on an inner pouch is in the chains of that pouch and its contents, and not of those around it.
-- A report on an inner pouch doesn't void a finding on one around it. A release then leaves the inner one in quarantine.
-- A seal that's reported again, while a finding is open, still dates from its earliest undismissed report.
-- A pouch that a reseal lets out goes on showing the seal that it showed. Releasing it frees all that's inside it too, unless that has a report of its own.
-- An item is missing only from the reseal on. A finding that's replaced or voided leaves nothing in `MISSING`.
+- A pouch that a reseal lets out goes on showing the seal that it showed, even if its own is then reported.
+- Whoever reseals a pouch is the new one's maker, and may correct it if the old one hadn't traveled.
 - The pouches that one report quarantines are listed a layer at a time from the outside, and those in the same pouch in the order that they were put there. One that's released and quarantined again goes to the end. A restart never changes that order.
 - If several reasons for a refusal apply, the caller's role and an unknown receiver come first, then an unknown or closed pouch, then who has it, whether it has traveled, whether it's nested or on offer, then quarantine, then the finding, and last a reseal's new seal. For `NEST`, that order covers both pouches together, and where their reasons rank equally, the inner pouch's comes first. A registration gives `seal_used`, then `item_missing`, then `item_in_use`, and a correction ends with the same two.
-- A delivered item can be registered again, in a new pouch.
 - The roster is read only at the start, and has to be an ordinary file, not a pipe. The server won't start if a name has two roles, a role is unknown or two names share a token.
 - A party who leaves the roster still holds their pouches. To move those, give that name a new token.
 - A connection is closed after ten idle minutes, or if a request takes over 30 seconds to arrive. A line without its line break never runs.
-- From 70% of the memory limit, every step is refused but `BROKEN`, so no quarantine can be ended. Reports are refused too at about 84%, which leaves room to answer questions. Each report in progress counts as a megabyte.
-- A step also gets `try_later` if there's no room to read its whole list. The longest takes 3 MB, so at 32M that's from about 66%. `forbidden` still comes first, but `bad_arguments` only for the part of the line that there was room for.
+- From 70% of the memory limit, every step but `BROKEN` gets `try_later`, so no quarantine can be ended. Reports get it at about 84%, which leaves room to answer questions, and each one in progress counts as a megabyte. A step gets it sooner if there's no room to read its whole list: the longest takes 3 MB, so at 32M that's from about 66%. `forbidden` still comes first, but `bad_arguments` only for the part of the line that there was room for.
