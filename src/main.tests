@@ -3,59 +3,15 @@ import concurrency_check
 import net
 import random
 import tasks
-import server/scenarios { power_loss, send_sigterm, set_disk_fault, start, wait, write_bytes }
+import server/scenarios { send_sigterm, set_disk_fault, start, wait, write_bytes }
 import ./model { Model, some_packing }
 import ./steps { Refusal }
+import ./scenes/helpers {
+  ask, chain, connect, given, given_three_nested, last_steps, logged_by_start, play, restart,
+  roster_file, sign_in_reply, with_program, with_server,
+}
 
 with scenarios
-
-// Ann is the ministry's clerk and Eve an embassy's. Bo and Cy are couriers, and Ida is an auditor.
-const roster_file = """
-  # name role token
-  ann 1 0123456789abcdef-ann
-  eve 1 0123456789abcdef-eve
-  bo 2 0123456789abcdef-bo
-  cy 2 0123456789abcdef-cy
-  ida 3 0123456789abcdef-ida
-  """
-
-fn with_server(scene: fn()) { with_program(main, scene) }
-
-fn with_program(
-  program: concurrent fn() -> u8,
-  files: [(Str, [u8])] = [("roster", roster_file)],
-  scene: fn(),
-) {
-  scenarios.run(
-    program,
-    settings: ["--listen", "127.0.0.1:8090", "--roster", "roster", "--data", "data"],
-    files: files,
-    scene,
-  )
-}
-
-// Sends a request as a party, on a new connection. Returns the reply, which is empty if there
-// wasn't one.
-fn ask(party: Str, request: Str) -> Text {
-  connection = "{party}-{Random.below(1 << 60)}"
-  text = "AUTH 0123456789abcdef-{party}\n{request}\n"
-  replies = scenarios.write_bytes_until(
-    connection,
-    text,
-    30s,
-    reply => reply.bytes().count(c => c == '\n') > 1,
-  )
-  scenarios.close(connection)
-  (_, after_sign_in) = replies.bytes().utf8_lossy().cut('\n')
-  (after_sign_in else "").trim_end()
-}
-
-// Stops the server and starts it again. A power loss leaves a log to replay, and SIGTERM a
-// snapshot.
-fn restart(is_clean: Bool) {
-  if is_clean { send_sigterm() } else { power_loss() }
-  start([])
-}
 
 test "a seal number and an item are each accepted once, even across a restart" {
   with_server(() => {
@@ -118,16 +74,6 @@ test "an acknowledgement of a canceled handover doesn't complete a later one" {
   })
 }
 
-// Returns the lines of a pouch's chain of custody, without their times.
-fn chain(seal: Int) -> List<Text> {
-  lines = ask("ida", "CHAIN {seal}").lines()
-  expect lines[0] == "OK {lines.size - 1}"
-  lines[1..].map(line => {
-    words = line.words().list()
-    "{words[0]} {words[2..].join(" ")}"
-  })
-}
-
 test "a chain of custody has each accepted step, with its time and its party" {
   with_server(() => {
     expect ask("ann", "REGISTER 7 memo key") == "OK 1"
@@ -162,25 +108,6 @@ test "a chain that spans pages arrives whole" {
     expect ask("bo", "ACK 7 2") == "OK 3"
     expect chain(7) == ["1 ann REGISTER 7 {items}", "2 ann OFFER 7 bo", "3 bo ACK 7 2"]
   })
-}
-
-// Takes steps that all have to be accepted. Each is a party and then a request.
-fn given(steps: [Str]) {
-  for step in steps {
-    (party, request) = step.cut(' ')
-    expect ask(party, request else "").starts_with("OK ")
-  }
-}
-
-// Steps 1 to 5, after which Ann holds pouch 1, which holds 2, which holds 3.
-fn given_three_nested() {
-  given([
-    "ann REGISTER 3 key",
-    "ann REGISTER 2 memo",
-    "ann REGISTER 1 map",
-    "ann NEST 3 2",
-    "ann NEST 2 1",
-  ])
 }
 
 test "nested pouches travel with the outermost, and their chains show it" {
@@ -352,16 +279,6 @@ test "a seal that was found broken is never found intact" {
     restart(each(false, true))
     expect ask("eve", "INSPECT 1 intact") == "ERR found_broken"
   })
-}
-
-// Each line is a party, a request, "=>" and the reply. A listing's lines are parted by " / ".
-fn play(script: Str) {
-  for line in script.lines() {
-    (asked, reply) = line.cut_text("=>")
-    (party, request) = asked.trim().cut(' ')
-    expect (line, ask(party, request else "").replace("\n", " / "))
-      == (line, (reply else "").trim())
-  }
 }
 
 // These go in order, on one server.
@@ -1273,17 +1190,6 @@ test "the server won't start on a roster that leaves a party or a role in doubt"
 
 // ## The last step
 
-// Starts the server, and returns what it writes to standard error.
-fn logged_by_start() -> List<Text> {
-  since = scenarios.checkpoint()
-  start([])
-  since.log_lines()
-}
-
-fn last_steps(lines: [Text]) -> List<Text> {
-  lines.filter_map(line => line.strip_prefix("ledger: last step ").map(number => Text(number)))
-}
-
 // This has a new ledger's steps, until its first snapshot.
 const log_file = "data/state_machine.0"
 
@@ -1333,12 +1239,6 @@ test "a fresh ledger's last step is 0" {
 }
 
 // ## Slow, dropped and hostile connections
-
-// Opens a connection that has the party's name, and leaves it signed in.
-fn connect(party: Str) {
-  reply = write_bytes(party, "AUTH 0123456789abcdef-{party}\n", 1s)
-  expect reply.bytes().starts_with("OK {party} ")
-}
 
 // True if the connection has been closed, with nothing more said on it.
 fn was_dropped(connection: Str) -> Bool {
@@ -1476,13 +1376,6 @@ PublicClients is Net {
 
 fn main_with_public_clients() -> u8 {
   with Net = PublicClients {} { main() }
-}
-
-fn sign_in_reply(token: Str) -> Text {
-  reply =
-    scenarios.write_bytes_until("guesser", "AUTH {token}\n", 1s, it => it.bytes().ends_with("\n"))
-  scenarios.close("guesser")
-  reply.bytes().utf8_lossy().trim_end()
 }
 
 test "a public address that sends too many wrong tokens has to wait, but can't lock a party out" {
