@@ -96,9 +96,12 @@ pub fn given_three_nested() {
   ])
 }
 
-// Each line is a party, a request, "=>" and the reply. A listing's lines are parted by " / ".
+// Each line is a party, a request, "=>" and the reply. A listing's lines are parted by " / ", which
+// may start a further, indented line. A line that starts with "#" is a comment.
 pub fn play(script: Str) {
-  for line in script.lines() {
+  for line in script.replace("\n  / ", " / ").lines() {
+    if line.is_blank() or line.starts_with("#") { continue }
+
     (asked, reply) = line.cut_text("=>")
     (party, request) = asked.trim().cut(' ')
     expect (line, ask(party, request else "").replace("\n", " / "))
