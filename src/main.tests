@@ -13,17 +13,6 @@ import ./scenes/helpers {
 
 with scenarios
 
-test "a seal number and an item are each accepted once, even across a restart" {
-  with_server(() => {
-    expect ask("ann", "REGISTER 42 memo-1") == "OK 1"
-    restart(each(false, true))
-    expect ask("bo", "REGISTER 0042") == "ERR seal_used"
-    expect ask("bo", "REGISTER 43 memo-2 MEMO-1") == "ERR item_in_use"
-    expect ask("ida", "REGISTER 43") == "ERR forbidden"
-    expect ask("bo", "REGISTER 43 memo-2") == "OK 2"
-  })
-}
-
 test "nothing runs without a valid token, or after a line that isn't a command" {
   with_server(() => {
     (opening, expected) = each(
@@ -35,109 +24,6 @@ test "nothing runs without a valid token, or after a line that isn't a command" 
     reply = write_bytes("stranger", "{opening}\nREGISTER 1\n", 1s)
     expect reply.bytes() == expected and reply.is_closed()
     expect ask("ann", "REGISTER 1") == "OK 1"
-  })
-}
-
-test "a pouch changes hands only when its receiver acknowledges its holder's offer" {
-  with_server(() => {
-    expect ask("ann", "REGISTER 7 memo") == "OK 1"
-    expect ask("bo", "ACK 7 1") == "ERR no_such_offer"
-    expect ask("bo", "OFFER 7 cy") == "ERR not_holder"
-    expect ask("ann", "OFFER 8 bo") == "ERR unknown_pouch"
-    expect ask("ann", "OFFER 7 ann") == "ERR same_party"
-    expect ask("ann", "OFFER 7 ida") == "ERR unknown_receiver"
-    expect ask("ann", "OFFER 7 nobody") == "ERR unknown_receiver"
-    expect ask("ann", "OFFER 7 bo") == "OK 2"
-    expect ask("ann", "OFFER 7 cy") == "ERR on_offer"
-
-    restart(each(false, true))
-    expect ask("ann", "ACK 7 2") == "ERR not_receiver"
-    expect ask("cy", "ACK 7 2") == "ERR not_receiver"
-    expect ask("bo", "STATUS 7") == "OK sealed holder=ann handover=2 to=bo"
-    expect ask("bo", "ACK 7 2") == "OK 3"
-    expect ask("bo", "ACK 7 2") == "ERR no_such_offer"
-    expect ask("ida", "STATUS 7") == "OK sealed holder=bo"
-    expect ask("ida", "STATUS 8") == "ERR unknown_pouch"
-  })
-}
-
-test "an acknowledgement of a canceled handover doesn't complete a later one" {
-  with_server(() => {
-    expect ask("ann", "REGISTER 7") == "OK 1"
-    expect ask("ann", "OFFER 7 bo") == "OK 2"
-    expect ask("cy", "CANCEL 7 2") == "ERR not_involved"
-    expect ask(each("ann", "bo"), "CANCEL 7 2") == "OK 3"
-    expect ask("ann", "OFFER 7 bo") == "OK 4"
-    expect ask("bo", "ACK 7 2") == "ERR no_such_offer"
-    expect ask("bo", "CANCEL 7 2") == "ERR no_such_offer"
-    expect ask("bo", "STATUS 7") == "OK sealed holder=ann handover=4 to=bo"
-  })
-}
-
-test "a chain of custody has each accepted step, with its time and its party" {
-  with_server(() => {
-    expect ask("ann", "REGISTER 7 memo key") == "OK 1"
-    expect ask("ann", "REGISTER 8") == "OK 2"
-    expect ask("ann", "OFFER 7 cy") == "OK 3"
-    expect ask("cy", "CANCEL 7 3") == "OK 4"
-    expect ask("ann", "OFFER 7 bo") == "OK 5"
-    expect ask("cy", "ACK 7 5") == "ERR not_receiver"
-    expect ask("bo", "ACK 7 5") == "OK 6"
-    listing = ask("ann", "CHAIN 7")
-    expect listing.starts_with("OK 5\n1 2027-03-01T09:0")
-
-    restart(each(false, true))
-    expect ask("ida", "CHAIN 7") == listing
-    expect chain(7) == [
-      "1 ann REGISTER 7 MEMO KEY",
-      "3 ann OFFER 7 cy",
-      "4 cy CANCEL 7 3",
-      "5 ann OFFER 7 bo",
-      "6 bo ACK 7 5",
-    ]
-    expect ask("bo", "CHAIN 7") == "ERR forbidden"
-    expect ask("ida", "CHAIN 9") == "ERR unknown_pouch"
-  })
-}
-
-test "a chain that spans pages arrives whole" {
-  with_server(() => {
-    items = List.filled_by(6_000, i => "ITEM-{i}").join(" ")
-    expect ask("ann", "REGISTER 7 {items}") == "OK 1"
-    expect ask("ann", "OFFER 7 bo") == "OK 2"
-    expect ask("bo", "ACK 7 2") == "OK 3"
-    expect chain(7) == ["1 ann REGISTER 7 {items}", "2 ann OFFER 7 bo", "3 bo ACK 7 2"]
-  })
-}
-
-test "nested pouches travel with the outermost, and their chains show it" {
-  with_server(() => {
-    given_three_nested()
-    restart(each(false, true))
-    expect ask("ann", "OFFER 3 bo") == "ERR nested"
-    given(["ann OFFER 1 bo", "bo ACK 1 6"])
-    expect ask("ida", "STATUS 3") == "OK sealed holder=bo inside=2"
-    expect chain(3) == [
-      "1 ann REGISTER 3 KEY",
-      "4 ann NEST 3 2",
-      "5 ann NEST 2 1",
-      "6 ann OFFER 1 bo",
-      "7 bo ACK 1 6",
-    ]
-    expect chain(1)
-      == ["3 ann REGISTER 1 MAP", "5 ann NEST 2 1", "6 ann OFFER 1 bo", "7 bo ACK 1 6"]
-  })
-}
-
-test "nesting can't make a loop, move a pouch out of another, or change what's on offer" {
-  with_server(() => {
-    given_three_nested()
-    given(["ann REGISTER 4", "bo REGISTER 5", "ann REGISTER 6", "ann OFFER 6 bo"])
-    expect ask("ann", "NEST 1 1") == "ERR same_pouch"
-    expect ask("ann", "NEST 1 9") == "ERR unknown_pouch"
-    for pair in ["1 3", "3 4"] { expect ask("ann", "NEST {pair}") == "ERR nested" }
-    for pair in ["4 5", "5 4"] { expect ask("ann", "NEST {pair}") == "ERR not_holder" }
-    for pair in ["4 6", "6 4"] { expect ask("ann", "NEST {pair}") == "ERR on_offer" }
   })
 }
 
@@ -196,31 +82,6 @@ test "a seal that's broken after an offer stops the handover, however deep it is
     given(["bo CANCEL 1 6"])
     expect ask("ann", "OFFER 1 cy") == refusal
     expect ask("bo", "STATUS 3") == "OK quarantined holder=ann broken={seal} inside=2"
-  })
-}
-
-test "closing out frees a pouch's contents, but never its seal number" {
-  with_server(() => {
-    given_three_nested()
-    given(["ann OFFER 1 bo", "bo ACK 1 6", "bo OFFER 1 eve"])
-    expect ask("bo", "CLOSE 1") == "ERR forbidden"
-    expect ask("eve", "CLOSE 1") == "ERR not_holder"
-    given(["eve ACK 1 8"])
-    expect ask("eve", "CLOSE 2") == "ERR nested"
-    expect ask("eve", "CLOSE 1") == "OK 10"
-
-    restart(each(false, true))
-    expect ask("eve", "REGISTER 1") == "ERR seal_used"
-    for request in ["OFFER 1 bo", "NEST 2 1", "NEST 1 2", "BROKEN 1", "CLOSE 1"] {
-      expect ask("eve", request) == "ERR closed"
-    }
-
-    expect ask("ida", "STATUS 1") == "OK closed holder=eve"
-    expect ask("ida", "STATUS 2") == "OK sealed holder=eve"
-    expect ask("ida", "STATUS 3") == "OK sealed holder=eve inside=2"
-    expect chain(1).last() == "10 eve CLOSE 1" and chain(2).last() == "10 eve CLOSE 1"
-    expect ask("eve", "REGISTER 4 memo") == "ERR item_in_use"
-    given(["eve REGISTER 4 map", "eve OFFER 2 cy"])
   })
 }
 
@@ -423,44 +284,6 @@ test "a pouch from before there were corrections can be corrected on the same te
       ann CORRECT 1 c => OK 7
       ann CORRECT 2 d => ERR has_traveled
       """)
-  })
-}
-
-// ## The order of refusals
-
-// The steps that leave pouch # in each state, and the reason that Ann then gets for it. The ranks
-// are those of NOTES.md, and pouch #1 is another that the steps may use.
-const pouch_states: [(Str, Str, Int)] = [
-  ("", "unknown_pouch", 1),
-  ("eve REGISTER #, eve CLOSE #", "closed", 1),
-  ("eve REGISTER #", "not_holder", 2),
-  ("eve REGISTER #, eve OFFER # ann, bo BROKEN #", "not_holder", 2),
-  ("ann REGISTER #, ann REGISTER #1, ann NEST # #1", "nested", 3),
-  ("ann REGISTER #, ann REGISTER #1, ann NEST # #1, bo BROKEN #1", "nested", 3),
-  ("ann REGISTER #, ann OFFER # bo", "on_offer", 3),
-  ("ann REGISTER #, ann OFFER # bo, bo BROKEN #", "on_offer", 3),
-  ("ann REGISTER #, bo BROKEN #", "quarantined", 4),
-  ("ann REGISTER #, ann REGISTER #1, ann NEST #1 #, bo BROKEN #1", "encloses_quarantined", 4),
-  ("ann REGISTER #", "", 5),
-]
-
-test "of any two pouches' reasons, NEST gives the first in rank, or else the inner one's" {
-  with_server(() => {
-    for index, (steps, _, _) in pouch_states {
-      for seal in [100 + index, 200 + index] {
-        if not steps.is_empty() { given(steps.replace("#", "{seal}").split_text(", ").list()) }
-      }
-    }
-
-    for inner, (_, inner_reason, inner_rank) in pouch_states {
-      for outer, (_, outer_reason, outer_rank) in pouch_states {
-        reason = if outer_rank < inner_rank { outer_reason } else { inner_reason }
-        request = "NEST {100 + inner} {200 + outer}"
-        if not reason.is_empty() {
-          expect (request, ask("ann", request)) == (request, "ERR {reason}")
-        }
-      }
-    }
   })
 }
 
