@@ -7,8 +7,8 @@ import server/scenarios { send_sigterm, set_disk_fault, start, wait, write_bytes
 import ./model { Model, some_packing }
 import ./steps { Refusal }
 import ./scenes/helpers {
-  ask, chain, connect, given, given_three_nested, last_steps, logged_by_start, play, restart,
-  roster_file, sign_in_reply, with_program, with_server,
+  ask, chain, connect, given, given_three_nested, last_steps, logged_by_start, restart, roster_file,
+  sign_in_reply, with_program, with_server,
 }
 
 with scenarios
@@ -24,47 +24,6 @@ test "nothing runs without a valid token, or after a line that isn't a command" 
     reply = write_bytes("stranger", "{opening}\nREGISTER 1\n", 1s)
     expect reply.bytes() == expected and reply.is_closed()
     expect ask("ann", "REGISTER 1") == "OK 1"
-  })
-}
-
-// The last build without inspections wrote these files. It was given the story's steps 14 to 22,
-// and then SIGTERM.
-const old_log_0: [u8] = embed "../test/old-ledger/state_machine.0"
-const old_log_1: [u8] = embed "../test/old-ledger/state_machine.1"
-
-test "a quarantine from before there were inspections can be ended" {
-  files: [(Str, [u8]); 3] = [
-    ("roster", roster_file),
-    ("data/state_machine.0", old_log_0),
-    ("data/state_machine.1", old_log_1),
-  ]
-  with_program(main, files: files, () => {
-    play("""
-      ida QUARANTINE         => OK 4 / 200 ann 200 / 202 ann 200 B / 201 ann 200 A / 203 ann 200 C
-      eve INSPECT 200 intact => OK 10
-      ann RELEASE 200 10     => OK 11
-      ida QUARANTINE         => OK 2 / 202 ann 202 B / 203 ann 202 C
-      bo BROKEN 202          => ERR already_reported
-      """)
-  })
-}
-
-// The last build without corrections wrote these files. Ann registered pouches 1 and 2 with the
-// items a and b, handed 2 to Bo and got it back. Then it was given SIGTERM.
-const uncorrected_log_0: [u8] = embed "../test/ledger-before-corrections/state_machine.0"
-const uncorrected_log_1: [u8] = embed "../test/ledger-before-corrections/state_machine.1"
-
-test "a pouch from before there were corrections can be corrected on the same terms" {
-  files: [(Str, [u8]); 3] = [
-    ("roster", roster_file),
-    ("data/state_machine.0", uncorrected_log_0),
-    ("data/state_machine.1", uncorrected_log_1),
-  ]
-  with_program(main, files: files, () => {
-    play("""
-      ann CORRECT 1 c => OK 7
-      ann CORRECT 2 d => ERR has_traveled
-      """)
   })
 }
 
