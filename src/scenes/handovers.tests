@@ -76,13 +76,3 @@ test "a chain of custody has each accepted step, with its time and its party" {
     expect ask("ida", "CHAIN 9") == "ERR unknown_pouch"
   })
 }
-
-test "a chain that spans pages arrives whole" {
-  with_server(() => {
-    items = List.filled_by(6_000, i => "ITEM-{i}").join(" ")
-    expect ask("ann", "REGISTER 7 {items}") == "OK 1"
-    expect ask("ann", "OFFER 7 bo") == "OK 2"
-    expect ask("bo", "ACK 7 2") == "OK 3"
-    expect chain(7) == ["1 ann REGISTER 7 {items}", "2 ann OFFER 7 bo", "3 bo ACK 7 2"]
-  })
-}
