@@ -109,17 +109,8 @@ pub fn play(script: Str) {
   }
 }
 
-// ## Signing in by hand
-
 // Opens a connection that has the party's name, and leaves it signed in.
 pub fn connect(party: Str) {
   reply = write_bytes(party, "AUTH 0123456789abcdef-{party}\n", 1s)
   expect reply.bytes().starts_with("OK {party} ")
-}
-
-pub fn sign_in_reply(token: Str) -> Text {
-  reply =
-    scenarios.write_bytes_until("guesser", "AUTH {token}\n", 1s, it => it.bytes().ends_with("\n"))
-  scenarios.close("guesser")
-  reply.bytes().utf8_lossy().trim_end()
 }
