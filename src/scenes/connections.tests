@@ -20,6 +20,21 @@ test "a mistyped argument keeps the connection, and bytes that aren't text end i
   })
 }
 
+test "each command is known even if its arguments are wrong, but only in capitals" {
+  with_server(() => {
+    connect("ann")
+    for request in [
+      "QUARANTINE 1", "MISSING 1", "REGISTER", "CORRECT", "NEST", "OFFER", "ACK", "CANCEL",
+      "BROKEN", "CLOSE", "INSPECT", "RELEASE", "RESEAL", "STATUS", "CHAIN",
+    ] {
+      expect write_bytes("ann", "{request}\n", 1s).bytes() == "ERR bad_arguments\n"
+    }
+
+    reply = write_bytes("ann", "status 601\n", 1s)
+    expect reply.bytes() == "ERR unknown_command\n" and reply.is_closed()
+  })
+}
+
 test "a line that's cut short never runs, however its connection ends" {
   with_server(() => {
     given(["ann REGISTER 10", "ann REGISTER 100"])

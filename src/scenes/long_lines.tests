@@ -1,6 +1,7 @@
 // The limits on a line's size, and the largest findings.
 import server/scenarios { start, write_bytes }
 import ./helpers { ask, connect, given, with_server }
+import ./story { play_story_to }
 
 with scenarios
 
@@ -16,6 +17,16 @@ test "a line's limit doesn't count its line break, and the next line is read aft
     reply = write_bytes("ann", "{request.pad_end(size)}{ending}MISSING\n", 1s)
     expect reply.bytes() == if size > limit { "ERR too_long\n" } else { "{answer}\nOK 0\n" }
     expect reply.is_closed() == (size > limit)
+  })
+}
+
+test "a number may have any count of leading zeros, but an item's count toward its size" {
+  with_server(() => {
+    play_story_to(88)
+    seal = "0".repeat(5_000) + "601"
+    expect ask("eve", "STATUS {seal}") == "OK sealed holder=eve"
+    expect ask("eve", "CORRECT {seal} {"0".repeat(65)}") == "ERR bad_arguments"
+    expect ask("eve", "CORRECT {seal} {"0".repeat(64)}") == "OK 89"
   })
 }
 

@@ -1,7 +1,8 @@
 // Ledgers that earlier builds wrote, and then got SIGTERM. Never write their files again.
 import server/scenarios
 import ../main
-import ./helpers { play, roster_file, with_program }
+import ./helpers { ask, chain, last_steps, play, roster_file, with_program, with_server }
+import ./story { play_story_to, story_seals }
 
 with scenarios
 
@@ -37,5 +38,28 @@ test "a pouch from before there were corrections can be corrected on the same te
       ann CORRECT 1 c => OK 7
       ann CORRECT 2 d => ERR has_traveled
       """)
+  })
+}
+
+// The last build before the code was tidied was given story.tests, as far as step 88.
+const before_tidying = embed "../../test/old-ledgers/before-tidying/"
+
+// These leave out the steps' times.
+fn story_answers() -> List<Text> {
+  var answers: List<Text> = [ask("ida", "QUARANTINE"), ask("ida", "MISSING")]
+  for seal in story_seals { answers.append([ask("ida", "STATUS {seal}")] + chain(seal)) }
+  answers
+}
+
+test "a ledger that an earlier build took through the story answers as a new one does" {
+  var expected = List<Text>()
+  with_server(() => {
+    play_story_to(88)
+    expected = story_answers()
+  })
+
+  with_old_ledger(before_tidying, () => {
+    expect last_steps(scenarios.Checkpoint {}.log_lines()) == ["88"]
+    expect story_answers() == expected
   })
 }

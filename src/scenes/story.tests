@@ -175,9 +175,54 @@ const story = """
   ann CORRECT 603 tag-9  => OK 75
   ann RESEAL 510 67 511  => OK 76
   ann CORRECT 511 note-3 => ERR has_traveled
+
+  # One receiver declines an offer, and another takes up an old one.
+  cy CANCEL 600 71    => ERR not_involved
+  cy ACK 600 71       => ERR not_receiver
+  bo CANCEL 0600 0071 => OK 77
+  bo ACK 600 71       => ERR no_such_offer
+  ann OFFER 600 ida   => ERR unknown_receiver
+  cy ACK 310 38       => OK 78
+  cy STATUS 301       => OK sealed holder=cy inside=310
+
+  # A pouch that a reseal let out is reported itself, released, and reported again.
+  bo BROKEN 500          => OK 79
+  bo STATUS 500          => OK quarantined holder=ann broken=510
+  ida INSPECT 500 intact => OK 80
+  ann RELEASE 500 80     => OK 81
+  bo BROKEN 500          => OK 82
+  ida QUARANTINE         => OK 4
+    / 202 ann 202 B
+    / 203 ann 202 C
+    / 521 ann 510 TAG-2
+    / 500 ann 500 NOTE-2 NOTE-1
+
+  # A sound pouch is corrected and closed out around one that's in quarantine.
+  ann CORRECT 200 tag-8    => OK 83
+  eve CORRECT 601 tag-8    => ERR item_in_use
+  ann CLOSE 200            => OK 84
+  ann STATUS 202           => OK quarantined holder=ann broken=202
+  ann STATUS 201           => OK sealed holder=ann
+  eve CORRECT 601 tag-8    => OK 85
+  eve CORRECT 601 b note-4 => ERR item_missing
+
+  # Only the finding that's acted on counts.
+  ida INSPECT 202 broken b => OK 86
+  eve INSPECT 202 broken   => OK 87
+  ann RESEAL 202 86 212    => ERR no_such_inspection
+  ann RESEAL 202 87 212    => OK 88
+  ann STATUS 203           => OK quarantined holder=ann broken=202
+  eve REGISTER 604 b       => ERR item_in_use
+  ida MISSING              => OK 3 / Z 300 bo 32 / X 300 bo 32 / NOTE-4 510 ann 67
   """
 
 fn chapters() -> List<Str> { story.split_text("\n\n").list() }
+
+// Every seal that the story has registered by step 88.
+pub const story_seals: [Int] = [
+  100, 101, 110, 111, 200, 201, 202, 203, 212, 300, 301, 310, 500, 501, 510, 511, 520, 521, 600,
+  601, 602, 603,
+]
 
 // Plays the story from its start, until it has taken this step.
 pub fn play_story_to(step: Int) {
@@ -231,5 +276,19 @@ test "a start gives the last step, after a kill and after a clean stop" {
     expect last_steps(logged_by_start()) == ["76"]
     send_sigterm()
     expect last_steps(logged_by_start()) == ["76"]
+  })
+}
+
+test "a clean stop changes no answer" {
+  with_server(() => {
+    play_story_to(88)
+    questions: List<Text> =
+      ["QUARANTINE", "MISSING"] + story_seals.flat_map(seal => ["STATUS {seal}", "CHAIN {seal}"])
+    answers = questions.map(question => ask("ida", question))
+    expect answers.all(answer => answer.starts_with("OK "))
+
+    send_sigterm()
+    expect last_steps(logged_by_start()) == ["88"]
+    expect questions.map(question => ask("ida", question)) == answers
   })
 }
