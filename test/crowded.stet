@@ -4,7 +4,7 @@
 // depends on just where its tables grew. So this fills one ledger, and lowers the limit in steps
 // until it takes about 90%.
 import net
-import ./client {
+import ./helpers/client {
   accepted, as_party, ask, expect_reply, is_put_off, items_in, listing, max_consignment_size,
   prepare, start_server, stop_cleanly,
 }

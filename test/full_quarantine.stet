@@ -2,7 +2,7 @@
 // this limit, the ledger takes some 5% more memory once it has been loaded again.
 import exec
 import net
-import ./client {
+import ./helpers/client {
   accepted, as_party, fill_with_empty_pouches, listing, prepare, repeat_until_full, start_server,
   stop_cleanly,
 }

@@ -1,5 +1,5 @@
 // Fills the built server with empty pouches, and then sends it steps that have long lists.
-import ./client {
+import ./helpers/client {
   as_party, expect_reply, fill_with_empty_pouches, listing, prepare, start_server, stop_cleanly,
 }
 

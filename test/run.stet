@@ -1,28 +1,9 @@
-// Tries the built server at its largest sizes, with real sockets, many clients, a real kill and a
-// memory limit.
-import exec
+// Reports seals to the built server when its memory is short.
 import net
 import server/listener
-import ./client {
-  accepted, as_party, expect_reply, hand_over_and_break, is_put_off, listing, longest_registration,
-  max_consignment_size, pack_deepest_consignment, prepare, start_server, stop_cleanly,
-}
-
-// The quarantine's listing is larger than all the memory that a connection may use.
-fn audit(port: net.Port) {
-  as_party(port, "ida", (edit ida) => {
-    expect_reply(
-      edit ida,
-      "STATUS 1",
-      "OK quarantined holder=bo broken={max_consignment_size} inside=2",
-    )
-    if listing(edit ida, "CHAIN 1").size != max_consignment_size + 3 { panic("wrong chain") }
-
-    lines = listing(edit ida, "QUARANTINE")
-    if Set.of(lines).size != max_consignment_size { panic("wrong quarantine") }
-    items = longest_registration(1).trim_prefix("REGISTER 1 ")
-    if not lines.has("1 bo {max_consignment_size} {items}") { panic("items are missing") }
-  })
+import ./helpers/client {
+  accepted, as_party, is_put_off, kill, listing, max_consignment_size, prepare, start_server,
+  stop_cleanly,
 }
 
 // Registers pouches until there's no room even for an empty one.
@@ -50,7 +31,7 @@ fn report_when_memory_is_short(port: net.Port) {
   })
 
   as_party(port, "bo", (edit bo) => _ = accepted(edit bo, "BROKEN 1"))
-  _ = exec.stop(first, :kill, 10s)
+  kill(first)
 
   second = start_server(port, "full", memory: "64M")
   as_party(port, "ida", (edit ida) => {
@@ -135,18 +116,6 @@ fn expect_quarantine(port: net.Port, size: Int) {
 
 fn main() {
   port = prepare()
-  first = start_server(port)
-  pack_deepest_consignment(port)
-  hand_over_and_break(port)
-  _ = exec.stop(first, :kill, 10s)
-
-  // The first start replays the log, and the second loads the snapshot that SIGTERM leaves.
-  for _ in 0..2 {
-    server = start_server(port)
-    audit(port)
-    stop_cleanly(server)
-  }
-
   report_when_memory_is_short(port)
   for restarts_first in [false, true] { outlast_long_chains(port, restarts_first) }
   outlast_reports(port)

@@ -55,7 +55,7 @@ test "the server agrees with a plain model, through restarts" (seed: u64) {
   with_server(() => _ = compare_with_model(seed))
 }
 
-// test/run.stet tries the one that's left out, which takes a thousand pouches.
+// test/deepest_consignment.stet tries the one that's left out, which takes a thousand pouches.
 test "the comparison with the model meets every reason for a refusal" {
   set_time_limit(120s)
   var replies = Set<Text>()

@@ -120,38 +120,25 @@ pub fn fill_with_empty_pouches(port: net.Port, first: Int) {
   as_party(port, "ann", (edit ann) => _ = repeat_until_full(edit ann, "REGISTER", 1_000_000))
 }
 
-// Pouch 1 is the innermost, and each is inside the next.
-pub fn pack_deepest_consignment(port: net.Port) {
-  _ = tasks.map_index(100, client => as_party(port, "ann", (edit ann) => {
-    for seal in client + 1..=max_consignment_size by 100 {
-      _ = accepted(
-        edit ann,
-        if seal <= 300 { longest_registration(seal) } else { "REGISTER {seal}" },
-      )
-    }
-  }))
-
-  as_party(port, "ann", (edit ann) => {
-    for seal in 1..max_consignment_size { _ = accepted(edit ann, "NEST {seal} {seal + 1}") }
-    _ = accepted(edit ann, "REGISTER 0")
-    expect_reply(edit ann, "NEST 0 {max_consignment_size}", "ERR too_many_pouches")
-    expect_reply(edit ann, "{longest_registration(2_000)}X", "ERR too_long")
-  })
-}
-
-pub fn hand_over_and_break(port: net.Port) {
-  var handover = ""
-  as_party(
-    port,
-    "ann",
-    (edit ann) => handover = accepted(edit ann, "OFFER {max_consignment_size} bo"),
-  )
-  as_party(port, "bo", (edit bo) => {
-    _ = accepted(edit bo, "ACK {max_consignment_size} {handover}")
-    _ = accepted(edit bo, "BROKEN {max_consignment_size}")
-  })
-}
-
 pub fn stop_cleanly(server: exec.Child) {
   if exec.stop(server, :term, 30s) is not :exited(0) { panic("the server didn't stop cleanly") }
+}
+
+pub fn kill(server: exec.Child) { _ = exec.stop(server, :kill, 10s) }
+
+// Kills the server, and makes the check after each of two starts. The first replays the log, and
+// the second loads the snapshot that SIGTERM leaves.
+pub fn check_after_restarts(
+  server: exec.Child,
+  port: net.Port,
+  folder: Str = "data",
+  memory: Setting = "1G",
+  check: fn() fails listener.EndReason | error.Error,
+) {
+  kill(server)
+  for _ in 0..2 {
+    restarted = start_server(port, folder, memory)
+    check()
+    stop_cleanly(restarted)
+  }
 }
