@@ -5,11 +5,13 @@ import exec
 import io
 import net
 import settings
-import tasks
 import server/listener
 
 pub const max_consignment_size = 1_000
 const max_line_size = 64 << 10
+
+// A list of this many bytes all but fills a line.
+pub const longest_list = 65_500
 
 // Writes the roster, and returns the port to listen on.
 pub fn prepare() -> net.Port {
@@ -75,14 +77,6 @@ pub fn is_put_off(edit connection: listener.Connection, request: Str) -> Bool {
   false
 }
 
-// Sends the command for each seal from `first` on, until one is put off. Returns how many were
-// taken.
-pub fn repeat_until_full(edit connection: listener.Connection, command: Str, first: Int) -> Int {
-  var taken = 0
-  while not is_put_off(edit connection, "{command} {first + taken}") { taken += 1 }
-  taken
-}
-
 pub fn listing(edit connection: listener.Connection, request: Str) -> List<Text> {
   size = accepted(edit connection, request).to_int() else panic("a listing starts with its size")
   var lines = List<Text>()
@@ -106,18 +100,6 @@ pub fn items_in(size: Int, width: Int, prefix: Str) -> Text {
     items.add(item)
     number += 1
   }
-}
-
-// Registers empty pouches from `first` on, until they're put off. Many clients share each sync of
-// the disk, so this is much quicker than one would be.
-pub fn fill_with_empty_pouches(port: net.Port, first: Int) {
-  _ = tasks.map_index(20, client => as_party(port, "ann", (edit ann) => {
-    var seal = first + client
-    while not is_put_off(edit ann, "REGISTER {seal}") { seal += 20 }
-  }))
-
-  // Whatever room those clients took is free again.
-  as_party(port, "ann", (edit ann) => _ = repeat_until_full(edit ann, "REGISTER", 1_000_000))
 }
 
 pub fn stop_cleanly(server: exec.Child) {

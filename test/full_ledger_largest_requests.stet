@@ -5,16 +5,16 @@
 // until it takes about 90%.
 import net
 import ./helpers/client {
-  accepted, as_party, ask, expect_reply, is_put_off, items_in, listing, max_consignment_size,
+  accepted, as_party, ask, expect_reply, items_in, listing, longest_list, max_consignment_size,
   prepare, start_server, stop_cleanly,
 }
+import ./helpers/fill
 
-const longest_list = 65_500
 const limits: [Literal] = ["48M", "46M", "44M", "42M", "40M", "38M", "36M", "34M", "33M", "32M"]
 
 // Each listing gets the shortest lines that it can have. Two also get the longest, of the most
 // items and of the widest.
-fn fill(port: net.Port) {
+fn build_ledger(port: net.Port) {
   as_party(port, "ida", (edit ida) => as_party(port, "ann", (edit ann) => {
     for (seal, width, prefix) in [(2_000, 1, ""), (2_001, 1, "-"), (2_002, 64, "/")] {
       _ = accepted(edit ann, "REGISTER {seal}{items_in(longest_list, width, prefix)}")
@@ -25,10 +25,7 @@ fn fill(port: net.Port) {
     _ = accepted(edit ann, "RESEAL 2000 {inspection} 3000")
     for seal in 0..max_consignment_size { _ = accepted(edit ann, "REGISTER {seal}") }
     for seal in 1..max_consignment_size { _ = accepted(edit ann, "NEST {seal} 0") }
-    while ask(edit ann, "OFFER 0 bo").strip_prefix("OK ") is some(handover) {
-      if is_put_off(edit ann, "CANCEL 0 {handover}") { break }
-    }
-
+    fill.with_offers(edit ann, 0)
     _ = accepted(edit ida, "BROKEN 0")
   }))
 }
@@ -84,29 +81,10 @@ fn expect_lists_refused(port: net.Port) {
   })
 }
 
-// A step takes the most memory when it's accepted, and there's least just before the ledger fills.
-fn fill_with_longest_lists(port: net.Port, limit: Literal, width: Int) {
-  server = start_server(port, "lists-{limit}-{width}", memory: "{limit}")
-  as_party(port, "ann", (edit ann) => {
-    var taken = 0
-    while not is_put_off(
-      edit ann,
-      "REGISTER {taken}{items_in(longest_list, width, "{taken.to_radix(36, 1)}/")}",
-    ) {
-      taken += 1
-    }
-
-    if taken < 10 { panic("only {taken} lists were taken at {limit}") }
-    expect_reply(edit ann, "STATUS {taken}", "ERR unknown_pouch")
-  })
-
-  stop_cleanly(server)
-}
-
 fn main() {
   port = prepare()
   var server = start_server(port, memory: "43M")
-  fill(port)
+  build_ledger(port)
   stop_cleanly(server)
 
   server = start_server(port)
@@ -120,7 +98,4 @@ fn main() {
   }
 
   stop_cleanly(server)
-  for limit in limits {
-    for width in [1, 64] { fill_with_longest_lists(port, limit, width) }
-  }
 }

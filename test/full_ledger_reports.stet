@@ -1,23 +1,10 @@
-// Reports seals to the built server when its memory is short.
+// A broken seal can be reported to the built server when its memory is short, and reports don't
+// take the memory that it needs to answer.
 import net
-import server/listener
 import ./helpers/client {
-  accepted, as_party, is_put_off, kill, listing, max_consignment_size, prepare, start_server,
-  stop_cleanly,
+  accepted, as_party, kill, listing, max_consignment_size, prepare, start_server, stop_cleanly,
 }
-
-// Registers pouches until there's no room even for an empty one.
-fn fill_memory(edit connection: listener.Connection) {
-  for seal in 10..20_000 {
-    items = List.filled_by(100, i => "{seal}/{i.zero_pad(50)}").join(" ")
-    if is_put_off(edit connection, "REGISTER {seal} {items}")
-        and is_put_off(edit connection, "REGISTER {seal}") {
-      return
-    }
-  }
-
-  panic("memory never ran short")
-}
+import ./helpers/fill
 
 // The second start replays the log, and finds memory as short as the first left it.
 fn report_when_memory_is_short(port: net.Port) {
@@ -27,7 +14,7 @@ fn report_when_memory_is_short(port: net.Port) {
       _ = accepted(edit ann, request)
     }
 
-    fill_memory(edit ann)
+    fill.with_large_pouches(edit ann)
   })
 
   as_party(port, "bo", (edit bo) => _ = accepted(edit bo, "BROKEN 1"))
@@ -71,34 +58,12 @@ fn outlast_long_chains(port: net.Port, restarts_first: Bool) {
   stop_cleanly(server)
 }
 
-// Packs consignments in which each pouch is inside the next, until a step is put off. Returns the
-// seals that were registered.
-fn fill_with_consignments(port: net.Port) -> List<Int> {
-  var seals = List<Int>()
-  as_party(port, "ann", (edit ann) => {
-    for seal in 0..1_000_000 {
-      if is_put_off(edit ann, "REGISTER {seal}") { return }
-      seals.push(seal)
-      if seal % max_consignment_size > 0 and is_put_off(edit ann, "NEST {seal - 1} {seal}") {
-        return
-      }
-    }
-
-    panic("memory never ran short")
-  })
-
-  seals
-}
-
 // Reports go on when other steps have stopped, and these would take more memory than is left.
 fn outlast_reports(port: net.Port) {
   first = start_server(port, "reports", memory: "64M")
-  seals = fill_with_consignments(port)
   var reported = 0
-  as_party(port, "bo", (edit bo) => {
-    while not is_put_off(edit bo, "BROKEN {seals[reported]}") { reported += 1 }
-  })
-
+  as_party(port, "ann", (edit ann) => fill.with_deep_consignments(edit ann))
+  as_party(port, "bo", (edit bo) => reported = fill.with_reports(edit bo, 0))
   if reported < 100 { panic("only {reported} reports were taken") }
   expect_quarantine(port, reported)
   stop_cleanly(first)
