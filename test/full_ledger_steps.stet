@@ -1,4 +1,5 @@
 // Once the built server is full, a step with a long list gets `try_later`, and isn't recorded.
+// The caller's role and the start of the line are still checked first.
 import net
 import ./helpers/client { as_party, expect_reply, listing, prepare, start_server, stop_cleanly }
 import ./helpers/fill
@@ -14,8 +15,13 @@ fn put_off_long_steps(port: net.Port, limit: Literal) {
   server = start_server(port, limit, memory: "{limit}")
   fill.with_empty_pouches(port, 0)
   items = List.filled_by(12_000, index => "{index + 1}").join(" ")
+  as_party(port, "ida", (edit ida) => {
+    expect_reply(edit ida, "REGISTER 9999999 {items}", "ERR forbidden")
+  })
+
   as_party(port, "ann", (edit ann) => {
     expect_reply(edit ann, "REGISTER 9999999 {items}", "ERR try_later")
+    expect_reply(edit ann, "REGISTER x {items}", "ERR bad_arguments")
     expect_reply(edit ann, "CORRECT 0 {items}", "ERR try_later")
     expect_reply(edit ann, "STATUS 9999999", "ERR unknown_pouch")
     if listing(edit ann, "CHAIN 0").size != 1 { panic("wrong chain") }
