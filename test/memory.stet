@@ -9,7 +9,7 @@ import /src/ledger { Ledger, SavedRow }
 import /src/names { Seal }
 import /src/steps { Action, Step }
 
-// Each ledger grows to this size, and then all its seals are reported broken.
+// Each ledger grows to this size.
 const full_size = 20 << 20
 
 // Pouches are packed in consignments of this size, and each of those is then offered and withdrawn
@@ -18,6 +18,12 @@ data Shape { size: Int, is_deep: Bool, offers: Int }
 
 // `size` is the memory that the ledger's steps have taken.
 type Trial { shape: Shape, ledger: Ledger = Ledger.new(), size: Int = 0 }
+
+// The sizes of consignment that are tried, and whether each is deep.
+const packings: [(Int, Bool)] = [(1, false), (30, true), (1_000, false), (1_000, true)]
+
+// No ledger is freed, or the next would seem smaller for reusing its memory.
+type Kept = List<Ledger>
 
 fn memory_in_use() -> Int {
   runtime.read(:memory_long_lived) else panic("main sets a limit")
@@ -83,62 +89,81 @@ fn Trial.restart(self) -> Ledger {
   loaded
 }
 
+// Each trial ends with a restart.
+fn Trial.finish(take self, edit kept: Kept) {
+  kept.push(@restart())
+  kept.push(take @ledger)
+}
+
+// ## The trials
+
+// Packs consignments until the ledger is full, and then reports all their seals broken.
+fn grow_by_consignments(shape: Shape, edit kept: Kept) {
+  var trial = Trial { shape }, seals = 0
+  while trial.size < full_size {
+    trial.add_consignment(seals)
+    seals += shape.size
+  }
+
+  kept.push(trial.restart())
+  for seal in 0..seals { _ = trial.record(seal, :report_broken) }
+  trial.finish(edit kept)
+}
+
+// A pouch's time in quarantine is remembered after it ends.
+fn grow_by_releases(shape: Shape, edit kept: Kept) {
+  var trial = Trial { shape }
+  trial.add_consignment(0)
+  while trial.size < full_size { trial.report_and_release(0) }
+  trial.finish(edit kept)
+}
+
+// The lists that corrections replace are kept, for each pouch and each time that it's released.
+fn grow_by_corrections(shape: Shape, edit kept: Kept) {
+  var trial = Trial { shape }
+  trial.add_consignment(0)
+  while trial.size < full_size {
+    trial.report_and_release(0)
+    for seal in 0..shape.size {
+      _ = trial.record(seal, :correct(["ITEM-{seal}", "NOTE-{seal}"]))
+    }
+  }
+
+  trial.finish(edit kept)
+}
+
+// A reseal copies its pouch's chain.
+fn grow_by_reseals(offers: Int, edit kept: Kept) {
+  var trial = Trial { shape: Shape { size: 1, is_deep: false, offers } }, seals = 0
+  while trial.size < full_size {
+    trial.add_consignment(seals)
+    for seal in seals..seals + 10 { trial.break_and_reseal(seal, seal + 1) }
+    seals += 11
+  }
+
+  trial.finish(edit kept)
+}
+
 fn main() {
   tasks.set_process_memory_limit(4 << 30)
-
-  // No ledger is freed, or the next would seem smaller for reusing its memory.
-  var kept = List<Ledger>()
-  for (size, is_deep) in [(1, false), (30, true), (1_000, false), (1_000, true)] {
+  var kept: Kept = []
+  for (size, is_deep) in packings {
     // After 500 offers, a chain just overflows one row of a snapshot.
     for offers in [0, 7, 500, 1_000_000] {
-      var trial = Trial { shape: Shape { size, is_deep, offers } }, seals = 0
-      while trial.size < full_size {
-        trial.add_consignment(seals)
-        seals += size
-      }
-
-      kept.push(trial.restart())
-      for seal in 0..seals { _ = trial.record(seal, :report_broken) }
-      kept.push(trial.restart())
-      kept.push(take trial.ledger)
+      grow_by_consignments(Shape { size, is_deep, offers }, edit kept)
     }
   }
 
-  for (size, is_deep) in [(1, false), (30, true), (1_000, false), (1_000, true)] {
-    var trial = Trial { shape: Shape { size, is_deep, offers: 0 } }
-    trial.add_consignment(0)
-    while trial.size < full_size { trial.report_and_release(0) }
-    kept.push(trial.restart())
-    kept.push(take trial.ledger)
+  for (size, is_deep) in packings {
+    grow_by_releases(Shape { size, is_deep, offers: 0 }, edit kept)
   }
 
-  // The lists that corrections replace are kept, for each pouch and each time that it's released.
   for size in [1, 30] {
-    var trial = Trial { shape: Shape { size, is_deep: true, offers: 0 } }
-    trial.add_consignment(0)
-    while trial.size < full_size {
-      trial.report_and_release(0)
-      for seal in 0..size {
-        _ = trial.record(seal, :correct(["ITEM-{seal}", "NOTE-{seal}"]))
-      }
-    }
-
-    kept.push(trial.restart())
-    kept.push(take trial.ledger)
+    grow_by_corrections(Shape { size, is_deep: true, offers: 0 }, edit kept)
   }
 
-  // A reseal copies a chain. These have just over half a block of steps, and nearly four blocks.
-  for offers in [31, 250] {
-    var trial = Trial { shape: Shape { size: 1, is_deep: false, offers } }, seals = 0
-    while trial.size < full_size {
-      trial.add_consignment(seals)
-      for seal in seals..seals + 10 { trial.break_and_reseal(seal, seal + 1) }
-      seals += 11
-    }
-
-    kept.push(trial.restart())
-    kept.push(take trial.ledger)
-  }
+  // These chains have just over half a block of steps, and nearly four blocks.
+  for offers in [31, 250] { grow_by_reseals(offers, edit kept) }
 
   Console.print("measured {kept.size} ledgers")
 }
