@@ -136,7 +136,7 @@ These hold of any step that's given to the ledger:
 - A step goes once into the chain of its pouch, of each pouch inside that, and of a nesting's outer pouch or a reseal's new one, and into no other. So a chain has every step that changed its pouch's holder, and the report that quarantined it. Neither a chain nor the steps in it are ever rewritten.
 - A step that the ledger refuses changes nothing.
 
-These hold between a parsed request and the ledger (src/talk.stet, src/engine.stet and src/queries.stet):
+These hold between a parsed request and the ledger (src/talk.stet, src/replies.stet, src/engine.stet and src/queries.stet):
 
 - A step is the one that was asked for, under the name that signed in on that connection. An auditor can only report or inspect, a courier can't inspect, and only a clerk can close a pouch out. No report is refused for the caller's role, but that it then reaches the ledger is only tested.
 - A line that's marked as partial, because there was no room for the rest, never reaches the ledger. Marking it is only tested.

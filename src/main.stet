@@ -9,6 +9,7 @@ import server/config
 import server/listener
 import server/state_machine
 import ./engine { Engine }
+import ./replies
 import ./roster
 import ./talk
 
@@ -18,10 +19,10 @@ data Options is cli.Cli {
   data: cli.File,       // the folder that holds the ledger
 }
 
-// No step reaches the ledger without the checks in talk.stet and engine.stet.
+// No step reaches the ledger without the checks in talk.stet, replies.stet and engine.stet.
 claim never uses state_machine.execute except [engine.record]
-claim never uses engine.record except [talk.respond]
-claim never uses talk.respond except [talk.handle_connection]
+claim never uses engine.record except [replies.respond]
+claim never uses replies.respond except [talk.handle_connection]
 
 // The exit code is 2 for a bad option or roster, 3 if the data is in use, 4 if it's damaged, and 1
 // for any other failure.
