@@ -21,8 +21,8 @@ data Options is cli.Cli {
 
 // No step reaches the ledger without the checks in talk.stet, replies.stet and engine.stet.
 claim never uses state_machine.execute except [engine.record]
-claim never uses engine.record except [replies.respond]
-claim never uses replies.respond except [talk.handle_connection]
+claim never uses engine.record except [replies.carry_out]
+claim never uses replies.carry_out except [talk.handle_connection]
 
 // The exit code is 2 for a bad option or roster, 3 if the data is in use, 4 if it's damaged, and 1
 // for any other failure.

@@ -14,19 +14,25 @@ pub type Reply = line(Text) | last_line(Text) | listing(Listing, first: Page)
 
 // A long line gets a heap of its own. The connection's would stay as large as the line had made it,
 // and the runtime would stop the connection for that once the ledger had grown.
-pub fn reply_to(roster: Roster, caller: Caller, line: Line) -> Reply {
-  if line.is_short() { return parse_and_respond(roster, caller, line) }
+pub fn reply_within_memory(roster: Roster, caller: Caller, line: Line) -> Reply {
+  if line.is_short() { return screen_line(roster, caller, line) }
 
-  tasks.isolated(() => parse_and_respond(roster, caller, line)) catch stop {
+  tasks.isolated(() => screen_line(roster, caller, line)) catch stop {
     Log.line("can't serve a request: {stop}")
     failure_reply(not stop.had_side_effect)
   }
 }
 
-fn parse_and_respond(roster: Roster, caller: Caller, line: Line) -> Reply {
+// Refuses a line that's malformed, forbidden or partial, in that order, and carries out any other.
+fn screen_line(roster: Roster, caller: Caller, line: Line) -> Reply {
   // What's answered is the request that was just parsed, and never part of one.
-  claim before respond(_, _, asked) { last protocol.parse returned parsed and asked == parsed }
-  claim if line.is_partial { respond never called }
+  claim before carry_out(_, _, asked) { last protocol.parse returned parsed and asked == parsed }
+  claim if line.is_partial { carry_out never called }
+
+  // Anyone's report goes to the ledger.
+  claim line.is_partial
+    or protocol.parse never returned :record(_, :report_broken)
+    or engine.record called
 
   request = protocol.parse(line.text) catch problem {
     // The client may be speaking another protocol, so its later lines mustn't run as commands.
@@ -34,11 +40,10 @@ fn parse_and_respond(roster: Roster, caller: Caller, line: Line) -> Reply {
     return :line("ERR {problem.name}")
   }
 
-  if line.is_partial {
-    return :line(if is_allowed(caller.role, request) { "ERR try_later" } else { "ERR forbidden" })
-  }
+  if not is_allowed(caller.role, request) { return :line("ERR forbidden") }
+  if line.is_partial { return :line("ERR try_later") }
 
-  respond(roster, caller, request) catch e {
+  carry_out(roster, caller, request) catch e {
     match e {
       Refusal(reason) => Reply.line("ERR {reason.name}")
       error.Error(failure) => {
@@ -49,7 +54,10 @@ fn parse_and_respond(roster: Roster, caller: Caller, line: Line) -> Reply {
   }
 }
 
-fn respond(roster: Roster, caller: Caller, request: Request) -> Reply {
+// Gives the engine a step to record, or a question to answer.
+fn carry_out(roster: Roster, caller: Caller, request: Request) -> Reply {
+  proved require is_allowed(caller.role, request)
+
   // A step is what was asked for, under the caller's own name.
   claim before engine.record(step) {
     step.party == caller.name and request == :record(step.seal, step.action)
@@ -64,11 +72,9 @@ fn respond(roster: Roster, caller: Caller, request: Request) -> Reply {
       and if step.action is :offer(receiver) { roster.can_receive(receiver) } else { true }
   }
 
-  // Anyone's report goes to the ledger, and a courier gets no listing.
+  // A report always goes to the ledger, and a courier gets no listing.
   claim if request is :record(_, :report_broken) { engine.record called }
   claim if succeeds and caller.role == :courier { result is :line(_) }
-
-  if not is_allowed(caller.role, request) { return :line("ERR forbidden") }
 
   match request {
     :record(_, :offer(receiver)) if not roster.can_receive(receiver) =>

@@ -18,17 +18,17 @@ pub const options: listener.Options = listener.Options {
 
 pub fn handle_connection(edit connection: listener.Connection, roster: Roster) {
   // Each request is answered as the party who signed in on this connection.
-  claim before replies.respond(_, acting, _) {
+  claim before replies.carry_out(_, acting, _) {
     last access.sign_in returned some(signed_in) and acting == signed_in
   }
 
-  claim never uses replies.respond except [replies.parse_and_respond]
+  claim never uses replies.carry_out except [replies.screen_line]
 
   caller = access.sign_in(edit connection, roster) else return
   loop {
     connection.mark_idle()  // A shutdown doesn't wait for a connection that is between requests.
     line = lines.read(edit connection)
-    match replies.reply_to(roster, caller, line) {
+    match replies.reply_within_memory(roster, caller, line) {
       :line(text) => connection.send("{text}\n")
       :listing(listing, first) => listings.send(edit connection, listing, first)
       :last_line(text) => {
