@@ -19,10 +19,11 @@ data Options is cli.Cli {
   data: cli.File,       // the folder that holds the ledger
 }
 
-// No step reaches the ledger without the checks in talk.stet, replies.stet and engine.stet.
+// A step has just one way to the ledger, so none can skip the checks that these functions claim.
 claim never uses state_machine.execute except [engine.record]
 claim never uses engine.record except [replies.carry_out]
-claim never uses replies.carry_out except [talk.handle_connection]
+claim never uses replies.carry_out except [replies.screen_line]
+claim never uses replies.screen_line except [talk.handle_connection]
 
 // The exit code is 2 for a bad option or roster, 3 if the data is in use, 4 if it's damaged, and 1
 // for any other failure.

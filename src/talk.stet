@@ -22,8 +22,6 @@ pub fn handle_connection(edit connection: listener.Connection, roster: Roster) {
     last access.sign_in returned some(signed_in) and acting == signed_in
   }
 
-  claim never uses replies.carry_out except [replies.screen_line]
-
   caller = access.sign_in(edit connection, roster) else return
   loop {
     connection.mark_idle()  // A shutdown doesn't wait for a connection that is between requests.
