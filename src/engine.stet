@@ -45,22 +45,22 @@ pub fn record(step: Step) -> Size fails Refusal | error.Error {
 }
 
 pub fn status(seal: Seal) -> Text fails Refusal | error.Error {
-  :line(line) = look_up(:status(seal)) else panic("a status is a line")
-  line
+  match state_machine.look_up(Engine, :status(seal)) {
+    :line(line) => line
+    :unknown_pouch => fail Refusal.unknown_pouch
+    else => panic("a status is a line")
+  }
 }
 
 pub fn page(listing: Listing, from: Bookmark?) -> Page fails Refusal | error.Error {
-  :page(found) = look_up(:page(listing, from)) else panic("a listing comes in pages")
-  found
+  match state_machine.look_up(Engine, :page(listing, from)) {
+    :page(found) => found
+    :unknown_pouch => fail Refusal.unknown_pouch
+    else => panic("a listing comes in pages")
+  }
 }
 
 pub fn last_step() -> Size fails error.Error {
   :step_number(number) = state_machine.look_up(Engine, :last_step) else panic("it's a number")
   number
-}
-
-fn look_up(query: Query) -> Answer {
-  answer = state_machine.look_up(Engine, query)
-  if answer is :unknown_pouch { fail Refusal.unknown_pouch }
-  answer
 }
