@@ -5,6 +5,7 @@
 import runtime
 import serving
 import server/listener
+import ./names
 
 pub const max_size = 64 << 10
 
@@ -21,7 +22,7 @@ const least_room = short_size * memory_per_byte + short_size / 2 * memory_per_wo
 
 // Only a number can be longer than an item or a name, and only by its leading zeros. This many of
 // those are kept, so that the word is still too long for anything else.
-const max_zeros = 65
+const max_zeros = names.max_size + 1
 
 // A word that's still longer than this is malformed.
 const max_word_size = 2 * max_zeros

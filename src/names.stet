@@ -1,6 +1,9 @@
 // What pouches, items and people are called. Each has one spelling here, so that a rule about "the
 // same seal" or "the same item" can't be dodged by writing it another way.
 
+// The most bytes in an item's reference or a party's name.
+pub const max_size = 64
+
 // A seal's number, which is also the name of its pouch.
 pub type Seal = Int where 0 <= it <= 999_999_999_999_999_999
 
@@ -11,11 +14,12 @@ pub type Item = Text where is_item(it)
 pub type Party = Text where is_party(it)
 
 fn is_item(text: Str) -> Bool {
-  1 <= text.size <= 64 and text.bytes.all(c => c is 'A'..='Z' | '0'..='9' | '-' | '_' | '.' | '/')
+  1 <= text.size <= max_size
+    and text.bytes.all(c => c is 'A'..='Z' | '0'..='9' | '-' | '_' | '.' | '/')
 }
 
 fn is_party(text: Str) -> Bool {
-  1 <= text.size <= 64 and text.bytes.all(c => c is 'a'..='z' | '0'..='9' | '-' | '_' | '.')
+  1 <= text.size <= max_size and text.bytes.all(c => c is 'a'..='z' | '0'..='9' | '-' | '_' | '.')
 }
 
 pub fn parse_seal(word: Str) -> Seal? { Seal.of(try word.parse_digits(10)) }

@@ -29,8 +29,10 @@ pub fn load(file: Path) -> Roster {
   var roles = Map<Party, Role>()
   for role in Role.all {
     for name in tokens.names_with(role.code) {
-      party = Party.of(name)
-        else fail config.exit_error(2, "{name} isn't 1 to 64 of a-z, 0-9, '-', '_' and '.'")
+      party = Party.of(name) else fail config.exit_error(
+        2,
+        "{name} isn't 1 to {names.max_size} of a-z, 0-9, '-', '_' and '.'",
+      )
       if roles.get(party) is some(other) and other != role {
         fail config.exit_error(2, "{name} has two roles")
       }
