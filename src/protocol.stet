@@ -1,7 +1,7 @@
 // Parses a line into a request. README.md lists the commands.
 import ./names { Item, Party, Seal }
 import ./queries { Listing }
-import ./steps { Action }
+import ./steps { Action, Verdict }
 
 pub type Request = record(Seal, Action) | status(Seal) | list(Listing)
 
@@ -16,48 +16,62 @@ pub fn parse_sign_in(line: [u8]) -> Str? {
 pub fn parse(line: [u8]) -> Request fails BadLine {
   text = line.utf8() else fail BadLine.unknown_command
   words = text.words().list()
-  match words[..] {
-    ["REGISTER", seal, ..] => :record(parse_seal(seal), :register(parse_items(words[2..])))
-    ["CORRECT", seal, ..] => :record(parse_seal(seal), :correct(parse_items(words[2..])))
-    ["NEST", inner, outer] => :record(parse_seal(inner), :nest(parse_seal(outer)))
-    ["OFFER", seal, receiver] => :record(parse_seal(seal), :offer(parse_party(receiver)))
-    ["ACK", seal, handover] => :record(parse_seal(seal), :acknowledge(parse_step_number(handover)))
-    ["CANCEL", seal, handover] => :record(parse_seal(seal), :cancel(parse_step_number(handover)))
-    ["BROKEN", seal] => :record(parse_seal(seal), :report_broken)
-    ["CLOSE", seal] => :record(parse_seal(seal), :close)
-    ["INSPECT", seal, "intact"] => :record(parse_seal(seal), :inspect(:intact))
-    ["INSPECT", seal, "broken", ..] =>
-      :record(parse_seal(seal), :inspect(:broken(parse_items(words[3..]))))
-    ["RELEASE", seal, inspection] =>
-      :record(parse_seal(seal), :release(parse_step_number(inspection)))
-    ["RESEAL", seal, inspection, new_seal] =>
-      :record(parse_seal(seal), :reseal(parse_step_number(inspection), parse_seal(new_seal)))
-    ["STATUS", seal] => :status(parse_seal(seal))
-    ["CHAIN", seal] => :list(:chain(parse_seal(seal)))
-    ["QUARANTINE"] => :list(:quarantine)
-    ["MISSING"] => :list(:missing)
-    [word, ..] if is_command(word) => fail BadLine.bad_arguments
+  command = words.first() else fail BadLine.unknown_command
+  var arguments = Arguments { rest: words[1..] }
+  request: Request = match command {
+    "REGISTER" => :record(arguments.seal(), :register(arguments.items()))
+    "CORRECT" => :record(arguments.seal(), :correct(arguments.items()))
+    "NEST" => :record(arguments.seal(), :nest(arguments.seal()))
+    "OFFER" => :record(arguments.seal(), :offer(arguments.party()))
+    "ACK" => :record(arguments.seal(), :acknowledge(arguments.step_number()))
+    "CANCEL" => :record(arguments.seal(), :cancel(arguments.step_number()))
+    "BROKEN" => :record(arguments.seal(), :report_broken)
+    "CLOSE" => :record(arguments.seal(), :close)
+    "INSPECT" => :record(arguments.seal(), :inspect(arguments.verdict()))
+    "RELEASE" => :record(arguments.seal(), :release(arguments.step_number()))
+    "RESEAL" => :record(arguments.seal(), :reseal(arguments.step_number(), arguments.seal()))
+    "STATUS" => :status(arguments.seal())
+    "CHAIN" => :list(:chain(arguments.seal()))
+    "QUARANTINE" => :list(:quarantine)
+    "MISSING" => :list(:missing)
     else => fail BadLine.unknown_command
   }
+
+  if not arguments.rest.is_empty() { fail BadLine.bad_arguments }
+  request
 }
 
-fn is_command(word: Str) -> Bool {
-  word is "REGISTER" | "NEST" | "OFFER" | "ACK" | "CANCEL" | "BROKEN" | "CLOSE" | "INSPECT"
-    | "RELEASE" | "RESEAL" | "CORRECT" | "STATUS" | "CHAIN" | "QUARANTINE" | "MISSING"
+// The words after a command. Each method takes the next argument off the front.
+type Arguments { rest: [Str] }
+
+fn Arguments.word(edit self) -> Str {
+  word = @rest.first() else fail BadLine.bad_arguments
+  @rest = @rest[1..]
+  word
 }
 
-fn parse_seal(word: Str) -> Seal { names.parse_seal(word) else fail BadLine.bad_arguments }
+fn Arguments.seal(edit self) -> Seal { names.parse_seal(@word()) else fail BadLine.bad_arguments }
 
-fn parse_party(word: Str) -> Party { Party.of(word) else fail BadLine.bad_arguments }
+fn Arguments.party(edit self) -> Party { Party.of(@word()) else fail BadLine.bad_arguments }
 
-fn parse_step_number(word: Str) -> Size {
-  number = word.parse_digits(10) else fail BadLine.bad_arguments
+fn Arguments.step_number(edit self) -> Size {
+  number = @word().parse_digits(10) else fail BadLine.bad_arguments
   Size.of(number) else fail BadLine.bad_arguments
 }
 
-fn parse_items(words: [Str]) -> List<Item> {
-  items = words.map(word => names.parse_item(word) else fail BadLine.bad_arguments)
+fn Arguments.verdict(edit self) -> Verdict {
+  match @word() {
+    "intact" => :intact
+    "broken" => :broken(@items())
+    else => fail BadLine.bad_arguments
+  }
+}
+
+// A list takes all the words that are left.
+fn Arguments.items(edit self) -> List<Item> {
+  items = @rest.map(word => names.parse_item(word) else fail BadLine.bad_arguments)
   if Set.of(items).size != items.size { fail BadLine.bad_arguments }
+  @rest = []
   items
 }
 
