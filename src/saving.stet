@@ -7,10 +7,7 @@ import server/state_machine
 // Nothing limits a chain's length, and reading a large row when memory is short ends the server.
 const max_steps_in_row = 1_000
 
-// Snapshots from before there were releases don't say which step a report was. Its chain does.
-const unnumbered = 0
-
-// A pouch, with just the start of its chain.
+// A pouch, with just the start of its chain. For `is_reported` and `report`, see "A saved report".
 pub data SavedPouch {
   seal: Seal,
   holder: Party,
@@ -37,6 +34,8 @@ pub type SavedRow =
   | former_list(Seal, FormerList)
 
 pub SavedRow is Bytes
+
+// ## Saving
 
 pub Ledger is state_machine.InRows {
   Row = SavedRow
@@ -80,15 +79,16 @@ pub Ledger is state_machine.InRows {
 }
 
 fn to_saved(pouch: Pouch) -> SavedPouch {
+  (is_reported, report) = report_to_save(pouch)
   SavedPouch {
     seal: pouch.seal,
     holder: pouch.holder,
     items: pouch.items,
     condition: pouch.condition,
-    is_reported: pouch.report is not none,
+    is_reported,
     offer: pouch.offer?.value,
     chain: row_from(pouch.chain, 0),
-    report: pouch.report else unnumbered,
+    report,
     was_found_broken: pouch.was_found_broken,
     finding: pouch.finding,
   }
@@ -97,6 +97,8 @@ fn to_saved(pouch: Pouch) -> SavedPouch {
 fn row_from(chain: Blocks<Size>, start: Size) -> List<Size> {
   List.filled_by(min(chain.size() - start, max_steps_in_row), index => chain.at(start + index))
 }
+
+// ## Loading
 
 // Why a row can't be part of a ledger that keeps its rules.
 type Flaw =
@@ -116,7 +118,7 @@ fn Ledger.load(edit self, row: SavedRow) fails Flaw {
   match row {
     :step(step) => @history.push(step)
     :pouch(pouch) => @load_pouch(pouch)
-    :more_chain(seal, numbers) => @load_more_chain(@saved_id(seal), numbers)
+    :more_chain(seal, numbers) => @load_part_of_chain(@saved_id(seal), numbers)
     :nested(inner, outer) => @load_nested(@saved_id(inner), @saved_id(outer))
     :quarantined(seal) => @put_next_in_quarantine(@unordered_place(seal))
     :amended_stay(stay) => @load_amended_stay(stay)
@@ -127,13 +129,12 @@ fn Ledger.load(edit self, row: SavedRow) fails Flaw {
 
 fn Ledger.load_pouch(edit self, saved: SavedPouch) {
   SavedPouch { seal, holder, items, condition, was_found_broken, finding, .. } = saved
-  report = if saved.is_reported { some(saved.report) } else { none }
   pouch = Pouch {
     seal,
     holder,
     items,
     condition,
-    report,
+    report: loaded_report(saved),
     was_found_broken,
     finding,
     offer: saved.offer.map(offer => Box.of(offer)),
@@ -151,24 +152,25 @@ fn Ledger.load_pouch(edit self, saved: SavedPouch) {
   }
 
   @add(pouch)
-  @load_more_chain(@saved_id(seal), saved.chain)
+  @load_part_of_chain(@saved_id(seal), saved.chain)
 }
 
-fn Ledger.load_more_chain(edit self, id: Id<Pouch>, numbers: [Size]) {
+// A chain's first part is in its pouch's row, and any others are in `more_chain` rows.
+fn Ledger.load_part_of_chain(edit self, id: Id<Pouch>, numbers: [Size]) {
   proved require @pouches.has(id)
 
   @check_steps_exist(numbers)
   append(edit @pouches.at(id).chain, numbers)
+  @infer_has_traveled(id, numbers)
+  @number_old_report(id, numbers)
+}
 
-  // No snapshot says whether a pouch has traveled. Its chain has just the handovers that moved it.
+// No snapshot says whether a pouch has traveled. Its chain has just the handovers that moved it.
+fn Ledger.infer_has_traveled(edit self, id: Id<Pouch>, numbers: [Size]) {
+  proved require @pouches.has(id)
+
   if not @pouches.at(id).has_traveled {
     @pouches.at(id).has_traveled = numbers.any(number => @step(number).action is :acknowledge(_))
-  }
-
-  seal = @pouches.at(id).seal
-  if @pouches.at(id).report == unnumbered
-      and numbers.first_where(number => @step(number).is_report_on(seal)) is some(report) {
-    @pouches.at(id).report = report
   }
 }
 
@@ -277,4 +279,30 @@ fn Ledger.check_steps_exist(self, numbers: [Size]) {
 
 fn Ledger.saved_id(self, seal: Seal) -> Id<Pouch> {
   @pouches.find(seal) else fail Flaw.unknown_pouch
+}
+
+// ## A saved report
+// `Pouch.report` is saved as two fields. Snapshots from before there were releases have only
+// `is_reported`, so their `report` reads as `unnumbered`. Such a pouch keeps that number only until
+// the report turns up in its chain.
+
+const unnumbered = 0
+
+fn report_to_save(pouch: Pouch) -> (Bool, Size) {
+  (pouch.report is not none, pouch.report else unnumbered)
+}
+
+fn loaded_report(saved: SavedPouch) -> Size? {
+  if saved.is_reported { saved.report } else { none }
+}
+
+// No report could be dismissed then, so it's the first on the pouch's own seal.
+fn Ledger.number_old_report(edit self, id: Id<Pouch>, numbers: [Size]) {
+  proved require @pouches.has(id)
+
+  seal = @pouches.at(id).seal
+  if @pouches.at(id).report == unnumbered
+      and numbers.first_where(number => @step(number).is_report_on(seal)) is some(report) {
+    @pouches.at(id).report = report
+  }
 }
