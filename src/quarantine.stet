@@ -24,6 +24,9 @@ pub fn Stay.past(self) -> [Past] {
   if @changes is some(changes) { changes.past[..] } else { [] }
 }
 
+// The revision of its latest change, or 0 if it has had none.
+fn Stay.last_amended(self) -> Size { @past().map(past => past.until).max() else 0 }
+
 // The broken seal that was shown at this revision, or none if the stay was over by then.
 pub fn Stay.shown_at(self, revision: Size) -> Seal? {
   if @past().first_where(past => revision < past.until) is some(past) { return past.broken_seal }
@@ -133,13 +136,24 @@ pub fn Quarantine.keep_former(edit self, seal: Seal, take list: FormerList) {
   @former_lists.get_or_insert(seal, []).push(list)
 }
 
+// Loads a stay that's over from a snapshot, and returns its place.
+pub fn Quarantine.add_ended(edit self, take stay: Stay) -> Size {
+  proved require stay.broken_seal is none
+  claim @stays.items() == old @stays.items() + [old stay]
+  claim result == old @stays.items().size and @revision >= old @revision
+
+  @revision = max(@revision, stay.last_amended())
+  @stays.push(stay)
+  @stays.size() - 1
+}
+
 // Other modules only call this to load a snapshot.
 pub fn Quarantine.put(edit self, place: Size, take stay: Stay) {
   require place < @stays.size()
   claim @stays.items() == (old @stays.items()).with_item_at(place, old stay)
   claim @revision >= old @revision
 
-  @revision = max(@revision, stay.past().map(past => past.until).max() else 0)
+  @revision = max(@revision, stay.last_amended())
   if stay.broken_seal is not none { @size += 1 }
   if @stays.at(place).broken_seal is not none { @size -= 1 }
   @stays.put(place, stay)

@@ -243,31 +243,30 @@ fn Ledger.unordered_place(self, seal: Seal) -> Size {
 fn Ledger.load_amended_stay(edit self, stay: Stay) {
   changes = stay.changes else fail Flaw.wrongly_in_quarantine
   pouch = @pouches.at(@saved_id(stay.seal))
-  if stay.broken_seal is some(broken_seal)
-      and (pouch.condition != :quarantined(broken_seal) or pouch.holder != changes.holder) {
+  broken_seal = stay.broken_seal else {
+    // No pouch's row has made a place for a stay that's over.
+    @put_next_in_quarantine(@quarantine.add_ended(stay))
+    return
+  }
+
+  if pouch.condition != :quarantined(broken_seal) or pouch.holder != changes.holder {
     fail Flaw.wrongly_in_quarantine
   }
 
-  // No pouch's row has made a place for a stay that's over.
-  place = if stay.broken_seal is none {
-    @quarantine.add(stay.seal, stay.seal)
-  } else {
-    @unordered_place(stay.seal)
-  }
-
+  place = @unordered_place(stay.seal)
   @quarantine.put(place, stay)
   @put_next_in_quarantine(place)
 }
 
 fn Ledger.load_former_list(edit self, seal: Seal, list: FormerList) {
-  _ = @saved_id(seal)
+  @check_registered(seal)
   if list.until > @quarantine.revision { fail Flaw.wrongly_in_quarantine }
 
   @quarantine.keep_former(seal, list)
 }
 
 fn Ledger.load_missing(edit self, item: Item, loss: Loss) {
-  _ = @saved_id(loss.seal)
+  @check_registered(loss.seal)
   if @packed.has(item) or @missing.has(item) { fail Flaw.wrongly_missing }
 
   @missing[item] = loss
@@ -275,6 +274,10 @@ fn Ledger.load_missing(edit self, item: Item, loss: Loss) {
 
 fn Ledger.check_steps_exist(self, numbers: [Size]) {
   if not numbers.all(number => 1 <= number <= @history.size()) { fail Flaw.unknown_step }
+}
+
+fn Ledger.check_registered(self, seal: Seal) {
+  if @pouches.find(seal) is none { fail Flaw.unknown_pouch }
 }
 
 fn Ledger.saved_id(self, seal: Seal) -> Id<Pouch> {
