@@ -5,12 +5,21 @@ part of ledger
 // The most pouches that can travel as one, which bounds the work and the memory of a step.
 const max_consignment_size = 1_000
 
-// A party can only do something with a pouch that's in their own hands, and not promised to anyone.
-fn Ledger.check_in_hand(self, party: Party, id: Id<Pouch>) {
-  pouch = @pouches.at(id)
-  if pouch.holder != party { fail Refusal.not_holder }
+// ## Checks that several actions make
+
+fn Ledger.check_holder(self, party: Party, id: Id<Pouch>) {
+  if @pouches.at(id).holder != party { fail Refusal.not_holder }
+}
+
+fn Ledger.check_not_nested_or_offered(self, id: Id<Pouch>) {
   if @nesting.owner_of(id) is not none { fail Refusal.nested }
-  if pouch.offer is not none { fail Refusal.on_offer }
+  if @pouches.at(id).offer is not none { fail Refusal.on_offer }
+}
+
+// Most steps take a pouch that's in the party's own hands, and not promised to anyone.
+fn Ledger.check_in_hand(self, party: Party, id: Id<Pouch>) {
+  @check_holder(party, id)
+  @check_not_nested_or_offered(id)
 }
 
 // Whatever is inside a pouch would move with it, so all of that has to be out of quarantine too.
@@ -21,6 +30,14 @@ fn Ledger.check_free_to_move(self, id: Id<Pouch>) {
   if @pouches.at(id).is_quarantined() { fail Refusal.quarantined }
   if @consignment(id).any(each => @pouches.at(each).is_quarantined()) {
     fail Refusal.encloses_quarantined
+  }
+}
+
+// The items may be in the pouch `except`, but in no other that's underway.
+fn Ledger.check_items_free(self, items: [Item], except: Id<Pouch>? = none) {
+  if items.any(item => @missing.has(item)) { fail Refusal.item_missing }
+  if items.any(item => @packed.get(item) is some(owner) and owner != except) {
+    fail Refusal.item_in_use
   }
 }
 
@@ -44,8 +61,7 @@ fn Ledger.register(edit self, party: Party, seal: Seal, items: List<Item>) {
   }
 
   if @pouches.find(seal) is not none { fail Refusal.seal_used }
-  if items.any(item => @missing.has(item)) { fail Refusal.item_missing }
-  if items.any(item => @packed.has(item)) { fail Refusal.item_in_use }
+  @check_items_free(items)
 
   @add(Pouch { seal, holder: party, items })
 }
@@ -108,15 +124,12 @@ fn Ledger.correct(edit self, party: Party, id: Id<Pouch>, items: List<Item>) {
     }
   }
 
+  @check_holder(party, id)
   pouch = @pouches.at(id)
-  if pouch.holder != party { fail Refusal.not_holder }
   if pouch.has_traveled { fail Refusal.has_traveled }
   if @is_offered(id) { fail Refusal.on_offer }
   if pouch.is_quarantined() { fail Refusal.quarantined }
-  if items.any(item => @missing.has(item)) { fail Refusal.item_missing }
-  if items.any(item => @packed.get(item) is some(owner) and owner != id) {
-    fail Refusal.item_in_use
-  }
+  @check_items_free(items, except: id)
 
   unpack(edit @packed, pouch.items)
   pack(edit @packed, items, id)
@@ -175,10 +188,11 @@ fn Ledger.nest(edit self, party: Party, inner: Id<Pouch>, outer: Id<Pouch>) {
 
   if inner == outer { fail Refusal.same_pouch }
 
-  // Who has either pouch comes before whether the inner one is nested or on offer.
-  if @pouches.at(outer).holder != party { fail Refusal.not_holder }
-  @check_in_hand(party, inner)
-  @check_in_hand(party, outer)
+  // The order of refusals covers both pouches, so each check is made of both before the next.
+  @check_holder(party, inner)
+  @check_holder(party, outer)
+  @check_not_nested_or_offered(inner)
+  @check_not_nested_or_offered(outer)
   @check_free_to_move(inner)
   @check_free_to_move(outer)
   if @consignment(inner).size + @consignment(outer).size > max_consignment_size {
@@ -355,7 +369,7 @@ fn Ledger.release(edit self, party: Party, id: Id<Pouch>, inspection: Size) {
     }
   }
 
-  if @pouches.at(id).holder != party { fail Refusal.not_holder }
+  @check_holder(party, id)
   if @pouches.at(id).verdict(inspection) is not :intact { fail Refusal.wrong_finding }
 
   consignment = @consignment(id)
