@@ -154,15 +154,11 @@ fn Ledger.is_offered(self, id: Id<Pouch>) -> Bool {
       }
     }
 
-    prove every other: Id<Pouch> {
-      is_within(@nesting, around, other) == (around == other or is_within(@nesting, outer, other))
-    }
-
-    proof nesting.look_outward(@nesting, outer, outer)
-    proof nesting.within_is_transitive(@nesting, id, around, outer)
+    proof nesting.step_outward(@nesting, id, around, outer)
     around = outer
   }
 
+  // The walk has reached the outermost pouch, so there's no other left to look at.
   prove every other: Id<Pouch> { is_within(@nesting, around, other) == (around == other) }
 
   @pouches.at(around).offer is not none
@@ -420,12 +416,7 @@ fn Ledger.first_reported_inside(self, top: Id<Pouch>, id: Id<Pouch>) -> Seal? {
     }
 
     outer = @nesting.owner_of(around) else panic("the pouch is inside `top`")
-    prove every other: Id<Pouch> {
-      is_within(@nesting, around, other) == (around == other or is_within(@nesting, outer, other))
-    }
-
-    proof nesting.look_outward(@nesting, outer, outer)
-    proof nesting.within_is_transitive(@nesting, id, around, outer)
+    proof nesting.step_outward(@nesting, id, around, outer)
     around = outer
   }
 

@@ -56,6 +56,25 @@ pub proof fn look_outward(nesting: Nesting, id: Id<Pouch>, top: Id<Pouch>) {
   }
 }
 
+// For a loop that walks outward from `id`, and is about to move from `around` to `outer`. It's
+// still around `id` afterward, and it has passed over no pouch that is.
+pub proof fn step_outward(nesting: Nesting, id: Id<Pouch>, around: Id<Pouch>, outer: Id<Pouch>) {
+  require is_within(nesting, id, around) and nesting.owner_of(around) == outer
+  claim is_within(nesting, id, outer)
+  claim every other: Id<Pouch> {
+    is_within(nesting, around, other) == (around == other or is_within(nesting, outer, other))
+  }
+
+  prove every other: Id<Pouch> {
+    is_within(nesting, around, other) == (around == other or is_within(nesting, outer, other))
+  } by {
+    look_outward(nesting, around, other)
+  }
+
+  look_outward(nesting, outer, outer)
+  within_is_transitive(nesting, id, around, outer)
+}
+
 // A list that has all that's directly inside its pouches has all that's inside them.
 pub proof fn has_all_within(nesting: Nesting, found: [Id<Pouch>], top: Id<Pouch>) {
   require found.has(top)
