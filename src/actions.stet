@@ -63,10 +63,12 @@ fn Ledger.register(edit self, party: Party, seal: Seal, items: List<Item>) {
   if @pouches.find(seal) is not none { fail Refusal.seal_used }
   @check_items_free(items)
 
-  @add(Pouch { seal, holder: party, items })
+  @add_pouch(Pouch { seal, holder: party, items })
 }
 
-fn Ledger.add(edit self, pouch: Pouch) {
+// Files a pouch that's registered, resealed or loaded, and enters it in `packed` and the quarantine
+// as its condition requires.
+fn Ledger.add_pouch(edit self, pouch: Pouch) {
   proved require pouch.offer?.receiver != pouch.holder and is_coherent(pouch)
   proved require every number in pouch.chain.items() { 1 <= number <= @history.items().size }
   proved require pouch.condition is :closed
@@ -239,7 +241,7 @@ fn Ledger.acknowledge(edit self, party: Party, id: Id<Pouch>, handover: Size) {
     }
   }
 
-  if @pouches.at(id).pending(handover).receiver != party { fail Refusal.not_receiver }
+  if @pouches.at(id).open_offer(handover).receiver != party { fail Refusal.not_receiver }
   @check_free_to_move(id)  // A seal may have been reported broken since the offer.
 
   consignment = @consignment(id)
@@ -250,7 +252,7 @@ fn Ledger.acknowledge(edit self, party: Party, id: Id<Pouch>, handover: Size) {
   }
 
   @pouches.at(id).offer = none
-  give_each(edit @pouches, consignment, party)
+  hand_over_each(edit @pouches, consignment, party)
 }
 
 // The holder may withdraw an offer, and the receiver may decline it.
@@ -268,7 +270,7 @@ fn Ledger.cancel(edit self, party: Party, id: Id<Pouch>, handover: Size) {
   }
 
   edit pouch = @pouches.at(id)
-  if party != pouch.pending(handover).receiver and party != pouch.holder {
+  if party != pouch.open_offer(handover).receiver and party != pouch.holder {
     fail Refusal.not_involved
   }
 
@@ -394,7 +396,7 @@ fn Ledger.release(edit self, party: Party, id: Id<Pouch>, inspection: Size) {
 fn Ledger.first_reported_inside(self, top: Id<Pouch>, id: Id<Pouch>) -> Seal? {
   proved require @pouches.has(id) and is_within(@nesting, id, top)
   proved require @pouches.get(top)?.finding is not none
-  claim @is_left_by_release(top, id, showing(result))
+  claim @is_left_by_release(top, id, condition_after_release(result))
   claim (result is not none) == @is_still_covered(top, id)
 
   var first: (Size, Seal)? = none, around = id
@@ -511,7 +513,7 @@ fn Ledger.reseal(
   items = pouch.items.filter(item => not @missing.has(item))
   prove every item in pouch.items { @missing.has(item) == gone.has(item) }
   proof filter_same(pouch.items, item => not @missing.has(item), item => not gone.has(item))
-  @add(Pouch {
+  @add_pouch(Pouch {
     seal: new_seal,
     holder: party,
     items,

@@ -7,9 +7,9 @@ import ./blocks { Blocks }
 import ./names { Item, Party, Seal }
 import ./nesting { Nesting, has_no_loop, is_within }
 import ./pouches {
-  Condition, Finding, Loss, Offer, Pouch, Pouches, add_to_chains, can_enclose, give_each,
+  Condition, Finding, Loss, Offer, Pouch, Pouches, add_to_chains, can_enclose, hand_over_each,
   has_same_seals, is_after_report, is_coherent, is_filed_by_seal, listed_holder, listed_items,
-  lists_quarantine, only_amends, quarantine_each, release_each, replaces, showing,
+  lists_quarantine, only_amends, quarantine_each, release_each, replaces, condition_after_release,
 }
 import ./quarantine { FormerList, Quarantine, Stay, keeps_past }
 import ./steps { Refusal, Step, Verdict }

@@ -37,7 +37,7 @@ pub fn Pouch.is_quarantined(self) -> Bool {
   @condition is :quarantined(_)
 }
 
-pub fn Pouch.pending(self, handover: Size) -> read Offer {
+pub fn Pouch.open_offer(self, handover: Size) -> read Offer {
   if @offer is some(offer) and offer.handover == handover { return offer.value }
   fail Refusal.no_such_offer
 }
@@ -188,7 +188,8 @@ pub spec fn has_added_step(now: Pouch, was: Pouch, number: Size) -> Bool {
   now == Pouch { ..was, chain: now.chain } and now.chain.items() == was.chain.items() + [number]
 }
 
-pub fn give_each(edit pouches: Pouches, ids: [Id<Pouch>], holder: Party) {
+// Each pouch gets the new holder, and has traveled from now on.
+pub fn hand_over_each(edit pouches: Pouches, ids: [Id<Pouch>], holder: Party) {
   claim has_same_seals(pouches, old pouches)
   claim every id: Id<Pouch> {
     if (old pouches).get(id) is some(was) {
@@ -263,7 +264,8 @@ pub fn quarantine_each(
   }
 }
 
-pub fn showing(broken_seal: Seal?) -> Condition {
+// `broken_seal` is that of the report which still covers the pouch, if one does.
+pub fn condition_after_release(broken_seal: Seal?) -> Condition {
   if broken_seal is some(seal) { :quarantined(seal) } else { :sealed }
 }
 
@@ -282,7 +284,8 @@ pub fn release_each(
   claim has_same_seals(pouches, old pouches)
   claim every id: Id<Pouch> { ids.has(id) or pouches.get(id) == (old pouches).get(id) }
   claim every i, id in ids {
-    pouches.at(id) == Pouch { ..(old pouches).at(id), condition: showing(broken_seals[i]) }
+    pouches.at(id)
+      == Pouch { ..(old pouches).at(id), condition: condition_after_release(broken_seals[i]) }
   }
 
   for done, each in ids {
@@ -294,12 +297,13 @@ pub fn release_each(
     }
 
     invariant every i, id in ids[..done] {
-      pouches.at(id) == Pouch { ..(old pouches).at(id), condition: showing(broken_seals[i]) }
+      pouches.at(id)
+        == Pouch { ..(old pouches).at(id), condition: condition_after_release(broken_seals[i]) }
     }
 
     prove not ids[..done].has(each)
     edit pouch = pouches.at(each)
-    pouch.condition = showing(broken_seals[done])
+    pouch.condition = condition_after_release(broken_seals[done])
     listed.amend(pouch.place, pouch.holder, broken_seals[done])
   }
 }

@@ -151,7 +151,7 @@ fn Ledger.load_pouch(edit self, saved: SavedPouch) {
     fail Flaw.wrongly_missing
   }
 
-  @add(pouch)
+  @add_pouch(pouch)
   @load_part_of_chain(@saved_id(seal), saved.chain)
 }
 
