@@ -70,8 +70,50 @@ pub fn Ledger.new() -> Ledger { Ledger {} }
 
 // Records a step and returns its number, or refuses it. The state machine doesn't roll a refusal
 // back, so each action makes all of its checks before its first edit.
+//
+// The claims' headings name the rules in NOTES.md. Rule 11 is claimed in talk.stet and
+// replies.stet, and rules 8 and 13 to 15 are only tested.
 pub fn Ledger.record(edit self, step: Step) -> Size fails Refusal {
+  // ## Every step
+
   claim if fails { identical(self, old self) }
+
+  // No step changes a pouch's seal, or anything about a pouch that's closed out.
+  claim every id: Id<Pouch> {
+    if (old @pouches).get(id) is some(was) {
+      @pouches.at(id).seal == was.seal and (was.condition is not :closed or @pouches.at(id) == was)
+    }
+  }
+
+  // Only a registration or a reseal makes a pouch, which is sealed and is that party's. It has the
+  // items that were given, or else the old pouch's chain and its items less the missing.
+  claim every id: Id<Pouch> {
+    if @pouches.get(id) is some(now) and not (old @pouches).has(id) {
+      succeeds
+        and now == Pouch {
+          seal: now.seal,
+          holder: step.party,
+          items: now.items,
+          has_traveled: now.has_traveled,
+          chain: now.chain,
+        }
+        and match step.action {
+          :register(items) => now.seal == step.seal
+            and now.items == items
+            and now.chain.items() == [result]
+            and not now.has_traveled
+          :reseal(_, new_seal) => now.seal == new_seal
+            and (old self).pouch(step.seal) is some(was)
+            and was.finding?.verdict is some(:broken(gone))
+            and now.items == was.items.filter(item => not gone.has(item))
+            and now.chain.items() == was.chain.items() + [result]
+            and now.has_traveled == was.has_traveled
+          else => false
+        }
+    }
+  }
+
+  // ## Seal numbers (rule 1)
 
   // A seal number is accepted only if it's new, and it's taken from then on.
   claim if succeeds and step.action is :register(_) {
@@ -86,10 +128,13 @@ pub fn Ledger.record(edit self, step: Step) -> Size fails Refusal {
     if (old @pouches).find(seal) is some(id) { @pouches.find(seal) == id }
   }
 
-  // It's refused only if the seal is taken, or an item is missing or in a pouch that's underway.
+  // A registration is refused only if the seal is taken, or an item is missing or in a pouch that's
+  // underway.
   claim if step.action is :register(items) {
     succeeds == ((old @pouches).find(step.seal) is none and (old self).are_free(items))
   }
+
+  // ## Handovers (rule 2)
 
   // A pouch changes hands only when the receiver of an open offer acknowledges that very offer.
   // The offer is from the pouch's holder, and is for this pouch unless it's inside another.
@@ -115,24 +160,6 @@ pub fn Ledger.record(edit self, step: Step) -> Size fails Refusal {
         and step.action == :offer(offer.receiver)
         and step.party == now.holder
         and @pouches.find(step.seal) == id
-    }
-  }
-
-  // An acknowledgement that's accepted does move the pouch.
-  claim if succeeds and step.action is :acknowledge(_) { @pouch(step.seal)?.holder == step.party }
-
-  // It moves all that's inside too, and nothing else.
-  claim every id: Id<Pouch> {
-    if succeeds and step.action is :acknowledge(_) and (old @pouches).get(id) is some(was) {
-      @pouches.at(id).holder
-        == if (old self).encloses(step.seal, id) { step.party } else { was.holder }
-    }
-  }
-
-  // A pouch has traveled from its first change of hands on, even if that was inside another.
-  claim every id: Id<Pouch> {
-    if (old @pouches).get(id) is some(was) {
-      @pouches.at(id).has_traveled == (was.has_traveled or @pouches.at(id).holder != was.holder)
     }
   }
 
@@ -172,6 +199,19 @@ pub fn Ledger.record(edit self, step: Step) -> Size fails Refusal {
         and (step.party == (old @pouches).at(id).holder or step.party == offer.receiver))
   }
 
+  // An acknowledgement that's accepted does move the pouch.
+  claim if succeeds and step.action is :acknowledge(_) { @pouch(step.seal)?.holder == step.party }
+
+  // It moves all that's inside too, and nothing else.
+  claim every id: Id<Pouch> {
+    if succeeds and step.action is :acknowledge(_) and (old @pouches).get(id) is some(was) {
+      @pouches.at(id).holder
+        == if (old self).encloses(step.seal, id) { step.party } else { was.holder }
+    }
+  }
+
+  // ## Reports, and what they quarantine (rule 3)
+
   // The first report on a pouch that's underway is always accepted, and quarantines it. For what's
   // inside it, see `quarantine_reaches_any_depth`.
   claim if step.action is :report_broken
@@ -186,16 +226,54 @@ pub fn Ledger.record(edit self, step: Step) -> Size fails Refusal {
     succeeds == ((old self).underway(step.seal) is some(id) and (old self).can_be_reported(id))
   }
 
-  // Only a release dismisses reports, and just those on its own seal.
+  // A report quarantines just what's within its pouch, and a release frees just what's within its
+  // own and under no other report. Closing out or resealing closes just its own pouch. Nothing else
+  // changes a pouch's condition.
   claim every id: Id<Pouch> {
-    if succeeds and (old @pouches).get(id) is some(was) {
-      @pouches.at(id).report == match step.action {
-        :report_broken if was.seal == step.seal => some(was.report else result)
-        :release(_) if was.seal == step.seal => none
-        else => was.report
+    if succeeds
+        and (old @pouches).get(id) is some(was)
+        and @pouches.find(step.seal) is some(named) {
+      now = @pouches.at(id).condition
+      match step.action {
+        :report_broken if was.condition is :sealed and (old self).encloses(step.seal, id) =>
+          now == :quarantined(step.seal)
+        :release(_) if (old self).encloses(step.seal, id) =>
+          (old self).is_left_by_release(named, id, now)
+        :close | :reseal(_, _) if id == named => now is :closed
+        else => now == was.condition
       }
     }
   }
+
+  // ## What's in quarantine stays put (rules 4 and 5)
+  // That it can't be offered or acknowledged is under "Handovers".
+
+  // Whatever is done, a quarantined pouch stays with its holder. It stays quarantined too, unless
+  // the holder acts on another party's finding, on that pouch or one around it.
+  claim every id: Id<Pouch> {
+    if (old @pouches).get(id) is some(was) and was.condition is :quarantined(_) {
+      @pouches.at(id).holder == was.holder
+        and @pouches.at(id).items == was.items
+        and (@pouches.at(id).condition == was.condition
+          or (step.party == was.holder
+            and (old self).encloses(step.seal, id)
+            and (old self).pouch(step.seal)?.finding is some(finding)
+            and finding.inspector != step.party
+            and (step.action == :release(finding.inspection)
+              or (step.action is :reseal(inspection, _) and inspection == finding.inspection))))
+    }
+  }
+
+  // Nor can its items be listed under another seal.
+  claim if succeeds and step.action is :register(items) | :correct(items) {
+    every id: Id<Pouch> {
+      if (old @pouches).get(id) is some(was) and was.condition is :quarantined(_) {
+        every item in items { not was.items.has(item) }
+      }
+    }
+  }
+
+  // ## Findings, and acting on them (rules 5 and 6)
 
   // An inspection, a release or a reseal is accepted exactly when it's valid.
   claim if step.action is :inspect(verdict) {
@@ -231,6 +309,17 @@ pub fn Ledger.record(edit self, step: Step) -> Size fails Refusal {
     }
   }
 
+  // Only a release dismisses reports, and just those on its own seal.
+  claim every id: Id<Pouch> {
+    if succeeds and (old @pouches).get(id) is some(was) {
+      @pouches.at(id).report == match step.action {
+        :report_broken if was.seal == step.seal => some(was.report else result)
+        :release(_) if was.seal == step.seal => none
+        else => was.report
+      }
+    }
+  }
+
   // A seal that has been found broken stays so.
   claim every id: Id<Pouch> {
     if succeeds and (old @pouches).get(id) is some(was) {
@@ -239,52 +328,8 @@ pub fn Ledger.record(edit self, step: Step) -> Size fails Refusal {
     }
   }
 
-  // A report quarantines just what's within its pouch, and a release frees just what's within its
-  // own and under no other report. Closing out or resealing closes just its own pouch. Nothing else
-  // changes a pouch's condition.
-  claim every id: Id<Pouch> {
-    if succeeds
-        and (old @pouches).get(id) is some(was)
-        and @pouches.find(step.seal) is some(named) {
-      now = @pouches.at(id).condition
-      match step.action {
-        :report_broken if was.condition is :sealed and (old self).encloses(step.seal, id) =>
-          now == :quarantined(step.seal)
-        :release(_) if (old self).encloses(step.seal, id) =>
-          (old self).is_left_by_release(named, id, now)
-        :close | :reseal(_, _) if id == named => now is :closed
-        else => now == was.condition
-      }
-    }
-  }
-
-  // Only a registration or a reseal makes a pouch, which is sealed and is that party's. It has the
-  // items that were given, or else the old pouch's chain and its items less the missing.
-  claim every id: Id<Pouch> {
-    if @pouches.get(id) is some(now) and not (old @pouches).has(id) {
-      succeeds
-        and now == Pouch {
-          seal: now.seal,
-          holder: step.party,
-          items: now.items,
-          has_traveled: now.has_traveled,
-          chain: now.chain,
-        }
-        and match step.action {
-          :register(items) => now.seal == step.seal
-            and now.items == items
-            and now.chain.items() == [result]
-            and not now.has_traveled
-          :reseal(_, new_seal) => now.seal == new_seal
-            and (old self).pouch(step.seal) is some(was)
-            and was.finding?.verdict is some(:broken(gone))
-            and now.items == was.items.filter(item => not gone.has(item))
-            and now.chain.items() == was.chain.items() + [result]
-            and now.has_traveled == was.has_traveled
-          else => false
-        }
-    }
-  }
+  // ## Missing items (rule 7)
+  // That they're never in a pouch again is claimed of every Ledger, above.
 
   // Only a reseal makes items missing, and just those that its finding names. They stay so.
   claim step.action is :reseal(_, _) or identical(@missing, old @missing)
@@ -300,114 +345,7 @@ pub fn Ledger.record(edit self, step: Step) -> Size fails Refusal {
       and every item in was.items { new.items.has(item) != @missing.has(item) }
   }
 
-  // A correction is accepted exactly when it's valid, and its list is then the pouch's.
-  claim if step.action is :correct(items) {
-    succeeds
-      == ((old self).underway(step.seal) is some(id)
-        and (old self).can_correct(id, step.party, items))
-  }
-
-  claim if succeeds and step.action is :correct(items) { @pouch(step.seal)?.items == items }
-
-  // Nothing else changes a pouch's items. So they change only by a step that's in its chain, and
-  // only before it has changed hands, when its holder is still the party who made it.
-  claim every id: Id<Pouch> {
-    if (old @pouches).get(id) is some(was) and @pouches.at(id).items != was.items {
-      succeeds
-        and step.action is :correct(_)
-        and step.seal == was.seal
-        and step.party == was.holder
-        and not was.has_traveled
-        and @pouches.at(id).chain.items().last() == result
-    }
-  }
-
-  // No step changes a pouch's seal, or anything about a pouch that's closed out.
-  claim every id: Id<Pouch> {
-    if (old @pouches).get(id) is some(was) {
-      @pouches.at(id).seal == was.seal and (was.condition is not :closed or @pouches.at(id) == was)
-    }
-  }
-
-  // Only nesting, closing out and resealing change which pouch is inside which. The first moves
-  // just the inner pouch, and the others let out just those that were directly inside.
-  claim step.action is :nest(_) | :close | :reseal(_, _) or identical(@nesting, old @nesting)
-  claim every id: Id<Pouch> {
-    if succeeds and @pouches.find(step.seal) is some(named) {
-      @nesting.owner_of(id) == match step.action {
-        :nest(outer) if id == named => @pouches.find(outer)
-        :close | :reseal(_, _) if (old @nesting).owner_of(id) == named => none
-        else => (old @nesting).owner_of(id)
-      }
-    }
-  }
-
-  // Nesting takes two sound pouches that the party has in hand. Only their size can then stop it.
-  claim if step.action is :nest(outer_seal) {
-    (succeeds or fails Refusal.too_many_pouches)
-      == ((old self).underway(step.seal) is some(inner)
-        and (old self).underway(outer_seal) is some(outer)
-        and inner != outer
-        and (old self).is_in_hand(inner, step.party)
-        and (old self).is_in_hand(outer, step.party)
-        and (old self).is_sound(inner)
-        and (old self).is_sound(outer))
-  }
-
-  // Closing out takes a pouch that's in hand, and isn't itself in quarantine.
-  claim if step.action is :close {
-    succeeds
-      == ((old self).underway(step.seal) is some(id)
-        and (old self).is_in_hand(id, step.party)
-        and (old @pouches).at(id).condition is :sealed)
-  }
-
-  // Whatever is done, a quarantined pouch stays with its holder. It stays quarantined too, unless
-  // the holder acts on another party's finding, on that pouch or one around it.
-  claim every id: Id<Pouch> {
-    if (old @pouches).get(id) is some(was) and was.condition is :quarantined(_) {
-      @pouches.at(id).holder == was.holder
-        and @pouches.at(id).items == was.items
-        and (@pouches.at(id).condition == was.condition
-          or (step.party == was.holder
-            and (old self).encloses(step.seal, id)
-            and (old self).pouch(step.seal)?.finding is some(finding)
-            and finding.inspector != step.party
-            and (step.action == :release(finding.inspection)
-              or (step.action is :reseal(inspection, _) and inspection == finding.inspection))))
-    }
-  }
-
-  // Nor can its items be listed under another seal.
-  claim if succeeds and step.action is :register(items) | :correct(items) {
-    every id: Id<Pouch> {
-      if (old @pouches).get(id) is some(was) and was.condition is :quarantined(_) {
-        every item in items { not was.items.has(item) }
-      }
-    }
-  }
-
-  // An earlier listing of the quarantine can still be read as it was, with the same holders. Only a
-  // report adds to the list.
-  claim keeps_past(@quarantine, old @quarantine)
-  claim every place, stay in old @quarantine.stays.items() {
-    listed_holder(@quarantine.stays.items()[place], @pouches) == listed_holder(stay, old @pouches)
-  }
-
-  // It has the same items too. One that began at the latest revision has just the pouches that are
-  // in quarantine, as `latest_is_current` shows.
-  claim every id: Id<Pouch> {
-    every revision: Size {
-      if (old @pouches).get(id) is some(was)
-          and (revision < old @quarantine.revision or was.condition is :quarantined(_)) {
-        listed_items(@quarantine, @pouches.at(id), revision)
-          == listed_items(old @quarantine, was, revision)
-      }
-    }
-  }
-
-  claim step.action is :report_broken
-    or @quarantine.stays.items().size == old @quarantine.stays.items().size
+  // ## Chains of custody (rule 9)
 
   // History is only added to, and a pouch's chain has every step that changed its holder.
   claim if succeeds {
@@ -443,6 +381,98 @@ pub fn Ledger.record(edit self, step: Step) -> Size fails Refusal {
       }
     }
   }
+
+  // ## Listings that have begun (rule 10)
+
+  // An earlier listing of the quarantine can still be read as it was, with the same holders. Only a
+  // report adds to the list.
+  claim keeps_past(@quarantine, old @quarantine)
+  claim every place, stay in old @quarantine.stays.items() {
+    listed_holder(@quarantine.stays.items()[place], @pouches) == listed_holder(stay, old @pouches)
+  }
+
+  // It has the same items too. One that began at the latest revision has just the pouches that are
+  // in quarantine, as `latest_is_current` shows.
+  claim every id: Id<Pouch> {
+    every revision: Size {
+      if (old @pouches).get(id) is some(was)
+          and (revision < old @quarantine.revision or was.condition is :quarantined(_)) {
+        listed_items(@quarantine, @pouches.at(id), revision)
+          == listed_items(old @quarantine, was, revision)
+      }
+    }
+  }
+
+  claim step.action is :report_broken
+    or @quarantine.stays.items().size == old @quarantine.stays.items().size
+
+  // ## Corrections (rule 12)
+
+  // A correction is accepted exactly when it's valid, and its list is then the pouch's.
+  claim if step.action is :correct(items) {
+    succeeds
+      == ((old self).underway(step.seal) is some(id)
+        and (old self).can_correct(id, step.party, items))
+  }
+
+  claim if succeeds and step.action is :correct(items) { @pouch(step.seal)?.items == items }
+
+  // A pouch has traveled from its first change of hands on, even if that was inside another.
+  claim every id: Id<Pouch> {
+    if (old @pouches).get(id) is some(was) {
+      @pouches.at(id).has_traveled == (was.has_traveled or @pouches.at(id).holder != was.holder)
+    }
+  }
+
+  // Only a correction changes a pouch's items. So they change only by a step that's in its chain,
+  // and only before it has changed hands, when its holder is still the party who made it.
+  claim every id: Id<Pouch> {
+    if (old @pouches).get(id) is some(was) and @pouches.at(id).items != was.items {
+      succeeds
+        and step.action is :correct(_)
+        and step.seal == was.seal
+        and step.party == was.holder
+        and not was.has_traveled
+        and @pouches.at(id).chain.items().last() == result
+    }
+  }
+
+  // ## Nesting and closing out
+
+  // Only nesting, closing out and resealing change which pouch is inside which. The first moves
+  // just the inner pouch, and the others let out just those that were directly inside.
+  claim step.action is :nest(_) | :close | :reseal(_, _) or identical(@nesting, old @nesting)
+  claim every id: Id<Pouch> {
+    if succeeds and @pouches.find(step.seal) is some(named) {
+      @nesting.owner_of(id) == match step.action {
+        :nest(outer) if id == named => @pouches.find(outer)
+        :close | :reseal(_, _) if (old @nesting).owner_of(id) == named => none
+        else => (old @nesting).owner_of(id)
+      }
+    }
+  }
+
+  // Nesting takes two sound pouches that the party has in hand. Only their size can then stop it.
+  claim if step.action is :nest(outer_seal) {
+    (succeeds or fails Refusal.too_many_pouches)
+      == ((old self).underway(step.seal) is some(inner)
+        and (old self).underway(outer_seal) is some(outer)
+        and inner != outer
+        and (old self).is_in_hand(inner, step.party)
+        and (old self).is_in_hand(outer, step.party)
+        and (old self).is_sound(inner)
+        and (old self).is_sound(outer))
+  }
+
+  // Closing out takes a pouch that's in hand, and isn't itself in quarantine.
+  claim if step.action is :close {
+    succeeds
+      == ((old self).underway(step.seal) is some(id)
+        and (old self).is_in_hand(id, step.party)
+        and (old @pouches).at(id).condition is :sealed)
+  }
+
+  // ## Taking the step
 
   number = @history.size() + 1
   if step.action is :register(items) { @register(step.party, step.seal, items) }
