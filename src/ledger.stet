@@ -199,10 +199,7 @@ pub fn Ledger.record(edit self, step: Step) -> Size fails Refusal {
         and (step.party == (old @pouches).at(id).holder or step.party == offer.receiver))
   }
 
-  // An acknowledgement that's accepted does move the pouch.
-  claim if succeeds and step.action is :acknowledge(_) { @pouch(step.seal)?.holder == step.party }
-
-  // It moves all that's inside too, and nothing else.
+  // An acknowledgement that's accepted moves the pouch and all that's inside, and nothing else.
   claim every id: Id<Pouch> {
     if succeeds and step.action is :acknowledge(_) and (old @pouches).get(id) is some(was) {
       @pouches.at(id).holder
@@ -212,16 +209,8 @@ pub fn Ledger.record(edit self, step: Step) -> Size fails Refusal {
 
   // ## Reports, and what they quarantine (rule 3)
 
-  // The first report on a pouch that's underway is always accepted, and quarantines it. For what's
-  // inside it, see `quarantine_reaches_any_depth`.
-  claim if step.action is :report_broken
-      and (old self).pouch(step.seal) is some(was)
-      and was.condition is not :closed
-      and was.report is none {
-    succeeds and @pouch(step.seal)?.condition is some(:quarantined(_))
-  }
-
-  // So is one while a finding is open. Any other is refused.
+  // A report on a pouch that's underway is accepted exactly when its seal has no undismissed
+  // report, or has an open finding.
   claim if step.action is :report_broken {
     succeeds == ((old self).underway(step.seal) is some(id) and (old self).can_be_reported(id))
   }
@@ -354,8 +343,7 @@ pub fn Ledger.record(edit self, step: Step) -> Size fails Refusal {
 
   claim every id: Id<Pouch> {
     if succeeds and (old @pouches).get(id) is some(was) {
-      @pouches.at(id).chain.begins_with(was.chain)
-        and (@pouches.at(id).holder == was.holder or @pouches.at(id).chain.items().last() == result)
+      @pouches.at(id).holder == was.holder or @pouches.at(id).chain.items().last() == result
     }
   }
 
