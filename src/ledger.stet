@@ -495,14 +495,15 @@ pub fn Ledger.record(edit self, step: Step) -> Size fails Refusal {
   number
 }
 
-// Each pouch on the path is directly inside the one before it.
-pub proof fn quarantine_reaches_any_depth(ledger: Ledger, path: [Id<Pouch>]) {
-  require path.size > 0 and ledger.pouches.get(path[0])?.condition is some(:quarantined(_))
-  require every i in 1..path.size { ledger.nesting.owner_of(path[i]) == path[i - 1] }
-
-  claim every i in 0..path.size {
-    ledger.pouches.get(path[i])?.condition is some(:quarantined(_))
+// This holds of every ledger, even one that was loaded. `quarantined_within` holds of any nesting,
+// but only if it's given that the quarantine reaches one level in.
+pub proof fn quarantine_reaches_any_depth(ledger: Ledger, id: Id<Pouch>, top: Id<Pouch>) {
+  claim if ledger.pouches.get(top)?.condition is some(:quarantined(_))
+      and is_within(ledger.nesting, id, top) {
+    ledger.pouches.get(id)?.condition is some(:quarantined(_))
   }
+
+  nesting.quarantined_within(ledger.nesting, ledger.pouches, id, top)
 }
 
 // A pouch, and every pouch that's inside it at any depth.
