@@ -1,56 +1,98 @@
 # Diplomatic Pouch Custody Ledger
 
-A TCP server that tracks sealed pouches from a ministry's registry, through couriers, to an embassy. A seal number is used once, a handover takes an offer and an acknowledgement, and a broken seal quarantines all that it encloses. A quarantine ends only when an inspector records a finding, and the holder acts on it.
+This is a TCP server that tracks sealed diplomatic pouches from a ministry's registry, through couriers, to an embassy. Clerks and couriers record what happens to each pouch, and auditors can then see who has held it and whether its seal is in doubt.
 
-## Running it
+A *pouch* is known by its seal number, which is only ever used once. It carries items, and sometimes smaller pouches. The party who has it is its *holder*.
 
-Build it with `stet build`. The roster has a line for each party: a name, a role (1 for a clerk, 2 for a courier, 3 for an auditor) and a token.
+- A *step* is anything that the ledger records, such as a registration. Steps are numbered from 1.
+- A *handover* takes two steps by two parties. The holder offers the pouch, and the receiver acknowledges that offer.
+- A *report* is a step that says that a seal looks broken. It puts that pouch and all that's inside it in *quarantine*, where nothing can be handed over.
+- A *finding* is a step in which an inspector, who mustn't be the holder, says whether the seal is really intact or broken. The quarantine ends only when the holder acts on a finding. They *release* an intact pouch, which dismisses its reports, or *reseal* a broken one's items under a new number.
+- A pouch's *chain* is its chain of custody, which lists every step that concerned it.
+- A pouch is *closed out* when its journey ends.
 
-    cat > roster <<END
-    ann 1 $(openssl rand -hex 16)
-    bo 2 $(openssl rand -hex 16)
-    ida 3 $(openssl rand -hex 16)
-    END
-    tmp/main --listen 127.0.0.1:7400 --roster roster --data data
+The ledger's rules for seals, handovers, quarantines and corrections are [proved](#whats-proved) for every step. Signing in, the wording of replies, surviving a crash and coping with a full memory are [only tested](#whats-only-tested).
 
-In place of a token, the roster can have `sha256:` and the token's hash in hex. Connections aren't encrypted, so put a TLS proxy or a VPN in front of any that leave the machine.
+## Trying it
 
-Use random tokens, as above. Wrong ones are limited only if they're under 16 bytes and come from a public address, so behind a proxy nobody is limited.
+Run these commands in one bash terminal, from the top of the project. First build the server:
 
-Once there is data, set `DATA_THERE=1`, so that a mistyped folder stops the server. Otherwise it starts an empty ledger, which would accept old seal numbers. Stop the server before you replace its folder, or a step that gets `OK` meanwhile can be lost. Before an upgrade, stop the old build with SIGTERM, since a new build won't replay the log that a crash leaves. Older ledgers open as they are, but a build without `CORRECT` can't be counted on to read what this one saves.
+```bash
+stet build
+```
 
-At every start, before it listens, the server writes `ledger: last step N` to standard error. **Compare N with the highest step number that anyone was given.** If the log has been cut short, as by a bad copy, the server starts without the steps that were cut off, and would accept their seal numbers again. It warns of a cut in the middle of a step, but one between two steps can go unnoticed.
+Then make a *roster* of the parties who may sign in, and start the server on an empty ledger. Ann is a clerk (role 1), Bo is a courier (2) and Ida is an auditor (3), and each gets a random token.
 
-No party has a limit on connections. One party can take them all, and then nobody else can report a seal.
+```bash
+demo=$(mktemp -d)
+cat > "$demo/roster" <<END
+ann 1 $(openssl rand -hex 16)
+bo 2 $(openssl rand -hex 16)
+ida 3 $(openssl rand -hex 16)
+END
+tmp/main --listen 127.0.0.1:7400 --roster "$demo/roster" --data "$demo/data" > "$demo/out" &
+server=$!
+until grep -qs listening "$demo/out" || ! kill -0 $server; do sleep 0.1; done
+```
+
+The server warns that it has no data yet. This function signs in with a party's token, sends one request and prints the reply:
+
+```bash
+ask() (
+  token=$(awk -v name="$1" '$1 == name { print $3 }' "$demo/roster")
+  exec 3<> /dev/tcp/127.0.0.1/7400
+  printf 'AUTH %s\n%s\n' "$token" "${*:2}" >&3
+  read -r signed_in <&3 && read -r reply <&3 && echo "$reply"
+  case "$2 $reply" in "CHAIN OK "* | "QUARANTINE OK "* | "MISSING OK "*) head -n "${reply#OK }" <&3 ;; esac
+)
+```
+
+Ann puts one pouch inside another, and hands them to Bo. Each reply is shown after a `#`. A step gets its number, and Bo acknowledges the offer by the number that it got.
+
+```bash
+ask ann REGISTER 101 memo-7   # OK 1
+ask ann REGISTER 100 map-2    # OK 2
+ask ann NEST 101 100          # OK 3
+ask ann OFFER 100 bo          # OK 4
+ask bo STATUS 100             # OK sealed holder=ann handover=4 to=bo
+ask bo ACK 100 4              # OK 5
+```
+
+Bo reports the outer seal broken, which quarantines both pouches. Ida looks into it and finds the seal intact, so Bo can release the pouch and offer it again. The times in your chain will differ.
+
+```bash
+ask bo BROKEN 100             # OK 6
+ask bo OFFER 100 ann          # ERR quarantined
+ask ida QUARANTINE            # OK 2
+                              # 100 bo 100 MAP-2
+                              # 101 bo 100 MEMO-7
+ask ida CHAIN 101             # OK 5
+                              # 1 2027-01-07T09:30:00.102417Z ann REGISTER 101 MEMO-7
+                              # 3 2027-01-07T09:30:00.171052Z ann NEST 101 100
+                              # 4 2027-01-07T09:30:00.208836Z ann OFFER 100 bo
+                              # 5 2027-01-07T09:30:00.250113Z bo ACK 100 4
+                              # 6 2027-01-07T09:30:00.293541Z bo BROKEN 100
+ask ida INSPECT 100 intact    # OK 7
+ask bo RELEASE 100 7          # OK 8
+ask bo OFFER 100 ann          # OK 9
+```
+
+Finally, stop the server and delete its ledger:
+
+```bash
+kill $server; wait $server; rm -r "$demo"
+```
 
 ## The protocol
 
-A request is one line of words, and the reply is `OK …` or `ERR reason`. Each party has a connection of their own, and signs in first. Here are three, with `nc 127.0.0.1 7400`:
+A request is one line of words, and the reply is `OK …` or `ERR reason`. Each party has a connection of their own, and first signs in with `AUTH token`. The reply to that gives their name and role, as in `OK ann clerk`.
 
-    ann> AUTH (Ann's token)      OK ann clerk
-    ann> REGISTER 101 memo-7     OK 1
-    ann> REGISTER 100 map-2      OK 2
-    ann> NEST 101 100            OK 3
-    ann> OFFER 100 bo            OK 4
-    bo>  AUTH (Bo's token)       OK bo courier
-    bo>  STATUS 100              OK sealed holder=ann handover=4 to=bo
-    bo>  ACK 100 4               OK 5
-    bo>  BROKEN 100              OK 6
-    bo>  OFFER 100 ann           ERR quarantined
-    ida> AUTH (Ida's token)      OK ida auditor
-    ida> QUARANTINE              OK 2
-                                 100 bo 100 MAP-2
-                                 101 bo 100 MEMO-7
-    ida> INSPECT 100 intact      OK 7
-    bo>  RELEASE 100 7           OK 8
-    bo>  OFFER 100 ann           OK 9
-
-These are the *steps*. Each gets `OK` and its number, once it's on disk.
+These requests are the steps. Each gets `OK` and its number, once it's on disk.
 
 | Request | Who | What it does |
 |-|-|-|
 | `REGISTER seal item…` | A clerk or a courier | Registers a pouch, which the caller then holds. It may have no items. |
-| `CORRECT seal item…` | The party who registered it, while they hold it | Replaces its whole list of items, and frees those that are left off. The pouch may be nested, but mustn't have changed hands, be in quarantine, or be on offer or inside one that is. |
+| `CORRECT seal item…` | The party who registered or resealed it, while they hold it | Replaces its whole list of items, and frees those that are left off. The pouch may be nested, but mustn't have changed hands, be in quarantine, or be on offer or inside one that is. |
 | `NEST inner outer` | The holder of both | Puts one pouch in another. It then changes hands with that one. |
 | `OFFER seal receiver` | The holder | Offers a handover, whose number is this step's. |
 | `ACK seal handover` | The receiver | Acknowledges it, and takes custody of the pouch and all that's inside. |
@@ -63,7 +105,7 @@ These are the *steps*. Each gets `OK` and its number, once it's on disk.
 
 A finding is open until it's acted on, replaced by a later one, or voided by a report on that pouch or one around it. While it's open, that seal can be reported again. A finding needn't repeat an earlier one's missing items, and only the one that's acted on counts, so an inspector should read the chain first.
 
-These are the questions. A listing is `OK n`, and then n lines, which all show one moment. A listing is cut off if its reader pauses for a minute.
+These are the questions. A listing is `OK n`, and then n lines, which all show one moment.
 
 | Request | Who | The reply |
 |-|-|-|
@@ -101,6 +143,34 @@ A refused request changes nothing.
 | `try_later` | The disk or memory is full or failing, or an address has sent too many wrong tokens. |
 
 After `ERR outcome_unknown`, or no reply, a step may or may not have been recorded. Look with `STATUS` before you send it again.
+
+## For the operator
+
+The server takes three options, which are `--listen HOST:PORT`, `--roster FILE` and `--data FOLDER`.
+
+### The roster and the network
+
+The roster has a line for each party, with a name, a role (1 for a clerk, 2 for a courier, 3 for an auditor) and a token. In place of a token, it can have `sha256:` and the token's hash in hex.
+
+Use random tokens, as the example does. Wrong ones are limited only if they're under 16 bytes and come from a public address, so behind a proxy nobody is limited.
+
+Connections aren't encrypted, so put a TLS proxy or a VPN in front of any that leave the machine.
+
+No party has a limit on connections. One party can take them all, and then nobody else can report a seal. A listing is cut off if its reader pauses for a minute.
+
+### The data
+
+Once there is data, set `DATA_THERE=1`, so that a mistyped folder stops the server. Otherwise it starts an empty ledger, which would accept old seal numbers. Stop the server before you replace its folder, or a step that gets `OK` meanwhile can be lost. Before an upgrade, stop the old build with SIGTERM, since a new build won't replay the log that a crash leaves. Older ledgers open as they are, but a build without `CORRECT` can't be counted on to read what this one saves.
+
+At every start, before it listens, the server writes `ledger: last step N` to standard error. **Compare N with the highest step number that anyone was given.** If the log has been cut short, as by a bad copy, the server starts without the steps that were cut off, and would accept their seal numbers again. It warns of a cut in the middle of a step, but one between two steps can go unnoticed.
+
+A clean stop saves the ledger as a *snapshot*, which is checked at the next start. The server won't start on one that has a seal number twice, an item or a pouch in two pouches, an offer to its own maker, a pouch that's inside itself or disagrees with the one around it, a chain that names a missing step, a finding that its pouch couldn't have, or a missing item that's in a pouch. Nor will it if the snapshot's quarantine has a pouch twice, or one that isn't quarantined, or would show a list of items that has been replaced. A quarantined pouch that it leaves out is listed anyway, after the others.
+
+### Memory
+
+The whole ledger is kept in memory. The limit is `STET_MEMORY`, or else the container's or the machine's memory. Steps get `try_later` once the ledger nears it, until the server is restarted with more. A full ledger takes up to 84% of the limit, and has been measured at up to 90% after a restart. From about 93% the server answers nobody, so **don't restart a full one with less.**
+
+A million newly registered pouches, with two items each, took 650 MB, and a second to load. Each step on a pouch adds 8 bytes for every pouch inside it, and a reseal copies its pouch's chain. A pouch's time in quarantine is remembered after it ends, and takes some 130 bytes. Once any quarantine has ended, a correction may also keep the list that it replaces, for a listing that's still being sent.
 
 ## What's proved
 
@@ -156,9 +226,3 @@ These hold between a parsed request and the ledger (src/talk.stet, src/replies.s
 - On the built server: the largest line, the limit of 1,000 pouches, ending their quarantine, correcting the innermost, a long listing that's read slowly, and that a seal can be reported when memory is short.
 - That a full ledger answers each question and replies to the longest lines, before and after a restart, at limits from 32M to 80M and with up to about 90% in use.
 - That neither a report nor a restart makes the ledger's memory jump, while it's far below the limit.
-
-## What's checked at run time
-
-The server won't start on a snapshot that has a seal number twice, an item or a pouch in two pouches, an offer to its own maker, a pouch that's inside itself or disagrees with the one around it, a chain that names a missing step, a finding that its pouch couldn't have, or a missing item that's in a pouch. Nor will it if the snapshot's quarantine has a pouch twice, or one that isn't quarantined, or would show a list of items that has been replaced. A quarantined pouch that it leaves out is listed anyway, after the others.
-
-The whole ledger is kept in memory. A million newly registered pouches, with two items each, took 650 MB, and a second to load. Each step on a pouch adds 8 bytes for every pouch inside it, and a reseal copies its pouch's chain. A pouch's time in quarantine is remembered after it ends, and takes some 130 bytes. Once any quarantine has ended, a correction may also keep the list that it replaces, for a listing that's still being sent. The limit is `STET_MEMORY`, or else the container's or the machine's memory. Steps get `try_later` once the ledger nears it, until the server is restarted with more. A full ledger takes up to 84% of the limit, and has been measured at up to 90% after a restart. From about 93% the server answers nobody, so don't restart a full one with less.
