@@ -26,7 +26,6 @@ There are none.
 - There's no quota, and nothing is ever deleted. One party can use up seal numbers, take an item's reference first, or fill the memory.
 - A nested pouch comes out only when the one around it is closed out or resealed. So a courier gets at a broken inner pouch by having the sound one around it reported, found broken and resealed.
 - A pouch that a reseal lets out goes on showing the seal that it showed, even if its own is then reported.
-- Whoever reseals a pouch is the new one's maker, and may correct it if the old one hadn't traveled.
 - The pouches that one report quarantines are listed a layer at a time from the outside, and those in the same pouch in the order that they were put there. One that's released and quarantined again goes to the end. A restart never changes that order.
 - If several reasons for a refusal apply, the caller's role and an unknown receiver come first, then an unknown or closed pouch, then who has it, whether it has traveled, whether it's nested or on offer, then quarantine, then the finding, and last a reseal's new seal. For `NEST`, that order covers both pouches together, and where their reasons rank equally, the inner pouch's comes first. A registration gives `seal_used`, then `item_missing`, then `item_in_use`, and a correction ends with the same two.
 - The roster is read only at the start, and has to be an ordinary file, not a pipe. The server won't start if a name has two roles, a role is unknown or two names share a token.

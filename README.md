@@ -164,7 +164,7 @@ Once there is data, set `DATA_THERE=1`, so that a mistyped folder stops the serv
 
 At every start, before it listens, the server writes `ledger: last step N` to standard error. **Compare N with the highest step number that anyone was given.** If the log has been cut short, as by a bad copy, the server starts without the steps that were cut off, and would accept their seal numbers again. It warns of a cut in the middle of a step, but one between two steps can go unnoticed.
 
-A clean stop saves the ledger as a *snapshot*, which is checked at the next start. The server won't start on one that has a seal number twice, an item or a pouch in two pouches, an offer to its own maker, a pouch that's inside itself or disagrees with the one around it, a chain that names a missing step, a finding that its pouch couldn't have, or a missing item that's in a pouch. Nor will it if the snapshot's quarantine has a pouch twice, or one that isn't quarantined, or would show a list of items that has been replaced. A quarantined pouch that it leaves out is listed anyway, after the others.
+The folder holds a log of steps and a *snapshot* of the ledger, which is checked as it's loaded. The server won't start on one that has a seal number twice, an item or a pouch in two pouches, an offer to its own maker, a pouch that's inside itself or disagrees with the one around it, a chain that names a missing step, a finding that its pouch couldn't have, or a missing item that's in a pouch. Nor will it if the snapshot's quarantine has a pouch twice, or one that isn't quarantined, or would show a list of items that has been replaced. A quarantined pouch that it leaves out is listed anyway, after the others.
 
 ### Memory
 
@@ -215,14 +215,22 @@ These hold between a parsed request and the ledger (src/talk.stet, src/replies.s
 
 ## What's only tested
 
-- Reading the roster, checking tokens, who can receive a pouch, parsing, the wording of replies, and joining a listing's pages, which includes leaving off the lines that came later.
-- That a valid request gets through to the ledger, which reason a refusal gives, and the order in which one report lists its pouches, or one reseal its missing items. The server is compared with a plain model, on generated steps and restarts.
-- That an `OK` step survives a kill, a power failure or a bad disk, and that a snapshot brings back the same ledger, even one from before there were inspections or corrections. That includes working out from the chains which pouches have changed hands.
-- That concurrent offers, acknowledgements and reports fit some sequential order, that a report at the same time as a release or a reseal isn't undone, and that a correction at the same time as an offer, a report or a registration comes wholly before or after it.
-- That a line which is cut short never runs, the two timeouts, and the limit on wrong tokens.
-- That a long line means the same once its padding is dropped, the limits on a line's size, and that one finding can name all of any pouch's items.
-- That a start gives the ledger's last step, wherever its log was cut.
-- That a courier's other replies don't depend on the items, apart from `item_in_use` and `item_missing`, and that no token reaches the log or the ledger's files.
-- On the built server: the largest line, the limit of 1,000 pouches, ending their quarantine, correcting the innermost, a long listing that's read slowly, and that a seal can be reported when memory is short.
-- That a full ledger answers each question and replies to the longest lines, before and after a restart, at limits from 32M to 80M and with up to about 90% in use.
-- That neither a report nor a restart makes the ledger's memory jump, while it's far below the limit.
+These tests run the server on a simulated machine (src/scenes/), or run one of its modules:
+
+- They try reading the roster, checking tokens, who can receive a pouch, parsing, the wording of replies, and joining a listing's pages, which includes leaving off the lines that came later.
+- They compare the server with a plain model, on generated steps and restarts. That shows that a valid request gets through to the ledger, which reason a refusal gives, and the order in which one report lists its pouches, or one reseal its missing items.
+- They check that an `OK` step survives a kill, a power failure or a bad disk, and that a snapshot brings back the same ledger, even one from before there were inspections or corrections. That includes working out from the chains which pouches have changed hands.
+- They check that concurrent offers, acknowledgements and reports fit some sequential order. A report at the same time as a release or a reseal isn't undone, and a correction at the same time as an offer, a report or a registration comes wholly before or after it.
+- They try the timeouts for an idle connection and a slow request, and the limit on wrong tokens. A line that's cut short never runs.
+- They try the limits on a line's size. A long line means the same once its padding is dropped, and one finding can name all of any pouch's items.
+- They check that a start gives the ledger's last step, wherever its log was cut.
+- They check that a courier's other replies don't depend on the items, apart from `item_in_use` and `item_missing`, and that no token reaches the log or the ledger's files.
+
+The scripts in test/ use real sockets and real memory:
+
+- They try the largest line, the limit of 1,000 pouches, ending their quarantine, correcting the innermost, and a long listing that's read slowly.
+- They check that a seal can be reported when memory is short. A full ledger answers each question and replies to the longest lines, before and after a restart, at limits from 32M to 80M and with up to about 90% in use.
+- They check that neither a report nor a restart makes the ledger's memory jump, while it's far below the limit.
+- They run the example above.
+
+`stet prove --thorough` checks the proofs, and `stet test --thorough --scripts` runs all of the tests.
