@@ -149,6 +149,7 @@ fn Ledger.is_offered(self, id: Id<Pouch>) -> Bool {
 
   var around = id
   while @nesting.owner_of(around) is some(outer) {
+    // The walk is at the pouch itself, or at one around it.
     invariant @pouches.has(around) and is_within(@nesting, id, around)
     invariant every other: Id<Pouch> {
       if is_within(@nesting, id, other) and @pouches.get(other)?.offer is not none {
@@ -401,6 +402,7 @@ fn Ledger.first_reported_inside(self, top: Id<Pouch>, id: Id<Pouch>) -> Seal? {
 
   var first: (Size, Seal)? = none, around = id
   while around != top {
+    // The walk is at the pouch itself, or at one around it.
     invariant @pouches.has(around) and is_within(@nesting, id, around)
     invariant if first is some((report, seal)) {
       @pouches.find(seal) is some(reported) and @report_around(top, id, reported) == report

@@ -65,12 +65,6 @@ pub proof fn step_outward(nesting: Nesting, id: Id<Pouch>, around: Id<Pouch>, ou
     is_within(nesting, around, other) == (around == other or is_within(nesting, outer, other))
   }
 
-  prove every other: Id<Pouch> {
-    is_within(nesting, around, other) == (around == other or is_within(nesting, outer, other))
-  } by {
-    look_outward(nesting, around, other)
-  }
-
   look_outward(nesting, outer, outer)
   within_is_transitive(nesting, id, around, outer)
 }
